@@ -1,0 +1,47 @@
+# Notes
+
+## Open questions
+The brief is silent on these. Each says what the app does today.
+
+- **May a dispatcher own a cause?** Yes, since they work in the office too. So a dispatcher can give
+  a cause to themselves and then clear it. The job shows who gave it to whom.
+- **What may the dispatcher decide after a repeat?** To try again, saying what will be different, or
+  to cancel the job. Trying again clears nothing: each cause still needs an owner and a fix.
+- **When has a fix failed?** When its reason comes back on any later trip of the same job, even if
+  another trip came between. Only a reason on two trips in a row calls for a decision.
+- **Is "Something else" twice the same reason?** Yes. The dispatcher then reads both notes.
+
+## Rules that always hold
+1. A job is never with a rider while any of its causes is open.
+2. Only a cause's owner can clear it, and only by recording a fix in their own name.
+3. After the same reason on two trips in a row, a job doesn't go out again until a dispatcher has
+   decided that it should.
+4. Only a dispatcher books, sends, calls back or cancels a job, chooses a cause's owner, or decides
+   on a repeat.
+5. Only the rider who has a job can say how the trip went. A failed trip has at least one cause.
+6. No job, failed trip, cause, fix or decision is ever removed or rewritten. Only an open cause can
+   change hands.
+7. A job that's delivered or canceled never changes again.
+8. Only a dispatcher, or the owner of one of its open causes, can correct a job's details.
+9. A rider sees a customer's name, phone and address only while they have that job.
+
+### Who may see and do what
+| | Sees | Does |
+|-|-|-|
+| Rider | The jobs that they have now, with the fixes made for them, and how their own trips ended | Marks a job delivered, or ticks why it failed |
+| Office | Every job, the board and the figures | Clears the causes that they own, and corrects those jobs' details |
+| Dispatcher | The same, and everyone's email address | The same, and all of rule 4. Invites riders, and disables riders and office staff |
+| Admin | The same | The same, and gives out roles |
+
+Nobody joins without an invitation, and a visitor sees nothing.
+
+## Other rules
+- A job goes only to a rider, and a cause only to someone who isn't one. Either has to have accepted
+  their invitation, and not be disabled.
+- While a job waits for a decision, none of its causes can be given out or cleared.
+- A rider who ticks "Something else" has to say what happened.
+- A job that's on the road has to be called back before it's canceled. A trip that's called back
+  isn't counted, as wasted or otherwise.
+- A fix has worked once the job is delivered without its reason coming back.
+- A wasted trip counts once in the total, and once under each reason that the rider ticked.
+- Days and times are Lagos's, wherever the reader is.
