@@ -1,0 +1,86 @@
+// Sending a job out, and the ways that a trip or a job can end. Each step says why if it's refused.
+import calls
+import ../share/note { Remark }
+import ../share/reason { Reason }
+import ./job { Cause, Entry, Failure, Job, Ride }
+
+pub fn send(edit job: Job, ride: Ride) {
+  // The saved data's rules would all hold if no job ever went out, so this says exactly when one
+  // can.
+  claim succeeds
+    == (old job.progress is :at_base
+      and not old job.needs_decision()
+      and not old job.has_open_cause())
+  claim if succeeds { job == Job { ..old job, progress: :riding(ride) } }
+
+  check_at_base(job)
+  check_decided(job)
+  if job.has_open_cause() {
+    fail calls.invalid("This job can't go out until all of its causes are cleared.")
+  }
+
+  job.progress = :riding(ride)
+}
+
+pub fn call_back(edit job: Job) {
+  if job.progress is not :riding(_) { fail calls.invalid("This job isn't on the road any more.") }
+  job.progress = :at_base
+}
+
+pub fn deliver(edit job: Job, rider_id: Str, now: Moment, remark: Remark) {
+  ride = ride_of(job, rider_id)
+  job.progress = :delivered(ride, now, remark)
+}
+
+// Opens one cause for each reason, however often it's listed.
+pub fn report_failure(
+  edit job: Job,
+  rider_id: Str,
+  now: Moment,
+  reasons: [Reason],
+  remark: Remark,
+) {
+  ride = ride_of(job, rider_id)
+  causes = Reason.all.filter(reason => reasons.has(reason)).map(reason => Cause { reason })
+  if causes.is_empty() {
+    fail calls.invalid("Tick at least one reason.", field: "reasons")
+  }
+
+  if reasons.has(:something_else) and remark.is_blank() {
+    fail calls.invalid("Say what else went wrong.", field: "remark")
+  }
+
+  job.failures.push(Failure { ride, at: now, remark, causes })
+  job.progress = :at_base
+}
+
+pub fn cancel(edit job: Job, why: Entry) {
+  if job.progress is :riding(_) {
+    fail calls.invalid("A rider has this job. Call it back before you cancel it.")
+  }
+
+  check_at_base(job)
+  job.progress = :canceled(why)
+}
+
+pub fn check_at_base(job: Job) {
+  match job.progress {
+    :at_base => {}
+    :riding(_) => fail calls.invalid("This job is already with a rider.")
+    :delivered(_, _, _) => fail calls.invalid("This job has been delivered.")
+    :canceled(_) => fail calls.invalid("This job has been canceled.")
+  }
+}
+
+pub fn check_decided(job: Job) {
+  if job.needs_decision() {
+    fail calls.invalid(
+      "This job failed twice for the same reason, so a dispatcher has to decide first."
+    )
+  }
+}
+
+fn ride_of(job: Job, rider_id: Str) -> Ride {
+  if job.progress is :riding(ride) and ride.rider_id == rider_id { return ride }
+  fail calls.forbidden("This job isn't with you.")
+}
