@@ -1,6 +1,8 @@
 // A job and its trips. Nothing here knows about accounts or the store.
 import ../share/note { Explanation, Remark }
 import ../share/reason { Reason }
+import ../share/stage { Stage }
+import ../share/verdict { Verdict }
 
 // Something that a person wrote, such as a fix or a decision.
 pub data Entry { author_id: Text, at: Moment, text: Explanation }
@@ -51,4 +53,44 @@ pub fn Job.needs_decision(self) -> Bool {
 
 pub fn Job.has_open_cause(self) -> Bool {
   @failures.any(failure => failure.causes.any(cause => cause.fix is none))
+}
+
+pub fn Job.stage(self) -> Stage {
+  // The board calls a job ready exactly when it can be sent.
+  claim (result == :ready)
+    == (@progress is :at_base and not @needs_decision() and not @has_open_cause())
+
+  match @progress {
+    :riding(_) => :on_the_road
+    :delivered(_, _, _) => :delivered
+    :canceled(_) => :canceled
+    :at_base if @needs_decision() => :needs_decision
+    :at_base if not @has_open_cause() => :ready
+    :at_base if @has_unowned_cause() => :needs_owner
+    :at_base => :being_fixed
+  }
+}
+
+fn Job.has_unowned_cause(self) -> Bool {
+  @failures.any(failure => failure.causes.any(cause => cause.owner is none))
+}
+
+// The first failure after the one at `index` that has this reason too.
+pub fn Job.recurrence(self, index: Size, reason: Reason) -> Failure? {
+  require index < @failures.size
+
+  @failures[index + 1..].first_where(later => later.has(reason))
+}
+
+// Judges the fix that was made for `reason` after the failure at `index`.
+pub fn Job.verdict(self, index: Size, reason: Reason) -> Verdict {
+  require index < @failures.size
+  spec came_back = any later in index + 1..@failures.size {
+    any cause in @failures[later].causes { cause.reason == reason }
+  }
+  claim (result == :failed) == came_back
+  claim (result == :worked) == (not came_back and @progress is :delivered(_, _, _))
+
+  if @recurrence(index, reason) is not none { return :failed }
+  if @progress is :delivered(_, _, _) { :worked } else { :untested }
 }
