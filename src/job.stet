@@ -88,6 +88,7 @@ pub fn Job.verdict(self, index: Size, reason: Reason) -> Verdict {
   spec came_back = any later in index + 1..@failures.size {
     any cause in @failures[later].causes { cause.reason == reason }
   }
+
   claim (result == :failed) == came_back
   claim (result == :worked) == (not came_back and @progress is :delivered(_, _, _))
 

@@ -5,6 +5,8 @@ import server/private_rows { Private }
 import server/saved_state
 import server/store
 import ../share/delivery { Delivery }
+import ./job { Job }
+import ./job_rules
 import ./roles { Role }
 
 // A form shows the message that follows each `where`.
@@ -14,6 +16,7 @@ pub type UserName = Text
 pub type State {
   // By user id. Show these to others, and not email addresses.
   pub names: store.Table<Text, UserName> = store.Table(),
+  pub jobs: store.Table<Int, Job> = store.Table(),                      // by number
   pub deliveries: store.Table<Int, Private<Delivery>> = store.Table(),  // by job number
 }
 
@@ -38,17 +41,72 @@ pub State is saved_state.Stored {
   staff_role = Role.dispatcher.rank()  // The lowest rank for an export that takes `Staff`.
 
   // This runs after every change, whichever mutation, job or sign-up made it. If a rule is broken,
-  // nothing is saved.
+  // nothing is saved. `proved require` has the prover show that no mutation ever breaks one.
   fn rules(before: State, after: State, edit tx: saved_state.Tx) {
-    State { names, deliveries } = after
+    State { names, jobs, deliveries } = after
     is_dispatcher = tx.role >= Role.dispatcher.rank()
 
     only_own_name = names.all_changes(before.names, (member_id, _, _) => member_id == tx.user_id)
     tx.guard_rule("only a dispatcher can set someone else's name", only_own_name or is_dispatcher)
 
+    only_owners = jobs.all_changes(before.jobs, (_, old_job, new_job) => {
+      (some(earlier), some(later)) = (old_job, new_job) else return true
+      job_rules.only_owner_clears(earlier, later, tx.user_id)
+    })
+
+    kept_only_owners = tx.keeps_rule("only a cause's owner can clear it", only_owners)
+    proved require kept_only_owners
+
+    only_riders = jobs.all_changes(before.jobs, (_, old_job, new_job) => {
+      (some(earlier), some(later)) = (old_job, new_job) else return true
+      job_rules.only_its_rider_reports(earlier, later, tx.user_id)
+    })
+
+    kept_only_riders = tx.keeps_rule("only a job's rider can say how its trip went", only_riders)
+    proved require kept_only_riders
+
+    only_dispatchers = is_dispatcher or jobs.all_changes(before.jobs, (_, old_job, new_job) => {
+      (some(earlier), some(later)) = (old_job, new_job) else return false
+      job_rules.needs_no_dispatcher(earlier, later)
+    })
+
+    kept_only_dispatchers = tx.keeps_rule(
+      "only a dispatcher can book, send, call back, cancel, choose an owner or decide",
+      only_dispatchers,
+    )
+    proved require kept_only_dispatchers
+
+    // A job begins with no history, so the rules above see all of it being made.
+    is_history_kept = jobs.all_changes(before.jobs, (_, old_job, new_job) => {
+      later = new_job else return false
+      earlier = old_job else return later.failures.is_empty() and later.progress is :at_base
+      job_rules.keeps_history(earlier, later) and job_rules.stays_closed(earlier, later)
+    })
+
+    kept_history = tx.keeps_rule("a job's history is never rewritten", is_history_kept)
+    proved require kept_history
+
     tx.guard_rule(
-      "only a dispatcher can book a job",
+      "only a dispatcher can set a job's details",
       is_dispatcher or deliveries.all_changes(before.deliveries, (_, _, _) => false),
     )
+  }
+
+  // These are true of every saved job, and a release tests them on the rows that it starts with.
+  fn invariants(before: State, after: State, edit checks: saved_state.Checks) {
+    all_cleared = after.jobs.all_changes(before.jobs, (_, _, new_job) => {
+      job_rules.goes_out_only_when_cleared(new_job else return true)
+    })
+
+    kept_all_cleared = checks.keeps_rule("no job goes out while a cause is open", all_cleared)
+    proved require kept_all_cleared
+
+    all_decided = after.jobs.all_changes(before.jobs, (_, _, new_job) => {
+      job_rules.goes_out_only_when_decided(new_job else return true)
+    })
+
+    kept_all_decided =
+      checks.keeps_rule("no job goes out after a repeat without a decision", all_decided)
+    proved require kept_all_decided
   }
 }

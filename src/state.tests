@@ -1,23 +1,153 @@
 // These tests break each rule in `State.rules` on purpose. The mutations never do, so nothing else
 // would notice if a rule were weakened or removed.
+import ./causes { fail_and_fix, owner_named }
 import ./dispatch { parcel_for }
+import ./job { Cause, Failure }
+import ./trips { entry_by, fail_with, musas_ride, noon }
 
-fn is_allowed(user_id: Str, role: Role, make_edit: fn(edit State)) -> Bool {
-  before = State {}
-  var after = copy before, tx = saved_state.fake_tx(user_id, Moment.epoch(), role.rank())
+// Returns the name of the rule that this edit breaks, or "" if it's allowed.
+fn broken_by(user_id: Str, role: Role, before: State, make_edit: fn(edit State)) -> Text {
+  var after = copy before, tx = saved_state.fake_tx(user_id, noon, role.rank())
   make_edit(edit after)
   saved_state.run_rules(before, after, edit tx)
-  tx.broken_rule is none
+  if tx.broken_rule is some(rule) { "{rule.text()}" } else { "" }
+}
+
+fn state_with(job: Job) -> State {
+  var db = State {}
+  db.jobs.insert(1, job)
+  db
+}
+
+// The same, for an edit to one job.
+fn broken_on(job: Job, user_id: Str, role: Role, make_edit: fn(edit Job)) -> Text {
+  broken_by(user_id, role, state_with(job), db => {
+    _ = db.jobs.update(1, it => make_edit(edit it))
+  })
+}
+
+// Its one cause is open, and is Amaka's.
+fn held_job() -> Job {
+  var job = Job { booked_at: noon }
+  fail_with(edit job, [:shop_closed])
+  job.failures[0].causes[0].owner = owner_named("amaka")
+  job
+}
+
+fn fixed_job() -> Job {
+  var job = Job { booked_at: noon }
+  fail_and_fix(edit job, [:shop_closed])
+  job
+}
+
+fn riding_job() -> Job { Job { booked_at: noon, progress: :riding(musas_ride()) } }
+
+fn failure_of(causes: List<Cause>) -> Failure {
+  Failure { ride: musas_ride(), at: noon, remark: "", causes }
+}
+
+test "no job goes out while a cause is open" {
+  expect broken_on(fixed_job(), "dayo", :dispatcher, job => {
+    job.progress = :riding(musas_ride())
+  }) == ""
+
+  expect broken_on(held_job(), "dayo", :admin, job => { job.progress = :riding(musas_ride()) })
+    .contains("while a cause is open")
+}
+
+test "no job goes out after a repeat without a decision" {
+  var repeated = fixed_job()
+  fail_and_fix(edit repeated, [:shop_closed, :wrong_item])
+  expect broken_on(repeated, "dayo", :dispatcher, job => { job.progress = :riding(musas_ride()) })
+    == ""
+  repeated.failures[1].decision = none
+  expect broken_on(repeated, "dayo", :admin, job => { job.progress = :riding(musas_ride()) })
+    .contains("without a decision")
+}
+
+fn broken_by_fix(user_id: Str, role: Role, author_id: Str) -> Text {
+  broken_on(held_job(), user_id, role, job => {
+    job.failures[0].causes[0].fix = entry_by(author_id)
+  })
+}
+
+test "only a cause's owner can clear it, and only in their own name" {
+  expect broken_by_fix("amaka", :office, "amaka") == ""
+  expect broken_by_fix("amaka", :office, "bisi").contains("owner can clear")
+  expect broken_by_fix("dayo", :admin, each("dayo", "amaka")).contains("owner can clear")
+}
+
+fn broken_by_report(user_id: Str, causes: List<Cause>) -> Text {
+  broken_on(riding_job(), user_id, :rider, job => {
+    job.failures.push(failure_of(copy causes))
+    job.progress = :at_base
+  })
+}
+
+test "only a job's rider can say how its trip went" {
+  expect broken_by_report("musa", [Cause { reason: :shop_closed }]) == ""
+  expect broken_by_report("emeka", [Cause { reason: :shop_closed }]).contains("job's rider")
+  expect broken_by_report("musa", []).contains("job's rider")
+
+  delivered = job.Progress.delivered(musas_ride(), noon, "")
+  expect broken_on(riding_job(), "musa", :rider, it => { it.progress = delivered }) == ""
+  expect broken_on(riding_job(), "dayo", :admin, it => { it.progress = delivered })
+    .contains("job's rider")
+  expect broken_on(fixed_job(), "musa", :rider, it => { it.progress = delivered })
+    .contains("job's rider")
+}
+
+test "only a dispatcher can book, send, call back, cancel, choose an owner or decide" {
+  role = each(Role.rider, Role.office, Role.dispatcher)
+  outcomes = [
+    broken_by("musa", role, State {}, db => db.jobs.put(1, Job { booked_at: noon })),
+    broken_on(fixed_job(), "musa", role, job => { job.progress = :riding(musas_ride()) }),
+    broken_on(riding_job(), "musa", role, job => { job.progress = :at_base }),
+    broken_on(held_job(), "musa", role, job => { job.progress = :canceled(entry_by("musa")) }),
+    broken_on(held_job(), "musa", role, job => {
+      job.failures[0].causes[0].owner = owner_named("musa")
+    }),
+    broken_on(held_job(), "musa", role, job => { job.failures[0].decision = entry_by("musa") }),
+  ]
+
+  expect outcomes.all(it => if role is :dispatcher {
+    it == ""
+  } else {
+    it.contains("only a dispatcher")
+  })
+}
+
+test "a job's history is never rewritten, even by an admin" {
+  canceled = Job { ..held_job(), progress: :canceled(entry_by("dayo")) }
+  var decided = held_job()
+  decided.failures[0].decision = entry_by("dayo")
+  outcomes = [
+    broken_by("dayo", :admin, state_with(held_job()), db => db.jobs.remove(1)),
+    broken_by("dayo", :admin, State {}, db => db.jobs.put(1, fixed_job())),
+    broken_on(held_job(), "dayo", :admin, job => job.failures.clear()),
+    broken_on(held_job(), "dayo", :admin, job => job.failures[0].causes.clear()),
+    broken_on(held_job(), "dayo", :admin, job => { job.failures[0].remark = "Nothing happened." }),
+    broken_on(held_job(), "dayo", :admin, job => {
+      job.failures[0].causes[0].reason = :wrong_item
+    }),
+    broken_on(fixed_job(), "dayo", :admin, job => {
+      job.failures[0].causes[0].owner = owner_named("bisi")
+    }),
+    broken_on(decided, "dayo", :admin, job => { job.failures[0].decision = none }),
+    broken_on(canceled, "dayo", :admin, job => { job.progress = :at_base }),
+  ]
+
+  expect outcomes.all(it => it.contains("never rewritten"))
+}
+
+test "only a dispatcher can set a job's details" {
+  row = Private("1", parcel_for("Ngozi"))
+  expect broken_by("dayo", :dispatcher, State {}, db => db.deliveries.put(1, row)) == ""
+  expect broken_by("bisi", :office, State {}, db => db.deliveries.put(1, row)).contains("details")
 }
 
 test "only a dispatcher can set someone else's name" {
-  expect is_allowed("ann", :rider, db => db.names.put("ann", "Ann"))
-  expect not is_allowed("bo", :office, db => db.names.put("ann", "Ann"))
-  expect is_allowed("bo", :dispatcher, db => db.names.put("ann", "Ann"))
-}
-
-test "only a dispatcher can book a job" {
-  row = Private("1001", parcel_for("Ngozi"))
-  expect is_allowed("bo", :dispatcher, db => db.deliveries.put(1001, row))
-  expect not is_allowed("bo", each(:rider, :office), db => db.deliveries.put(1001, row))
+  expect broken_by("musa", :rider, State {}, db => db.names.put("musa", "Musa")) == ""
+  expect broken_by("dayo", :dispatcher, State {}, db => db.names.put("musa", "Musa")) == ""
+  expect broken_by("bisi", :office, State {}, db => db.names.put("musa", "Musa")).contains("name")
 }

@@ -1,0 +1,88 @@
+// What has to be true of a saved job, and of each change to one. state.stet applies these to every
+// mutation. They use none of Job's methods, so that a slip in one of those can't hide here too.
+import ./job { Cause, Failure, Job }
+
+// ## About one job
+
+fn has_gone_out(job: Job) -> Bool { job.progress is :riding(_) | :delivered(_, _, _) }
+
+pub fn goes_out_only_when_cleared(job: Job) -> Bool {
+  not has_gone_out(job)
+    or job.failures.all(failure => { failure.causes.all(cause => cause.fix is not none) })
+}
+
+pub fn goes_out_only_when_decided(job: Job) -> Bool {
+  not has_gone_out(job) or every index in 1..job.failures.size {
+    job.failures[index].decision is not none
+      or share_no_reason(job.failures[index - 1], job.failures[index])
+  }
+}
+
+fn share_no_reason(earlier: Failure, later: Failure) -> Bool {
+  earlier.causes.all(one => { later.causes.all(other => one.reason != other.reason) })
+}
+
+// ## About a change to a job
+
+// Nothing is removed or rewritten. A failure may gain a decision, and an open cause may change.
+pub fn keeps_history(before: Job, after: Job) -> Bool {
+  after.booked_at == before.booked_at
+    and after.failures.size >= before.failures.size
+    and every index, failure in before.failures { keeps_failure(failure, after.failures[index]) }
+}
+
+fn keeps_failure(before: Failure, after: Failure) -> Bool {
+  (after.ride, after.at, after.remark) == (before.ride, before.at, before.remark)
+    and (before.decision is none or after.decision == before.decision)
+    and after.causes.size == before.causes.size
+    and every position, cause in before.causes { keeps_cause(cause, after.causes[position]) }
+}
+
+fn keeps_cause(before: Cause, after: Cause) -> Bool {
+  after.reason == before.reason and (before.fix is none or after == before)
+}
+
+pub fn stays_closed(before: Job, after: Job) -> Bool {
+  before.progress is :at_base | :riding(_) or after == before
+}
+
+// Any new fix is by `user_id`, who owned that cause before the change.
+pub fn only_owner_clears(before: Job, after: Job, user_id: Str) -> Bool {
+  every index, failure in after.failures {
+    every position, cause in failure.causes {
+      earlier = cause_at(before, index, position)
+      cause.fix == earlier?.fix
+        or (earlier?.owner?.id == user_id and cause.fix?.author_id == user_id)
+    }
+  }
+}
+
+// A trip's outcome comes from the rider who had the job, and is recorded against that ride.
+pub fn only_its_rider_reports(before: Job, after: Job, user_id: Str) -> Bool {
+  if after.progress is :delivered(ride, _, _) and after.progress != before.progress {
+    if before.progress != :riding(ride) or ride.rider_id != user_id { return false }
+  }
+
+  every index in before.failures.size..after.failures.size {
+    failure = after.failures[index]
+    before.progress == :riding(failure.ride)
+      and failure.ride.rider_id == user_id
+      and not failure.causes.is_empty()
+  }
+}
+
+// All that anyone but a dispatcher may do is end a trip or clear a cause.
+pub fn needs_no_dispatcher(before: Job, after: Job) -> Bool {
+  has_failed = after.progress is :at_base and after.failures.size > before.failures.size
+  (after.progress == before.progress or after.progress is :delivered(_, _, _) or has_failed)
+    and every index, failure in after.failures {
+      failure.decision == before.failures.get(index)?.decision
+        and every position, cause in failure.causes {
+          cause.owner == cause_at(before, index, position)?.owner
+        }
+    }
+}
+
+fn cause_at(job: Job, index: Int, position: Int) -> Cause? {
+  (try job.failures.get(index)).causes.get(position)
+}
