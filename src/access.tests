@@ -2,12 +2,12 @@ import server/access_test { Customer }
 import server/scenarios { anonymous }
 import server/two_worlds
 import ./account { joined, signed_in }
+import ./crew { Crew, hired }
 import ./main { play }
 import ./people { invited }
 
 // This fails if a user can see or change what's another's, or use what's only for staff. It finds
-// each export by itself, so keep it when you replace the example. If the app is meant to share
-// something, list that here.
+// each export by itself.
 test "each route keeps users apart" with scenarios {
   set_time_limit(5m)
   access_test.run(play, set_up_users, [
@@ -32,24 +32,38 @@ test "only staff can tell what a member's email address is" with scenarios {
   })
 }
 
-// List what a lower role may use after `except`, so that a route that's added later is refused too.
+// These list what a lower role may use after `except`, so that a later route has to refuse it too.
+const not_for_riders = """
+  /_calls/* except /_calls/riding/* /_calls/account/* /_calls/reset/* /_calls/session
+  /_calls/sign_out
+  """
+
 const only_for_admins = """
   /_calls/people/* except /_calls/people/list /_calls/people/invite /_calls/people/withdraw
   /_calls/people/set_disabled
   """
 
-// This is called for each of two users, on one server. If the test can't make an export work, it
-// prints a line to add here, and a release waits for that.
+// This is called for each of two riders, on one server. Each has delivered a job, has brought one
+// back, and is out with a third.
 fn set_up_users(name: Str) -> Customer {
-  (user, signed_out, admin) = (joined(name), joined("old-{name}"), signed_in("admin"))
+  (signed_out, admin) = (joined("old-{name}"), signed_in("admin"))
   expect signed_out.post("/_calls/sign_out", "").status() == 204
-  ((clerk, _), (leaver, leaver_id)) =
-    (invited("clerk-{name}", :dispatcher), invited("left-{name}", :dispatcher))
+  (rider, clerk) = (hired(name, :rider), hired("clerk-{name}", :office))
+  (dispatcher, leaver) = (hired("desk-{name}", :dispatcher), hired("left-{name}", :dispatcher))
+  crew = Crew { dayo: dispatcher, amaka: clerk, bisi: clerk, musa: rider, emeka: rider }
+  crew.deliver(crew.book("First customer of {name}"))
+  crew.waste_trip(crew.book("Second customer of {name}"), [:shop_closed], "Shut, says {name}")
+  crew.send(crew.book("Third customer of {name}"), rider)
+
   Customer {
-    people: [user],
-    staff: [copy admin, copy clerk],  // They may see every user's data.
-    staff_only: ["/_calls/people/* /_calls/dispatch/*"],
-    refused: [(signed_out, "/_calls/account/my_name"), (clerk, only_for_admins)],
-    leavers: [(leaver, admin.new_call(Server.people.set_disabled(leaver_id, true)))],
+    people: [rider.client],
+    staff: [admin, dispatcher.client, clerk.client],  // They may see every job.
+    staff_only: [not_for_riders],
+    refused: [
+      (signed_out, "/_calls/account/my_name"),
+      (clerk.client, "/_calls/people/* /_calls/dispatch/*"),
+      (dispatcher.client, only_for_admins),
+    ],
+    leavers: [(leaver.client, admin.new_call(Server.people.set_disabled(leaver.id, true)))],
   }
 }

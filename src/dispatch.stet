@@ -1,9 +1,18 @@
 // What a dispatcher does. Each export takes `Staff`, so the server refuses everyone else.
-import server/backend { Now, Staff }
+//
+// A step is tried before `seen` is compared, since its own refusal says more than that something
+// has changed. Nothing is saved unless both pass.
+import calls { Seen }
+import server/backend { Now, Staff, Tx }
 import server/private_rows { Private }
 import ../share/delivery { Delivery }
-import ./job { Job }
+import ../share/note { Explanation }
+import ./access
+import ./job { Entry, Job, Ride }
+import ./job_view { Standing, standing_of }
 import ./state { State }
+import ./team
+import ./trips
 
 // Numbers begin here so that they're all as long as each other on a parcel's label.
 const first_number = 1001
@@ -15,4 +24,45 @@ export mutation book(_: Staff, edit db: State, now: Now, delivery: Delivery) -> 
   db.jobs.insert(number, Job { booked_at: now })
   db.deliveries.insert(number, Private("{number}", delivery))
   number
+}
+
+export mutation send(
+  staff: Staff,
+  edit db: State,
+  edit tx: Tx,
+  seen: Seen<Standing>,
+  rider_id: Text,
+) {
+  team.check_can_ride(tx, rider_id)
+  ride = Ride { rider_id, sent_at: tx.now }
+  take_step(edit db, staff, seen, job => trips.send(edit job, ride))
+}
+
+export mutation call_back(staff: Staff, edit db: State, seen: Seen<Standing>) {
+  take_step(edit db, staff, seen, job => trips.call_back(edit job))
+}
+
+export mutation cancel(
+  staff: Staff,
+  edit db: State,
+  edit tx: Tx,
+  seen: Seen<Standing>,
+  text: Explanation,
+) {
+  why = Entry { author_id: tx.user_id, at: tx.now, text }
+  take_step(edit db, staff, seen, job => trips.cancel(edit job, why))
+}
+
+fn take_step(
+  edit db: State,
+  staff: Staff,
+  seen: Seen<Standing>,
+  step: fn(edit Job) fails calls.CallError,
+) {
+  number = seen.value.number
+  var job = access.job_to_dispatch(db, staff, number)
+  standing = standing_of(number, job)
+  step(edit job)
+  seen.check_unchanged(standing)
+  db.jobs.put(number, job)
 }

@@ -1,18 +1,9 @@
 import test_tabs
 import server/scenarios
 import ./account { signed_in }
+import ./crew { hire_crew, parcel_for }
 import ./main { play }
 import ./people { invited }
-
-pub fn parcel_for(customer: delivery.Customer) -> Delivery {
-  Delivery {
-    customer,
-    phone: "0803 555 0142",
-    address: "14 Herbert Macaulay Way",
-    area: "Yaba",
-    parcel: "Two cartons of soap",
-  }
-}
 
 test "jobs are numbered in order, and only a dispatcher can book one" with scenarios {
   play(() => {
@@ -36,5 +27,46 @@ test "the booking form explains a bad phone number" with scenarios, test_tabs {
     tab.type("Phone", "0803 555 0142")
     tab.click("Book job")
     expect tab.is_visible("Job 1001 is booked.")
+  })
+}
+
+test "a job goes only to a rider who is still working" with scenarios {
+  play(() => {
+    crew = hire_crew()
+    number = crew.book("Ngozi")
+    crew.dayo.client.send(Server.people.set_disabled(crew.emeka.id, true))
+    crew.dayo.client.send(Server.people.invite("Tobi", "tobi@example.com", :rider))
+    invitee =
+      crew.dayo.client.send(Server.people.list()).first_where(it => it.is_invited) else never
+    for id in [copy crew.amaka.id, copy crew.emeka.id, copy invitee.id, "nobody"] {
+      expect crew.dayo.client.send(Server.dispatch.send(crew.seen(number), id)) fails e
+        and e.message.contains("isn't one of the riders")
+    }
+
+    crew.send(number, crew.musa)
+    expect crew.job(number).standing.rider_id == crew.musa.id
+  })
+}
+
+test "a job with an open cause can't be sent" with scenarios {
+  play(() => {
+    crew = hire_crew()
+    number = crew.book("Ngozi")
+    crew.waste_trip(number, [:shop_closed])
+    expect crew.send(number, crew.emeka) fails e
+      and e.message == "This job can't go out until all of its causes are cleared."
+  })
+}
+
+test "an old screen can't call a job back from a rider that it didn't show" with scenarios {
+  play(() => {
+    crew = hire_crew()
+    number = crew.book("Ngozi")
+    crew.send(number, crew.musa)
+    calling_back = Server.dispatch.call_back(crew.seen(number))
+    crew.dayo.client.send(calling_back)
+    crew.send(number, crew.emeka)
+    expect signed_in("admin").send(calling_back) fails e and e.code == "changed_elsewhere"
+    expect crew.job(number).standing.rider_id == crew.emeka.id
   })
 }

@@ -95,3 +95,11 @@ pub fn Job.verdict(self, index: Size, reason: Reason) -> Verdict {
   if @recurrence(index, reason) is not none { return :failed }
   if @progress is :delivered(_, _, _) { :worked } else { :untested }
 }
+
+// The latest fix for `reason` from a failure that came before the one at `index`.
+pub fn Job.last_fix_before(self, index: Size, reason: Reason) -> Entry? {
+  require index < @failures.size
+
+  earlier = try @failures[..index].last_where(failure => failure.has(reason))
+  earlier.causes.first_where(cause => cause.reason == reason)?.fix
+}

@@ -94,17 +94,19 @@ pub State is saved_state.Stored {
 
   // These are true of every saved job, and a release tests them on the rows that it starts with.
   fn invariants(before: State, after: State, edit checks: saved_state.Checks) {
-    all_cleared = after.jobs.all_changes(before.jobs, (_, _, new_job) => {
-      job_rules.goes_out_only_when_cleared(new_job else return true)
-    })
-
+    all_cleared = after.jobs.all_new_values(
+      before.jobs,
+      job => job_rules.goes_out_only_when_cleared(job),
+      holds => holds,
+    )
     kept_all_cleared = checks.keeps_rule("no job goes out while a cause is open", all_cleared)
     proved require kept_all_cleared
 
-    all_decided = after.jobs.all_changes(before.jobs, (_, _, new_job) => {
-      job_rules.goes_out_only_when_decided(new_job else return true)
-    })
-
+    all_decided = after.jobs.all_new_values(
+      before.jobs,
+      job => job_rules.goes_out_only_when_decided(job),
+      holds => holds,
+    )
     kept_all_decided =
       checks.keeps_rule("no job goes out after a repeat without a decision", all_decided)
     proved require kept_all_decided

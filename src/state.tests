@@ -1,7 +1,7 @@
 // These tests break each rule in `State.rules` on purpose. The mutations never do, so nothing else
 // would notice if a rule were weakened or removed.
 import ./causes { fail_and_fix, owner_named }
-import ./dispatch { parcel_for }
+import ./crew { parcel_for }
 import ./job { Cause, Failure }
 import ./trips { entry_by, fail_with, musas_ride, noon }
 

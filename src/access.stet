@@ -1,0 +1,57 @@
+// Who may see and do what. Queries and mutations get their rows from these functions, and don't
+// test the user themselves.
+import calls
+import server/backend { Staff, User }
+import server/private_rows
+import ../share/delivery { Delivery }
+import ./job { Job }
+import ./roles { Role }
+import ./state { State }
+
+pub data NumberedJob { number: Int, job: Job }
+
+pub fn is_in_office(user: User) -> Bool { user.role >= Role.office.rank() }
+
+pub fn may_dispatch(user: User) -> Bool { user.role >= Role.dispatcher.rank() }
+
+pub fn check_in_office(user: User) {
+  if not is_in_office(user) { fail calls.forbidden("Only the office can see or do that.") }
+}
+
+// ## The office, which sees every job
+
+pub fn job(db: State, user: User, number: Int) -> Job {
+  check_in_office(user)
+  db.jobs.get(number) else fail no_such_job(number)
+}
+
+pub fn job_to_dispatch(db: State, _: Staff, number: Int) -> Job {
+  db.jobs.get(number) else fail no_such_job(number)
+}
+
+fn no_such_job(number: Int) -> calls.CallError { calls.not_found("There's no job {number}.") }
+
+// ## Riders, who see only their own
+
+// The refusal is the same whether or not there's such a job, so it tells a rider nothing.
+pub fn carried_job(db: State, user: User, number: Int) -> Job {
+  if db.jobs.get(number) is some(found) and found.rider_id() == user.id { return found }
+  fail calls.forbidden(
+    "Job {number} isn't with you now. Ask dispatch if you still have the parcel."
+  )
+}
+
+// ## Customers' details
+
+// This is the only way to look inside a saved Delivery.
+pub fn delivery_of(db: State, user: User, number: Int) -> Delivery {
+  claim if succeeds and user.role == Role.rider.rank() {
+    db.jobs.row(number) is some(carried)
+      and carried.progress is :riding(ride)
+      and ride.rider_id == user.id
+  }
+
+  if not is_in_office(user) { _ = carried_job(db, user, number) }
+  stored = db.deliveries.get(number) else fail no_such_job(number)
+  stored.read(private_rows.read_as(stored.owner)) else panic("a row's owner can read it")
+}

@@ -1,0 +1,21 @@
+import server/scenarios
+import ./crew { hire_crew }
+import ./main { play }
+import ./dispatch
+
+test "nobody but its rider can report on a job, and not once it's called back" with scenarios {
+  play(() => {
+    crew = hire_crew()
+    number = crew.book("Ngozi")
+    crew.send(number, crew.musa)
+    delivering = Server.riding.deliver(crew.trip(number), "")
+    failing = Server.riding.report_failure(crew.trip(number), [:shop_closed], "")
+    for worker in [copy crew.emeka, copy crew.amaka, copy crew.dayo] {
+      expect worker.client.send(delivering) fails e and e.kind is :forbidden
+      expect worker.client.send(failing) fails e and e.kind is :forbidden
+    }
+
+    crew.dayo.client.send(Server.dispatch.call_back(crew.seen(number)))
+    expect crew.musa.client.send(delivering) fails e and e.message.contains("isn't with you now")
+  })
+}
