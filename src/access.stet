@@ -43,6 +43,21 @@ pub fn carried_job(db: State, user: User, number: Int) -> Job {
 
 // ## Customers' details
 
+// Returns why the user can't correct this job's details, or none if they can.
+pub fn correction_refusal(user: User, found: Job) -> Str? {
+  if found.is_closed() {
+    return "This job is finished, so its details can't be changed."
+  }
+
+  if may_dispatch(user) or found.has_open_cause_of(user.id) { return none }
+  "Only a dispatcher, or the owner of an open cause, can correct a job's details."
+}
+
+pub fn delivery_to_correct(db: State, user: User, number: Int) -> Delivery {
+  if correction_refusal(user, job(db, user, number)) is some(why) { fail calls.forbidden(why) }
+  delivery_of(db, user, number)
+}
+
 // This is the only way to look inside a saved Delivery.
 pub fn delivery_of(db: State, user: User, number: Int) -> Delivery {
   claim if succeeds and user.role == Role.rider.rank() {

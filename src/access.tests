@@ -44,7 +44,7 @@ const only_for_admins = """
   """
 
 // This is called for each of two riders, on one server. Each has delivered a job, has brought one
-// back, and is out with a third.
+// back twice, and is out with a third.
 fn set_up_users(name: Str) -> Customer {
   (signed_out, admin) = (joined("old-{name}"), signed_in("admin"))
   expect signed_out.post("/_calls/sign_out", "").status() == 204
@@ -52,8 +52,15 @@ fn set_up_users(name: Str) -> Customer {
   (dispatcher, leaver) = (hired("desk-{name}", :dispatcher), hired("left-{name}", :dispatcher))
   crew = Crew { dayo: dispatcher, amaka: clerk, bisi: clerk, musa: rider, emeka: rider }
   crew.deliver(crew.book("First customer of {name}"))
-  crew.waste_trip(crew.book("Second customer of {name}"), [:shop_closed], "Shut, says {name}")
-  crew.send(crew.book("Third customer of {name}"), rider)
+  wasted = crew.book("Second customer of {name}")
+  crew.waste_trip(wasted, [:shop_closed], "Shut, says {name}")
+  crew.fix(wasted, :shop_closed, clerk)
+  crew.waste_trip(wasted, [:shop_closed, :wrong_item], "Still shut, says {name}")
+  crew.try_again(wasted)
+  crew.give(wasted, :wrong_item, clerk)
+  carried = crew.book("Third customer of {name}")
+  crew.send(carried, rider)
+  crew.correct_address(carried, dispatcher, "1 Marina")
 
   Customer {
     people: [rider.client],

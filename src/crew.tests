@@ -1,11 +1,12 @@
 // The people in most scenes, and the steps that take a job through its life by calling the server.
-import calls { Seen }
+import calls { Edit, Seen }
 import server/scenarios { TestClient }
-import ../share/delivery { Customer, Delivery }
-import ../share/note { Remark }
+import ../share/delivery { Address, Customer, Delivery }
+import ../share/note { Explanation, Remark }
 import ../share/reason { Reason }
 import ./dispatch
-import ./job_view { ShownJob, Standing }
+import ./fixes
+import ./job_view { CauseStanding, ShownJob, Standing }
 import ./jobs
 import ./people { invited }
 import ./riding { TripId }
@@ -67,4 +68,39 @@ pub fn Crew.deliver(self, number: Int) {
 pub fn Crew.waste_trip(self, number: Int, reasons: List<Reason>, remark: Remark = "") {
   @send(number, @musa)
   @musa.client.send(Server.riding.report_failure(@trip(number), reasons, remark))
+}
+
+// The cause with this reason, from the job's latest failed trip.
+pub fn Crew.cause(self, number: Int, reason: Reason) -> CauseStanding {
+  latest = @job(number).failures.last() else panic("it hasn't failed")
+  latest.causes.first_where(it => it.standing.reason == reason)?.standing
+    else panic("no such cause")
+}
+
+pub fn Crew.give(self, number: Int, reason: Reason, owner: Worker) {
+  @dayo.client.send(Server.dispatch.choose_owner(Seen.of(@cause(number, reason)), owner.id))
+}
+
+pub fn Crew.clear(
+  self,
+  number: Int,
+  reason: Reason,
+  worker: Worker,
+  text: Explanation = "Sorted.",
+) {
+  worker.client.send(Server.fixes.clear(number, @cause(number, reason).trip, reason, text))
+}
+
+pub fn Crew.fix(self, number: Int, reason: Reason, owner: Worker, text: Explanation = "Sorted.") {
+  @give(number, reason, owner)
+  @clear(number, reason, owner, text)
+}
+
+pub fn Crew.try_again(self, number: Int, text: Explanation = "Ring first this time.") {
+  @dayo.client.send(Server.dispatch.try_again(@seen(number), text))
+}
+
+pub fn Crew.correct_address(self, number: Int, worker: Worker, address: Address) {
+  was = @job(number).delivery
+  _ = worker.client.send(Server.jobs.correct(number, Edit.of(was, Delivery { ..was, address })))
 }

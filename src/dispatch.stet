@@ -8,8 +8,9 @@ import server/private_rows { Private }
 import ../share/delivery { Delivery }
 import ../share/note { Explanation }
 import ./access
-import ./job { Entry, Job, Ride }
-import ./job_view { Standing, standing_of }
+import ./causes
+import ./job { Entry, Job, Owner, Ride }
+import ./job_view { CauseStanding, Standing, cause_standing, standing_of }
 import ./state { State }
 import ./team
 import ./trips
@@ -51,6 +52,34 @@ export mutation cancel(
 ) {
   why = Entry { author_id: tx.user_id, at: tx.now, text }
   take_step(edit db, staff, seen, job => trips.cancel(edit job, why))
+}
+
+// The decision to go on with a job that has failed twice in a row for the same reason.
+export mutation try_again(
+  staff: Staff,
+  edit db: State,
+  edit tx: Tx,
+  seen: Seen<Standing>,
+  text: Explanation,
+) {
+  decision = Entry { author_id: tx.user_id, at: tx.now, text }
+  take_step(edit db, staff, seen, job => causes.try_again(edit job, decision))
+}
+
+export mutation choose_owner(
+  staff: Staff,
+  edit db: State,
+  edit tx: Tx,
+  seen: Seen<CauseStanding>,
+  owner_id: Text,
+) {
+  team.check_can_own(tx, owner_id)
+  CauseStanding { number, trip, reason, .. } = seen.value
+  var job = access.job_to_dispatch(db, staff, number)
+  seen.check_unchanged(cause_standing(number, trip, causes.open_cause(job, trip, reason)))
+  owner = Owner { id: owner_id, chosen_by: tx.user_id, at: tx.now }
+  causes.choose_owner(edit job, trip, reason, owner)
+  db.jobs.put(number, job)
 }
 
 fn take_step(

@@ -55,6 +55,12 @@ pub fn Job.has_open_cause(self) -> Bool {
   @failures.any(failure => failure.causes.any(cause => cause.fix is none))
 }
 
+pub fn Job.has_open_cause_of(self, owner_id: Str) -> Bool {
+  @failures.any(
+    failure => failure.causes.any(cause => cause.fix is none and cause.owner?.id == owner_id)
+  )
+}
+
 pub fn Job.stage(self) -> Stage {
   // The board calls a job ready exactly when it can be sent.
   claim (result == :ready)

@@ -86,3 +86,13 @@ pub fn needs_no_dispatcher(before: Job, after: Job) -> Bool {
 fn cause_at(job: Job, index: Int, position: Int) -> Cause? {
   (try job.failures.get(index)).causes.get(position)
 }
+
+// ## About a change to a job's details
+
+pub fn may_set_details(job: Job, user_id: Str, is_dispatcher: Bool) -> Bool {
+  owns_open_cause = job.failures.any(failure => {
+    failure.causes.any(cause => cause.owner?.id == user_id and cause.fix is none)
+  })
+
+  job.progress is :at_base | :riding(_) and (is_dispatcher or owns_open_cause)
+}

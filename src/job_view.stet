@@ -14,7 +14,7 @@ import ./state { State }
 // next.
 pub data Standing { number: Int, trip: Int, stage: Stage, rider_id: Text? }
 
-// The same, for choosing a cause's owner or clearing it.
+// The same, for choosing a cause's owner.
 pub data CauseStanding { number: Int, trip: Int, reason: Reason, owner_id: Text? }
 
 pub data SignedEntry { author: Text, at: Moment, text: Text }
@@ -52,6 +52,7 @@ pub data ShownJob {
   booked_at: Moment,
   failures: List<ShownFailure>,
   progress: ShownProgress,
+  may_correct: Bool,
 }
 
 pub fn shown(db: State, user: User, number: Int, job: Job) -> ShownJob {
@@ -62,6 +63,7 @@ pub fn shown(db: State, user: User, number: Int, job: Job) -> ShownJob {
     booked_at: job.booked_at,
     failures: List.filled_by(job.failures.size, index => shown_failure(db, number, job, index)),
     progress: shown_progress(db, job),
+    may_correct: access.correction_refusal(user, job) is none,
   }
 }
 

@@ -1,9 +1,24 @@
-// What the office reads about jobs.
+// What the office reads about jobs, and corrections to their details.
+import calls { Edit }
 import server/backend { User }
+import server/private_rows { Private }
+import ../share/delivery { Delivery }
 import ./access
 import ./job_view { ShownJob }
 import ./state { State }
 
 export query one(user: User, db: State, number: Int) -> ShownJob {
   job_view.shown(db, user, number, access.job(db, user, number))
+}
+
+// allow(mass-assignment): whoever may correct a Delivery may set all of it.
+export mutation correct(
+  user: User,
+  edit db: State,
+  number: Int,
+  change: Edit<Delivery>,
+) -> Delivery {
+  corrected = change.over(access.delivery_to_correct(db, user, number))
+  db.deliveries.put(number, Private("{number}", corrected))
+  corrected
 }

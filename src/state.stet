@@ -86,9 +86,14 @@ pub State is saved_state.Stored {
     kept_history = tx.keeps_rule("a job's history is never rewritten", is_history_kept)
     proved require kept_history
 
+    may_set_details = deliveries.all_changes(before.deliveries, (number, _, details) => {
+      job = jobs.get(number) else return false
+      details is not none and job_rules.may_set_details(job, tx.user_id, is_dispatcher)
+    })
+
     tx.guard_rule(
-      "only a dispatcher can set a job's details",
-      is_dispatcher or deliveries.all_changes(before.deliveries, (_, _, _) => false),
+      "only a dispatcher or an open cause's owner can set an unfinished job's details",
+      may_set_details,
     )
   }
 

@@ -140,10 +140,18 @@ test "a job's history is never rewritten, even by an admin" {
   expect outcomes.all(it => it.contains("never rewritten"))
 }
 
-test "only a dispatcher can set a job's details" {
+fn broken_by_details(job: Job, user_id: Str, role: Role) -> Text {
   row = Private("1", parcel_for("Ngozi"))
-  expect broken_by("dayo", :dispatcher, State {}, db => db.deliveries.put(1, row)) == ""
-  expect broken_by("bisi", :office, State {}, db => db.deliveries.put(1, row)).contains("details")
+  broken_by(user_id, role, state_with(job), db => db.deliveries.put(1, row))
+}
+
+test "only a dispatcher or an open cause's owner can set an unfinished job's details" {
+  expect broken_by_details(riding_job(), "dayo", :dispatcher) == ""
+  expect broken_by_details(held_job(), "amaka", :office) == ""
+  expect broken_by_details(held_job(), "bisi", :office).contains("details")
+  expect broken_by_details(fixed_job(), "amaka", :office).contains("details")
+  canceled = Job { ..held_job(), progress: :canceled(entry_by("dayo")) }
+  expect broken_by_details(canceled, "amaka", :admin).contains("details")
 }
 
 test "only a dispatcher can set someone else's name" {
