@@ -67,7 +67,7 @@ fn set_up_users(name: Str) -> Customer {
     staff: [admin, dispatcher.client, clerk.client],  // They may see every job.
     staff_only: [not_for_riders],
     refused: [
-      (signed_out, "/_calls/account/my_name"),
+      (signed_out, "/_calls/account/me"),
       (clerk.client, "/_calls/people/* /_calls/dispatch/*"),
       (dispatcher.client, only_for_admins),
     ],

@@ -9,17 +9,19 @@ import ./shell { Shell }
 view BookingScreen() at "/" in Shell {
   var draft = Draft<Delivery>.blank()
 
-  <h1>"Book a job"</h1>
-  <form
-    edits={edit @draft}
-    key={1}
-    on.submit={
-      number = await Server.dispatch.book(form)
-      form.reset()
-      toasts.show("Job {number} is booked.", kind: :success)
-    }
-  >
-    <DeliveryFields draft={edit @draft}/>
-    <footer><button class="primary">"Book job"</button></footer>
-  </form>
+  <main class="flow narrow">
+    <h1>"Book a job"</h1>
+    <form
+      edits={edit @draft}
+      key={1}
+      on.submit={
+        number = await Server.dispatch.book(form)
+        form.reset()
+        toasts.show("Job {number} is booked.", kind: :success)
+      }
+    >
+      <DeliveryFields draft={edit @draft}/>
+      <footer><button class="primary">"Book job"</button></footer>
+    </form>
+  </main>
 }
