@@ -7,6 +7,9 @@
   --radius: 0.5rem;
   --danfo: #f5b800;
   --ink: #1c1917;
+  --good: light-dark(#15803d, #4ade80);
+  --bad: light-dark(#c62828, #f87171);
+  --busy: light-dark(#2563eb, #60a5fa);
 }
 
 /* The frame */
@@ -36,6 +39,16 @@
 .sign-in-again > .row { order: -1 }
 .sign-in-again::backdrop { background: var(--background) }
 fieldset[name=code] { display: contents }
+
+/* Pieces that every screen uses */
+.reason { display: inline-flex; align-items: center; gap: 0.4rem; font-weight: 600 }
+.reason > svg { flex: none; color: var(--muted-foreground) }
+.quote { margin: 0; padding: 0.1rem 0 0.1rem 0.75rem; border-inline-start: 3px solid var(--border) }
+.quote.failed { border-color: var(--bad) }
+.quote.fixed { border-color: var(--good) }
+.quote.decided { border-color: var(--danfo) }
+.quote > figcaption { margin: 0; font-size: 0.8rem; text-align: start; color: var(--muted-foreground) }
+.quote > blockquote { margin: 0; padding: 0; border: 0; color: inherit; font-style: normal; white-space: pre-line; overflow-wrap: anywhere }
 
 /* Forms */
 .field-pair { display: grid; grid-template-columns: 3fr 2fr; gap: 1rem }

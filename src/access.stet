@@ -8,8 +8,6 @@ import ./job { Job }
 import ./roles { Role }
 import ./state { State }
 
-pub data NumberedJob { number: Int, job: Job }
-
 pub fn is_in_office(user: User) -> Bool { user.role >= Role.office.rank() }
 
 pub fn may_dispatch(user: User) -> Bool { user.role >= Role.dispatcher.rank() }
@@ -23,6 +21,24 @@ pub fn check_in_office(user: User) {
 pub fn job(db: State, user: User, number: Int) -> Job {
   check_in_office(user)
   db.jobs.get(number) else fail no_such_job(number)
+}
+
+// The jobs that are neither delivered nor canceled, by number, with the oldest first.
+pub fn open_jobs(db: State, user: User) -> Map<Int, Job> {
+  check_in_office(user)
+  Map.of(
+    db.jobs.all_with_key(it => it.is_closed, false).map(row => (row.key(), row.value())),
+    it => it,
+  )
+}
+
+// The jobs that have had a trip end since then.
+pub fn jobs_tried_since(db: State, user: User, since: Moment) -> Map<Int, Job> {
+  check_in_office(user)
+  Map.of(
+    db.jobs.all_by(it => it.last_trip).from(since).map(row => (row.key(), row.value())),
+    it => it,
+  )
 }
 
 pub fn job_to_dispatch(db: State, _: Staff, number: Int) -> Job {

@@ -16,7 +16,7 @@ test "jobs are numbered in order, and only a dispatcher can book one" with scena
 
 test "the booking form explains a bad phone number" with scenarios, test_tabs {
   play(() => {
-    tab = signed_in("admin").open_tab("/")
+    tab = signed_in("admin").open_tab("/book")
     tab.type("Customer", "Ngozi")
     tab.type("Phone", "0803")
     tab.type("Address", "14 Herbert Macaulay Way")

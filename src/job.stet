@@ -41,6 +41,11 @@ pub fn Job.rider_id(self) -> Text? {
 
 pub fn Job.is_closed(self) -> Bool { @progress is :delivered(_, _, _) | :canceled(_) }
 
+// When its latest trip ended, if any has.
+pub fn Job.last_trip_at(self) -> Moment? {
+  if @progress is :delivered(_, at, _) { at } else { @failures.last()?.at }
+}
+
 // Whether the failure at `index` shares a reason with the trip just before it.
 pub fn Job.is_repeat(self, index: Int) -> Bool {
   0 < index < @failures.size

@@ -24,7 +24,7 @@ fn id_of(staff: TestClient, name: Str) -> Text {
 test "an admin invites someone as a dispatcher, demotes them, and disables them"
     with scenarios, test_tabs {
   play(() => {
-    (office, since) = (signed_in("admin").open_tab("/"), checkpoint())
+    (office, since) = (signed_in("admin").open_tab("/board"), checkpoint())
     office.click("People")
     office.type("Their name", "ann")
     office.type("Their email", "ann@example.com")

@@ -13,11 +13,21 @@ import ./roles { Role }
 pub type UserName = Text
   where not it.is_blank() and it.char_count() <= 100, "Enter a name of up to 100 characters."
 
+// These keep the screens from reading every job that there has ever been.
+pub data JobIndexes { is_closed: store.Index<Bool>, last_trip: store.Index<Moment> }
+
+pub JobIndexes is store.Indexes<Int, Job> {
+  fn add_keys(edit self, _number: Int, job: Job) {
+    @is_closed.add(job.is_closed())
+    if job.last_trip_at() is some(at) { @last_trip.add(at) }
+  }
+}
+
 pub type State {
   // By user id. Show these to others, and not email addresses.
   pub names: store.Table<Text, UserName> = store.Table(),
-  pub jobs: store.Table<Int, Job> = store.Table(),                      // by number
-  pub deliveries: store.Table<Int, Private<Delivery>> = store.Table(),  // by job number
+  pub jobs: store.Table<Int, Job, store.InMemory, JobIndexes> = store.Table(),  // by number
+  pub deliveries: store.Table<Int, Private<Delivery>> = store.Table(),          // by job number
 }
 
 pub State is store.Tables

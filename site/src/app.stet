@@ -3,7 +3,9 @@ import calls { CallError }
 import site
 import ./layout { Doorway, Layout }
 import ./account_screen
+import ./board_screen
 import ./booking_screen
+import ./home_screen
 import ./people_screen
 import ./reset_screens
 import ./sign_in { SignInForm }

@@ -1,14 +1,16 @@
 // Where a dispatcher books a job.
 import editing { Draft }
+import router
 import widgets/toasts
 import ../../share/delivery { Delivery }
 import ../../src/dispatch
 import ./delivery_fields { DeliveryFields }
 import ./shell { Shell }
 
-view BookingScreen() at "/" in Shell {
+view BookingScreen() at "/book" in Shell {
   var draft = Draft<Delivery>.blank()
 
+  <title>"Book a job"</title>
   <main class="flow narrow">
     <h1>"Book a job"</h1>
     <form
@@ -21,7 +23,10 @@ view BookingScreen() at "/" in Shell {
       }
     >
       <DeliveryFields draft={edit @draft}/>
-      <footer><button class="primary">"Book job"</button></footer>
+      <footer>
+        <button type="button" on.click={router.push("/board")}>"Back to the board"</button>
+        <button class="primary">"Book job"</button>
+      </footer>
     </form>
   </main>
 }

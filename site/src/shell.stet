@@ -28,6 +28,7 @@ pub view Shell(children: view()) in Layout {
 
 view Navigation(me: Me) {
   <nav>
+    <NavLink section="board"><Icon name={icons.kanban}/>"Board"</NavLink>
     if me.may_dispatch {
       <NavLink section="people"><Icon name={icons.users}/>"People"</NavLink>
     }

@@ -1,0 +1,58 @@
+// Every unfinished job, in a column for whoever has to act on it next.
+import icons { Icon }
+import ../../share/stage { Stage }
+import ../../src/account
+import ../../src/board
+import ../../src/job_view { ShownJob }
+import ./job_cards { DecisionCard, JobCard }
+import ./shell { Shell }
+
+// They're in the order that a failed job passes through them.
+const column_stages: [Stage] = [:needs_owner, :being_fixed, :ready, :on_the_road]
+
+table empty_message(stage: Stage) -> Str {
+  :needs_owner => "Every cause has an owner."
+  :being_fixed => "Nothing is being fixed."
+  :ready       => "Nothing is waiting for a rider."
+  else         => "Nobody is out."
+}
+
+view BoardScreen() at "/board" in Shell {
+  live me = await Server.account.me()
+  live current = await Server.board.current()
+  live undecided = @current.jobs.filter(job => job.standing.stage is :needs_decision)
+
+  <title>"Board"</title>
+  <main class="flow board">
+    <header>
+      <hgroup>
+        <h1>"Board"</h1>
+        <p>
+          "Today: {@current.delivered_today} delivered, {@current.wasted_today.with_noun("trip", "trips")} wasted"
+        </p>
+      </hgroup>
+      if @me.may_dispatch {
+        <a class="button primary" href="/book"><Icon name={icons.plus}/>"Book a job"</a>
+      }
+    </header>
+    if not @undecided.is_empty() {
+      <section class="decisions" aria-label={Stage.needs_decision.label}>
+        <h2><Icon name={icons.repeat}/>"Failed twice for the same reason"</h2>
+        for job in @undecided { <DecisionCard job={job}/> }
+      </section>
+    }
+    <div class="lanes">
+      for stage in column_stages key stage {
+        <Lane stage={stage} jobs={@current.jobs.filter(job => job.standing.stage == stage)}/>
+      }
+    </div>
+  </main>
+}
+
+view Lane(stage: Stage, jobs: List<ShownJob>) {
+  <section class="lane stage-{stage.name}" aria-label={stage.label}>
+    <h2>"{stage.label} " <span class="count">"{jobs.size}"</span></h2>
+    if jobs.is_empty() { <p class="muted">{empty_message(stage)}</p> }
+    for job in jobs { <JobCard job={job}/> }
+  </section>
+}

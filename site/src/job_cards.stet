@@ -1,0 +1,64 @@
+// A job as it's shown on the board.
+import icons { Icon }
+import ../../src/job_view { ShownCause, ShownJob }
+import ./labels { Ago, FailedFixQuote, Quote, ReasonLabel }
+
+pub view JobCard(job: ShownJob) {
+  <article class="card job-card">
+    <CardHeading job={job}/>
+    if job.progress is :riding(rider, sent_at) {
+      <p class="carrier">
+        <Icon name={icons.motorbike}/>
+        <span>"{rider} " <small class="muted">"left " <Ago at={sent_at}/></small></span>
+      </p>
+    } else if job.failures.last() is some(failure) {
+      <ul class="causes">
+        for cause in failure.causes key cause.standing.reason { <CauseLine cause={cause}/> }
+      </ul>
+      <small class="muted">"Trip {failure.trip} failed " <Ago at={failure.at}/></small>
+    } else {
+      <small class="muted">"Booked " <Ago at={job.booked_at}/></small>
+    }
+  </article>
+}
+
+view CardHeading(job: ShownJob) {
+  <hgroup>
+    <h3>{job.delivery.customer}</h3>
+    <p>"Job {job.number} · {job.delivery.area}"</p>
+  </hgroup>
+}
+
+view CauseLine(cause: ShownCause) {
+  <li class.cleared={cause.fix is not none}>
+    <ReasonLabel reason={cause.standing.reason}/>
+    if cause.fix is some(fix) {
+      <small class="success">"Cleared by {fix.author}"</small>
+    } else if cause.owner is some(owner) {
+      <small>"With {owner.name}"</small>
+    } else {
+      <small class="danger">"No owner"</small>
+    }
+  </li>
+}
+
+// Sets what was tried beside what the rider then found, which is what the decision turns on.
+pub view DecisionCard(job: ShownJob) {
+  failure = job.failures.last() else return
+
+  <article class="card decision-card">
+    <CardHeading job={job}/>
+    <div class="stack">
+      for cause in failure.causes if cause.is_repeat key cause.standing.reason {
+        <ReasonLabel reason={cause.standing.reason}/>
+        if cause.failed_fix is some(fix) { <FailedFixQuote fix={fix}/> }
+      }
+    </div>
+    <div class="stack">
+      <small class="muted">"Trip {failure.trip} failed " <Ago at={failure.at}/></small>
+      if not failure.remark.is_blank() {
+        <Quote caption="{failure.rider} says" text={failure.remark}/>
+      }
+    </div>
+  </article>
+}

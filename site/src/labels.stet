@@ -1,0 +1,45 @@
+// The small pieces that name a reason, a stage, a verdict or a time in the same way on every
+// screen.
+import icons { Icon }
+import locale
+import widgets/relative_time { RelativeTime }
+import ../../share/lagos
+import ../../share/reason { Reason }
+import ../../src/job_view { SignedEntry }
+
+pub view ReasonIcon(reason: Reason) {
+  match reason {
+    :unclear_directions => <Icon name={icons.signpost}/>
+    :shop_closed => <Icon name={icons.store}/>
+    :damaged_packing => <Icon name={icons.package_x}/>
+    :customer_away => <Icon name={icons.user_x}/>
+    :phone_unreachable => <Icon name={icons.phone_off}/>
+    :payment_not_ready => <Icon name={icons.banknote}/>
+    :stopped_at_gate => <Icon name={icons.fence}/>
+    :wrong_item => <Icon name={icons.package_search}/>
+    :road_blocked => <Icon name={icons.construction}/>
+    :something_else => <Icon name={icons.message_circle}/>
+  }
+}
+
+pub view ReasonLabel(reason: Reason) {
+  <span class="reason"><ReasonIcon reason={reason}/>{reason.label}</span>
+}
+
+pub view Ago(at: Moment) { <RelativeTime at={at} is_past={true}/> }
+
+pub fn day_and_time(at: Moment) -> Text {
+  "{locale.moment_date(at, :month_and_day, zone: lagos.zone)}, {locale.moment_time(at, zone: lagos.zone)}"
+}
+
+// Someone's words, under a caption that says whose they are.
+pub view Quote(caption: Str, text: Str, ...figure) {
+  <figure class="quote" ...>
+    <figcaption>{caption}</figcaption>
+    <blockquote>{text}</blockquote>
+  </figure>
+}
+
+pub view FailedFixQuote(fix: SignedEntry) {
+  <Quote class="failed" caption="{fix.author}'s fix didn't work" text={fix.text}/>
+}
