@@ -14,6 +14,8 @@
 
 /* The frame */
 .shell > header { border-top: 4px solid var(--danfo) }
+.shell > main { display: grid; grid-template-columns: minmax(0, 1fr); align-content: start; gap: 1.5rem }
+.shell > main > *, article.card, article.card > * { margin-block: 0 }
 .brand > svg { box-sizing: content-box; padding: 0.3rem; border-radius: var(--radius); background: var(--danfo); color: var(--ink) }
 .account-button { padding-inline: 0.4rem }
 
@@ -31,6 +33,7 @@
     var(--danfo);
 }
 .doorway > aside > svg { width: 4rem; height: 4rem }
+.doorway > aside > p { margin: 0 }
 .doorway-name { font-size: clamp(1.75rem, 4vw, 3.25rem); font-weight: 800; line-height: 1.05; letter-spacing: -0.03em }
 .doorway > main { place-self: center; width: 100%; max-width: 27rem; padding: 1.5rem }
 .signed-out { visibility: hidden }
@@ -49,9 +52,20 @@ fieldset[name=code] { display: contents }
 .quote.decided { border-color: var(--danfo) }
 .quote > figcaption { margin: 0; font-size: 0.8rem; text-align: start; color: var(--muted-foreground) }
 .quote > blockquote { margin: 0; padding: 0; border: 0; color: inherit; font-style: normal; white-space: pre-line; overflow-wrap: anywhere }
+.colleague-load { margin-inline-start: auto; padding-inline-start: 1.5rem }
+.owner-menu { max-width: calc(100% - 1.4rem) }
+.owner-menu > span { overflow: hidden; text-overflow: ellipsis }
+.owner-menu.unowned { border-color: var(--bad); color: var(--bad) }
 
 /* Forms */
+dialog.form-dialog { width: 32rem }
 .field-pair { display: grid; grid-template-columns: 3fr 2fr; gap: 1rem }
+
+/* The board needs the width, so the bar and every other wide screen line up with it. */
+@media (min-width: 64rem) {
+  .shell > header { padding-inline: max(2.5rem, 50% - 43.5rem) }
+  .shell > main:not(.narrow) { max-width: 92rem }
+}
 
 @media (max-width: 48rem) {
   .doorway { grid-template: auto 1fr / 1fr }

@@ -65,7 +65,7 @@ pub fn correction_refusal(user: User, found: Job) -> Str? {
     return "This job is finished, so its details can't be changed."
   }
 
-  if may_dispatch(user) or found.has_open_cause_of(user.id) { return none }
+  if may_dispatch(user) or found.open_causes_of(user.id) > 0 { return none }
   "Only a dispatcher, or the owner of an open cause, can correct a job's details."
 }
 

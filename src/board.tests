@@ -4,6 +4,7 @@ import ./account { signed_in }
 import ./busy_week { busy_week }
 import ./crew { hire_crew }
 import ./main { play }
+import ./people
 
 with scenarios, test_tabs
 
@@ -52,5 +53,83 @@ test "an empty board says so" {
     tab = signed_in("admin").open_tab("/board")
     expect tab.is_visible("Nobody is out.")
       and not tab.is_visible("Failed twice for the same reason")
+  })
+}
+
+// ## The dispatcher's controls
+
+test "a dispatcher sees each rider's load, sends a job and calls it back" {
+  play(() => {
+    crew = busy_week()
+    crew.send(1009, crew.musa)
+    tab = crew.dayo.client.open_tab("/board")
+    tab.click("Send job 1008")
+    expect tab.texts(css(".colleague-load")) == ["1 on the road", "2 on the road"]
+    tab.click("Emeka")
+    expect crew.job(1008).standing.rider_id == crew.emeka.id
+    expect customers_in(tab, "Ready to send").is_empty()
+
+    tab.click("Call back job 1008")
+    tab.click(css("dialog button", text: "Call back"))
+    expect customers_in(tab, "Ready to send") == ["Grace Pharmacy"]
+  })
+}
+
+test "a dispatcher sees each owner's load, and gives out a cause" {
+  play(() => {
+    tab = busy_week().dayo.client.open_tab("/board")
+    tab.click("Owner of Wrong or missing item on job 1006")
+    expect tab.texts(css("[role=menuitem]"))
+      == ["Admin free", "Amaka 1 to fix", "Bisi 1 to fix", "Dayo free"]
+    tab.click("Amaka")
+    expect customers_in(tab, "Being fixed") == ["Chidi Okafor", "Kemi Balogun"]
+    expect tab.texts(css(".owner-menu")) == ["With Bisi", "With Amaka", "With Amaka"]
+  })
+}
+
+test "a repeat that's tried again still needs its owners" {
+  play(() => {
+    tab = busy_week().dayo.client.open_tab("/board")
+    tab.click("Try job 1004 again")
+    tab.type("What should be different this time?", "Ask which days the market shuts.")
+    tab.click("Save decision")
+    expect customers_in(tab, "Needs a decision").is_empty()
+    expect customers_in(tab, "Needs an owner") == ["Iya Basira Stores", "Chidi Okafor"]
+  })
+}
+
+test "a repeat that's canceled needs a reason, and leaves the board" {
+  play(() => {
+    crew = busy_week()
+    tab = crew.dayo.client.open_tab("/board")
+    tab.click("Cancel job 1004")
+    tab.type("Why, and what happens to the parcel?", " ")
+    tab.click("Cancel it")
+    expect tab.is_visible("Write a few words, up to 500 characters.")
+    tab.type("Why, and what happens to the parcel?", "She'll collect it.")
+    tab.click("Cancel it")
+    expect crew.job(1004).standing.stage == :canceled and not tab.is_visible("Iya Basira Stores")
+  })
+}
+
+test "work that's with someone who has left is pointed out" {
+  play(() => {
+    crew = busy_week()
+    tab = crew.dayo.client.open_tab("/board")
+    expect tab.count(css("small.danger")) == 0
+    crew.dayo.client.send(Server.people.set_disabled(crew.amaka.id, true))
+    crew.dayo.client.send(Server.people.set_disabled(crew.musa.id, true))
+    wait(5s)
+    expect tab.texts(css("small.danger")) == [
+      "They're no longer in the office. Give it to someone else.",
+      "They're no longer a rider. Get the parcel back.",
+    ]
+  })
+}
+
+test "the office's board has none of the dispatcher's buttons" {
+  play(() => {
+    tab = busy_week().amaka.client.open_tab("/board")
+    expect tab.count(css("main button")) == 0 and not tab.is_visible("Book a job")
   })
 }

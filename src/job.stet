@@ -60,10 +60,10 @@ pub fn Job.has_open_cause(self) -> Bool {
   @failures.any(failure => failure.causes.any(cause => cause.fix is none))
 }
 
-pub fn Job.has_open_cause_of(self, owner_id: Str) -> Bool {
-  @failures.any(
-    failure => failure.causes.any(cause => cause.fix is none and cause.owner?.id == owner_id)
-  )
+pub fn Job.open_causes_of(self, owner_id: Str) -> Int {
+  @failures.sum(failure => {
+    failure.causes.count(cause => cause.fix is none and cause.owner?.id == owner_id)
+  })
 }
 
 pub fn Job.stage(self) -> Stage {

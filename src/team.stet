@@ -1,8 +1,33 @@
 // Who can be given work. Riders get jobs, and everyone else can get causes.
 import calls
-import server/backend { Tx }
+import server/backend { Staff, Tx, User }
 import server/members { Member }
+import ./access
+import ./account { name_of }
 import ./roles
+import ./state { database }
+
+// `load` is how many jobs a rider is out with, or how many open causes someone in the office has.
+pub data Colleague { key id: Text, name: Text, load: Int }
+
+pub data Team { riders: List<Colleague> = [], office: List<Colleague> = [] }
+
+// Accounts aren't in the State, so this reads both from the database.
+export query current(staff: Staff) -> Team {
+  db = database.state()
+  jobs = access.open_jobs(db, User.of_staff(staff)).values()
+  var team = Team {}
+  for member in database.members().list().items.sorted_by(it => name_of(db, it.id)) {
+    (id, name) = (copy member.id, name_of(db, member.id))
+    if can_ride(member) {
+      team.riders.push(Colleague { id, name, load: jobs.count(job => job.rider_id() == id) })
+    } else if can_own(member) {
+      team.office.push(Colleague { id, name, load: jobs.sum(job => job.open_causes_of(id)) })
+    }
+  }
+
+  team
+}
 
 fn is_working(member: Member) -> Bool { not member.disabled and not member.invited }
 

@@ -1,5 +1,3 @@
-.board { max-width: 92rem }
-
 .decisions, .lane { display: grid; align-content: start; gap: 0.6rem; padding: 0.75rem; border: 0; border-radius: 0.75rem }
 .decisions > h2, .lane > h2 { display: flex; align-items: center; gap: 0.5rem; margin: 0; padding-inline: 0.25rem; font-size: 0.95rem }
 

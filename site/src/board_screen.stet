@@ -23,7 +23,7 @@ view BoardScreen() at "/board" in Shell {
   live undecided = @current.jobs.filter(job => job.standing.stage is :needs_decision)
 
   <title>"Board"</title>
-  <main class="flow board">
+  <main class="flow">
     <header>
       <hgroup>
         <h1>"Board"</h1>
@@ -38,21 +38,27 @@ view BoardScreen() at "/board" in Shell {
     if not @undecided.is_empty() {
       <section class="decisions" aria-label={Stage.needs_decision.label}>
         <h2><Icon name={icons.repeat}/>"Failed twice for the same reason"</h2>
-        for job in @undecided { <DecisionCard job={job}/> }
+        for job in @undecided {
+          <DecisionCard job={job} may_dispatch={@me.may_dispatch}/>
+        }
       </section>
     }
     <div class="lanes">
       for stage in column_stages key stage {
-        <Lane stage={stage} jobs={@current.jobs.filter(job => job.standing.stage == stage)}/>
+        <Lane
+          stage={stage}
+          jobs={@current.jobs.filter(job => job.standing.stage == stage)}
+          may_dispatch={@me.may_dispatch}
+        />
       }
     </div>
   </main>
 }
 
-view Lane(stage: Stage, jobs: List<ShownJob>) {
+view Lane(stage: Stage, jobs: List<ShownJob>, may_dispatch: Bool) {
   <section class="lane stage-{stage.name}" aria-label={stage.label}>
     <h2>"{stage.label} " <span class="count">"{jobs.size}"</span></h2>
     if jobs.is_empty() { <p class="muted">{empty_message(stage)}</p> }
-    for job in jobs { <JobCard job={job}/> }
+    for job in jobs { <JobCard job={job} may_dispatch={may_dispatch}/> }
   </section>
 }

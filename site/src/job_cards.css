@@ -2,12 +2,14 @@
 h3 { font-size: 1rem; overflow-wrap: anywhere }
 hgroup > p { margin: 0; font-size: 0.85rem }
 
+.job-card > :global(button) { width: 100% }
+
 .carrier { display: flex; align-items: center; gap: 0.4rem }
 .carrier > :global(svg) { flex: none; color: var(--busy) }
 
 .causes { display: grid; gap: 0.5rem; margin: 0; padding: 0.6rem 0 0; border-top: 1px solid var(--border); list-style: none; font-size: 0.9rem }
 .causes > li { display: grid; justify-items: start; gap: 0.15rem; margin: 0 }
-.causes > li > small { margin-inline-start: 1.4rem }
+.causes > li > :global(:is(small, button)) { margin-inline-start: 1.4rem }
 .cleared :global(.reason) { font-weight: 400; color: var(--muted-foreground) }
 
 .decision-card { display: grid; grid-template-columns: 2fr 3fr 3fr auto; align-items: start; gap: 1rem 1.5rem; padding: 0.9rem }

@@ -1,9 +1,11 @@
 // A job as it's shown on the board.
 import icons { Icon }
 import ../../src/job_view { ShownCause, ShownJob }
+import ./decisions { CancelButton, TryAgainButton }
+import ./handing_out { CallBackButton, OwnerMenu, SendMenu }
 import ./labels { Ago, FailedFixQuote, Quote, ReasonLabel }
 
-pub view JobCard(job: ShownJob) {
+pub view JobCard(job: ShownJob, may_dispatch: Bool) {
   <article class="card job-card">
     <CardHeading job={job}/>
     if job.progress is :riding(rider, sent_at) {
@@ -13,11 +15,19 @@ pub view JobCard(job: ShownJob) {
       </p>
     } else if job.failures.last() is some(failure) {
       <ul class="causes">
-        for cause in failure.causes key cause.standing.reason { <CauseLine cause={cause}/> }
+        for cause in failure.causes key cause.standing.reason {
+          <CauseLine cause={cause} may_dispatch={may_dispatch}/>
+        }
       </ul>
       <small class="muted">"Trip {failure.trip} failed " <Ago at={failure.at}/></small>
     } else {
       <small class="muted">"Booked " <Ago at={job.booked_at}/></small>
+    }
+    if may_dispatch and job.standing.stage is :ready {
+      <SendMenu standing={job.standing} class="small"/>
+    }
+    if may_dispatch and job.standing.stage is :on_the_road {
+      <CallBackButton standing={job.standing} class="small ghost"/>
     }
   </article>
 }
@@ -29,11 +39,13 @@ view CardHeading(job: ShownJob) {
   </hgroup>
 }
 
-view CauseLine(cause: ShownCause) {
+view CauseLine(cause: ShownCause, may_dispatch: Bool) {
   <li class.cleared={cause.fix is not none}>
     <ReasonLabel reason={cause.standing.reason}/>
     if cause.fix is some(fix) {
       <small class="success">"Cleared by {fix.author}"</small>
+    } else if may_dispatch {
+      <OwnerMenu cause={cause}/>
     } else if cause.owner is some(owner) {
       <small>"With {owner.name}"</small>
     } else {
@@ -43,7 +55,7 @@ view CauseLine(cause: ShownCause) {
 }
 
 // Sets what was tried beside what the rider then found, which is what the decision turns on.
-pub view DecisionCard(job: ShownJob) {
+pub view DecisionCard(job: ShownJob, may_dispatch: Bool) {
   failure = job.failures.last() else return
 
   <article class="card decision-card">
@@ -60,5 +72,11 @@ pub view DecisionCard(job: ShownJob) {
         <Quote caption="{failure.rider} says" text={failure.remark}/>
       }
     </div>
+    if may_dispatch {
+      <div class="row">
+        <TryAgainButton standing={job.standing}/>
+        <CancelButton standing={job.standing}/>
+      </div>
+    }
   </article>
 }

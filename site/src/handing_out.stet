@@ -1,0 +1,101 @@
+// A dispatcher's controls for giving a job to a rider, and a cause to an owner.
+import calls
+import icons { Icon }
+import widgets/dialog
+import widgets/menus
+import widgets/toasts
+import ../../src/dispatch
+import ../../src/job_view { ShownCause, Standing }
+import ../../src/team { Colleague }
+
+pub view SendMenu(standing: Standing, ...menus.Menu) {
+  live team = Server.team.current()
+  live decision = calls.deciding_on(standing)
+
+  <menus.Menu aria-label="Send job {standing.number}" ...>
+    view label() { <Icon name={icons.send}/> "Send with…" }
+    <Choices
+      colleagues={@team?.riders}
+      load_words="on the road"
+      nobody="No rider has joined yet"
+      on.choose={
+        await Server.dispatch.send(@decision.seen, value.id)
+        toasts.show("Job {standing.number} is with {value.name}.", kind: :success)
+      }
+    />
+  </menus.Menu>
+}
+
+pub view OwnerMenu(cause: ShownCause) {
+  live standing = cause.standing
+  live team = Server.team.current()
+  live decision = calls.deciding_on(@standing)
+
+  <menus.Menu
+    class="small owner-menu"
+    class.unowned={cause.owner is none}
+    aria-label="Owner of {@standing.reason.label} on job {@standing.number}"
+  >
+    view label() {
+      <span>
+        if cause.owner is some(owner) { "With {owner.name}" } else { "Give to…" }
+      </span>
+      <Icon name={icons.chevron_down}/>
+    }
+    <Choices
+      colleagues={@team?.office}
+      load_words="to fix"
+      nobody="Nobody in the office has joined yet"
+      on.choose={await Server.dispatch.choose_owner(@decision.seen, value.id)}
+    />
+  </menus.Menu>
+  if has_left(@standing.owner_id, @team?.office) {
+    <small class="danger">"They're no longer in the office. Give it to someone else."</small>
+  }
+}
+
+pub view CallBackButton(standing: Standing, ...button) {
+  live team = Server.team.current()
+  live decision = calls.deciding_on(standing)
+
+  if has_left(standing.rider_id, @team?.riders) {
+    <small class="danger">"They're no longer a rider. Get the parcel back."</small>
+  }
+  <button
+    aria-label="Call back job {standing.number}"
+    on.click={
+      detail =
+        "It leaves the rider's list, and the trip isn't counted. Ring them if they've already left."
+      if await dialog.confirm(
+        "Call back job {standing.number}?",
+        detail: detail,
+        accept: "Call back",
+      ) {
+        await Server.dispatch.call_back(@decision.seen)
+      }
+    }
+    ...
+  >
+    <Icon name={icons.undo_2}/>"Call back"
+  </button>
+}
+
+// `colleagues` is none until the list has loaded.
+view Choices(colleagues: List<Colleague>?, load_words: Str, nobody: Str, on.choose: Colleague) {
+  choices = colleagues else return
+
+  for colleague in choices {
+    <menus.MenuItem aria-label={colleague.name} on.click={await on.choose(colleague)}>
+      {colleague.name}
+      <small class="muted colleague-load">
+        if colleague.load == 0 { "free" } else { "{colleague.load} {load_words}" }
+      </small>
+    </menus.MenuItem>
+  }
+  if choices.is_empty() { <menus.MenuLink href="/people">{nobody}</menus.MenuLink> }
+}
+
+fn has_left(person_id: Text?, colleagues: List<Colleague>?) -> Bool {
+  (some(id), some(present)) = (person_id, colleagues) else return false
+  not present.any(colleague => colleague.id == id)
+}
