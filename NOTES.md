@@ -16,7 +16,7 @@ The brief is silent on these. Each says what the app does today.
 2. Only a cause's owner can clear it, and only by recording a fix in their own name.
 3. After the same reason on two trips in a row, a job doesn't go out again until a dispatcher has
    decided that it should.
-4. Only a dispatcher books, sends, calls back or cancels a job, chooses a cause's owner, or decides
+4. Only a dispatcher books, sends, recalls or cancels a job, chooses a cause's owner, or decides
    on a repeat.
 5. Only the rider who has a job can say how the trip went. A failed trip has at least one cause.
 6. No job, failed trip, cause, fix or decision is ever removed or rewritten. Only an open cause can
@@ -40,7 +40,7 @@ Nobody joins without an invitation, and a visitor sees nothing.
   their invitation, and not be disabled.
 - While a job waits for a decision, none of its causes can be given out or cleared.
 - A rider who ticks "Something else" has to say what happened.
-- A job that's on the road has to be called back before it's canceled. A trip that's called back
+- A job that's on the road has to be recalled before it's canceled. A trip that's recalled
   isn't counted, as wasted or otherwise.
 - A fix has worked once the job is delivered without its reason coming back.
 - A wasted trip counts once in the total, and once under each reason that the rider ticked.

@@ -58,7 +58,7 @@ test "an empty board says so" {
 
 // ## The dispatcher's controls
 
-test "a dispatcher sees each rider's load, sends a job and calls it back" {
+test "a dispatcher sees each rider's load, sends a job and recalls it" {
   play(() => {
     crew = busy_week()
     crew.send(1009, crew.musa)
@@ -69,8 +69,8 @@ test "a dispatcher sees each rider's load, sends a job and calls it back" {
     expect crew.job(1008).standing.rider_id == crew.emeka.id
     expect customers_in(tab, "Ready to send").is_empty()
 
-    tab.click("Call back job 1008")
-    tab.click(css("dialog button", text: "Call back"))
+    tab.click("Recall job 1008")
+    tab.click(css("dialog button", text: "Recall"))
     expect customers_in(tab, "Ready to send") == ["Grace Pharmacy"]
   })
 }

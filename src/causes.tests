@@ -63,11 +63,11 @@ test "the same reason on two trips in a row waits for a decision, every time" {
   }
 }
 
-test "calling a job back doesn't hide a repeat" {
+test "recalling a job doesn't hide a repeat" {
   var job = Job { booked_at: noon }
   fail_and_fix(edit job, [:shop_closed])
   trips.send(edit job, musas_ride())
-  trips.call_back(edit job)
+  trips.recall(edit job)
   fail_with(edit job, [:shop_closed])
   expect job.stage() == :needs_decision
 }

@@ -39,8 +39,8 @@ export mutation send(
   take_step(edit db, staff, seen, job => trips.send(edit job, ride))
 }
 
-export mutation call_back(staff: Staff, edit db: State, seen: Seen<Standing>) {
-  take_step(edit db, staff, seen, job => trips.call_back(edit job))
+export mutation recall(staff: Staff, edit db: State, seen: Seen<Standing>) {
+  take_step(edit db, staff, seen, job => trips.recall(edit job))
 }
 
 export mutation cancel(

@@ -58,15 +58,15 @@ test "a job with an open cause can't be sent" with scenarios {
   })
 }
 
-test "an old screen can't call a job back from a rider that it didn't show" with scenarios {
+test "an old screen can't recall a job from a rider that it didn't show" with scenarios {
   play(() => {
     crew = hire_crew()
     number = crew.book("Ngozi")
     crew.send(number, crew.musa)
-    calling_back = Server.dispatch.call_back(crew.seen(number))
-    crew.dayo.client.send(calling_back)
+    recalling = Server.dispatch.recall(crew.seen(number))
+    crew.dayo.client.send(recalling)
     crew.send(number, crew.emeka)
-    expect signed_in("admin").send(calling_back) fails e and e.code == "changed_elsewhere"
+    expect signed_in("admin").send(recalling) fails e and e.code == "changed_elsewhere"
     expect crew.job(number).standing.rider_id == crew.emeka.id
   })
 }

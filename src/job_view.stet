@@ -9,7 +9,7 @@ import ./account { name_of }
 import ./job { Cause, Entry, Job }
 import ./state { State }
 
-// All that a dispatcher goes by to send, call back, cancel or retry a job. The page sends this
+// All that a dispatcher goes by to send, recall, cancel or retry a job. The page sends this
 // back, and the server refuses if it has changed. `trip` is the one that's under way, or else the
 // next.
 pub data Standing { number: Int, trip: Int, stage: Stage, rider_id: Text? }

@@ -3,7 +3,7 @@ import ./crew { hire_crew }
 import ./main { play }
 import ./dispatch
 
-test "nobody but its rider can report on a job, and not once it's called back" with scenarios {
+test "nobody but its rider can report on a job, and not once it's recalled" with scenarios {
   play(() => {
     crew = hire_crew()
     number = crew.book("Ngozi")
@@ -15,7 +15,7 @@ test "nobody but its rider can report on a job, and not once it's called back" w
       expect worker.client.send(failing) fails e and e.kind is :forbidden
     }
 
-    crew.dayo.client.send(Server.dispatch.call_back(crew.seen(number)))
+    crew.dayo.client.send(Server.dispatch.recall(crew.seen(number)))
     expect crew.musa.client.send(delivering) fails e and e.message.contains("isn't with you now")
   })
 }

@@ -81,7 +81,7 @@ pub State is saved_state.Stored {
     })
 
     kept_only_dispatchers = tx.keeps_rule(
-      "only a dispatcher can book, send, call back, cancel, choose an owner or decide",
+      "only a dispatcher can book, send, recall, cancel, choose an owner or decide",
       only_dispatchers,
     )
     proved require kept_only_dispatchers

@@ -97,7 +97,7 @@ test "only a job's rider can say how its trip went" {
     .contains("job's rider")
 }
 
-test "only a dispatcher can book, send, call back, cancel, choose an owner or decide" {
+test "only a dispatcher can book, send, recall, cancel, choose an owner or decide" {
   role = each(Role.rider, Role.office, Role.dispatcher)
   outcomes = [
     broken_by("musa", role, State {}, db => db.jobs.put(1, Job { booked_at: noon })),

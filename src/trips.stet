@@ -22,7 +22,7 @@ pub fn send(edit job: Job, ride: Ride) {
   job.progress = :riding(ride)
 }
 
-pub fn call_back(edit job: Job) {
+pub fn recall(edit job: Job) {
   if job.progress is not :riding(_) { fail calls.invalid("This job isn't on the road any more.") }
   job.progress = :at_base
 }
@@ -56,7 +56,7 @@ pub fn report_failure(
 
 pub fn cancel(edit job: Job, why: Entry) {
   if job.progress is :riding(_) {
-    fail calls.invalid("A rider has this job. Call it back before you cancel it.")
+    fail calls.invalid("A rider has this job. Recall it before you cancel it.")
   }
 
   check_at_base(job)

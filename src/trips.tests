@@ -12,11 +12,11 @@ pub fn fail_with(edit job: Job, reasons: [Reason]) {
 
 fn on_the_road() -> Job { Job { booked_at: noon, progress: :riding(musas_ride()) } }
 
-test "a delivered job can't be sent, called back or canceled" {
+test "a delivered job can't be sent, recalled or canceled" {
   var job = on_the_road()
   deliver(edit job, "musa", noon, "")
   expect send(edit job, musas_ride()) fails e and e.message == "This job has been delivered."
-  expect call_back(edit job) fails _
+  expect recall(edit job) fails _
   expect cancel(edit job, entry_by("dayo")) fails _
 }
 
@@ -25,7 +25,7 @@ test "only the rider who has a job can say how the trip went" {
   expect deliver(edit job, "emeka", noon, "") fails e and e.kind is :forbidden
   expect report_failure(edit job, "emeka", noon, [:shop_closed], "") fails e
     and e.kind is :forbidden
-  call_back(edit job)
+  recall(edit job)
   expect deliver(edit job, "musa", noon, "") fails e and e.kind is :forbidden
 }
 
@@ -45,10 +45,10 @@ test "a failed trip needs a reason, and something else needs a note" {
     and e.message == "Say what else went wrong."
 }
 
-test "a job on the road is called back before it's canceled" {
+test "a job on the road is recalled before it's canceled" {
   var job = on_the_road()
-  expect cancel(edit job, entry_by("dayo")) fails e and e.message.contains("Call it back")
-  call_back(edit job)
+  expect cancel(edit job, entry_by("dayo")) fails e and e.message.contains("Recall it")
+  recall(edit job)
   cancel(edit job, entry_by("dayo"))
   expect job.is_closed() and job.failures.is_empty()
 }

@@ -54,7 +54,7 @@ pub view OwnerMenu(cause: ShownCause) {
   }
 }
 
-pub view CallBackButton(standing: Standing, ...button) {
+pub view RecallButton(standing: Standing, ...button) {
   live team = Server.team.current()
   live decision = calls.deciding_on(standing)
 
@@ -62,21 +62,17 @@ pub view CallBackButton(standing: Standing, ...button) {
     <small class="danger">"They're no longer a rider. Get the parcel back."</small>
   }
   <button
-    aria-label="Call back job {standing.number}"
+    aria-label="Recall job {standing.number}"
     on.click={
       detail =
         "It leaves the rider's list, and the trip isn't counted. Ring them if they've already left."
-      if await dialog.confirm(
-        "Call back job {standing.number}?",
-        detail: detail,
-        accept: "Call back",
-      ) {
-        await Server.dispatch.call_back(@decision.seen)
+      if await dialog.confirm("Recall job {standing.number}?", detail: detail, accept: "Recall") {
+        await Server.dispatch.recall(@decision.seen)
       }
     }
     ...
   >
-    <Icon name={icons.undo_2}/>"Call back"
+    <Icon name={icons.undo_2}/>"Recall"
   </button>
 }
 

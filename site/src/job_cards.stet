@@ -2,7 +2,7 @@
 import icons { Icon }
 import ../../src/job_view { ShownCause, ShownJob }
 import ./decisions { CancelButton, TryAgainButton }
-import ./handing_out { CallBackButton, OwnerMenu, SendMenu }
+import ./handing_out { RecallButton, OwnerMenu, SendMenu }
 import ./labels { Ago, FailedFixQuote, Quote, ReasonLabel }
 
 pub view JobCard(job: ShownJob, may_dispatch: Bool) {
@@ -27,7 +27,7 @@ pub view JobCard(job: ShownJob, may_dispatch: Bool) {
       <SendMenu standing={job.standing} class="small"/>
     }
     if may_dispatch and job.standing.stage is :on_the_road {
-      <CallBackButton standing={job.standing} class="small ghost"/>
+      <RecallButton standing={job.standing} class="small ghost"/>
     }
   </article>
 }
