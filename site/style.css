@@ -15,7 +15,8 @@
 /* The frame */
 .shell > header { border-top: 4px solid var(--danfo) }
 .shell > main { display: grid; grid-template-columns: minmax(0, 1fr); align-content: start; gap: 1.5rem }
-.shell > main > *, article.card, article.card > * { margin-block: 0 }
+.shell > main > :not(dialog), article.card, article.card > :not(dialog) { margin-block: 0 }
+.list small { white-space: normal }
 .brand > svg { box-sizing: content-box; padding: 0.3rem; border-radius: var(--radius); background: var(--danfo); color: var(--ink) }
 .account-button { padding-inline: 0.4rem }
 
@@ -58,7 +59,7 @@ fieldset[name=code] { display: contents }
 .owner-menu.unowned { border-color: var(--bad); color: var(--bad) }
 
 /* Forms */
-dialog.form-dialog { width: 32rem }
+dialog.form-dialog { width: 32rem; margin: auto }
 .field-pair { display: grid; grid-template-columns: 3fr 2fr; gap: 1rem }
 
 /* The board needs the width, so the bar and every other wide screen line up with it. */

@@ -4,7 +4,7 @@ import calls
 import server/backend { Staff, User }
 import server/private_rows
 import ../share/delivery { Delivery }
-import ./job { Job }
+import ./job { Job, Outcome, Trip }
 import ./roles { Role }
 import ./state { State }
 
@@ -26,19 +26,13 @@ pub fn job(db: State, user: User, number: Int) -> Job {
 // The jobs that are neither delivered nor canceled, by number, with the oldest first.
 pub fn open_jobs(db: State, user: User) -> Map<Int, Job> {
   check_in_office(user)
-  Map.of(
-    db.jobs.all_with_key(it => it.is_closed, false).map(row => (row.key(), row.value())),
-    it => it,
-  )
+  db.jobs.all_with_key(it => it.is_closed, false).to_map()
 }
 
 // The jobs that have had a trip end since then.
 pub fn jobs_tried_since(db: State, user: User, since: Moment) -> Map<Int, Job> {
   check_in_office(user)
-  Map.of(
-    db.jobs.all_by(it => it.last_trip).from(since).map(row => (row.key(), row.value())),
-    it => it,
-  )
+  db.jobs.all_by(it => it.last_trip).from(since).to_map()
 }
 
 pub fn job_to_dispatch(db: State, _: Staff, number: Int) -> Job {
@@ -48,6 +42,25 @@ pub fn job_to_dispatch(db: State, _: Staff, number: Int) -> Job {
 fn no_such_job(number: Int) -> calls.CallError { calls.not_found("There's no job {number}.") }
 
 // ## Riders, who see only their own
+
+pub fn carried_jobs(db: State, user: User) -> Map<Int, Job> {
+  db.jobs.all_with_key(it => it.rider, user.id).to_map()
+}
+
+// All that a rider may still see of a trip once it's over.
+pub data OwnTrip { number: Int, trip: Int, ended_at: Moment, outcome: Outcome }
+
+pub fn own_trips_since(db: State, user: User, since: Moment) -> List<OwnTrip> {
+  var own = List<OwnTrip>()
+  for row in db.jobs.all_by(it => it.past_rider).under(user.id).from((user.id, since)) {
+    for index, Trip { rider_id, ended_at, outcome } in row.value().trips() {
+      if rider_id != user.id or ended_at < since { continue }
+      own.push(OwnTrip { number: row.key(), trip: index + 1, ended_at, outcome })
+    }
+  }
+
+  own
+}
 
 // The refusal is the same whether or not there's such a job, so it tells a rider nothing.
 pub fn carried_job(db: State, user: User, number: Int) -> Job {

@@ -33,6 +33,11 @@ pub type Progress =
 // `failures` has the oldest first.
 pub data Job { booked_at: Moment, failures: List<Failure> = [], progress: Progress = :at_base }
 
+pub type Outcome = delivered | failed(List<Reason>)
+
+// The bare facts of a trip that has ended. It's worked out from a Job, and isn't saved.
+pub data Trip { rider_id: Text, ended_at: Moment, outcome: Outcome }
+
 pub fn Failure.has(self, reason: Reason) -> Bool { @causes.any(cause => cause.reason == reason) }
 
 pub fn Job.rider_id(self) -> Text? {
@@ -41,9 +46,19 @@ pub fn Job.rider_id(self) -> Text? {
 
 pub fn Job.is_closed(self) -> Bool { @progress is :delivered(_, _, _) | :canceled(_) }
 
-// When its latest trip ended, if any has.
-pub fn Job.last_trip_at(self) -> Moment? {
-  if @progress is :delivered(_, at, _) { at } else { @failures.last()?.at }
+// The trips that have ended, with the oldest first.
+pub fn Job.trips(self) -> List<Trip> {
+  var trips = @failures.map(failure => Trip {
+    rider_id: failure.ride.rider_id,
+    ended_at: failure.at,
+    outcome: :failed(failure.causes.map(cause => cause.reason)),
+  })
+
+  if @progress is :delivered(ride, at, _) {
+    trips.push(Trip { rider_id: ride.rider_id, ended_at: at, outcome: :delivered })
+  }
+
+  trips
 }
 
 // Whether the failure at `index` shares a reason with the trip just before it.
@@ -109,7 +124,7 @@ pub fn Job.verdict(self, index: Size, reason: Reason) -> Verdict {
 
 // The latest fix for `reason` from a failure that came before the one at `index`.
 pub fn Job.last_fix_before(self, index: Size, reason: Reason) -> Entry? {
-  require index < @failures.size
+  require index <= @failures.size
 
   earlier = try @failures[..index].last_where(failure => failure.has(reason))
   earlier.causes.first_where(cause => cause.reason == reason)?.fix

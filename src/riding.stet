@@ -1,15 +1,57 @@
 // What a rider sees and does.
 import calls { Seen }
-import server/backend { Tx, User }
+import server/backend { Now, Tx, User }
+import ../share/delivery { Delivery }
+import ../share/lagos
 import ../share/note { Remark }
 import ../share/reason { Reason }
-import ./access
+import ./access { OwnTrip }
 import ./job { Job }
+import ./job_view { SignedEntry, signed }
 import ./state { State }
 import ./trips
 
 // A report names its trip, so that one from an old screen isn't taken for the job's next trip.
 pub data TripId { number: Int, trip: Int }
+
+// What went wrong on an earlier trip, and the latest thing that was done about it.
+pub data Briefing { reason: Reason, fix: SignedEntry }
+
+// `instruction` is what a dispatcher wrote when they last chose to try the job again.
+pub data CarriedJob {
+  key number: Int,
+  trip_id: TripId,
+  delivery: Delivery,
+  briefings: List<Briefing>,
+  instruction: SignedEntry?,
+}
+
+// `today` has the newest trip first.
+pub data Day { jobs: List<CarriedJob>, today: List<OwnTrip> }
+
+export query my_day(user: User, db: State, now: Now) -> Day {
+  finished = access.own_trips_since(db, user, lagos.start_of_last(1, now))
+  Day {
+    jobs: access.carried_jobs(db, user).map((number, job) => carried(db, user, number, job)),
+    today: finished.sorted_by(trip => trip.ended_at).reversed(),
+  }
+}
+
+fn carried(db: State, user: User, number: Int, job: Job) -> CarriedJob {
+  CarriedJob {
+    number,
+    trip_id: trip_id(number, job),
+    delivery: access.delivery_of(db, user, number),
+    briefings: Reason.all.filter_map(reason => {
+      job.last_fix_before(job.failures.size, reason)
+        .map(fix => Briefing { reason, fix: signed(db, fix) })
+    }),
+    instruction: job.failures
+      .filter_map(failure => failure.decision)
+      .last()
+      .map(it => signed(db, it)),
+  }
+}
 
 export mutation deliver(
   user: User,

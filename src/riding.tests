@@ -1,9 +1,13 @@
+import test_tabs { css }
 import server/scenarios
+import ./busy_week { busy_week }
 import ./crew { hire_crew }
 import ./main { play }
 import ./dispatch
 
-test "nobody but its rider can report on a job, and not once it's recalled" with scenarios {
+with scenarios
+
+test "nobody but its rider can report on a job, and not once it's recalled" {
   play(() => {
     crew = hire_crew()
     number = crew.book("Ngozi")
@@ -20,7 +24,7 @@ test "nobody but its rider can report on a job, and not once it's recalled" with
   })
 }
 
-test "a report from an old screen isn't taken for the job's next trip" with scenarios {
+test "a report from an old screen isn't taken for the job's next trip" {
   play(() => {
     crew = hire_crew()
     number = crew.book("Ngozi")
@@ -30,5 +34,78 @@ test "a report from an old screen isn't taken for the job's next trip" with scen
     crew.send(number, crew.musa)
     expect crew.musa.client.send(failing) fails e
       and e.message == "That trip has already been reported."
+  })
+}
+
+// ## Through the page
+
+test "a rider sees only their own jobs, and their own trips from today" with test_tabs {
+  play(() => {
+    crew = busy_week()
+    tab = crew.musa.client.open_tab("/")
+    expect tab.texts(css("article h2")) == ["Halima Sani"]
+    expect tab.is_visible("1 to deliver, 1 delivered today")
+    expect tab.attribute("0803 555 0105", "href") == "tel:08035550105"
+    expect tab.texts(css(".list > li")) == [
+      "Job 1007 12:00 PM · Unclear directions, Phone not answered Not delivered",
+      "Job 1006 12:00 PM · Damaged packing, Wrong or missing item Not delivered",
+      "Job 1004 12:00 PM · Shop closed, Stopped at the gate Not delivered",
+      "Job 1002 12:00 PM Delivered",
+    ]
+
+    crew.send(1008, crew.emeka)
+    crew.emeka.client.send(Server.riding.deliver(crew.trip(1008), ""))
+    expect crew.emeka.client.send(Server.riding.my_day()).today.map(it => it.trip) == [2]
+    expect crew.musa.client.send(Server.riding.my_day()).today.size == 4
+  })
+}
+
+test "the next rider is told the latest fix for each reason, and the decision" with test_tabs {
+  play(() => {
+    crew = hire_crew()
+    number = crew.book("Ngozi")
+    crew.waste_trip(number, [:shop_closed, :wrong_item])
+    crew.fix(number, :shop_closed, crew.amaka, "Opens at 9.")
+    crew.fix(number, :wrong_item, crew.bisi, "Swapped it.")
+    crew.waste_trip(number, [:shop_closed])
+    crew.try_again(number, "Ring before you leave.")
+    crew.fix(number, :shop_closed, crew.amaka, "Opens at 11.")
+    crew.send(number, crew.emeka)
+
+    tab = crew.emeka.client.open_tab("/")
+    expect tab.is_visible("This is trip 3. Here's what has been fixed.")
+    expect tab.texts(css("blockquote")) == ["Opens at 11.", "Swapped it.", "Ring before you leave."]
+  })
+}
+
+test "a rider marks a job delivered" with test_tabs {
+  play(() => {
+    crew = busy_week()
+    tab = crew.emeka.client.open_tab("/")
+    tab.click("Delivered job 1010")
+    tab.type("Note (optional)", "Her sister took it.")
+    tab.click("Yes, delivered")
+    expect crew.job(1010).progress is :delivered("Emeka", _, "Her sister took it.")
+    expect tab.is_visible("0 to deliver, 1 delivered today") and not tab.is_visible("Zainab Bello")
+  })
+}
+
+test "a rider has to tick a reason, and to explain something else" with test_tabs {
+  play(() => {
+    crew = busy_week()
+    tab = crew.emeka.client.open_tab("/")
+    tab.click("Couldn't deliver job 1010")
+    tab.click("Send to the office")
+    expect tab.is_visible("Tick at least one reason.")
+    tab.click("Shop closed")
+    tab.click("Something else")
+    tab.click("Send to the office")
+    expect tab.is_visible("Say what else went wrong.")
+    tab.type("What did you see?", "A dog.")
+    tab.click("Send to the office")
+
+    failure = copy crew.job(1010).failures[0]
+    expect failure.causes.map(it => it.standing.reason) == [:shop_closed, :something_else]
+    expect failure.remark == "A dog."
   })
 }

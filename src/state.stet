@@ -14,12 +14,21 @@ pub type UserName = Text
   where not it.is_blank() and it.char_count() <= 100, "Enter a name of up to 100 characters."
 
 // These keep the screens from reading every job that there has ever been.
-pub data JobIndexes { is_closed: store.Index<Bool>, last_trip: store.Index<Moment> }
+pub data JobIndexes {
+  is_closed: store.Index<Bool>,
+  rider: store.Index<Text>,
+  last_trip: store.Index<Moment>,
+  past_rider: store.Index<(Text, Moment)>,  // with the time of the job's last trip
+}
 
 pub JobIndexes is store.Indexes<Int, Job> {
   fn add_keys(edit self, _number: Int, job: Job) {
     @is_closed.add(job.is_closed())
-    if job.last_trip_at() is some(at) { @last_trip.add(at) }
+    if job.rider_id() is some(id) { @rider.add(id) }
+    trips = job.trips()
+    last_trip_at = trips.last()?.ended_at else return
+    @last_trip.add(last_trip_at)
+    for id in Set.of(trips.map(trip => trip.rider_id)) { @past_rider.add((id, last_trip_at)) }
   }
 }
 

@@ -8,6 +8,7 @@ import ./booking_screen
 import ./home_screen
 import ./people_screen
 import ./reset_screens
+import ./rider_screen
 import ./sign_in { SignInForm }
 
 const config = site.Config {}

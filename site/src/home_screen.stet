@@ -7,7 +7,7 @@ view HomeScreen() at "/" in Shell {
   live me = await Server.account.me()
 
   task go_to_work {
-    if @me.is_in_office { router.replace("/board") }
+    if @me.is_in_office { router.replace("/board") } else { router.replace("/trips") }
   }
 
   <main></main>

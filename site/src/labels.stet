@@ -28,8 +28,10 @@ pub view ReasonLabel(reason: Reason) {
 
 pub view Ago(at: Moment) { <RelativeTime at={at} is_past={true}/> }
 
+pub fn time_of_day(at: Moment) -> Text { locale.moment_time(at, zone: lagos.zone) }
+
 pub fn day_and_time(at: Moment) -> Text {
-  "{locale.moment_date(at, :month_and_day, zone: lagos.zone)}, {locale.moment_time(at, zone: lagos.zone)}"
+  "{locale.moment_date(at, :month_and_day, zone: lagos.zone)}, {time_of_day(at)}"
 }
 
 // Someone's words, under a caption that says whose they are.
@@ -42,4 +44,11 @@ pub view Quote(caption: Str, text: Str, ...figure) {
 
 pub view FailedFixQuote(fix: SignedEntry) {
   <Quote class="failed" caption="{fix.author}'s fix didn't work" text={fix.text}/>
+}
+
+// A dialer may not take a number that has spaces or brackets in it.
+pub view PhoneLink(phone: Str, ...a) {
+  digits = phone.replace(" ", "").replace("(", "").replace(")", "")
+
+  <a href="tel:{digits}" ...><Icon name={icons.phone}/>{phone}</a>
 }
