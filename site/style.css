@@ -45,6 +45,11 @@
 fieldset[name=code] { display: contents }
 
 /* Pieces that every screen uses */
+.with-aside { display: grid; grid-template-columns: minmax(0, 1fr) 22rem; align-items: start; gap: 2.5rem }
+.title-link { color: inherit; text-decoration: none }
+.title-link:hover { text-decoration: underline }
+h1 > .badge { margin-inline-start: 0.4rem; vertical-align: middle; letter-spacing: 0 }
+.badge.busy { color: var(--busy); background: color-mix(in oklab, var(--busy) 12%, transparent) }
 .reason { display: inline-flex; align-items: center; gap: 0.4rem; font-weight: 600 }
 .reason > svg { flex: none; color: var(--muted-foreground) }
 .quote { margin: 0; padding: 0.1rem 0 0.1rem 0.75rem; border-inline-start: 3px solid var(--border) }
@@ -54,7 +59,7 @@ fieldset[name=code] { display: contents }
 .quote > figcaption { margin: 0; font-size: 0.8rem; text-align: start; color: var(--muted-foreground) }
 .quote > blockquote { margin: 0; padding: 0; border: 0; color: inherit; font-style: normal; white-space: pre-line; overflow-wrap: anywhere }
 .colleague-load { margin-inline-start: auto; padding-inline-start: 1.5rem }
-.owner-menu { max-width: calc(100% - 1.4rem) }
+.owner-menu { max-width: 12rem }
 .owner-menu > span { overflow: hidden; text-overflow: ellipsis }
 .owner-menu.unowned { border-color: var(--bad); color: var(--bad) }
 
@@ -73,5 +78,6 @@ dialog.form-dialog { width: 32rem; margin: auto }
   .doorway > aside { gap: 0.5rem; padding: 1.5rem 1.5rem 4.5rem; font-size: 1rem; background-position: 0 calc(100% - 0.6rem) }
   .doorway > aside > svg { width: 2.5rem; height: 2.5rem }
   .doorway > main { align-self: start }
+  .with-aside { grid-template-columns: minmax(0, 1fr); gap: 1.5rem }
   .field-pair { grid-template-columns: 1fr }
 }

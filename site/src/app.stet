@@ -6,6 +6,7 @@ import ./account_screen
 import ./board_screen
 import ./booking_screen
 import ./home_screen
+import ./job_screen
 import ./people_screen
 import ./reset_screens
 import ./rider_screen

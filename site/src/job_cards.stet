@@ -34,7 +34,7 @@ pub view JobCard(job: ShownJob, may_dispatch: Bool) {
 
 view CardHeading(job: ShownJob) {
   <hgroup>
-    <h3>{job.delivery.customer}</h3>
+    <h3><a class="title-link" href="/jobs/{job.number}">{job.delivery.customer}</a></h3>
     <p>"Job {job.number} · {job.delivery.area}"</p>
   </hgroup>
 }

@@ -5,6 +5,8 @@ import locale
 import widgets/relative_time { RelativeTime }
 import ../../share/lagos
 import ../../share/reason { Reason }
+import ../../share/stage { Stage }
+import ../../share/verdict { Verdict }
 import ../../src/job_view { SignedEntry }
 
 pub view ReasonIcon(reason: Reason) {
@@ -24,6 +26,24 @@ pub view ReasonIcon(reason: Reason) {
 
 pub view ReasonLabel(reason: Reason) {
   <span class="reason"><ReasonIcon reason={reason}/>{reason.label}</span>
+}
+
+pub view StageBadge(stage: Stage) {
+  <span
+    class="badge"
+    class.danger={stage is :needs_decision | :needs_owner}
+    class.warning={stage is :being_fixed}
+    class.success={stage is :ready | :delivered}
+    class.busy={stage is :on_the_road}
+  >
+    {stage.label}
+  </span>
+}
+
+pub view VerdictBadge(verdict: Verdict) {
+  <span class="badge" class.success={verdict is :worked} class.danger={verdict is :failed}>
+    {verdict.label}
+  </span>
 }
 
 pub view Ago(at: Moment) { <RelativeTime at={at} is_past={true}/> }

@@ -1,0 +1,11 @@
+.timeline { display: grid; grid-template-columns: minmax(0, 1fr); gap: 0; margin: 0; padding: 0; list-style: none }
+.timeline > li { --dot: var(--muted-foreground); position: relative; display: grid; grid-template-columns: minmax(0, 1fr); gap: 0.6rem; margin: 0 0 0 0.4rem; padding: 0 0 1.75rem 1.4rem; border-inline-start: 2px solid var(--border) }
+.timeline > li:last-child { border-color: transparent }
+.timeline > li::before { content: ""; position: absolute; inset: 0 auto auto calc(-0.7rem - 1px); width: 1.4rem; height: 1.4rem; border: 0.3rem solid var(--background); border-radius: 50%; background: var(--dot) }
+.timeline > li.failed { --dot: var(--bad) }
+.timeline > li.riding { --dot: var(--busy) }
+.timeline > li.delivered { --dot: var(--good) }
+
+.event-heading { display: flex; flex-wrap: wrap; align-items: baseline; gap: 0 0.75rem }
+.event-heading > h2 { margin: 0; font-size: 1.05rem }
+.cause { display: grid; grid-template-columns: minmax(0, 1fr); gap: 0.6rem; padding: 0.9rem }

@@ -1,0 +1,89 @@
+// All that has happened to a job, from its booking on.
+import ../../src/account { Me }
+import ../../src/job_view { ShownCause, ShownFailure, ShownJob }
+import ./handing_out { OwnerMenu }
+import ./labels { Quote, ReasonLabel, VerdictBadge, day_and_time }
+
+pub view Timeline(job: ShownJob, me: Me) {
+  live trip = job.standing.trip
+  live is_being_worked_on = job.standing.stage is :needs_owner | :being_fixed
+
+  <ol class="timeline">
+    <Event title="Booked" at={job.booked_at}/>
+    for failure in job.failures {
+      <FailedTrip failure={failure} me={me} is_being_worked_on={@is_being_worked_on}/>
+    }
+    match job.progress {
+      :at_base => {}
+      :riding(rider, sent_at) => <Event
+        class="riding"
+        title="Trip {@trip}: out with {rider}"
+        at={sent_at}
+      />
+      :delivered(rider, at, remark) => <Event
+        class="delivered"
+        title="Trip {@trip}: delivered by {rider}"
+        at={at}
+      >
+        if not remark.is_blank() { <Quote caption="{rider} says" text={remark}/> }
+      </Event>
+      :canceled(why) => <Event title="Canceled" at={why.at}>
+        <Quote caption="{why.author} says" text={why.text}/>
+      </Event>
+    }
+  </ol>
+}
+
+view Event(title: Str, at: Moment, children: view(), ...li) {
+  <li ...>
+    <div class="event-heading"><h2>{title}</h2><small class="muted">{day_and_time(at)}</small></div>
+    children()
+  </li>
+}
+
+view FailedTrip(failure: ShownFailure, me: Me, is_being_worked_on: Bool) {
+  <Event
+    class="failed"
+    title="Trip {failure.trip}: {failure.rider} couldn't deliver"
+    at={failure.at}
+  >
+    if not failure.remark.is_blank() {
+      <Quote caption="{failure.rider} says" text={failure.remark}/>
+    }
+    if failure.decision is some(decision) {
+      <Quote class="decided" caption="{decision.author} decided to try again" text={decision.text}/>
+    }
+    for cause in failure.causes key cause.standing.reason {
+      <CauseCard cause={cause} me={me} is_open={is_being_worked_on and cause.fix is none}/>
+    }
+  </Event>
+}
+
+// `is_open` says that the cause can be given out or cleared now.
+view CauseCard(cause: ShownCause, me: Me, is_open: Bool) {
+  <article class="card cause">
+    <div class="row">
+      <ReasonLabel reason={cause.standing.reason}/>
+      if cause.is_repeat { <span class="badge danger">"Twice in a row"</span> }
+      <div class="row end">
+        if cause.fix is not none {
+          <VerdictBadge verdict={cause.verdict}/>
+        } else if is_open and me.may_dispatch {
+          <OwnerMenu cause={cause}/>
+        } else {
+          <span class="badge warning">"Not cleared"</span>
+        }
+      </div>
+    </div>
+    if cause.fix is some(fix) {
+      <Quote
+        class={if cause.verdict is :failed { "failed" } else { "fixed" }}
+        caption="{fix.author}'s fix · {day_and_time(fix.at)}"
+        text={fix.text}
+      />
+    }
+    if cause.owner is some(owner) {
+      <small class="muted">"Given to {owner.name} by {owner.chosen_by}"</small>
+    }
+  </article>
+}
