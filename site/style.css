@@ -18,6 +18,7 @@
 .shell > main > :not(dialog), article.card, article.card > :not(dialog) { margin-block: 0 }
 .list small { white-space: normal }
 .brand > svg { box-sizing: content-box; padding: 0.3rem; border-radius: var(--radius); background: var(--danfo); color: var(--ink) }
+.nav-count { min-width: 1.2rem; padding-inline: 0.3rem; border-radius: 1rem; background: var(--danfo); color: var(--ink); font-size: 0.75rem; font-weight: 700; line-height: 1.2rem; text-align: center }
 .account-button { padding-inline: 0.4rem }
 
 /* Signing in */
@@ -78,6 +79,8 @@ dialog.form-dialog { width: 32rem; margin: auto }
   .doorway > aside { gap: 0.5rem; padding: 1.5rem 1.5rem 4.5rem; font-size: 1rem; background-position: 0 calc(100% - 0.6rem) }
   .doorway > aside > svg { width: 2.5rem; height: 2.5rem }
   .doorway > main { align-self: start }
+  nav > a { position: relative }
+  .nav-count { position: absolute; inset: 0.1rem auto auto calc(50% + 0.6rem) }
   .with-aside { grid-template-columns: minmax(0, 1fr); gap: 1.5rem }
   .field-pair { grid-template-columns: 1fr }
 }

@@ -29,10 +29,10 @@ pub fn open_jobs(db: State, user: User) -> Map<Int, Job> {
   db.jobs.all_with_key(it => it.is_closed, false).to_map()
 }
 
-// The jobs that have had a trip end since then.
-pub fn jobs_tried_since(db: State, user: User, since: Moment) -> Map<Int, Job> {
+// The jobs that have had a trip end or a cause cleared since then.
+pub fn jobs_worked_on_since(db: State, user: User, since: Moment) -> Map<Int, Job> {
   check_in_office(user)
-  db.jobs.all_by(it => it.last_trip).from(since).to_map()
+  db.jobs.all_by(it => it.last_worked).from(since).to_map()
 }
 
 pub fn job_to_dispatch(db: State, _: Staff, number: Int) -> Job {

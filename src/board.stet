@@ -9,10 +9,10 @@ pub data Board { jobs: List<ShownJob>, delivered_today: Int, wasted_today: Int }
 
 export query current(user: User, db: State, now: Now) -> Board {
   midnight = lagos.start_of_last(1, now)
-  tried_today = access.jobs_tried_since(db, user, midnight).values()
+  todays_jobs = access.jobs_worked_on_since(db, user, midnight).values()
   Board {
     jobs: access.open_jobs(db, user).map((number, job) => job_view.shown(db, user, number, job)),
-    delivered_today: tried_today.count(job => job.stage() is :delivered),
-    wasted_today: tried_today.sum(job => job.failures.count(failure => failure.at >= midnight)),
+    delivered_today: todays_jobs.count(job => job.stage() is :delivered),
+    wasted_today: todays_jobs.sum(job => job.failures.count(failure => failure.at >= midnight)),
   }
 }

@@ -1,11 +1,52 @@
 // What the owner of a cause sees and does.
-import server/backend { Tx, User }
+import server/backend { Now, Tx, User }
+import ../share/lagos
 import ../share/note { Explanation }
 import ../share/reason { Reason }
 import ./access
 import ./causes
 import ./job { Entry }
+import ./job_view { ShownCause, ShownFailure, ShownJob }
+import ./past_fixes { ShownFix }
 import ./state { State }
+
+const recent_days = 30
+const recent_limit = 20
+
+pub data OpenCause { job: ShownJob, failure: ShownFailure, cause: ShownCause }
+
+// `open` has the longest wait first, and `recent` has the newest fix first.
+pub data Desk { open: List<OpenCause>, recent: List<ShownFix> }
+
+export query my_desk(user: User, db: State, now: Now) -> Desk {
+  Desk { open: open_causes(db, user), recent: recent_fixes(db, user, now) }
+}
+
+export query my_open_count(user: User, db: State) -> Int {
+  access.open_jobs(db, user).values().sum(job => job.open_causes_of(user.id))
+}
+
+fn open_causes(db: State, user: User) -> List<OpenCause> {
+  var open = List<OpenCause>()
+  for number, saved in access.open_jobs(db, user) {
+    if saved.open_causes_of(user.id) == 0 { continue }
+    job = job_view.shown(db, user, number, saved)
+    for failure in job.failures {
+      mine = failure.causes.filter(it => it.fix is none and it.standing.owner_id == user.id)
+      open.append(mine.map(cause => OpenCause { job, failure, cause }))
+    }
+  }
+
+  open.sorted_by(it => it.failure.at)
+}
+
+fn recent_fixes(db: State, user: User, now: Moment) -> List<ShownFix> {
+  jobs = access.jobs_worked_on_since(db, user, lagos.start_of_last(recent_days, now))
+  var mine = past_fixes.of_jobs(jobs).filter(it => it.fix.author_id == user.id)
+  mine.sort_by(it => now - it.fix.at)
+  mine.truncate(recent_limit)
+  mine.map(it => it.shown(db))
+}
 
 // Records a fix. A cause belongs to one trip, so an old screen can't clear a later trip's.
 export mutation clear(

@@ -1,10 +1,13 @@
 import calls { Seen }
-import server/scenarios
+import test_tabs { css }
+import server/scenarios { wait }
 import ./account { signed_in }
+import ./busy_week { busy_week }
 import ./crew { hire_crew }
 import ./dispatch
 import ./main { play }
 import ./people
+import ./riding
 
 with scenarios
 
@@ -67,5 +70,61 @@ test "a late fix for one trip doesn't clear the same reason on the next" {
     expect crew.amaka.client.send(Server.fixes.clear(number, 1, :shop_closed, "Sorted.")) fails e
       and e.message == "This cause has already been cleared."
     expect crew.job(number).standing.stage == :being_fixed
+  })
+}
+
+// ## Through the page
+
+test "an owner sees only their own causes, with the longest wait first" with test_tabs {
+  play(() => {
+    crew = busy_week()
+    crew.try_again(1004, "Ask which days the market shuts.")
+    crew.give(1004, :shop_closed, crew.amaka)
+    crew.waste_trip(1008, [:customer_away])
+    crew.give(1008, :customer_away, crew.amaka)
+    crew.musa.client.send(Server.riding.report_failure(crew.trip(1005), [:road_blocked], ""))
+    crew.give(1005, :road_blocked, crew.amaka)
+
+    tab = crew.amaka.client.open_tab("/")
+    expect tab.texts(css(".open-cause h2"))
+      == ["Shop closed", "Unclear directions", "Customer not there", "Road flooded or shut"]
+    expect tab.texts(css(".nav-count")) == ["4"]
+    expect tab.texts(css(".open-cause:first-of-type blockquote")) == [
+      "She says she opens by 9 every day.",
+      "The whole row is locked for sanitation.",
+      "Ask which days the market shuts.",
+    ]
+  })
+}
+
+test "an owner sees how each of their own fixes did, with the newest first" with test_tabs {
+  play(() => {
+    tab = busy_week().amaka.client.open_tab("/fixes")
+    expect tab.texts(css(".fix-list a")) == ["Job 1005", "Job 1004", "Job 1002", "Job 1002"]
+    expect tab.texts(css(".fix-list .badge"))
+      == ["Not tested", "Didn't work", "Worked", "Didn't work"]
+  })
+}
+
+test "clearing the last cause puts the job on the dispatcher's board as ready" with test_tabs {
+  play(() => {
+    crew = busy_week()
+    board = crew.dayo.client.open_tab("/board")
+    tab = crew.amaka.client.open_tab(each("/fixes", "/jobs/1007"))
+    expect not board.is_visible("Send job 1007")
+    tab.type("Fix for Unclear directions on job 1007", "The green block, by the water tank.")
+    tab.click("Clear Unclear directions on job 1007")
+    expect tab.count(css("textarea")) == 0 and tab.count(css(".nav-count")) == 0
+    wait(5s)
+    expect board.is_visible("Send job 1007")
+  })
+}
+
+test "someone else's cause has no form, and an empty desk says so" with test_tabs {
+  play(() => {
+    tab = busy_week().dayo.client.open_tab("/jobs/1007")
+    expect tab.count(css("textarea")) == 0
+    tab.click("My fixes")
+    expect tab.is_visible("Nothing is waiting on you.")
   })
 }

@@ -61,6 +61,12 @@ pub fn Job.trips(self) -> List<Trip> {
   trips
 }
 
+// When a trip last ended or a cause was last cleared.
+pub fn Job.last_worked_at(self) -> Moment? {
+  fixed_at = @failures.flat_map(failure => failure.causes.filter_map(cause => cause.fix?.at))
+  (fixed_at + @trips().map(trip => trip.ended_at)).max()
+}
+
 // Whether the failure at `index` shares a reason with the trip just before it.
 pub fn Job.is_repeat(self, index: Int) -> Bool {
   0 < index < @failures.size

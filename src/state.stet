@@ -17,18 +17,17 @@ pub type UserName = Text
 pub data JobIndexes {
   is_closed: store.Index<Bool>,
   rider: store.Index<Text>,
-  last_trip: store.Index<Moment>,
-  past_rider: store.Index<(Text, Moment)>,  // with the time of the job's last trip
+  last_worked: store.Index<Moment>,
+  past_rider: store.Index<(Text, Moment)>,  // with when the job was last worked on
 }
 
 pub JobIndexes is store.Indexes<Int, Job> {
   fn add_keys(edit self, _number: Int, job: Job) {
     @is_closed.add(job.is_closed())
     if job.rider_id() is some(id) { @rider.add(id) }
-    trips = job.trips()
-    last_trip_at = trips.last()?.ended_at else return
-    @last_trip.add(last_trip_at)
-    for id in Set.of(trips.map(trip => trip.rider_id)) { @past_rider.add((id, last_trip_at)) }
+    worked_at = job.last_worked_at() else return
+    @last_worked.add(worked_at)
+    for id in Set.of(job.trips().map(trip => trip.rider_id)) { @past_rider.add((id, worked_at)) }
   }
 }
 

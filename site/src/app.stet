@@ -5,6 +5,7 @@ import ./layout { Doorway, Layout }
 import ./account_screen
 import ./board_screen
 import ./booking_screen
+import ./fixes_screen
 import ./home_screen
 import ./job_screen
 import ./people_screen

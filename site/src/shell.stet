@@ -6,6 +6,7 @@ import widgets/dialog
 import widgets/menus
 import widgets/toasts
 import ../../src/account { Me }
+import ../../src/fixes
 import ./layout { Layout }
 
 pub view Shell(children: view()) in Layout {
@@ -27,8 +28,14 @@ pub view Shell(children: view()) in Layout {
 }
 
 view Navigation(me: Me) {
+  live open_count = Server.fixes.my_open_count()
+
   <nav>
     <NavLink section="board"><Icon name={icons.kanban}/>"Board"</NavLink>
+    <NavLink section="fixes">
+      <Icon name={icons.wrench}/>"My fixes"
+      if @open_count is some(count) and count > 0 { <span class="nav-count">"{count}"</span> }
+    </NavLink>
     if me.may_dispatch {
       <NavLink section="people"><Icon name={icons.users}/>"People"</NavLink>
     }

@@ -1,6 +1,7 @@
 // All that has happened to a job, from its booking on.
 import ../../src/account { Me }
 import ../../src/job_view { ShownCause, ShownFailure, ShownJob }
+import ./fix_form { FixForm }
 import ./handing_out { OwnerMenu }
 import ./labels { Quote, ReasonLabel, VerdictBadge, day_and_time }
 
@@ -82,6 +83,7 @@ view CauseCard(cause: ShownCause, me: Me, is_open: Bool) {
         text={fix.text}
       />
     }
+    if is_open and cause.standing.owner_id == me.id { <FixForm cause={cause.standing}/> }
     if cause.owner is some(owner) {
       <small class="muted">"Given to {owner.name} by {owner.chosen_by}"</small>
     }

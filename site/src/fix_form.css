@@ -1,0 +1,1 @@
+.fix-form { gap: 0.6rem }
