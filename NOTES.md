@@ -44,4 +44,6 @@ Nobody joins without an invitation, and a visitor sees nothing.
   isn't counted, as wasted or otherwise.
 - A fix has worked once the job is delivered without its reason coming back.
 - A wasted trip counts once in the total, and once under each reason that the rider ticked.
+- The figures count a fix on the day that it was found to work or fail. The typical time to fix is
+  the median, for the fixes that were made in the period.
 - Days and times are Lagos's, wherever the reader is.

@@ -12,6 +12,7 @@ import ./people_screen
 import ./reset_screens
 import ./rider_screen
 import ./sign_in { SignInForm }
+import ./waste_screen
 
 const config = site.Config {}
 
