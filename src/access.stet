@@ -23,6 +23,11 @@ pub fn job(db: State, user: User, number: Int) -> Job {
   db.jobs.get(number) else fail no_such_job(number)
 }
 
+pub fn all_jobs(db: State, user: User) -> Map<Int, Job> {
+  check_in_office(user)
+  db.jobs.all().to_map()
+}
+
 // The jobs that are neither delivered nor canceled, by number, with the oldest first.
 pub fn open_jobs(db: State, user: User) -> Map<Int, Job> {
   check_in_office(user)

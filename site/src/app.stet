@@ -11,6 +11,7 @@ import ./job_screen
 import ./people_screen
 import ./reset_screens
 import ./rider_screen
+import ./search_screen
 import ./sign_in { SignInForm }
 import ./waste_screen
 

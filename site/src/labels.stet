@@ -3,6 +3,7 @@
 import icons { Icon }
 import locale
 import widgets/relative_time { RelativeTime }
+import ../../share/delivery { dialed }
 import ../../share/lagos
 import ../../share/reason { Reason }
 import ../../share/stage { Stage }
@@ -66,9 +67,6 @@ pub view FailedFixQuote(fix: SignedEntry) {
   <Quote class="failed" caption="{fix.author}'s fix didn't work" text={fix.text}/>
 }
 
-// A dialer may not take a number that has spaces or brackets in it.
 pub view PhoneLink(phone: Str, ...a) {
-  digits = phone.replace(" ", "").replace("(", "").replace(")", "")
-
-  <a href="tel:{digits}" ...><Icon name={icons.phone}/>{phone}</a>
+  <a href="tel:{dialed(phone)}" ...><Icon name={icons.phone}/>{phone}</a>
 }

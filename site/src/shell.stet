@@ -36,6 +36,7 @@ view Navigation(me: Me) {
       <Icon name={icons.wrench}/>"My fixes"
       if @open_count is some(count) and count > 0 { <span class="nav-count">"{count}"</span> }
     </NavLink>
+    <NavLink section="jobs"><Icon name={icons.search}/>"All jobs"</NavLink>
     <NavLink section="waste"><Icon name={icons.chart_column}/>"Wasted trips"</NavLink>
     if me.may_dispatch {
       <NavLink section="people"><Icon name={icons.users}/>"People"</NavLink>

@@ -1,0 +1,46 @@
+import test_tabs { BrowserTab, css }
+import server/scenarios { wait }
+import ./account { signed_in }
+import ./busy_week { busy_week }
+import ./main { play }
+
+with scenarios, test_tabs
+
+fn customers(tab: BrowserTab) -> List<Text> { tab.texts(css(".row-link")) }
+
+test "every job is listed, with the newest first" {
+  play(() => {
+    tab = busy_week().bisi.client.open_tab("/jobs")
+    rows = tab.texts(css("tbody tr"))
+    expect rows.size == 10 and rows[0].starts_with("Zainab Bello 1010 On the road")
+    expect rows[8] == "Ngozi Eze 1002 Delivered Ikeja 5 Olaiya Close 2 Mar 1, 10:00 AM"
+    tab.click("Femi Adeyemi")
+    expect tab.is_visible("He no longer wants it.")
+  })
+}
+
+test "a job is found by its number, name, place or phone" {
+  play(() => {
+    tab = busy_week().bisi.client.open_tab("/jobs")
+    tab.type("Search", each("1004", "BASÍRA", "yaba market", "08035550104", "0803 555 0104"))
+    wait(2s)
+    expect customers(tab) == ["Iya Basira Stores"]
+  })
+}
+
+test "jobs can be filtered, sorted and paged" {
+  play(() => {
+    tab = busy_week().bisi.client.open_tab("/jobs?filter=stage:ready,stage:canceled&sort=customer")
+    expect customers(tab) == ["Femi Adeyemi", "Grace Pharmacy", "Seun Ajayi"]
+    tab.visit("/jobs?sort=-wasted_trips&page_size=2")
+    expect customers(tab) == ["Iya Basira Stores", "Ngozi Eze"]
+    tab.visit("/jobs?page=2&page_size=2")
+    expect customers(tab) == ["Grace Pharmacy", "Kemi Balogun"]
+  })
+}
+
+test "an empty list says so" {
+  play(() => {
+    expect signed_in("admin").open_tab("/jobs").is_visible("No job has been booked yet.")
+  })
+}
