@@ -74,6 +74,16 @@ dialog.form-dialog { width: 32rem; margin: auto }
   .shell > main:not(.narrow) { max-width: 92rem }
 }
 
+@media (max-width: 63.99rem) {
+  .with-aside { grid-template-columns: minmax(0, 1fr); gap: 1.5rem }
+  .with-aside > .details { order: -1 }
+}
+
+/* On a tablet the bar has room for the links, but not for the app's name too. */
+@media (min-width: 48rem) and (max-width: 63.99rem) {
+  .brand > span { display: none }
+}
+
 @media (max-width: 48rem) {
   .doorway { grid-template: auto 1fr / 1fr }
   .doorway > aside { gap: 0.5rem; padding: 1.5rem 1.5rem 4.5rem; font-size: 1rem; background-position: 0 calc(100% - 0.6rem) }
@@ -81,6 +91,5 @@ dialog.form-dialog { width: 32rem; margin: auto }
   .doorway > main { align-self: start }
   nav > a { position: relative }
   .nav-count { position: absolute; inset: 0.1rem auto auto calc(50% + 0.6rem) }
-  .with-aside { grid-template-columns: minmax(0, 1fr); gap: 1.5rem }
   .field-pair { grid-template-columns: 1fr }
 }

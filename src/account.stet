@@ -12,20 +12,12 @@ pub type UserName = state.UserName
 pub fn name_of(db: State, user_id: Str) -> Text { db.names.get(user_id) else "" }
 
 // The page goes by these answers, and doesn't compare roles itself.
-pub data Me {
-  id: Text,
-  name: Text,
-  role: Role,
-  is_in_office: Bool,
-  may_dispatch: Bool,
-  is_admin: Bool,
-}
+pub data Me { id: Text, name: Text, is_in_office: Bool, may_dispatch: Bool, is_admin: Bool }
 
 export query me(user: User, db: State) -> Me {
   Me {
     id: user.id,
     name: name_of(db, user.id),
-    role: roles.with_rank(user.role),
     is_in_office: access.is_in_office(user),
     may_dispatch: access.may_dispatch(user),
     is_admin: user.role >= Role.admin.rank(),

@@ -13,7 +13,7 @@ test "every job is listed, with the newest first" {
     tab = busy_week().bisi.client.open_tab("/jobs")
     rows = tab.texts(css("tbody tr"))
     expect rows.size == 10 and rows[0].starts_with("Zainab Bello 1010 On the road")
-    expect rows[8] == "Ngozi Eze 1002 Delivered Ikeja 5 Olaiya Close 2 Mar 1, 10:00 AM"
+    expect rows[8] == "Ngozi Eze 1002 Delivered Ikeja 5 Olaiya Close 2 Mar 1, 2027, 10:00 AM"
     tab.click("Femi Adeyemi")
     expect tab.is_visible("He no longer wants it.")
   })

@@ -3,30 +3,38 @@ import editing { Draft }
 import router
 import widgets/toasts
 import ../../share/delivery { Delivery }
+import ../../src/account
 import ../../src/dispatch
 import ./delivery_fields { DeliveryFields }
 import ./shell { Shell }
 
 view BookingScreen() at "/book" in Shell {
-  var draft = Draft<Delivery>.blank()
+  live me = await Server.account.me()
 
   <title>"Book a job"</title>
   <main class="flow narrow">
     <h1>"Book a job"</h1>
-    <form
-      edits={edit @draft}
-      key={1}
-      on.submit={
-        number = await Server.dispatch.book(form)
-        form.reset()
-        toasts.show("Job {number} is booked.", kind: :success)
-      }
-    >
-      <DeliveryFields draft={edit @draft}/>
-      <footer>
-        <button type="button" on.click={router.push("/board")}>"Back to the board"</button>
-        <button class="primary">"Book job"</button>
-      </footer>
-    </form>
+    if @me.may_dispatch { <BookingForm/> } else { <p>"Only a dispatcher can book a job."</p> }
   </main>
+}
+
+// It stays open after a booking, since jobs tend to come in batches.
+view BookingForm() {
+  var draft = Draft<Delivery>.blank()
+
+  <form
+    edits={edit @draft}
+    key={1}
+    on.submit={
+      number = await Server.dispatch.book(form)
+      form.reset()
+      toasts.show("Job {number} is booked.", kind: :success)
+    }
+  >
+    <DeliveryFields draft={edit @draft}/>
+    <footer>
+      <button type="button" on.click={router.push("/board")}>"Back to the board"</button>
+      <button class="primary">"Book job"</button>
+    </footer>
+  </form>
 }

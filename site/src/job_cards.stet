@@ -11,9 +11,13 @@ pub view JobCard(job: ShownJob, may_dispatch: Bool) {
     if job.progress is :riding(rider, sent_at) {
       <p class="carrier">
         <Icon name={icons.motorbike}/>
-        <span>"{rider} " <small class="muted">"left " <Ago at={sent_at}/></small></span>
+        <span>"{rider} " <small class="muted">"sent " <Ago at={sent_at}/></small></span>
       </p>
     } else if job.failures.last() is some(failure) {
+      // What the rider saw helps in choosing who can put it right.
+      if job.standing.stage is :needs_owner and not failure.remark.is_blank() {
+        <Quote caption="{failure.rider} says" text={failure.remark}/>
+      }
       <ul class="causes">
         for cause in failure.causes key cause.standing.reason {
           <CauseLine cause={cause} may_dispatch={may_dispatch}/>

@@ -1,8 +1,10 @@
 // Every job, finished or not, to search and sort.
+import locale
 import extra/data_table { FilterOption, Query }
+import ../../share/lagos
 import ../../share/stage { Stage }
 import ../../src/job_search
-import ./labels { StageBadge, day_and_time }
+import ./labels { StageBadge }
 import ./shell { Shell }
 
 view SearchScreen(
@@ -61,7 +63,7 @@ view SearchScreen(
           "customer" => <a class="row-link" href="/jobs/{row.number}">{row.customer}</a>
           "number" => "{row.number}"
           "stage" => <StageBadge stage={row.stage}/>
-          "booked_at" => "{day_and_time(row.booked_at)}"
+          "booked_at" => "{locale.date_time(row.booked_at, zone: lagos.zone)}"
           else => "{@table.cell_text(row, field)}"
         }
       }

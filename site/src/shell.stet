@@ -17,7 +17,9 @@ pub view Shell(children: view()) in Layout {
 
   <div class="shell">
     <header>
-      <a class="brand" href="/"><Icon name={icons.motorbike}/>"Fix It Before Resending"</a>
+      <a class="brand" href="/" aria-label="Home">
+        <Icon name={icons.motorbike}/><span>"Fix It Before Resending"</span>
+      </a>
       if @me.is_in_office { <Navigation me={@me}/> }
       <AccountMenu me={@me}/>
     </header>
