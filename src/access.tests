@@ -1,10 +1,16 @@
+import calls { Edit, ExportCall, Seen }
 import server/access_test { Customer }
 import server/scenarios { anonymous }
 import server/two_worlds
+import ../share/delivery { Address, Delivery }
 import ./account { joined, signed_in }
-import ./crew { Crew, hired }
+import ./busy_week { busy_week }
+import ./crew { Crew, hire_crew, hired, parcel_for }
 import ./main { play }
 import ./people { invited }
+import ./jobs
+import ./fixes
+import ./dispatch
 
 // This fails if a user can see or change what's another's, or use what's only for staff. It finds
 // each export by itself.
@@ -17,9 +23,8 @@ test "each route keeps users apart" with scenarios {
 }
 
 // The test above lets a `:shared` route send anything. This one plays a scene twice, changing only
-// a secret, and fails if any route then sends an outsider something different. Copy it for each
-// thing that your app hides, such as a private title or a bid.
-test "only staff can tell what a member's email address is" with scenarios {
+// a secret, and fails if any route then sends an outsider something different.
+test "only dispatchers can tell what a rider's email address is" with scenarios {
   set_time_limit(5m)
   two_worlds.run(play, worlds => {
     (admin, (bo, _)) = (signed_in("admin"), invited("bo"))
@@ -29,6 +34,75 @@ test "only staff can tell what a member's email address is" with scenarios {
       () => admin.post_call(Server.people.invite("Ann", "ann@example.com", :rider)),
       () => admin.post_call(Server.people.invite("Ann", "amy@example.com", :rider)),
     )
+  })
+}
+
+test "a rider can't tell who a job is for once it has left them" with scenarios {
+  set_time_limit(5m)
+  two_worlds.run(play, worlds => {
+    crew = hire_crew()
+    number = crew.book("Ngozi")
+    crew.waste_trip(number, [:unclear_directions])
+    crew.send(crew.book("Tunde"), crew.emeka)
+    _ = worlds.secretly_either(
+      owner: crew.dayo.client,
+      outsiders: [copy crew.musa.client, copy crew.emeka.client, anonymous()],
+      () => crew.dayo.client.post_call(correction(number, "1 Marina")),
+      () => crew.dayo.client.post_call(correction(number, "2 Broad Street")),
+    )
+
+    for rider in [copy crew.musa, copy crew.emeka] {
+      expect rider.client.send(correction(number, "3 Marina")) fails e and e.kind is :forbidden
+    }
+  })
+}
+
+fn correction(number: Int, address: Address) -> ExportCall<Delivery> {
+  booked = parcel_for("Ngozi")
+  Server.jobs.correct(number, Edit.of(booked, Delivery { ..booked, address }))
+}
+
+test "a rider can't read the office's notes on a job that isn't with them" with scenarios {
+  set_time_limit(5m)
+  two_worlds.run(play, worlds => {
+    crew = hire_crew()
+    number = crew.book("Ngozi")
+    crew.waste_trip(number, [:stopped_at_gate])
+    crew.give(number, :stopped_at_gate, crew.amaka)
+    _ = worlds.secretly_either(
+      owner: crew.amaka.client,
+      outsiders: [copy crew.musa.client, copy crew.emeka.client, anonymous()],
+      () => crew.amaka.client.post_call(
+        Server.fixes.clear(number, 1, :stopped_at_gate, "Code 1234")
+      ),
+      () => crew.amaka.client.post_call(
+        Server.fixes.clear(number, 1, :stopped_at_gate, "Code 9876")
+      ),
+    )
+  })
+}
+
+test "the server refuses every dispatcher's button to everyone else" with scenarios {
+  play(() => {
+    crew = busy_week()
+    unowned = Seen.of(crew.cause(1006, :wrong_item))
+    attempts = [
+      Server.dispatch.send(crew.seen(1009), crew.musa.id),
+      Server.dispatch.recall(crew.seen(1010)),
+      Server.dispatch.cancel(crew.seen(1008), "Too far."),
+      Server.dispatch.try_again(crew.seen(1004), "Go on."),
+      Server.dispatch.choose_owner(unowned, crew.amaka.id),
+    ]
+
+    for attempt in attempts {
+      expect anonymous().send(attempt) fails e and e.kind is :signed_out
+      for worker in [copy crew.amaka, copy crew.musa] {
+        expect worker.client.send(attempt) fails e
+          and e.message == "You don't have permission to do that."
+      }
+
+      crew.dayo.client.send(attempt)
+    }
   })
 }
 
@@ -68,7 +142,7 @@ fn set_up_users(name: Str) -> Customer {
     staff_only: [not_for_riders],
     refused: [
       (signed_out, "/_calls/account/me"),
-      (clerk.client, "/_calls/people/* /_calls/dispatch/*"),
+      (clerk.client, "/_calls/people/* /_calls/dispatch/* /_calls/team/*"),
       (dispatcher.client, only_for_admins),
     ],
     leavers: [(leaver.client, admin.new_call(Server.people.set_disabled(leaver.id, true)))],

@@ -1,0 +1,178 @@
+// What happens between people: races, screens that are behind, lost replies and restarts.
+import calls { Seen }
+import tasks
+import test_tabs { css }
+import server/scenarios { kill, start, wait }
+import ./account { signed_in }
+import ./busy_week { busy_week }
+import ./crew { hire_crew }
+import ./dispatch
+import ./fixes
+import ./main { play }
+import ./riding
+import ../share/reason
+
+with scenarios
+
+test "of two dispatchers who send a job at once, exactly one does" {
+  play(() => {
+    simulate(only: [], () => {
+      crew = hire_crew()
+      number = crew.book("Ngozi")
+      (desks, riders) =
+        ([copy crew.dayo.client, signed_in("admin")], [copy crew.musa, copy crew.emeka])
+      seen = crew.seen(number)
+      replies =
+        tasks.map_index(2, i => desks[i].post_call(Server.dispatch.send(seen, riders[i].id)))
+      expect replies.count(reply => reply.status() == 200) == 1
+      for i, rider in riders {
+        has_job = not rider.client.send(Server.riding.my_day()).jobs.is_empty()
+        expect has_job == (replies[i].status() == 200)
+      }
+    })
+  })
+}
+
+test "two owners who clear a job's causes at once both succeed" {
+  play(() => {
+    simulate(only: [], () => {
+      crew = hire_crew()
+      number = crew.book("Ngozi")
+      owners = [copy crew.amaka, copy crew.bisi]
+      reasons: List<reason.Reason> = [:shop_closed, :wrong_item]
+      crew.waste_trip(number, copy reasons)
+      for i in 0..2 { crew.give(number, reasons[i], owners[i]) }
+      _ = tasks.map_index(
+        2,
+        i => owners[i].client.post_call(Server.fixes.clear(number, 1, reasons[i], "Done.")),
+      )
+      expect crew.job(number).standing.stage == :ready
+    })
+  })
+}
+
+test "a cause that's cleared as it's handed over is cleared by its owner, or stays open" {
+  play(() => {
+    simulate(only: [], () => {
+      crew = hire_crew()
+      number = crew.book("Ngozi")
+      crew.waste_trip(number, [:shop_closed])
+      crew.give(number, :shop_closed, crew.amaka)
+      clients = [copy crew.amaka.client, copy crew.dayo.client]
+      attempts = [
+        Server.fixes.clear(number, 1, :shop_closed, "Done."),
+        Server.dispatch.choose_owner(Seen.of(crew.cause(number, :shop_closed)), crew.bisi.id),
+      ]
+      replies = tasks.map_index(2, i => clients[i].post_call(attempts[i]))
+      expect replies.count(reply => reply.status() == 200) == 1
+
+      cause = copy crew.job(number).failures[0].causes[0]
+      if replies[0].status() == 200 {
+        expect cause.owner?.name == "Amaka" and cause.fix?.author == "Amaka"
+      } else {
+        expect cause.owner?.name == "Bisi" and cause.fix is none
+      }
+    })
+  })
+}
+
+test "a report is saved once, even if the server crashes or its disk fails" {
+  play(() => {
+    crew = hire_crew()
+    number = crew.book("Ngozi")
+    crew.send(number, crew.musa)
+    failing = Server.riding.report_failure(crew.trip(number), [:shop_closed], "")
+    same_call = crew.musa.client.with_header("idempotency-key", "first-report")
+    _ = simulate(() => same_call.post_call(failing))
+    same_call.send(failing)
+    expect crew.job(number).failures.size == 1
+  })
+}
+
+test "after a restart every job is as it was, and the held ones are still held" {
+  play(() => {
+    crew = busy_week()
+    before = List.filled_by(10, i => crew.job(1001 + i))
+    kill()
+    start([])
+    expect List.filled_by(10, i => crew.job(1001 + i)) == before
+    expect crew.send(1004, crew.musa) fails e and e.message.contains("has to decide")
+    expect crew.send(1007, crew.musa) fails e and e.message.contains("causes are cleared")
+    expect crew.musa.client.send(Server.riding.my_day()).today.size == 4
+    expect crew.book("Ngozi") == 1011
+  })
+}
+
+// ## Through the page
+
+test "a rider's report on a bad network wastes one trip, and not two" with test_tabs {
+  play(() => {
+    crew = busy_week()
+    tab = crew.emeka.client.open_tab("/")
+    tab.click("Couldn't deliver job 1010")
+    tab.click("Shop closed")
+    tab.set_network(each(:lost_request(1), :lost_reply(1), :repeat(5s)))
+    tab.click("Send to the office")
+    wait(45s)
+    expect crew.job(1010).failures.size == 1 and tab.is_visible("Not delivered")
+  })
+}
+
+test "a rider with no signal is told, and can send the same report later" with test_tabs {
+  play(() => {
+    crew = busy_week()
+    tab = crew.emeka.client.open_tab("/")
+    tab.click("Couldn't deliver job 1010")
+    tab.click("Shop closed")
+    tab.set_network(:offline)
+    tab.click("Send to the office")
+    wait(1m)
+    expect tab.has_text(css("dialog"), "can't be reached") and tab.is_checked("Shop closed")
+    tab.set_network(:ok)
+    tab.click("Send to the office")
+    wait(5s)
+    expect crew.job(1010).failures.size == 1
+  })
+}
+
+test "a rider whose job is recalled as they report it is told what to do" with test_tabs {
+  play(() => {
+    crew = busy_week()
+    tab = crew.emeka.client.open_tab("/")
+    tab.click("Delivered job 1010")
+    tab.set_network(:late_request(2s))
+    tab.click("Yes, delivered")
+    crew.dayo.client.send(Server.dispatch.recall(crew.seen(1010)))
+    wait(10s)
+    expect tab.has_text(css("body"), "Job 1010 isn't with you now.")
+    expect crew.job(1010).standing.stage == :ready
+  })
+}
+
+test "a dispatcher who is second to send a job is told why it didn't go" with test_tabs {
+  play(() => {
+    crew = busy_week()
+    tab = signed_in("admin").open_tab("/board")
+    tab.click("Send job 1009")
+    tab.set_network(:late_request(2s))
+    tab.click("Emeka")
+    crew.send(1009, crew.musa)
+    wait(10s)
+    expect tab.has_text(css("body"), "This job is already with a rider.")
+    expect crew.job(1009).standing.rider_id == crew.musa.id
+  })
+}
+
+test "an owner whose cause is handed over as they clear it is told" with test_tabs {
+  play(() => {
+    crew = busy_week()
+    tab = crew.amaka.client.open_tab("/fixes")
+    tab.type("Fix for Unclear directions on job 1007", "The green block.")
+    tab.set_network(:late_request(2s))
+    tab.click("Clear Unclear directions on job 1007")
+    crew.give(1007, :unclear_directions, crew.bisi)
+    wait(10s)
+    expect tab.has_text(css("body"), "This cause isn't yours")
+    expect crew.job(1007).standing.stage == :being_fixed
+  })
+}
