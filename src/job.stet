@@ -74,10 +74,21 @@ pub fn Job.is_repeat(self, index: Int) -> Bool {
 }
 
 pub fn Job.needs_decision(self) -> Bool {
+  claim result == any index in 1..@failures.size {
+    @failures[index].decision is none and any reason: Reason {
+      any cause in @failures[index - 1].causes { cause.reason == reason }
+        and any cause in @failures[index].causes { cause.reason == reason }
+    }
+  }
+
   any index in 0..@failures.size { @is_repeat(index) and @failures[index].decision is none }
 }
 
 pub fn Job.has_open_cause(self) -> Bool {
+  claim result != every failure in @failures {
+    every cause in failure.causes { cause.fix is not none }
+  }
+
   @failures.any(failure => failure.causes.any(cause => cause.fix is none))
 }
 
@@ -91,6 +102,7 @@ pub fn Job.stage(self) -> Stage {
   // The board calls a job ready exactly when it can be sent.
   claim (result == :ready)
     == (@progress is :at_base and not @needs_decision() and not @has_open_cause())
+  claim (result == :needs_decision) == (@progress is :at_base and @needs_decision())
 
   match @progress {
     :riding(_) => :on_the_road

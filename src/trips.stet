@@ -40,6 +40,15 @@ pub fn report_failure(
   reasons: [Reason],
   remark: Remark,
 ) {
+  // No ticked reason is lost, and none is made up.
+  claim if succeeds {
+    job.failures.size == old job.failures.size + 1
+      and job.failures.last() is some(latest)
+      and every reason: Reason {
+        reasons.has(reason) == any cause in latest.causes { cause == Cause { reason } }
+      }
+  }
+
   ride = ride_of(job, rider_id)
   causes = Reason.all.filter(reason => reasons.has(reason)).map(reason => Cause { reason })
   if causes.is_empty() {

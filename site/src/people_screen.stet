@@ -88,6 +88,7 @@ view PersonMenu(person: Person, is_admin: Bool) {
 }
 
 view InvitationForm(is_admin: Bool) {
+  // allow(unchecked-edit): Rider is only the suggested role, and nothing saved is shown.
   <form
     class="card"
     on.submit={
