@@ -3,7 +3,8 @@
 //
 //   Job   Trips, from Monday to Wednesday                      Now
 //   1001  Mon delivered                                        delivered
-//   1002  Mon directions + phone, Tue directions, Wed delivered  delivered
+//   1002  Mon directions + phone, Tue directions,              delivered
+//         Wed delivered
 //   1003  Mon payment                                          canceled
 //   1004  Tue shop closed, Wed shop closed + gate              needs a decision
 //   1005  Tue directions                                       with Musa

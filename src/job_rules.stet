@@ -8,7 +8,7 @@ fn has_gone_out(job: Job) -> Bool { job.progress is :riding(_) | :delivered(_, _
 
 pub fn goes_out_only_when_cleared(job: Job) -> Bool {
   not has_gone_out(job)
-    or job.failures.all(failure => { failure.causes.all(cause => cause.fix is not none) })
+    or job.failures.all(failure => failure.causes.all(cause => cause.fix is not none))
 }
 
 pub fn goes_out_only_when_decided(job: Job) -> Bool {
@@ -19,7 +19,7 @@ pub fn goes_out_only_when_decided(job: Job) -> Bool {
 }
 
 fn share_no_reason(earlier: Failure, later: Failure) -> Bool {
-  earlier.causes.all(one => { later.causes.all(other => one.reason != other.reason) })
+  earlier.causes.all(one => later.causes.all(other => one.reason != other.reason))
 }
 
 // ## About a change to a job

@@ -73,6 +73,32 @@ test "a dispatcher is offered only the steps that a job's stage allows" with tes
   })
 }
 
+test "in the office, only an open cause's owner is offered a correction" with test_tabs {
+  play(() => {
+    crew = busy_week()
+    expect crew.amaka.client.open_tab("/jobs/1007").is_visible("Correct job 1007")
+    expect not crew.bisi.client.open_tab("/jobs/1007").is_visible("Correct job 1007")
+  })
+}
+
+test "a reason is marked as twice in a row only if the trip just before had it" with test_tabs {
+  play(() => {
+    crew = hire_crew()
+    number = crew.book("Ngozi")
+    crew.waste_trip(number, [:shop_closed])
+    crew.fix(number, :shop_closed, crew.amaka)
+    crew.waste_trip(number, [:wrong_item])
+    crew.fix(number, :wrong_item, crew.bisi)
+    crew.waste_trip(number, [:shop_closed, :wrong_item])
+    expect crew.bisi.client.open_tab("/jobs/{number}").texts(css(".cause > .row")) == [
+      "Shop closed Didn't work",
+      "Wrong or missing item Didn't work",
+      "Shop closed Not cleared",
+      "Wrong or missing item Twice in a row Not cleared",
+    ]
+  })
+}
+
 test "two people who correct a job at once keep each other's changes" with test_tabs {
   play(() => {
     crew = busy_week()

@@ -68,12 +68,15 @@ test "the next rider is told the latest fix for each reason, and the decision" w
     crew.fix(number, :shop_closed, crew.amaka, "Opens at 9.")
     crew.fix(number, :wrong_item, crew.bisi, "Swapped it.")
     crew.waste_trip(number, [:shop_closed])
+    crew.try_again(number, "Go later.")
+    crew.fix(number, :shop_closed, crew.amaka, "Opens at 10.")
+    crew.waste_trip(number, [:shop_closed])
     crew.try_again(number, "Ring before you leave.")
     crew.fix(number, :shop_closed, crew.amaka, "Opens at 11.")
     crew.send(number, crew.emeka)
 
     tab = crew.emeka.client.open_tab("/")
-    expect tab.is_visible("This is trip 3. Here's what has been fixed.")
+    expect tab.is_visible("This is trip 4. Here's what has been fixed.")
     expect tab.texts(css("blockquote")) == ["Opens at 11.", "Swapped it.", "Ring before you leave."]
   })
 }

@@ -38,9 +38,11 @@ test "the bars and columns are drawn to scale" {
     expect style_of(tab, "tbody tr:nth-child(1) .bar").contains("width: 100%")
     expect style_of(tab, "tbody tr:nth-child(2) .bar").contains("width: 50%")
     expect tab.count(css(".day")) == 7 and tab.is_visible("Busiest day: 4 trips")
-    expect style_of(tab, "[title='Mar 1: 2 wasted, 1 delivered'] .wasted").contains("height: 50%")
-    expect style_of(tab, "[title='Mar 2: 4 wasted, 0 delivered'] .wasted").contains("height: 100%")
-    expect style_of(tab, "[title='Mar 3: 3 wasted, 1 delivered'] .delivered")
+    expect style_of(tab, "[data-tip='Mar 1: 2 wasted, 1 delivered'] .wasted")
+      .contains("height: 50%")
+    expect style_of(tab, "[data-tip='Mar 2: 4 wasted, 0 delivered'] .wasted")
+      .contains("height: 100%")
+    expect style_of(tab, "[data-tip='Mar 3: 3 wasted, 1 delivered'] .delivered")
       .contains("height: 25%")
   })
 }
@@ -64,6 +66,15 @@ test "a day drops out of the week after seven, and stays in the month" {
     expect totals(tab)[..2] == ["7", "88% of 8 trips"]
     tab.click("30 days")
     expect totals(tab)[..2] == ["9", "82% of 11 trips"] and tab.count(css(".day")) == 30
+  })
+}
+
+test "a fix that's made today for an older trip is in today's time to fix" {
+  play(() => {
+    crew = busy_week()
+    wait(26h)
+    crew.clear(1007, :unclear_directions, crew.amaka)
+    expect totals(crew.bisi.client.open_tab("/waste?period=today"))[6] == "1d 2h"
   })
 }
 

@@ -1,5 +1,6 @@
 // A column for each day, with its wasted trips at the foot so that they can be compared.
 import locale
+import widgets/tooltips
 import ../../src/waste { DayCount }
 
 // With more days than this, there's room for only the first and last dates.
@@ -11,6 +12,7 @@ pub view DayChart(days: List<DayCount>) {
   live most = days.map(day => day.delivered + day.wasted).max() else 0
   live is_labeled = days.size <= most_labeled_days
 
+  <tooltips.Tooltips/>
   <div class="legend">
     <span class="key wasted">"Wasted"</span>
     <span class="key delivered">"Delivered"</span>
@@ -19,7 +21,7 @@ pub view DayChart(days: List<DayCount>) {
   <div class="days" class.labeled={@is_labeled}>
     for day in days {
       summary = "{short_date(day)}: {day.wasted} wasted, {day.delivered} delivered"
-      <div class="day" role="img" aria-label={summary} title={summary}>
+      <div class="day" role="img" aria-label={summary} data-tip={summary}>
         <Segment class="delivered" count={day.delivered} most={@most}/>
         <Segment class="wasted" count={day.wasted} most={@most}/>
       </div>
