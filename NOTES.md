@@ -47,3 +47,6 @@ Nobody joins without an invitation, and a visitor sees nothing.
 - The figures count a fix on the day that it was found to work or fail. The typical time to fix is
   the median, for the fixes that were made in the period.
 - Days and times are Lagos's, wherever the reader is.
+- Disabling someone, or changing their role, doesn't move their jobs or causes. The dispatcher's
+  board points those out, to be recalled or given to someone else.
+- A rider's list of finished trips covers today only.
