@@ -16,63 +16,58 @@ with scenarios
 
 test "of two dispatchers who send a job at once, exactly one does" {
   play(() => {
-    simulate(only: [], () => {
-      crew = hire_crew()
-      number = crew.book("Ngozi")
-      (desks, riders) =
-        ([copy crew.dayo.client, signed_in("admin")], [copy crew.musa, copy crew.emeka])
-      seen = crew.seen(number)
-      replies =
-        tasks.map_index(2, i => desks[i].post_call(Server.dispatch.send(seen, riders[i].id)))
-      expect replies.count(reply => reply.status() == 200) == 1
-      for i, rider in riders {
-        has_job = not rider.client.send(Server.riding.my_day()).jobs.is_empty()
-        expect has_job == (replies[i].status() == 200)
-      }
+    crew = hire_crew()
+    number = crew.book("Ngozi")
+    (desks, riders) =
+      ([copy crew.dayo.client, signed_in("admin")], [copy crew.musa, copy crew.emeka])
+    seen = crew.seen(number)
+    replies = simulate(only: [], () => {
+      tasks.map_index(2, i => desks[i].post_call(Server.dispatch.send(seen, riders[i].id)))
     })
+
+    expect replies.count(reply => reply.status() == 200) == 1
+    for i, rider in riders {
+      has_job = not rider.client.send(Server.riding.my_day()).jobs.is_empty()
+      expect has_job == (replies[i].status() == 200)
+    }
   })
 }
 
 test "two owners who clear a job's causes at once both succeed" {
   play(() => {
-    simulate(only: [], () => {
-      crew = hire_crew()
-      number = crew.book("Ngozi")
-      owners = [copy crew.amaka, copy crew.bisi]
-      reasons: List<reason.Reason> = [:shop_closed, :wrong_item]
-      crew.waste_trip(number, copy reasons)
-      for i in 0..2 { crew.give(number, reasons[i], owners[i]) }
-      _ = tasks.map_index(
-        2,
-        i => owners[i].client.post_call(Server.fixes.clear(number, 1, reasons[i], "Done.")),
-      )
-      expect crew.job(number).standing.stage == :ready
-    })
+    crew = hire_crew()
+    number = crew.book("Ngozi")
+    owners = [copy crew.amaka, copy crew.bisi]
+    reasons: List<reason.Reason> = [:shop_closed, :wrong_item]
+    crew.waste_trip(number, copy reasons)
+    for i in 0..2 { crew.give(number, reasons[i], owners[i]) }
+    clearing = reasons.map(it => Server.fixes.clear(number, 1, it, "Done."))
+    _ = simulate(only: [], () => tasks.map_index(2, i => owners[i].client.post_call(clearing[i])))
+    expect crew.job(number).standing.stage == :ready
   })
 }
 
 test "a cause that's cleared as it's handed over is cleared by its owner, or stays open" {
   play(() => {
-    simulate(only: [], () => {
-      crew = hire_crew()
-      number = crew.book("Ngozi")
-      crew.waste_trip(number, [:shop_closed])
-      crew.give(number, :shop_closed, crew.amaka)
-      clients = [copy crew.amaka.client, copy crew.dayo.client]
-      attempts = [
-        Server.fixes.clear(number, 1, :shop_closed, "Done."),
-        Server.dispatch.choose_owner(Seen.of(crew.cause(number, :shop_closed)), crew.bisi.id),
-      ]
-      replies = tasks.map_index(2, i => clients[i].post_call(attempts[i]))
-      expect replies.count(reply => reply.status() == 200) == 1
+    crew = hire_crew()
+    number = crew.book("Ngozi")
+    crew.waste_trip(number, [:shop_closed])
+    crew.give(number, :shop_closed, crew.amaka)
+    clients = [copy crew.amaka.client, copy crew.dayo.client]
+    attempts = [
+      Server.fixes.clear(number, 1, :shop_closed, "Done."),
+      Server.dispatch.choose_owner(Seen.of(crew.cause(number, :shop_closed)), crew.bisi.id),
+    ]
+    replies = simulate(only: [], () => tasks.map_index(2, i => clients[i].post_call(attempts[i])))
 
-      cause = copy crew.job(number).failures[0].causes[0]
-      if replies[0].status() == 200 {
-        expect cause.owner?.name == "Amaka" and cause.fix?.author == "Amaka"
-      } else {
-        expect cause.owner?.name == "Bisi" and cause.fix is none
-      }
-    })
+    expect replies.count(reply => reply.status() == 200) == 1
+
+    cause = copy crew.job(number).failures[0].causes[0]
+    if replies[0].status() == 200 {
+      expect cause.owner?.name == "Amaka" and cause.fix?.author == "Amaka"
+    } else {
+      expect cause.owner?.name == "Bisi" and cause.fix is none
+    }
   })
 }
 
