@@ -10,6 +10,8 @@ The brief is silent on these. Each says what the app does today.
 - **When has a fix failed?** When its reason comes back on any later trip of the same job, even if
   another trip came between. Only a reason on two trips in a row calls for a decision.
 - **Is "Something else" twice the same reason?** Yes. The dispatcher then reads both notes.
+- **May a dispatcher withdraw an admin's invitation to the office?** Yes, as they may disable office
+  staff. The address is then free, and they can invite it as a new rider.
 
 ## Rules that always hold
 1. A job is never with a rider while any of its causes is open.
@@ -24,6 +26,8 @@ The brief is silent on these. Each says what the app does today.
 7. A job that's delivered or canceled never changes again.
 8. Only a dispatcher, or the owner of one of its open causes, can correct a job's details.
 9. A rider sees a customer's name, phone and address only while they have that job.
+10. Only an admin gives someone a role or changes it, whether or not they've accepted their
+    invitation.
 
 ### Who may see and do what
 | | Sees | Does |
@@ -36,6 +40,8 @@ The brief is silent on these. Each says what the app does today.
 Nobody joins without an invitation, and a visitor sees nothing.
 
 ## Other rules
+- Inviting someone again, before they've accepted, sends a new link and replaces their name and
+  role. A dispatcher can do that only for a rider.
 - A job goes only to a rider, and a cause only to someone who isn't one. Either has to have accepted
   their invitation, and not be disabled.
 - While a job waits for a decision, none of its causes can be given out or cleared.

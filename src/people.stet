@@ -4,6 +4,7 @@
 //
 // Nothing here sets a password or an address, since whoever can do that can sign in as anyone, and
 // read what's private to them. People choose their own passwords, by a link that's mailed to them.
+import calls
 import fields
 import server/backend { After, Staff, Tx }
 import server/members
@@ -64,9 +65,11 @@ data Invitation { name: UserName, email: Text, role: Role }
 
 Invitation is backend.Change {
   fn save(self, staff: Staff, edit db: State, edit tx: Tx) {
-    if @role is not :rider { roles.check_at_least(staff.role, :admin) }
     member = password_reset.invite(edit tx, @email, members.as_staff(staff), database)
-    members.set_role(edit tx, member.id, @role.rank(), members.as_staff(staff), database)
+
+    // A new member is a rider, but someone who is invited again has the role that they were given.
+    is_just_a_rider = @role is :rider and member.role == Role.rider.rank()
+    if not is_just_a_rider { give_role(staff, edit tx, member.id, @role) }
     db.names.put(member.id, @name)
   }
 }
@@ -78,7 +81,17 @@ export mutation withdraw(staff: Staff, edit db: State, edit tx: Tx, id: Text) {
 }
 
 export mutation set_role(staff: Staff, edit _db: State, edit tx: Tx, id: Text, role: Role) {
-  roles.check_at_least(staff.role, :admin)
+  give_role(staff, edit tx, id, role)
+}
+
+// This is the only way to change a role.
+pub fn give_role(staff: Staff, edit tx: Tx, id: Str, role: Role) {
+  claim if old tx.role < Role.admin.rank() { members.set_role never called }
+
+  if tx.role < Role.admin.rank() {
+    fail calls.forbidden("Only an admin can change a role, or invite anyone but a rider.")
+  }
+
   members.set_role(edit tx, id, role.rank(), members.as_staff(staff), database)
 }
 

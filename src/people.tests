@@ -57,6 +57,54 @@ test "a dispatcher can't give a role, or change their equals or an admin" with s
   })
 }
 
+fn invitee(staff: TestClient) -> Person {
+  staff.send(Server.people.list()).first_where(it => it.is_invited) else panic("nobody is invited")
+}
+
+test "a dispatcher can't change someone's role or name by inviting them again" with scenarios {
+  play(() => {
+    ((dayo, _), admin, since) = (invited("dayo", :dispatcher), signed_in("admin"), checkpoint())
+    role = each(Role.office, Role.dispatcher, Role.admin)
+    admin.send(Server.people.invite("Ann", "ann@example.com", role))
+    (was, code) = (invitee(admin), mailed_code("ann", since))
+    for email in ["ann@example.com", "Ann@Example.com"] {
+      for asked in Role.all {
+        expect dayo.send(Server.people.invite("Other", email, asked)) fails e
+          and e.kind is :forbidden
+      }
+    }
+
+    expect invitee(admin) == was and (was.name, was.role) == ("Ann", role)
+    anonymous().send(Server.reset.set_password(code, "a-password"))  // Her link still works.
+  })
+}
+
+test "a dispatcher can invite a rider again, and an admin can invite anyone again" with scenarios {
+  play(() => {
+    ((dayo, _), admin) = (invited("dayo", :dispatcher), signed_in("admin"))
+    dayo.send(Server.people.invite("An", "ann@example.com", :rider))
+    dayo.send(Server.people.invite("Ann", "ann@example.com", :rider))
+    expect (invitee(admin).name, invitee(admin).role) == ("Ann", Role.rider)
+    for role in [Role.office, Role.dispatcher, Role.rider] {
+      admin.send(Server.people.invite("Ann", "ann@example.com", role))
+      expect invitee(admin).role == role
+    }
+  })
+}
+
+test "inviting someone who has accepted changes nothing" with scenarios {
+  play(() => {
+    ((dayo, _), _, admin) =
+      (invited("dayo", :dispatcher), invited("ann", :office), signed_in("admin"))
+    everyone = admin.send(Server.people.list())
+    for staff in [dayo, copy admin] {
+      expect staff.send(Server.people.invite("Other", "ann@example.com", :rider)) fails _
+    }
+
+    expect admin.send(Server.people.list()) == everyone
+  })
+}
+
 test "an admin can disable another, even the first, but not themselves" with scenarios {
   play(() => {
     ((ann, ann_id), first) = (invited("ann", :admin), signed_in("admin"))

@@ -67,6 +67,9 @@ pub State is saved_state.Stored {
     only_own_name = names.all_changes(before.names, (member_id, _, _) => member_id == tx.user_id)
     tx.guard_rule("only a dispatcher can set someone else's name", only_own_name or is_dispatcher)
 
+    only_admins = tx.members.new_roles().is_empty() or tx.role >= Role.admin.rank()
+    tx.guard_rule("only an admin can give someone a role", only_admins)
+
     only_owners = jobs.all_changes(before.jobs, (_, old_job, new_job) => {
       (some(earlier), some(later)) = (old_job, new_job) else return true
       job_rules.only_owner_clears(earlier, later, tx.user_id)

@@ -159,3 +159,12 @@ test "only a dispatcher can set someone else's name" {
   expect broken_by("dayo", :dispatcher, State {}, db => db.names.put("musa", "Musa")) == ""
   expect broken_by("bisi", :office, State {}, db => db.names.put("musa", "Musa")).contains("name")
 }
+
+test "only an admin can give someone a role" {
+  role = each(Role.rider, Role.office, Role.dispatcher, Role.admin)
+  var tx = saved_state.fake_tx("dayo", noon, role.rank())
+  id = members.add_account(edit tx, "ann", members.no_password(), database).id
+  members.set_role(edit tx, id, each(0, 1), members.allowed_by_app(), database)
+  saved_state.run_rules(State {}, State {}, edit tx)
+  expect (tx.broken_rule is none) == (role is :admin)
+}
