@@ -20,7 +20,8 @@ The brief is silent on these. Each says what the app does today.
    decided that it should.
 4. Only a dispatcher books, sends, recalls or cancels a job, chooses a cause's owner, or decides
    on a repeat.
-5. Only the rider who has a job can say how the trip went. A failed trip has at least one cause.
+5. Only the rider who has a job can say how the trip went. A trip ends once, and one that fails
+   has at least one cause, and no reason twice.
 6. No job, failed trip, cause, fix or decision is ever removed or rewritten. Only an open cause can
    change hands.
 7. A job that's delivered or canceled never changes again.
@@ -28,6 +29,8 @@ The brief is silent on these. Each says what the app does today.
 9. A rider sees a customer's name, phone and address only while they have that job.
 10. Only an admin gives someone a role or changes it, whether or not they've accepted their
     invitation.
+11. A decision, a cancellation and the choice of an owner are recorded in the name of whoever made
+    them. Every step is recorded at the time that it was taken.
 
 ### Who may see and do what
 | | Sees | Does |

@@ -3,7 +3,7 @@
 // A step is tried before `seen` is compared, since its own refusal says more than that something
 // has changed. Nothing is saved unless both pass.
 import calls { Seen }
-import server/backend { Now, Staff, Tx }
+import server/backend { Staff, Tx }
 import server/private_rows { Private }
 import ../share/delivery { Delivery }
 import ../share/note { Explanation }
@@ -20,9 +20,9 @@ const first_number = 1001
 
 // Returns the new job's number.
 // allow(mass-assignment): a dispatcher is meant to set all of a Delivery.
-export mutation book(_: Staff, edit db: State, now: Now, delivery: Delivery) -> Int {
+export mutation book(_: Staff, edit db: State, edit tx: Tx, delivery: Delivery) -> Int {
   number = first_number + db.jobs.size()
-  db.jobs.insert(number, Job { booked_at: now })
+  db.jobs.insert(number, Job { booked_at: tx.now })
   db.deliveries.insert(number, Private("{number}", delivery))
   number
 }

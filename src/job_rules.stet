@@ -22,6 +22,14 @@ fn share_no_reason(earlier: Failure, later: Failure) -> Bool {
   earlier.causes.all(one => later.causes.all(other => one.reason != other.reason))
 }
 
+pub fn has_each_reason_once(job: Job) -> Bool {
+  job.failures.all(failure => {
+    every position, cause in failure.causes {
+      every earlier in 0..position { failure.causes[earlier].reason != cause.reason }
+    }
+  })
+}
+
 // ## About a change to a job
 
 // Nothing is removed or rewritten. A failure may gain a decision, and an open cause may change.
@@ -68,6 +76,53 @@ pub fn only_its_rider_reports(before: Job, after: Job, user_id: Str) -> Bool {
     before.progress == :riding(failure.ride)
       and failure.ride.rider_id == user_id
       and not failure.causes.is_empty()
+  }
+}
+
+// A ride ends in one way: it's recalled, it fails once, or the parcel is delivered. It doesn't pass
+// to another rider, and a job isn't canceled from under it.
+pub fn ends_each_ride_once(before: Job, after: Job) -> Bool {
+  if after.failures.size > before.failures.size {
+    return after.failures.size == before.failures.size + 1 and after.progress is :at_base
+  }
+
+  before.progress is not :riding(_)
+    or after.progress == before.progress
+    or after.progress is :at_base | :delivered(_, _, _)
+}
+
+// Any new decision, cancellation or choice of an owner has the name of `user_id`.
+pub fn is_signed_by(before: Job, after: Job, user_id: Str) -> Bool {
+  if after.progress is :canceled(why) and after.progress != before.progress {
+    if why.author_id != user_id { return false }
+  }
+
+  every index, failure in after.failures {
+    (failure.decision == before.failures.get(index)?.decision
+        or failure.decision?.author_id == user_id)
+      and every position, cause in failure.causes {
+        cause.owner == cause_at(before, index, position)?.owner or cause.owner?.chosen_by == user_id
+      }
+  }
+}
+
+// Whatever is new has the time of the change. The figures go by these times.
+pub fn is_dated(before: Job, after: Job, now: Moment) -> Bool {
+  is_progress_dated = after.progress == before.progress or match after.progress {
+    :at_base => true
+    :riding(ride) => ride.sent_at == now
+    :delivered(_, at, _) => at == now
+    :canceled(why) => why.at == now
+  }
+
+  is_progress_dated and every index, failure in after.failures {
+    (index < before.failures.size or failure.at == now)
+      and (failure.decision == before.failures.get(index)?.decision or failure.decision?.at == now)
+      and every position, cause in failure.causes {
+        earlier = cause_at(before, index, position)
+        (cause.owner == earlier?.owner or cause.owner?.at == now)
+          and (cause.fix == earlier?.fix or cause.fix?.at == now)
+      }
   }
 }
 

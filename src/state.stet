@@ -107,6 +107,31 @@ pub State is saved_state.Stored {
     kept_history = tx.keeps_rule("a job's history is never rewritten", is_history_kept)
     proved require kept_history
 
+    ends_once = jobs.all_changes(before.jobs, (_, old_job, new_job) => {
+      (some(earlier), some(later)) = (old_job, new_job) else return true
+      job_rules.ends_each_ride_once(earlier, later)
+    })
+
+    kept_ends_once = tx.keeps_rule("a ride ends once, and in one way", ends_once)
+    proved require kept_ends_once
+
+    is_signed = jobs.all_changes(before.jobs, (_, old_job, new_job) => {
+      (some(earlier), some(later)) = (old_job, new_job) else return true
+      job_rules.is_signed_by(earlier, later, tx.user_id)
+    })
+
+    kept_signed = tx.keeps_rule("a step is recorded in the name of whoever took it", is_signed)
+    proved require kept_signed
+
+    is_dated = jobs.all_changes(before.jobs, (_, old_job, new_job) => {
+      later = new_job else return true
+      earlier = old_job else return later.booked_at == tx.now
+      job_rules.is_dated(earlier, later, tx.now)
+    })
+
+    kept_dated = tx.keeps_rule("a step is recorded at the time that it was taken", is_dated)
+    proved require kept_dated
+
     may_set_details = deliveries.all_changes(before.deliveries, (number, _, details) => {
       job = jobs.get(number) else return false
       details is not none and job_rules.may_set_details(job, tx.user_id, is_dispatcher)
@@ -136,5 +161,13 @@ pub State is saved_state.Stored {
     kept_all_decided =
       checks.keeps_rule("no job goes out after a repeat without a decision", all_decided)
     proved require kept_all_decided
+
+    no_reason_twice = after.jobs.all_new_values(
+      before.jobs,
+      job => job_rules.has_each_reason_once(job),
+      holds => holds,
+    )
+    kept_no_reason_twice = checks.keeps_rule("no trip has the same reason twice", no_reason_twice)
+    proved require kept_no_reason_twice
   }
 }

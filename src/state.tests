@@ -2,7 +2,7 @@
 // would notice if a rule were weakened or removed.
 import ./causes { fail_and_fix, owner_named }
 import ./crew { parcel_for }
-import ./job { Cause, Failure }
+import ./job { Cause, Entry, Failure, Owner, Ride }
 import ./trips { entry_by, fail_with, musas_ride, noon }
 
 // Returns the name of the rule that this edit breaks, or "" if it's allowed.
@@ -105,7 +105,7 @@ test "only a dispatcher can book, send, recall, cancel, choose an owner or decid
     broken_on(riding_job(), "musa", role, job => { job.progress = :at_base }),
     broken_on(held_job(), "musa", role, job => { job.progress = :canceled(entry_by("musa")) }),
     broken_on(held_job(), "musa", role, job => {
-      job.failures[0].causes[0].owner = owner_named("musa")
+      job.failures[0].causes[0].owner = Owner { id: "musa", chosen_by: "musa", at: noon }
     }),
     broken_on(held_job(), "musa", role, job => { job.failures[0].decision = entry_by("musa") }),
   ]
@@ -138,6 +138,83 @@ test "a job's history is never rewritten, even by an admin" {
   ]
 
   expect outcomes.all(it => it.contains("never rewritten"))
+}
+
+test "a ride ends once, and in one way" {
+  failure = failure_of([Cause { reason: :shop_closed }])
+  outcomes = [
+    broken_on(riding_job(), "musa", :rider, job => {
+      job.failures.extend([failure, failure_of([Cause { reason: :wrong_item }])])
+      job.progress = :at_base
+    }),
+    broken_on(riding_job(), "musa", :rider, job => job.failures.push(failure)),
+    broken_on(riding_job(), "musa", :rider, job => {
+      job.failures.push(failure)
+      job.progress = :delivered(musas_ride(), noon, "")
+    }),
+    broken_on(riding_job(), "dayo", :admin, job => {
+      job.progress = :riding(Ride { rider_id: "emeka", sent_at: noon })
+    }),
+    broken_on(riding_job(), "dayo", :admin, job => { job.progress = :canceled(entry_by("dayo")) }),
+  ]
+
+  expect outcomes.all(it => it.contains("ends once"))
+}
+
+test "no trip has the same reason twice" {
+  (shut, wrong) = (Cause { reason: :shop_closed }, Cause { reason: :wrong_item })
+  expect broken_by_report("musa", [shut, wrong]) == ""
+  expect broken_by_report("musa", [shut, wrong, shut]).contains("same reason twice")
+}
+
+fn repeated_job() -> Job {
+  var job = fixed_job()
+  fail_with(edit job, [:shop_closed])
+  job
+}
+
+// What's broken if Dayo cancels, decides and chooses an owner, each signed and dated like `entry`.
+fn broken_by_dayos_steps(entry: Entry) -> List<Text> {
+  [
+    broken_on(held_job(), "dayo", :admin, job => { job.progress = :canceled(entry) }),
+    broken_on(repeated_job(), "dayo", :admin, job => { job.failures[1].decision = entry }),
+    broken_on(held_job(), "dayo", :admin, job => {
+      job.failures[0].causes[0].owner = Owner {
+        id: "bisi",
+        chosen_by: entry.author_id,
+        at: entry.at,
+      }
+    }),
+  ]
+}
+
+test "a step is recorded in the name of whoever took it" {
+  expect broken_by_dayos_steps(entry_by("dayo")) == ["", "", ""]
+  expect broken_by_dayos_steps(entry_by("bisi")).all(it => it.contains("in the name of"))
+  expect broken_on(held_job(), "dayo", :admin, job => { job.failures[0].causes[0].owner = none })
+    .contains("in the name of")
+}
+
+test "a step is recorded at the time that it was taken" {
+  at = noon + each(-1ms, 1ms)
+  outcomes = broken_by_dayos_steps(Entry { ..entry_by("dayo"), at }) + [
+    broken_by("dayo", :admin, State {}, db => db.jobs.put(1, Job { booked_at: at })),
+    broken_on(fixed_job(), "dayo", :admin, job => {
+      job.progress = :riding(Ride { rider_id: "musa", sent_at: at })
+    }),
+    broken_on(riding_job(), "musa", :rider, job => {
+      job.progress = :delivered(musas_ride(), at, "")
+    }),
+    broken_on(riding_job(), "musa", :rider, job => {
+      job.failures.push(Failure { ..failure_of([Cause { reason: :shop_closed }]), at })
+      job.progress = :at_base
+    }),
+    broken_on(held_job(), "amaka", :office, job => {
+      job.failures[0].causes[0].fix = Entry { ..entry_by("amaka"), at }
+    }),
+  ]
+
+  expect outcomes.all(it => it.contains("at the time"))
 }
 
 fn broken_by_details(job: Job, user_id: Str, role: Role) -> Text {
