@@ -3,14 +3,23 @@
 import calls
 import ../share/reason { Reason }
 import ./job { Cause, Entry, Job, Owner }
+import ./step_specs {
+  can_clear, can_try_again, can_work_on, has_new_decision, has_new_fix, has_new_owner,
+}
 import ./trips
 
 pub fn choose_owner(edit job: Job, trip: Int, reason: Reason, owner: Owner) {
+  claim succeeds == can_work_on(old job, trip, reason)
+  claim if fails { job == old job } else { has_new_owner(old job, job, trip, reason, owner) }
+
   (index, position) = find_open(job, trip, reason)
   job.failures[index].causes[position].owner = owner
 }
 
 pub fn clear(edit job: Job, trip: Int, reason: Reason, fix: Entry) {
+  claim succeeds == can_clear(old job, trip, reason, fix.author_id)
+  claim if fails { job == old job } else { has_new_fix(old job, job, trip, reason, fix) }
+
   (index, position) = find_open(job, trip, reason)
   if job.failures[index].causes[position].owner?.id != fix.author_id {
     fail calls.forbidden("This cause isn't yours, and only its owner can clear it.")
@@ -21,6 +30,9 @@ pub fn clear(edit job: Job, trip: Int, reason: Reason, fix: Entry) {
 
 // Lets a job go on after a repeated reason. Its causes stay open.
 pub fn try_again(edit job: Job, decision: Entry) {
+  claim succeeds == can_try_again(old job)
+  claim if fails { job == old job } else { has_new_decision(old job, job, decision) }
+
   trips.check_at_base(job)
   index = job.failures.size - 1
   if not job.is_repeat(index) or job.failures[index].decision is not none {

@@ -11,7 +11,11 @@ import ./access
 import ./causes
 import ./job { Entry, Job, Owner, Ride }
 import ./job_view { CauseStanding, Standing, cause_standing, standing_of }
+import ./roles { Role }
 import ./state { State }
+import ./step_specs {
+  can_try_again, can_work_on, cause_named, changed_job, has_new_decision, has_new_owner,
+}
 import ./team
 import ./trips
 
@@ -62,6 +66,15 @@ export mutation try_again(
   seen: Seen<Standing>,
   text: Explanation,
 ) {
+  claim succeeds
+    == (old db.jobs.row(seen.value.number) is some(saved)
+      and can_try_again(saved)
+      and seen.value == standing_of(seen.value.number, saved))
+  claim if succeeds {
+    changed_job(old db, db, seen.value.number) is some((before, after))
+      and has_new_decision(before, after, Entry { author_id: tx.user_id, at: tx.now, text })
+  }
+
   decision = Entry { author_id: tx.user_id, at: tx.now, text }
   take_step(edit db, staff, seen, job => causes.try_again(edit job, decision))
 }
@@ -73,6 +86,21 @@ export mutation choose_owner(
   seen: Seen<CauseStanding>,
   owner_id: Text,
 ) {
+  spec asked = seen.value
+  claim succeeds
+    == (tx.members.get(owner_id) is some(member)
+      and member.role >= Role.office.rank()
+      and not member.disabled
+      and not member.invited
+      and old db.jobs.row(asked.number) is some(saved)
+      and can_work_on(saved, asked.trip, asked.reason)
+      and cause_named(saved, asked.trip, asked.reason)?.owner?.id == asked.owner_id)
+  claim if succeeds {
+    chosen = Owner { id: owner_id, chosen_by: tx.user_id, at: tx.now }
+    changed_job(old db, db, asked.number) is some((before, after))
+      and has_new_owner(before, after, asked.trip, asked.reason, chosen)
+  }
+
   team.check_can_own(tx, owner_id)
   CauseStanding { number, trip, reason, .. } = seen.value
   var job = access.job_to_dispatch(db, staff, number)

@@ -8,7 +8,9 @@ import ./causes
 import ./job { Entry }
 import ./job_view { ShownCause, ShownFailure, ShownJob }
 import ./past_fixes { ShownFix }
+import ./roles { Role }
 import ./state { State }
+import ./step_specs { can_clear, changed_job, has_new_fix }
 
 const recent_days = 30
 const recent_limit = 20
@@ -58,6 +60,19 @@ export mutation clear(
   reason: Reason,
   text: Explanation,
 ) {
+  claim succeeds
+    == (user.role >= Role.office.rank()
+      and old db.jobs.row(number) is some(saved)
+      and can_clear(saved, trip, reason, tx.user_id))
+  claim if succeeds {
+    changed_job(old db, db, number) is some((before, after))
+      and has_new_fix(before, after, trip, reason, Entry {
+        author_id: tx.user_id,
+        at: tx.now,
+        text,
+      })
+  }
+
   var job = access.job(db, user, number)
   causes.clear(edit job, trip, reason, Entry { author_id: tx.user_id, at: tx.now, text })
   db.jobs.put(number, job)

@@ -23,9 +23,11 @@ fn share_no_reason(earlier: Failure, later: Failure) -> Bool {
 }
 
 pub fn has_each_reason_once(job: Job) -> Bool {
-  job.failures.all(failure => {
-    every position, cause in failure.causes {
-      every earlier in 0..position { failure.causes[earlier].reason != cause.reason }
+  claim result == every failure in job.failures { failure.causes.all_distinct(it => it.reason) }
+
+  job.failures.all(failure => every later in 0..failure.causes.size {
+    every earlier in 0..later {
+      failure.causes[earlier].reason != failure.causes[later].reason
     }
   })
 }

@@ -40,10 +40,11 @@ pub fn report_failure(
   reasons: [Reason],
   remark: Remark,
 ) {
-  // No ticked reason is lost, and none is made up.
+  // No ticked reason is lost or doubled, and none is made up.
   claim if succeeds {
     job.failures.size == old job.failures.size + 1
       and job.failures.last() is some(latest)
+      and latest.causes.all_distinct(cause => cause.reason)
       and every reason: Reason {
         reasons.has(reason) == any cause in latest.causes { cause == Cause { reason } }
       }

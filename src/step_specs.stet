@@ -1,0 +1,75 @@
+// Exactly when each step between two trips is allowed, and all that it changes. The saved rules
+// would hold if every step were refused, so the steps and their mutations claim these too.
+import ../share/reason { Reason }
+import ./job { Cause, Entry, Failure, Job, Owner }
+import ./state { State }
+
+// ## When a step is allowed
+
+// A trip has each reason at most once, so this names one cause.
+pub spec fn cause_named(job: Job, trip: Int, reason: Reason) -> Cause? {
+  (try job.failures.get(trip - 1)).causes.first_where(cause => cause.reason == reason)
+}
+
+pub spec fn can_work_on(job: Job, trip: Int, reason: Reason) -> Bool {
+  job.progress is :at_base
+    and not job.needs_decision()
+    and cause_named(job, trip, reason) is some(cause)
+    and cause.fix is none
+}
+
+pub spec fn can_clear(job: Job, trip: Int, reason: Reason, user_id: Str) -> Bool {
+  can_work_on(job, trip, reason) and cause_named(job, trip, reason)?.owner?.id == user_id
+}
+
+pub spec fn can_try_again(job: Job) -> Bool {
+  job.progress is :at_base
+    and job.failures is [.., earlier, latest]
+    and latest.decision is none
+    and any one in earlier.causes {
+      any other in latest.causes { one.reason == other.reason }
+    }
+}
+
+// ## What it changes
+
+// Returns the job as it was and as it is, or none if any other row has changed too.
+pub spec fn changed_job(before: State, after: State, number: Int) -> (Job, Job)? {
+  if not identical(after, State { ..before, jobs: after.jobs }) { return none }
+  if not after.jobs.differs_only_at(before.jobs, number) { return none }
+  (try before.jobs.row(number), try after.jobs.row(number))
+}
+
+pub spec fn has_new_owner(
+  before: Job,
+  after: Job,
+  trip: Int,
+  reason: Reason,
+  owner: Owner,
+) -> Bool {
+  cause_named(before, trip, reason) is some(cause)
+    and replaces_cause(before, after, trip, Cause { ..cause, owner })
+}
+
+pub spec fn has_new_fix(before: Job, after: Job, trip: Int, reason: Reason, fix: Entry) -> Bool {
+  cause_named(before, trip, reason) is some(cause)
+    and replaces_cause(before, after, trip, Cause { ..cause, fix })
+}
+
+pub spec fn has_new_decision(before: Job, after: Job, decision: Entry) -> Bool {
+  before.failures.last() is some(latest)
+    and after == Job { ..before, failures: after.failures }
+    and after.failures
+      == before.failures.with_item_at(before.failures.size - 1, Failure { ..latest, decision })
+}
+
+// All that differs is that `cause` has replaced the one with its reason on that trip.
+spec fn replaces_cause(before: Job, after: Job, trip: Int, cause: Cause) -> Bool {
+  before.failures.get(trip - 1) is some(was)
+    and after.failures.get(trip - 1) is some(now)
+    and was.causes.find_where(it => it.reason == cause.reason) is some(position)
+    and after == Job { ..before, failures: after.failures }
+    and after.failures == before.failures.with_item_at(trip - 1, now)
+    and now == Failure { ..was, causes: now.causes }
+    and now.causes == was.causes.with_item_at(position, cause)
+}
