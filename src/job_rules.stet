@@ -4,15 +4,21 @@ import ./job { Cause, Failure, Job }
 
 // ## About one job
 
-fn has_gone_out(job: Job) -> Bool { job.progress is :riding(_) | :delivered(_, _, _) }
+// How many of its failed trips the job has gone out again after, which is at least all but the
+// last.
+fn retried_count(job: Job) -> Int {
+  has_gone_out = job.progress is :riding(_) | :delivered(_, _, _)
+  if has_gone_out { job.failures.size } else { job.failures.size - 1 }
+}
 
 pub fn goes_out_only_when_cleared(job: Job) -> Bool {
-  not has_gone_out(job)
-    or job.failures.all(failure => failure.causes.all(cause => cause.fix is not none))
+  every index in 0..retried_count(job) {
+    job.failures[index].causes.all(cause => cause.fix is not none)
+  }
 }
 
 pub fn goes_out_only_when_decided(job: Job) -> Bool {
-  not has_gone_out(job) or every index in 1..job.failures.size {
+  every index in 1..retried_count(job) {
     job.failures[index].decision is not none
       or share_no_reason(job.failures[index - 1], job.failures[index])
   }

@@ -65,6 +65,17 @@ test "no job goes out after a repeat without a decision" {
     .contains("without a decision")
 }
 
+test "a saved job's earlier trips were each cleared and decided before the next" {
+  var job = fixed_job()
+  fail_and_fix(edit job, [:shop_closed])
+  fail_with(edit job, [:wrong_item])
+  expect job_rules.goes_out_only_when_cleared(job) and job_rules.goes_out_only_when_decided(job)
+  job.failures[1].decision = none
+  job.failures[each(0, 1)].causes[0].fix = none
+  expect not job_rules.goes_out_only_when_cleared(job)
+  expect not job_rules.goes_out_only_when_decided(job)
+}
+
 fn broken_by_fix(user_id: Str, role: Role, author_id: Str) -> Text {
   broken_on(held_job(), user_id, role, job => {
     job.failures[0].causes[0].fix = entry_by(author_id)

@@ -2,6 +2,7 @@
 // would hold if every step were refused, so the steps and their mutations claim these too.
 import ../share/reason { Reason }
 import ./job { Cause, Entry, Failure, Job, Owner }
+import ./job_rules
 import ./state { State }
 
 // ## When a step is allowed
@@ -72,4 +73,34 @@ spec fn replaces_cause(before: Job, after: Job, trip: Int, cause: Cause) -> Bool
     and after.failures == before.failures.with_item_at(trip - 1, now)
     and now == Failure { ..was, causes: now.causes }
     and now.causes == was.causes.with_item_at(position, cause)
+}
+
+// ## No saved job gets stuck
+
+// A job that's held for a decision can be tried again, which ends the wait.
+pub proof fn every_repeat_can_be_decided(job: Job, after: Job, decision: Entry) {
+  require job_rules.goes_out_only_when_decided(job)
+  claim can_try_again(job) == (job.stage() is :needs_decision)
+  claim if has_new_decision(job, after, decision) { not after.needs_decision() }
+}
+
+// A job that's held for anything else has a cause that can be given out, and so cleared.
+pub proof fn every_open_cause_can_be_worked_on(job: Job) {
+  require job_rules.has_each_reason_once(job)
+  claim if job.stage() is :needs_owner | :being_fixed {
+    any index, failure in job.failures {
+      any cause in failure.causes { can_work_on(job, index + 1, cause.reason) }
+    }
+  }
+}
+
+pub proof fn its_new_owner_can_clear_it(
+  job: Job,
+  after: Job,
+  trip: Int,
+  reason: Reason,
+  owner: Owner,
+) {
+  require can_work_on(job, trip, reason), has_new_owner(job, after, trip, reason, owner)
+  claim can_clear(after, trip, reason, owner.id)
 }

@@ -23,11 +23,19 @@ pub fn send(edit job: Job, ride: Ride) {
 }
 
 pub fn recall(edit job: Job) {
+  claim succeeds == (old job.progress is :riding(_))
+  claim if succeeds { job == Job { ..old job, progress: :at_base } }
+
   if job.progress is not :riding(_) { fail calls.invalid("This job isn't on the road any more.") }
   job.progress = :at_base
 }
 
 pub fn deliver(edit job: Job, rider_id: Str, now: Moment, remark: Remark) {
+  claim succeeds == (old job.progress is :riding(ride) and ride.rider_id == rider_id)
+  claim if succeeds and old job.progress is :riding(ride) {
+    job == Job { ..old job, progress: :delivered(ride, now, remark) }
+  }
+
   ride = ride_of(job, rider_id)
   job.progress = :delivered(ride, now, remark)
 }
@@ -40,6 +48,12 @@ pub fn report_failure(
   reasons: [Reason],
   remark: Remark,
 ) {
+  claim succeeds
+    == (old job.progress is :riding(ride)
+      and ride.rider_id == rider_id
+      and not reasons.is_empty()
+      and not (reasons.has(:something_else) and remark.is_blank()))
+
   // No ticked reason is lost or doubled, and none is made up.
   claim if succeeds {
     job.failures.size == old job.failures.size + 1
@@ -65,6 +79,9 @@ pub fn report_failure(
 }
 
 pub fn cancel(edit job: Job, why: Entry) {
+  claim succeeds == (old job.progress is :at_base)
+  claim if succeeds { job == Job { ..old job, progress: :canceled(why) } }
+
   if job.progress is :riding(_) {
     fail calls.invalid("A rider has this job. Recall it before you cancel it.")
   }
