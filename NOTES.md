@@ -31,6 +31,9 @@ The brief is silent on these. Each says what the app does today.
     invitation.
 11. A decision, a cancellation and the choice of an owner are recorded in the name of whoever made
     them. Every step is recorded at the time that it was taken.
+12. A job goes only to a rider, and a cause only to someone who isn't one. Either has to have
+    accepted their invitation, and not be disabled.
+13. While a job waits for a decision, none of its causes can be given out or cleared.
 
 ### Who may see and do what
 | | Sees | Does |
@@ -45,9 +48,6 @@ Nobody joins without an invitation, and a visitor sees nothing.
 ## Other rules
 - Inviting someone again, before they've accepted, sends a new link and replaces their name and
   role. A dispatcher can do that only for a rider.
-- A job goes only to a rider, and a cause only to someone who isn't one. Either has to have accepted
-  their invitation, and not be disabled.
-- While a job waits for a decision, none of its causes can be given out or cleared.
 - A rider who ticks "Something else" has to say what happened.
 - A job that's on the road has to be recalled before it's canceled. A trip that's recalled
   isn't counted, as wasted or otherwise.

@@ -10,8 +10,8 @@ import ../share/note { Explanation }
 import ./access
 import ./causes
 import ./job { Entry, Job, Owner, Ride }
+import ./job_rules
 import ./job_view { CauseStanding, Standing, cause_standing, standing_of }
-import ./roles { Role }
 import ./state { State }
 import ./step_specs {
   can_try_again, can_work_on, cause_named, changed_job, has_new_decision, has_new_owner,
@@ -38,6 +38,16 @@ export mutation send(
   seen: Seen<Standing>,
   rider_id: Text,
 ) {
+  claim succeeds
+    == (job_rules.is_rider(tx.members, rider_id)
+      and old db.jobs.row(seen.value.number) is some(saved)
+      and saved.stage() is :ready
+      and seen.value == standing_of(seen.value.number, saved))
+  claim if succeeds {
+    changed_job(old db, db, seen.value.number) is some((before, after))
+      and after == Job { ..before, progress: :riding(Ride { rider_id, sent_at: tx.now }) }
+  }
+
   team.check_can_ride(tx, rider_id)
   ride = Ride { rider_id, sent_at: tx.now }
   take_step(edit db, staff, seen, job => trips.send(edit job, ride))
@@ -88,10 +98,7 @@ export mutation choose_owner(
 ) {
   spec asked = seen.value
   claim succeeds
-    == (tx.members.get(owner_id) is some(member)
-      and member.role >= Role.office.rank()
-      and not member.disabled
-      and not member.invited
+    == (job_rules.is_in_office(tx.members, owner_id)
       and old db.jobs.row(asked.number) is some(saved)
       and can_work_on(saved, asked.trip, asked.reason)
       and cause_named(saved, asked.trip, asked.reason)?.owner?.id == asked.owner_id)

@@ -1,6 +1,8 @@
 // What has to be true of a saved job, and of each change to one. state.stet applies these to every
 // mutation. They use none of Job's methods, so that a slip in one of those can't hide here too.
+import server/members { Members }
 import ./job { Cause, Failure, Job }
+import ./roles { Role }
 
 // ## About one job
 
@@ -17,8 +19,13 @@ pub fn goes_out_only_when_cleared(job: Job) -> Bool {
   }
 }
 
-pub fn goes_out_only_when_decided(job: Job) -> Bool {
-  every index in 1..retried_count(job) {
+pub fn goes_out_only_when_decided(job: Job) -> Bool { is_decided(job, retried_count(job)) }
+
+// Whether each repeat among the job's first `count` failed trips has a decision.
+fn is_decided(job: Job, count: Int) -> Bool {
+  require count <= job.failures.size
+
+  every index in 1..count {
     job.failures[index].decision is not none
       or share_no_reason(job.failures[index - 1], job.failures[index])
   }
@@ -134,6 +141,14 @@ pub fn is_dated(before: Job, after: Job, now: Moment) -> Bool {
   }
 }
 
+// A job's causes are left alone unless it's at base, with no repeat waiting for a decision.
+pub fn works_on_causes_in_turn(before: Job, after: Job) -> Bool {
+  (before.progress is :at_base and is_decided(before, before.failures.size))
+    or every index, failure in before.failures {
+      after.failures.get(index)?.causes == failure.causes
+    }
+}
+
 // All that anyone but a dispatcher may do is end a trip or clear a cause.
 pub fn needs_no_dispatcher(before: Job, after: Job) -> Bool {
   has_failed = after.progress is :at_base and after.failures.size > before.failures.size
@@ -148,6 +163,36 @@ pub fn needs_no_dispatcher(before: Job, after: Job) -> Bool {
 
 fn cause_at(job: Job, index: Int, position: Int) -> Cause? {
   (try job.failures.get(index)).causes.get(position)
+}
+
+// ## About who is given work
+
+pub fn goes_only_to_a_rider(before: Job, after: Job, accounts: Members) -> Bool {
+  :riding(ride) = after.progress else return true
+  after.progress == before.progress or is_rider(accounts, ride.rider_id)
+}
+
+pub fn causes_go_only_to_the_office(before: Job, after: Job, accounts: Members) -> Bool {
+  every index, failure in after.failures {
+    every position, cause in failure.causes {
+      cause.owner == cause_at(before, index, position)?.owner
+        or (cause.owner is some(owner) and is_in_office(accounts, owner.id))
+    }
+  }
+}
+
+pub fn is_rider(accounts: Members, id: Str) -> Bool {
+  working_rank(accounts, id) is some(rank) and rank < Role.office.rank()
+}
+
+pub fn is_in_office(accounts: Members, id: Str) -> Bool {
+  working_rank(accounts, id) is some(rank) and rank >= Role.office.rank()
+}
+
+// It's none unless they've accepted their invitation and aren't disabled.
+fn working_rank(accounts: Members, id: Str) -> Int? {
+  member = try accounts.get(id)
+  if member.invited or member.disabled { none } else { member.role }
 }
 
 // ## About a change to a job's details

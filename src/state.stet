@@ -132,6 +132,30 @@ pub State is saved_state.Stored {
     kept_dated = tx.keeps_rule("a step is recorded at the time that it was taken", is_dated)
     proved require kept_dated
 
+    in_turn = jobs.all_changes(before.jobs, (_, old_job, new_job) => {
+      (some(earlier), some(later)) = (old_job, new_job) else return true
+      job_rules.works_on_causes_in_turn(earlier, later)
+    })
+
+    kept_in_turn = tx.keeps_rule("no cause is worked on while its job awaits a decision", in_turn)
+    proved require kept_in_turn
+
+    only_to_riders = jobs.all_changes(before.jobs, (_, old_job, new_job) => {
+      (some(earlier), some(later)) = (old_job, new_job) else return true
+      job_rules.goes_only_to_a_rider(earlier, later, tx.members)
+    })
+
+    kept_only_to_riders = tx.keeps_rule("a job goes only to a rider", only_to_riders)
+    proved require kept_only_to_riders
+
+    only_to_office = jobs.all_changes(before.jobs, (_, old_job, new_job) => {
+      (some(earlier), some(later)) = (old_job, new_job) else return true
+      job_rules.causes_go_only_to_the_office(earlier, later, tx.members)
+    })
+
+    kept_only_to_office = tx.keeps_rule("a cause goes only to the office", only_to_office)
+    proved require kept_only_to_office
+
     may_set_details = deliveries.all_changes(before.deliveries, (number, _, details) => {
       job = jobs.get(number) else return false
       details is not none and job_rules.may_set_details(job, tx.user_id, is_dispatcher)

@@ -1,5 +1,6 @@
 // These tests break each rule in `State.rules` on purpose. The mutations never do, so nothing else
 // would notice if a rule were weakened or removed.
+import ./accounts_fixture { Account, with_account }
 import ./causes { fail_and_fix, owner_named }
 import ./crew { parcel_for }
 import ./job { Cause, Entry, Failure, Owner, Ride }
@@ -9,6 +10,10 @@ import ./trips { entry_by, fail_with, musas_ride, noon }
 fn broken_by(user_id: Str, role: Role, before: State, make_edit: fn(edit State)) -> Text {
   var after = copy before, tx = saved_state.fake_tx(user_id, noon, role.rank())
   make_edit(edit after)
+  broken_rule(before, after, edit tx)
+}
+
+fn broken_rule(before: State, after: State, edit tx: saved_state.Tx) -> Text {
   saved_state.run_rules(before, after, edit tx)
   if tx.broken_rule is some(rule) { "{rule.text()}" } else { "" }
 }
@@ -23,6 +28,44 @@ fn state_with(job: Job) -> State {
 fn broken_on(job: Job, user_id: Str, role: Role, make_edit: fn(edit Job)) -> Text {
   broken_by(user_id, role, state_with(job), db => {
     _ = db.jobs.update(1, it => make_edit(edit it))
+  })
+}
+
+// The same as `broken_on`, for an edit that's given the id of an account.
+fn broken_with(
+  account: Account,
+  job: Job,
+  user_id: Str,
+  role: Role,
+  make_edit: fn(edit Job, Str),
+) -> Text {
+  var tx = saved_state.fake_tx(user_id, noon, role.rank()), later = copy job
+  (accounts, id) = with_account(account)
+  tx.members = accounts
+  make_edit(edit later, id)
+  broken_rule(state_with(job), state_with(later), edit tx)
+}
+
+fn broken_by_sending(job: Job, user_id: Str, role: Role, to: Account = :working(:rider)) -> Text {
+  broken_with(to, job, user_id, role, (it, rider_id) => {
+    it.progress = :riding(Ride { rider_id, sent_at: noon })
+  })
+}
+
+// Gives away the last trip's first cause. The choice is signed and dated like `entry`.
+fn broken_by_giving(
+  job: Job,
+  user_id: Str,
+  role: Role,
+  entry: Entry,
+  to: Account = :working(:office),
+) -> Text {
+  broken_with(to, job, user_id, role, (it, id) => {
+    it.failures[job.failures.size - 1].causes[0].owner = Owner {
+      id,
+      chosen_by: entry.author_id,
+      at: entry.at,
+    }
   })
 }
 
@@ -47,22 +90,16 @@ fn failure_of(causes: List<Cause>) -> Failure {
 }
 
 test "no job goes out while a cause is open" {
-  expect broken_on(fixed_job(), "dayo", :dispatcher, job => {
-    job.progress = :riding(musas_ride())
-  }) == ""
-
-  expect broken_on(held_job(), "dayo", :admin, job => { job.progress = :riding(musas_ride()) })
-    .contains("while a cause is open")
+  expect broken_by_sending(fixed_job(), "dayo", :dispatcher) == ""
+  expect broken_by_sending(held_job(), "dayo", :admin).contains("while a cause is open")
 }
 
 test "no job goes out after a repeat without a decision" {
   var repeated = fixed_job()
   fail_and_fix(edit repeated, [:shop_closed, :wrong_item])
-  expect broken_on(repeated, "dayo", :dispatcher, job => { job.progress = :riding(musas_ride()) })
-    == ""
+  expect broken_by_sending(repeated, "dayo", :dispatcher) == ""
   repeated.failures[1].decision = none
-  expect broken_on(repeated, "dayo", :admin, job => { job.progress = :riding(musas_ride()) })
-    .contains("without a decision")
+  expect broken_by_sending(repeated, "dayo", :admin).contains("without a decision")
 }
 
 test "a saved job's earlier trips were each cleared and decided before the next" {
@@ -112,12 +149,10 @@ test "only a dispatcher can book, send, recall, cancel, choose an owner or decid
   role = each(Role.rider, Role.office, Role.dispatcher)
   outcomes = [
     broken_by("musa", role, State {}, db => db.jobs.put(1, Job { booked_at: noon })),
-    broken_on(fixed_job(), "musa", role, job => { job.progress = :riding(musas_ride()) }),
+    broken_by_sending(fixed_job(), "musa", role),
     broken_on(riding_job(), "musa", role, job => { job.progress = :at_base }),
     broken_on(held_job(), "musa", role, job => { job.progress = :canceled(entry_by("musa")) }),
-    broken_on(held_job(), "musa", role, job => {
-      job.failures[0].causes[0].owner = Owner { id: "musa", chosen_by: "musa", at: noon }
-    }),
+    broken_by_giving(held_job(), "musa", role, entry_by("musa")),
     broken_on(held_job(), "musa", role, job => { job.failures[0].decision = entry_by("musa") }),
   ]
 
@@ -189,13 +224,7 @@ fn broken_by_dayos_steps(entry: Entry) -> List<Text> {
   [
     broken_on(held_job(), "dayo", :admin, job => { job.progress = :canceled(entry) }),
     broken_on(repeated_job(), "dayo", :admin, job => { job.failures[1].decision = entry }),
-    broken_on(held_job(), "dayo", :admin, job => {
-      job.failures[0].causes[0].owner = Owner {
-        id: "bisi",
-        chosen_by: entry.author_id,
-        at: entry.at,
-      }
-    }),
+    broken_by_giving(held_job(), "dayo", :admin, entry),
   ]
 }
 
@@ -226,6 +255,30 @@ test "a step is recorded at the time that it was taken" {
   ]
 
   expect outcomes.all(it => it.contains("at the time"))
+}
+
+test "no cause is worked on while its job awaits a decision, or once it's canceled" {
+  var job = repeated_job()
+  expect broken_by_giving(job, "dayo", :admin, entry_by("dayo")).contains("awaits a decision")
+  job.failures[1].causes[0].owner = owner_named("amaka")
+  expect broken_on(job, "amaka", :office, it => {
+    it.failures[1].causes[0].fix = entry_by("amaka")
+  }).contains("awaits a decision")
+
+  job.failures[1].decision = entry_by("dayo")
+  expect broken_by_giving(job, "dayo", :admin, entry_by("dayo")) == ""
+  job.progress = :canceled(entry_by("dayo"))
+  expect broken_by_giving(job, "dayo", :admin, entry_by("dayo")).contains("never rewritten")
+}
+
+test "a job goes only to a rider, and a cause only to the office, if they're working" {
+  role = each(Role.rider, Role.office, Role.dispatcher, Role.admin)
+  to = each(Account.working(role), :disabled(role), :invited(role), :missing)
+  (may_ride, may_own) = (to is :working(:rider), to is :working(_) and role is not :rider)
+  expect broken_by_sending(fixed_job(), "dayo", :admin, to: to)
+    == if may_ride { "" } else { "a job goes only to a rider" }
+  expect broken_by_giving(held_job(), "dayo", :admin, entry_by("dayo"), to: to)
+    == if may_own { "" } else { "a cause goes only to the office" }
 }
 
 fn broken_by_details(job: Job, user_id: Str, role: Role) -> Text {
