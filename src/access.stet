@@ -1,10 +1,11 @@
 // Who may see and do what. Queries and mutations get their rows from these functions, and don't
 // test the user themselves.
 import calls
-import server/backend { Staff, User }
+import server/backend { Staff, Tx, User }
 import server/private_rows
 import ../share/delivery { Delivery }
 import ./job { Job, Outcome, Trip }
+import ./job_rules
 import ./roles { Role }
 import ./state { State }
 
@@ -77,18 +78,23 @@ pub fn carried_job(db: State, user: User, number: Int) -> Job {
 
 // ## Customers' details
 
-// Returns why the user can't correct this job's details, or none if they can.
-pub fn correction_refusal(user: User, found: Job) -> Str? {
+// Returns why this user can't correct the job's details, or none if they can.
+pub fn correction_refusal(user_id: Str, rank: Int, found: Job) -> Str? {
+  claim (result is none)
+    == job_rules.may_set_details(found, user_id, rank >= Role.dispatcher.rank())
+
   if found.is_closed() {
     return "This job is finished, so its details can't be changed."
   }
 
-  if may_dispatch(user) or found.open_causes_of(user.id) > 0 { return none }
+  if rank >= Role.dispatcher.rank() or found.open_causes_of(user_id) > 0 { return none }
   "Only a dispatcher, or the owner of an open cause, can correct a job's details."
 }
 
-pub fn delivery_to_correct(db: State, user: User, number: Int) -> Delivery {
-  if correction_refusal(user, job(db, user, number)) is some(why) { fail calls.forbidden(why) }
+// This goes by `tx`, as the saved rules do, since a proof doesn't know that it's the same user.
+pub fn delivery_to_correct(db: State, user: User, tx: Tx, number: Int) -> Delivery {
+  found = job(db, user, number)
+  if correction_refusal(tx.user_id, tx.role, found) is some(why) { fail calls.forbidden(why) }
   delivery_of(db, user, number)
 }
 

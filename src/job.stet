@@ -93,6 +93,10 @@ pub fn Job.has_open_cause(self) -> Bool {
 }
 
 pub fn Job.open_causes_of(self, owner_id: Str) -> Int {
+  claim (result > 0) == any failure in @failures {
+    any cause in failure.causes { cause.fix is none and cause.owner?.id == owner_id }
+  }
+
   @failures.sum(failure => {
     failure.causes.count(cause => cause.fix is none and cause.owner?.id == owner_id)
   })

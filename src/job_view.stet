@@ -63,7 +63,7 @@ pub fn shown(db: State, user: User, number: Int, job: Job) -> ShownJob {
     booked_at: job.booked_at,
     failures: List.filled_by(job.failures.size, index => shown_failure(db, number, job, index)),
     progress: shown_progress(db, job),
-    may_correct: access.correction_refusal(user, job) is none,
+    may_correct: access.correction_refusal(user.id, user.role, job) is none,
   }
 }
 

@@ -1,6 +1,6 @@
 // What the office reads about jobs, and corrections to their details.
 import calls { Edit }
-import server/backend { User }
+import server/backend { Tx, User }
 import server/private_rows { Private }
 import ../share/delivery { Delivery }
 import ./access
@@ -15,10 +15,14 @@ export query one(user: User, db: State, number: Int) -> ShownJob {
 export mutation correct(
   user: User,
   edit db: State,
+  edit tx: Tx,
   number: Int,
   change: Edit<Delivery>,
 ) -> Delivery {
-  corrected = change.over(access.delivery_to_correct(db, user, number))
+  claim identical(db, State { ..old db, deliveries: db.deliveries })
+  claim if succeeds { db.deliveries.differs_only_at(old db.deliveries, number) }
+
+  corrected = change.over(access.delivery_to_correct(db, user, tx, number))
   db.deliveries.put(number, Private("{number}", corrected))
   corrected
 }

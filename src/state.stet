@@ -161,10 +161,11 @@ pub State is saved_state.Stored {
       details is not none and job_rules.may_set_details(job, tx.user_id, is_dispatcher)
     })
 
-    tx.guard_rule(
+    kept_may_set_details = tx.keeps_rule(
       "only a dispatcher or an open cause's owner can set an unfinished job's details",
       may_set_details,
     )
+    proved require kept_may_set_details
   }
 
   // These are true of every saved job, and a release tests them on the rows that it starts with.

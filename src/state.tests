@@ -293,6 +293,10 @@ test "only a dispatcher or an open cause's owner can set an unfinished job's det
   expect broken_by_details(fixed_job(), "amaka", :office).contains("details")
   canceled = Job { ..held_job(), progress: :canceled(entry_by("dayo")) }
   expect broken_by_details(canceled, "amaka", :admin).contains("details")
+
+  var booked = state_with(held_job())
+  booked.deliveries.put(1, Private("1", parcel_for("Ngozi")))
+  expect broken_by("dayo", :admin, booked, db => db.deliveries.remove(1)).contains("details")
 }
 
 test "only a dispatcher can set someone else's name" {
