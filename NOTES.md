@@ -26,7 +26,8 @@ The brief is silent on these. Each says what the app does today.
    change hands.
 7. A job that's delivered or canceled never changes again.
 8. Only a dispatcher, or the owner of one of its open causes, can correct a job's details.
-9. A rider sees a customer's name, phone and address only while they have that job.
+9. A rider sees a customer's name, phone and address only while they have that job. The same goes
+   for its fixes, decisions and riders' notes, which can hold those too.
 10. Only an admin gives someone a role or changes it, whether or not they've accepted their
     invitation.
 11. A decision, a cancellation and the choice of an owner are recorded in the name of whoever made

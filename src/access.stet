@@ -7,58 +7,85 @@ import ../share/delivery { Delivery }
 import ./job { Job, Outcome, Trip }
 import ./job_rules
 import ./roles { Role }
-import ./state { State }
+import ./state { Jobs, State }
 
 pub fn is_in_office(user: User) -> Bool { user.role >= Role.office.rank() }
 
 pub fn may_dispatch(user: User) -> Bool { user.role >= Role.dispatcher.rank() }
 
-pub fn check_in_office(user: User) {
-  if not is_in_office(user) { fail calls.forbidden("Only the office can see or do that.") }
-}
-
 // ## The office, which sees every job
 
-pub fn job(db: State, user: User, number: Int) -> Job {
-  check_in_office(user)
-  db.jobs.get(number) else fail no_such_job(number)
+pub fn jobs_for_office(db: State, user: User) -> read Jobs? fails nothing {
+  from db
+  claim (result is not none) == (user.role >= Role.office.rank())
+
+  if is_in_office(user) { db.saved_jobs() } else { none }
 }
 
-pub fn all_jobs(db: State, user: User) -> Map<Int, Job> {
-  check_in_office(user)
-  db.jobs.all().to_map()
+fn office_jobs(db: State, user: User) -> read Jobs {
+  from db
+
+  jobs_for_office(db, user) else fail calls.forbidden("Only the office can see or do that.")
 }
+
+pub fn job(db: State, user: User, number: Int) -> Job {
+  office_jobs(db, user).get(number) else fail no_such_job(number)
+}
+
+pub fn all_jobs(db: State, user: User) -> Map<Int, Job> { office_jobs(db, user).all().to_map() }
 
 // The jobs that are neither delivered nor canceled, by number, with the oldest first.
 pub fn open_jobs(db: State, user: User) -> Map<Int, Job> {
-  check_in_office(user)
-  db.jobs.all_with_key(it => it.is_closed, false).to_map()
+  office_jobs(db, user).all_with_key(it => it.is_closed, false).to_map()
 }
 
 // The jobs that have had a trip end or a cause cleared since then.
 pub fn jobs_worked_on_since(db: State, user: User, since: Moment) -> Map<Int, Job> {
-  check_in_office(user)
-  db.jobs.all_by(it => it.last_worked).from(since).to_map()
+  office_jobs(db, user).all_by(it => it.last_worked).from(since).to_map()
 }
 
 pub fn job_to_dispatch(db: State, _: Staff, number: Int) -> Job {
-  db.jobs.get(number) else fail no_such_job(number)
+  db.saved_jobs().get(number) else fail no_such_job(number)
 }
 
 fn no_such_job(number: Int) -> calls.CallError { calls.not_found("There's no job {number}.") }
 
 // ## Riders, who see only their own
 
-pub fn carried_jobs(db: State, user: User) -> Map<Int, Job> {
-  db.jobs.all_with_key(it => it.rider, user.id).to_map()
+// For claims. It's the saved job with this number, if it's out with this user now.
+pub spec fn job_with(db: State, user: User, number: Int) -> Job? {
+  found = try db.saved_jobs().row(number)
+  if found.progress is :riding(ride) and ride.rider_id == user.id { found } else { none }
 }
 
-// All that a rider may still see of a trip once it's over.
+pub fn carried_jobs(db: State, user: User) -> Map<Int, Job> fails nothing {
+  claim every number: Int { result.get(number) == job_with(db, user, number) }
+
+  db.saved_jobs().all_with_key(it => it.rider, user.id).to_map()
+}
+
+pub fn find_carried(db: State, user: User, number: Int) -> Job? fails nothing {
+  claim result == job_with(db, user, number)
+
+  found = try db.saved_jobs().get(number)
+  if found.rider_id() == user.id { found } else { none }
+}
+
+// The refusal is the same whether or not there's such a job, so it tells a rider nothing.
+pub fn carried_job(db: State, user: User, number: Int) -> Job {
+  find_carried(db, user, number) else fail calls.forbidden(
+    "Job {number} isn't with you now. Ask dispatch if you still have the parcel."
+  )
+}
+
+// All that a rider may still see of a trip once it's over. It has nothing that anyone wrote.
 pub data OwnTrip { number: Int, trip: Int, ended_at: Moment, outcome: Outcome }
 
-pub fn own_trips_since(db: State, user: User, since: Moment) -> List<OwnTrip> {
+pub fn own_trips_since(db: State, user: User, since: Moment) -> List<OwnTrip> fails nothing {
+  claim every it in result { is_trip_of(db, user, it) and it.ended_at >= since }
+
   var own = List<OwnTrip>()
-  for row in db.jobs.all_by(it => it.past_rider).under(user.id).from((user.id, since)) {
+  for row in db.saved_jobs().all_by(it => it.past_rider).under(user.id).from((user.id, since)) {
     for index, Trip { rider_id, ended_at, outcome } in row.value().trips() {
       if rider_id != user.id or ended_at < since { continue }
       own.push(OwnTrip { number: row.key(), trip: index + 1, ended_at, outcome })
@@ -68,12 +95,18 @@ pub fn own_trips_since(db: State, user: User, since: Moment) -> List<OwnTrip> {
   own
 }
 
-// The refusal is the same whether or not there's such a job, so it tells a rider nothing.
-pub fn carried_job(db: State, user: User, number: Int) -> Job {
-  if db.jobs.get(number) is some(found) and found.rider_id() == user.id { return found }
-  fail calls.forbidden(
-    "Job {number} isn't with you now. Ask dispatch if you still have the parcel."
-  )
+// This names every field and case, so that it won't compile if one is added that could hold a note.
+spec fn is_trip_of(db: State, user: User, own: OwnTrip) -> Bool {
+  OwnTrip { number, trip, ended_at, outcome } = own
+  found = db.saved_jobs().row(number) else return false
+  match outcome {
+    :delivered => found.progress is :delivered(ride, at, _)
+      and (ride.rider_id, at) == (user.id, ended_at)
+      and trip == found.failures.size + 1
+    :failed(reasons) => found.failures.get(trip - 1) is some(failure)
+      and (failure.ride.rider_id, failure.at) == (user.id, ended_at)
+      and reasons == failure.causes.map(cause => cause.reason)
+  }
 }
 
 // ## Customers' details
@@ -100,11 +133,7 @@ pub fn delivery_to_correct(db: State, user: User, tx: Tx, number: Int) -> Delive
 
 // This is the only way to look inside a saved Delivery.
 pub fn delivery_of(db: State, user: User, number: Int) -> Delivery {
-  claim if succeeds and user.role == Role.rider.rank() {
-    db.jobs.row(number) is some(carried)
-      and carried.progress is :riding(ride)
-      and ride.rider_id == user.id
-  }
+  claim if succeeds and user.role < Role.office.rank() { job_with(db, user, number) is not none }
 
   if not is_in_office(user) { _ = carried_job(db, user, number) }
   stored = db.deliveries.get(number) else fail no_such_job(number)

@@ -3,6 +3,7 @@ import server/access_test { Customer }
 import server/scenarios { anonymous }
 import server/two_worlds
 import ../share/delivery { Address, Delivery }
+import ../share/note { Explanation }
 import ./account { joined, signed_in }
 import ./busy_week { busy_week }
 import ./crew { Crew, hire_crew, hired, parcel_for }
@@ -11,6 +12,7 @@ import ./people { invited }
 import ./jobs
 import ./fixes
 import ./dispatch
+import ./riding
 
 // This fails if a user can see or change what's another's, or use what's only for staff. It finds
 // each export by itself.
@@ -79,6 +81,65 @@ test "a rider can't read the office's notes on a job that isn't with them" with 
         Server.fixes.clear(number, 1, :stopped_at_gate, "Code 9876")
       ),
     )
+  })
+}
+
+type Note = remark | decision | fix
+
+// Emeka took the job on its first trip. After a second it ends up with Musa, who is told the fixes.
+test "a rider can't read what's been written on a job since they had it" with scenarios {
+  set_time_limit(5m)
+  note = each(Note.remark, :decision, :fix)
+  two_worlds.run(play, worlds => {
+    crew = hire_crew()
+    number = crew.book("Ngozi")
+    crew.send(number, crew.emeka)
+    crew.emeka.client.send(Server.riding.report_failure(crew.trip(number), [:shop_closed], ""))
+    crew.fix(number, :shop_closed, crew.amaka)
+    crew.send(number, crew.musa)
+    for step in Note.all {
+      writer = copy [crew.musa, crew.dayo, crew.amaka][Int(step)].client
+      (one, other) = (writing(crew, number, step, "0803 1"), writing(crew, number, step, "0805 2"))
+      if step == note {
+        _ = worlds.secretly_either(
+          owner: crew.dayo.client,
+          outsiders: [copy crew.emeka.client, anonymous()],
+          () => writer.post_call(one),
+          () => writer.post_call(other),
+        )
+      } else {
+        writer.send(one)
+      }
+
+      expect crew.emeka.client.send(one) fails e and e.kind is :forbidden
+      if step is :decision { crew.give(number, :shop_closed, crew.amaka) }
+    }
+
+    crew.send(number, crew.musa)
+  })
+}
+
+fn writing(crew: Crew, number: Int, note: Note, text: Explanation) -> ExportCall<()> {
+  match note {
+    :remark => Server.riding.report_failure(crew.trip(number), [:shop_closed], text)
+    :decision => Server.dispatch.try_again(crew.seen(number), text)
+    :fix => Server.fixes.clear(number, 2, :shop_closed, text)
+  }
+}
+
+test "someone who is made a rider can't read the jobs that they worked on" with scenarios {
+  play(() => {
+    crew = busy_week()
+    was = crew.job(1007).delivery
+    correcting = Server.jobs.correct(1007, Edit.of(was, Delivery { ..was, address: "1 Marina" }))
+    same_call = crew.amaka.client.with_header("idempotency-key", "a-correction")
+    expect same_call.post_call(correcting).contains(was.phone)
+    signed_in("admin").send(Server.people.set_role(crew.amaka.id, :rider))
+
+    expect not same_call.post_call(correcting).contains(was.phone)
+    expect crew.amaka.client.send(Server.fixes.my_desk()) fails e and e.kind is :forbidden
+    expect crew.amaka.client.send(Server.jobs.one(1007)) fails e and e.kind is :forbidden
+    expect crew.clear(1007, :unclear_directions, crew.amaka) fails e and e.kind is :forbidden
   })
 }
 

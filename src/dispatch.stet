@@ -12,21 +12,15 @@ import ./causes
 import ./job { Entry, Job, Owner, Ride }
 import ./job_rules
 import ./job_view { CauseStanding, Standing, cause_standing, standing_of }
-import ./state { State }
-import ./step_specs {
-  can_try_again, can_work_on, cause_named, changed_job, has_new_decision, has_new_owner,
-}
+import ./state { State, changed_job }
+import ./step_specs { can_try_again, can_work_on, cause_named, has_new_decision, has_new_owner }
 import ./team
 import ./trips
-
-// Numbers begin here so that they're all as long as each other on a parcel's label.
-const first_number = 1001
 
 // Returns the new job's number.
 // allow(mass-assignment): a dispatcher is meant to set all of a Delivery.
 export mutation book(_: Staff, edit db: State, edit tx: Tx, delivery: Delivery) -> Int {
-  number = first_number + db.jobs.size()
-  db.jobs.insert(number, Job { booked_at: tx.now })
+  number = db.add_job(Job { booked_at: tx.now })
   db.deliveries.insert(number, Private("{number}", delivery))
   number
 }
@@ -40,7 +34,7 @@ export mutation send(
 ) {
   claim succeeds
     == (job_rules.is_rider(tx.members, rider_id)
-      and old db.jobs.row(seen.value.number) is some(saved)
+      and old db.saved_jobs().row(seen.value.number) is some(saved)
       and saved.stage() is :ready
       and seen.value == standing_of(seen.value.number, saved))
   claim if succeeds {
@@ -77,7 +71,7 @@ export mutation try_again(
   text: Explanation,
 ) {
   claim succeeds
-    == (old db.jobs.row(seen.value.number) is some(saved)
+    == (old db.saved_jobs().row(seen.value.number) is some(saved)
       and can_try_again(saved)
       and seen.value == standing_of(seen.value.number, saved))
   claim if succeeds {
@@ -99,7 +93,7 @@ export mutation choose_owner(
   spec asked = seen.value
   claim succeeds
     == (job_rules.is_in_office(tx.members, owner_id)
-      and old db.jobs.row(asked.number) is some(saved)
+      and old db.saved_jobs().row(asked.number) is some(saved)
       and can_work_on(saved, asked.trip, asked.reason)
       and cause_named(saved, asked.trip, asked.reason)?.owner?.id == asked.owner_id)
   claim if succeeds {
@@ -114,7 +108,7 @@ export mutation choose_owner(
   seen.check_unchanged(cause_standing(number, trip, causes.open_cause(job, trip, reason)))
   owner = Owner { id: owner_id, chosen_by: tx.user_id, at: tx.now }
   causes.choose_owner(edit job, trip, reason, owner)
-  db.jobs.put(number, job)
+  db.put_job(number, job)
 }
 
 fn take_step(
@@ -128,5 +122,5 @@ fn take_step(
   standing = standing_of(number, job)
   step(edit job)
   seen.check_unchanged(standing)
-  db.jobs.put(number, job)
+  db.put_job(number, job)
 }

@@ -9,8 +9,8 @@ import ./job { Entry }
 import ./job_view { ShownCause, ShownFailure, ShownJob }
 import ./past_fixes { ShownFix }
 import ./roles { Role }
-import ./state { State }
-import ./step_specs { can_clear, changed_job, has_new_fix }
+import ./state { State, changed_job }
+import ./step_specs { can_clear, has_new_fix }
 
 const recent_days = 30
 const recent_limit = 20
@@ -62,7 +62,7 @@ export mutation clear(
 ) {
   claim succeeds
     == (user.role >= Role.office.rank()
-      and old db.jobs.row(number) is some(saved)
+      and old db.saved_jobs().row(number) is some(saved)
       and can_clear(saved, trip, reason, tx.user_id))
   claim if succeeds {
     changed_job(old db, db, number) is some((before, after))
@@ -75,5 +75,5 @@ export mutation clear(
 
   var job = access.job(db, user, number)
   causes.clear(edit job, trip, reason, Entry { author_id: tx.user_id, at: tx.now, text })
-  db.jobs.put(number, job)
+  db.put_job(number, job)
 }

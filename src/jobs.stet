@@ -19,7 +19,7 @@ export mutation correct(
   number: Int,
   change: Edit<Delivery>,
 ) -> Delivery {
-  claim identical(db, State { ..old db, deliveries: db.deliveries })
+  claim identical(db.saved_jobs(), old db.saved_jobs()) and identical(db.names, old db.names)
   claim if succeeds { db.deliveries.differs_only_at(old db.deliveries, number) }
 
   corrected = change.over(access.delivery_to_correct(db, user, tx, number))

@@ -21,6 +21,15 @@ import ./state { database }
 // Only access.delivery_of can look inside a customer's saved details.
 claim never uses private_rows.read_as except [access.delivery_of]
 
+// Notes, fixes and decisions are in the saved jobs, which only these can read. Each says for whom.
+claim never uses state.State.saved_jobs except [
+  access.jobs_for_office,
+  access.job_to_dispatch,
+  access.carried_jobs,
+  access.find_carried,
+  access.own_trips_since,
+]
+
 // Only people.give_role can change someone's role.
 claim never uses members.set_role except [people.give_role]
 

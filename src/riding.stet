@@ -5,10 +5,10 @@ import ../share/delivery { Delivery }
 import ../share/lagos
 import ../share/note { Remark }
 import ../share/reason { Reason }
-import ./access { OwnTrip }
+import ./access { OwnTrip, job_with }
 import ./job { Job }
 import ./job_view { SignedEntry, signed }
-import ./state { State }
+import ./state { State, changed_job }
 import ./trips
 
 // A report names its trip, so that one from an old screen isn't taken for the job's next trip.
@@ -30,6 +30,12 @@ pub data CarriedJob {
 pub data Day { jobs: List<CarriedJob>, today: List<OwnTrip> }
 
 export query my_day(user: User, db: State, now: Now) -> Day {
+  claim if succeeds {
+    every number: Int {
+      result.jobs.any(it => it.number == number) == (job_with(db, user, number) is not none)
+    }
+  }
+
   finished = access.own_trips_since(db, user, lagos.start_of_last(1, now))
   Day {
     jobs: access.carried_jobs(db, user).map((number, job) => carried(db, user, number, job)),
@@ -38,6 +44,8 @@ export query my_day(user: User, db: State, now: Now) -> Day {
 }
 
 fn carried(db: State, user: User, number: Int, job: Job) -> CarriedJob {
+  claim if succeeds { result.number == number }
+
   CarriedJob {
     number,
     trip_id: trip_id(number, job),
@@ -60,9 +68,16 @@ export mutation deliver(
   seen: Seen<TripId>,
   remark: Remark,
 ) {
+  claim if user.id == tx.user_id { succeeds == is_on_trip(old db, user, seen.value) }
+  claim if succeeds {
+    changed_job(old db, db, seen.value.number) is some((_, after))
+      and after.progress is :delivered(_, _, saved)
+      and saved == remark
+  }
+
   var job = job_on_trip(db, user, seen)
   trips.deliver(edit job, tx.user_id, tx.now, remark)
-  db.jobs.put(seen.value.number, job)
+  db.put_job(seen.value.number, job)
 }
 
 export mutation report_failure(
@@ -73,9 +88,25 @@ export mutation report_failure(
   reasons: List<Reason>,
   remark: Remark,
 ) {
+  spec is_explained =
+    not reasons.is_empty() and not (reasons.has(:something_else) and remark.is_blank())
+  claim if user.id == tx.user_id {
+    succeeds == (is_on_trip(old db, user, seen.value) and is_explained)
+  }
+
+  claim if succeeds {
+    changed_job(old db, db, seen.value.number) is some((before, after))
+      and after.failures.get(before.failures.size) is some(failure)
+      and every reason: Reason { failure.has(reason) == reasons.has(reason) }
+  }
+
   var job = job_on_trip(db, user, seen)
   trips.report_failure(edit job, tx.user_id, tx.now, reasons, remark)
-  db.jobs.put(seen.value.number, job)
+  db.put_job(seen.value.number, job)
+}
+
+spec fn is_on_trip(db: State, user: User, id: TripId) -> Bool {
+  job_with(db, user, id.number) is some(job) and id.trip == job.failures.size + 1
 }
 
 fn job_on_trip(db: State, user: User, seen: Seen<TripId>) -> Job {

@@ -23,6 +23,10 @@ pub data JobIndexes {
 
 pub JobIndexes is store.Indexes<Int, Job> {
   fn add_keys(edit self, _number: Int, job: Job) {
+    claim every id: Text {
+      @rider.has(id) == (old @rider.has(id) or job.rider_id() == id)
+    }
+
     @is_closed.add(job.is_closed())
     if job.rider_id() is some(id) { @rider.add(id) }
     worked_at = job.last_worked_at() else return
@@ -31,14 +35,39 @@ pub JobIndexes is store.Indexes<Int, Job> {
   }
 }
 
+pub type Jobs = store.Table<Int, Job, store.InMemory, JobIndexes>
+
 pub type State {
   // By user id. Show these to others, and not email addresses.
   pub names: store.Table<Text, UserName> = store.Table(),
-  pub jobs: store.Table<Int, Job, store.InMemory, JobIndexes> = store.Table(),  // by number
-  pub deliveries: store.Table<Int, Private<Delivery>> = store.Table(),          // by job number
+  // By number. It's private, since notes and fixes hold customers' phone numbers and addresses too.
+  jobs: store.Table<Int, Job, store.InMemory, JobIndexes> = store.Table(),
+  pub deliveries: store.Table<Int, Private<Delivery>> = store.Table(),  // by job number
 }
 
 pub State is store.Tables
+
+// This is the only way to read a saved job. main.stet lists the functions that may call it.
+pub fn State.saved_jobs(self) -> read Jobs { @jobs }
+
+// Numbers begin here so that they're all as long as each other on a parcel's label.
+const first_number = 1001
+
+// Returns its number.
+pub fn State.add_job(edit self, take job: Job) -> Int {
+  number = first_number + @jobs.size()
+  @jobs.insert(number, job)
+  number
+}
+
+pub fn State.put_job(edit self, number: Int, take job: Job) { @jobs.put(number, job) }
+
+// For claims. It returns the job as it was and as it is, or none if any other row has changed too.
+pub spec fn changed_job(before: State, after: State, number: Int) -> (Job, Job)? {
+  if not identical(after, State { ..before, jobs: after.jobs }) { return none }
+  if not after.jobs.differs_only_at(before.jobs, number) { return none }
+  (try before.jobs.row(number), try after.jobs.row(number))
+}
 
 pub const database = saved_state.Database<State>.new()
 

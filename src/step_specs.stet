@@ -3,7 +3,6 @@
 import ../share/reason { Reason }
 import ./job { Cause, Entry, Failure, Job, Owner }
 import ./job_rules
-import ./state { State }
 
 // ## When a step is allowed
 
@@ -33,13 +32,6 @@ pub spec fn can_try_again(job: Job) -> Bool {
 }
 
 // ## What it changes
-
-// Returns the job as it was and as it is, or none if any other row has changed too.
-pub spec fn changed_job(before: State, after: State, number: Int) -> (Job, Job)? {
-  if not identical(after, State { ..before, jobs: after.jobs }) { return none }
-  if not after.jobs.differs_only_at(before.jobs, number) { return none }
-  (try before.jobs.row(number), try after.jobs.row(number))
-}
 
 pub spec fn has_new_owner(
   before: Job,
