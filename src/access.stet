@@ -41,6 +41,18 @@ pub fn open_jobs(db: State, user: User) -> Map<Int, Job> {
 
 // The jobs that have had a trip end or a cause cleared since then.
 pub fn jobs_worked_on_since(db: State, user: User, since: Moment) -> Map<Int, Job> {
+  claim if succeeds {
+    every number, found in result { db.saved_jobs().row(number) == found }
+  }
+
+  claim if succeeds {
+    every number: Int {
+      if db.saved_jobs().row(number) is some(found) and found.is_worked_on_since(since) {
+        result.has(number)
+      }
+    }
+  }
+
   office_jobs(db, user).all_by(it => it.last_worked).from(since).to_map()
 }
 

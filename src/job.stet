@@ -63,8 +63,19 @@ pub fn Job.trips(self) -> List<Trip> {
 
 // When a trip last ended or a cause was last cleared.
 pub fn Job.last_worked_at(self) -> Moment? {
+  claim every since: Moment {
+    (result is some(at) and at >= since) == @is_worked_on_since(since)
+  }
+
   fixed_at = @failures.flat_map(failure => failure.causes.filter_map(cause => cause.fix?.at))
   (fixed_at + @trips().map(trip => trip.ended_at)).max()
+}
+
+pub spec fn Job.is_worked_on_since(self, since: Moment) -> Bool {
+  (@progress is :delivered(_, at, _) and at >= since) or any failure in @failures {
+    failure.at >= since
+      or any cause in failure.causes { cause.fix is some(fix) and fix.at >= since }
+  }
 }
 
 // Whether the failure at `index` shares a reason with the trip just before it.

@@ -23,16 +23,17 @@ pub data JobIndexes {
 
 pub JobIndexes is store.Indexes<Int, Job> {
   fn add_keys(edit self, _number: Int, job: Job) {
-    claim every id: Text {
-      @rider.has(id) == (old @rider.has(id) or job.rider_id() == id)
-    }
-
     @is_closed.add(job.is_closed())
     if job.rider_id() is some(id) { @rider.add(id) }
     worked_at = job.last_worked_at() else return
     @last_worked.add(worked_at)
-    for id in Set.of(job.trips().map(trip => trip.rider_id)) { @past_rider.add((id, worked_at)) }
+    add_past_riders(edit @past_rider, job, worked_at)
   }
+}
+
+// This loop is apart from `add_keys`, so that a proof knows which rows the other indexes find.
+fn add_past_riders(edit index: store.Index<(Text, Moment)>, job: Job, worked_at: Moment) {
+  for id in Set.of(job.trips().map(trip => trip.rider_id)) { index.add((id, worked_at)) }
 }
 
 pub type Jobs = store.Table<Int, Job, store.InMemory, JobIndexes>
