@@ -56,7 +56,8 @@ Nobody joins without an invitation, and a visitor sees nothing.
 - A wasted trip counts once in the total, and once under each reason that the rider ticked.
 - The figures count a fix on the day that it was found to work or fail. The typical time to fix is
   the median, for the fixes that were made in the period.
-- Days and times are Lagos's, wherever the reader is.
+- Days and times are Lagos's, wherever the reader is. A period runs from midnight to midnight, and
+  leaves out anything that's dated after today, as it can be if the clock is set back.
 - Disabling someone, or changing their role, doesn't move their jobs or causes. The dispatcher's
   board points those out, to be recalled or given to someone else.
 - A rider's list of finished trips covers today only.

@@ -7,10 +7,19 @@ const utc_offset = 1h
 
 pub fn date(at: Moment) -> time.Date { time.date(at + utc_offset) }
 
-// The midnight that begins the last `day_count` days, of which today is one.
-pub fn start_of_last(day_count: Int, now: Moment) -> Moment {
-  date(now).start_of_day() - utc_offset - 24h * (day_count - 1)
+// Some whole days, from one midnight up to another, which isn't included.
+pub data Days { start: Moment, end: Moment }
+
+pub fn Days.has(self, at: Moment) -> Bool { @start <= at < @end }
+
+// The last `day_count` days, of which today is one. Saved times can be later than that, if midnight
+// passes during a query or the clock has been set back.
+pub fn last_days(day_count: Int, now: Moment) -> Days {
+  end = date(now).start_of_day() - utc_offset + 24h
+  Days { start: end - 24h * day_count, end }
 }
 
-expect start_of_last(1, Moment.epoch() + 23h) == Moment.epoch() + 23h
-expect start_of_last(2, Moment.epoch() + 46h) == Moment.epoch() - 1h
+expect last_days(1, Moment.epoch() + 23h).start == Moment.epoch() + 23h
+
+expect last_days(2, Moment.epoch() + 46h)
+  == Days { start: Moment.epoch() - 1h, end: Moment.epoch() + 47h }

@@ -4,6 +4,7 @@ import calls
 import server/backend { Staff, Tx, User }
 import server/private_rows
 import ../share/delivery { Delivery }
+import ../share/lagos { Days }
 import ./job { Job, Outcome, Trip }
 import ./job_rules
 import ./roles { Role }
@@ -93,13 +94,16 @@ pub fn carried_job(db: State, user: User, number: Int) -> Job {
 // All that a rider may still see of a trip once it's over. It has nothing that anyone wrote.
 pub data OwnTrip { number: Int, trip: Int, ended_at: Moment, outcome: Outcome }
 
-pub fn own_trips_since(db: State, user: User, since: Moment) -> List<OwnTrip> fails nothing {
-  claim every it in result { is_trip_of(db, user, it) and it.ended_at >= since }
+pub fn own_trips_in(db: State, user: User, days: Days) -> List<OwnTrip> fails nothing {
+  claim every it in result { is_trip_of(db, user, it) and days.has(it.ended_at) }
 
   var own = List<OwnTrip>()
-  for row in db.saved_jobs().all_by(it => it.past_rider).under(user.id).from((user.id, since)) {
+  for row in db.saved_jobs()
+      .all_by(it => it.past_rider)
+      .under(user.id)
+      .from((user.id, days.start)) {
     for index, Trip { rider_id, ended_at, outcome } in row.value().trips() {
-      if rider_id != user.id or ended_at < since { continue }
+      if rider_id != user.id or not days.has(ended_at) { continue }
       own.push(OwnTrip { number: row.key(), trip: index + 1, ended_at, outcome })
     }
   }

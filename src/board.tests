@@ -1,10 +1,12 @@
 import test_tabs { BrowserTab, css }
-import server/scenarios { wait }
+import server/scenarios { move_clock, wait }
 import ./account { signed_in }
 import ./busy_week { busy_week }
 import ./crew { hire_crew }
 import ./main { play }
 import ./people
+import ./riding
+import ./waste
 
 with scenarios, test_tabs
 
@@ -45,6 +47,29 @@ test "today's figures start again at midnight in Lagos" {
     expect crew.dayo.client.open_tab("/board").is_visible("Today: 1 delivered, 1 trip wasted")
     wait(30m)
     expect crew.dayo.client.open_tab("/board").is_visible("Today: 0 delivered, 0 trips wasted")
+  })
+}
+
+test "if the clock is set back, today's figures leave out what's dated tomorrow" {
+  play(() => {
+    crew = hire_crew()
+    wait(14h + 30m)  // It's now just after 00:30 in Lagos.
+    crew.deliver(crew.book("Ngozi"))
+    (wasted, delivered) = (crew.book("Tunde"), crew.book("Femi"))
+    for number in [wasted, delivered] { crew.waste_trip(number, [:shop_closed]) }
+    crew.fix(delivered, :shop_closed, crew.amaka)
+    move_clock(-1h)
+    crew.deliver(delivered)
+
+    today = crew.bisi.client.send(Server.waste.report(:today))
+    expect today.days.map(it => (it.delivered, it.wasted)) == [(1, 0)]
+    expect today.causes.map(it => (it.wasted, it.fixes_worked)) == [(0, 1)]
+    expect crew.dayo.client.open_tab("/board").is_visible("Today: 1 delivered, 0 trips wasted")
+    expect crew.musa.client.send(Server.riding.my_day()).today.map(it => it.number) == [delivered]
+
+    // Its fix is dated today, but it was delivered yesterday.
+    wait(1h)
+    expect crew.dayo.client.open_tab("/board").is_visible("Today: 1 delivered, 2 trips wasted")
   })
 }
 

@@ -43,7 +43,7 @@ fn open_causes(db: State, user: User) -> List<OpenCause> {
 }
 
 fn recent_fixes(db: State, user: User, now: Moment) -> List<ShownFix> {
-  jobs = access.jobs_worked_on_since(db, user, lagos.start_of_last(recent_days, now))
+  jobs = access.jobs_worked_on_since(db, user, lagos.last_days(recent_days, now).start)
   var mine = past_fixes.of_jobs(jobs).filter(it => it.fix.author_id == user.id)
   mine.sort_by(it => now - it.fix.at)
   mine.truncate(recent_limit)

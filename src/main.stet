@@ -27,7 +27,7 @@ claim never uses state.State.saved_jobs except [
   access.job_to_dispatch,
   access.carried_jobs,
   access.find_carried,
-  access.own_trips_since,
+  access.own_trips_in,
 ]
 
 // Only people.give_role can change someone's role.

@@ -36,7 +36,7 @@ export query my_day(user: User, db: State, now: Now) -> Day {
     }
   }
 
-  finished = access.own_trips_since(db, user, lagos.start_of_last(1, now))
+  finished = access.own_trips_in(db, user, lagos.last_days(1, now))
   Day {
     jobs: access.carried_jobs(db, user).map((number, job) => carried(db, user, number, job)),
     today: finished.sorted_by(trip => trip.ended_at).reversed(),

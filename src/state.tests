@@ -18,6 +18,8 @@ fn broken_rule(before: State, after: State, edit tx: saved_state.Tx) -> Text {
   if tx.broken_rule is some(rule) { "{rule.text()}" } else { "" }
 }
 
+pub fn empty_state() -> State { State {} }
+
 fn state_with(job: Job) -> State {
   var db = State {}
   db.jobs.insert(1, job)

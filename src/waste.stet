@@ -6,7 +6,7 @@ import ../share/lagos
 import ../share/period { Period }
 import ../share/reason { Reason }
 import ./access
-import ./job { Trip }
+import ./job { Job, Trip }
 import ./past_fixes { PastFix, ShownFix }
 import ./state { State }
 
@@ -28,18 +28,22 @@ pub data Report {
 // A fix counts toward the period in which it was found to work or fail, which may not be the one in
 // which it was made. Otherwise today's figures would hide yesterday's fix that failed today.
 export query report(user: User, db: State, now: Now, period: Period) -> Report {
-  since = lagos.start_of_last(period.day_count, now)
-  jobs = access.jobs_worked_on_since(db, user, since)
-  trips = jobs.values().flat_map(job => job.trips()).filter(trip => trip.ended_at >= since)
+  since = lagos.last_days(period.day_count, now).start
+  report_on(db, access.jobs_worked_on_since(db, user, since), now, period)
+}
+
+pub fn report_on(db: State, jobs: Map<Int, Job>, now: Moment, period: Period) -> Report {
+  days = lagos.last_days(period.day_count, now)
+  trips = jobs.values().flat_map(job => job.trips()).filter(trip => days.has(trip.ended_at))
   fixes = past_fixes.of_jobs(jobs)
-  tested = fixes.filter(it => it.tested_at is some(at) and at >= since)
+  tested = fixes.filter(it => it.tested_at is some(at) and days.has(at))
   Report {
-    days: lagos.date(since).through(lagos.date(now)).map(date => count_day(date, trips)),
+    days: lagos.date(days.start).through(lagos.date(now)).map(date => count_day(date, trips)),
     causes: Reason.all
       .map(reason => count_cause(reason, trips, tested))
       .filter(it => it.wasted + it.fixes_worked + it.fixes_failed > 0),
     median_fix_time: median(
-      fixes.filter(it => it.fix.at >= since).map(it => it.fix.at - it.opened_at)
+      fixes.filter(it => days.has(it.fix.at)).map(it => it.fix.at - it.opened_at)
     ),
     failed_fixes: latest_to_fail(tested).map(it => it.shown(db)),
   }
