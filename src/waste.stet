@@ -2,13 +2,14 @@
 import fields
 import time
 import server/backend { Now, User }
-import ../share/lagos
+import ../share/lagos { Days }
 import ../share/period { Period }
 import ../share/reason { Reason }
 import ./access
-import ./job { Job, Trip }
+import ./job { Job }
 import ./past_fixes { PastFix, ShownFix }
 import ./state { State }
+import ./waste_specs { Finding, delivered_in, fixes_found, wasted_for, wasted_in }
 
 const failed_fix_limit = 30
 
@@ -32,40 +33,101 @@ export query report(user: User, db: State, now: Now, period: Period) -> Report {
   report_on(db, access.jobs_worked_on_since(db, user, since), now, period)
 }
 
-pub fn report_on(db: State, jobs: Map<Int, Job>, now: Moment, period: Period) -> Report {
-  days = lagos.last_days(period.day_count, now)
-  trips = jobs.values().flat_map(job => job.trips()).filter(trip => days.has(trip.ended_at))
-  fixes = past_fixes.of_jobs(jobs)
-  tested = fixes.filter(it => it.tested_at is some(at) and days.has(at))
+pub fn report_on(db: State, found: Map<Int, Job>, now: Moment, period: Period) -> Report {
+  claim if lagos.is_in_calendar(now) { has_counts_of(result, found.values(), now, period) }
+
+  (days, jobs) = (lagos.last_days(period.day_count, now), found.values())
+  fixes = past_fixes.of_jobs(found)
   Report {
-    days: lagos.date(days.start).through(lagos.date(now)).map(date => count_day(date, trips)),
-    causes: Reason.all
-      .map(reason => count_cause(reason, trips, tested))
-      .filter(it => it.wasted + it.fixes_worked + it.fixes_failed > 0),
+    days: count_days(jobs, now, period),
+    causes: count_causes(jobs, fixes, days),
     median_fix_time: median(
       fixes.filter(it => days.has(it.fix.at)).map(it => it.fix.at - it.opened_at)
     ),
-    failed_fixes: latest_to_fail(tested).map(it => it.shown(db)),
+    failed_fixes: latest_to_fail(fixes, days).map(it => it.shown(db)),
   }
 }
 
-fn count_day(date: time.Date, trips: [Trip]) -> DayCount {
-  outcomes = trips.filter(trip => lagos.date(trip.ended_at) == date).map(trip => trip.outcome)
-  delivered = outcomes.count(outcome => outcome is :delivered)
-  DayCount { date, delivered, wasted: outcomes.size - delivered }
+// The report has each day of the period and each reason with something to count, once, with the
+// counts that these jobs give.
+spec fn has_counts_of(report: Report, jobs: [Job], now: Moment, period: Period) -> Bool {
+  is_each_day_of(report.days, now, period)
+    and every it in report.days { is_day_count(it, jobs) }
+    and are_cause_counts(report.causes, jobs, lagos.last_days(period.day_count, now))
 }
 
-fn count_cause(reason: Reason, trips: [Trip], tested: [PastFix]) -> CauseCount {
+fn count_days(jobs: [Job], now: Moment, period: Period) -> List<DayCount> {
+  claim every it in result { is_day_count(it, jobs) }
+  claim if lagos.is_in_calendar(now) { is_each_day_of(result, now, period) }
+
+  first = lagos.date(lagos.last_days(period.day_count, now).start)
+  first.through(lagos.date(now)).map(date => count_day(jobs, date))
+}
+
+spec fn is_each_day_of(counts: [DayCount], now: Moment, period: Period) -> Bool {
+  counts.size == period.day_count and every index, it in counts {
+    it.date.day_number() == lagos.day_number(now) - (counts.size - 1 - index)
+  }
+}
+
+spec fn is_day_count(count: DayCount, jobs: [Job]) -> Bool {
+  day = lagos.whole_day(count.date)
+  count.wasted == jobs.sum(job => wasted_in(job, day))
+    and count.delivered == jobs.sum(job => delivered_in(job, day))
+}
+
+pub fn count_day(jobs: [Job], date: time.Date) -> DayCount {
+  claim result.date == date and is_day_count(result, jobs)
+
+  day = lagos.whole_day(date)
+  DayCount {
+    date,
+    delivered: jobs.count(job => job.progress is :delivered(_, at, _) and day.has(at)),
+    wasted: jobs.sum(job => job.failures.count(failure => day.has(failure.at))),
+  }
+}
+
+spec fn are_cause_counts(counts: [CauseCount], jobs: [Job], days: Days) -> Bool {
+  counts.all_distinct(it => it.reason)
+    and every it in counts { is_cause_count(it, jobs, days) }
+    and every reason: Reason {
+      nothing = CauseCount { reason, wasted: 0, fixes_worked: 0, fixes_failed: 0 }
+      counts.any(it => it.reason == reason) != is_cause_count(nothing, jobs, days)
+    }
+}
+
+spec fn is_cause_count(count: CauseCount, jobs: [Job], days: Days) -> Bool {
+  CauseCount { reason, wasted, fixes_worked, fixes_failed } = count
+  wasted == jobs.sum(job => wasted_for(job, reason, days))
+    and fixes_worked
+      == jobs.sum(job => fixes_found(job, Finding { reason, verdict: :worked, days }))
+    and fixes_failed
+      == jobs.sum(job => fixes_found(job, Finding { reason, verdict: :failed, days }))
+}
+
+fn count_causes(jobs: [Job], fixes: [PastFix], days: Days) -> List<CauseCount> {
+  claim if past_fixes.are_those_of(fixes, jobs) { are_cause_counts(result, jobs, days) }
+
+  Reason.all
+    .map(reason => count_cause(jobs, fixes, days, reason))
+    .filter(it => it.wasted + it.fixes_worked + it.fixes_failed > 0)
+}
+
+fn count_cause(jobs: [Job], fixes: [PastFix], days: Days, reason: Reason) -> CauseCount {
+  claim result.reason == reason
+    and min(result.wasted, min(result.fixes_worked, result.fixes_failed)) >= 0
+  claim if past_fixes.are_those_of(fixes, jobs) { is_cause_count(result, jobs, days) }
+
   CauseCount {
     reason,
-    wasted: trips.count(trip => trip.outcome is :failed(reasons) and reasons.has(reason)),
-    fixes_worked: tested.count(it => it.reason == reason and it.verdict is :worked),
-    fixes_failed: tested.count(it => it.reason == reason and it.verdict is :failed),
+    wasted: jobs.sum(job => job.failures.count(it => days.has(it.at) and it.has(reason))),
+    fixes_worked: fixes.count(it => it.reason == reason and it.is_judged(:worked, days)),
+    fixes_failed: fixes.count(it => it.reason == reason and it.is_judged(:failed, days)),
   }
 }
 
-fn latest_to_fail(tested: [PastFix]) -> List<PastFix> {
-  var failed = tested.filter(it => it.verdict is :failed)
+fn latest_to_fail(fixes: [PastFix], days: Days) -> List<PastFix> {
+  var failed = fixes.filter(it => it.is_judged(:failed, days))
   failed.sort_by(it => it.tested_at else panic("a fix that has failed was tested"))
   failed.reverse()
   failed.truncate(failed_fix_limit)
