@@ -8,8 +8,9 @@ import ../share/reason { Reason }
 import ./access
 import ./job { Job }
 import ./past_fixes { PastFix, ShownFix }
+import ./roles { Role }
 import ./state { State }
-import ./waste_specs { Finding, delivered_in, fixes_found, wasted_for, wasted_in }
+import ./waste_specs { every_job, found_jobs_are_enough, total }
 
 const failed_fix_limit = 30
 
@@ -29,8 +30,15 @@ pub data Report {
 // A fix counts toward the period in which it was found to work or fail, which may not be the one in
 // which it was made. Otherwise today's figures would hide yesterday's fix that failed today.
 export query report(user: User, db: State, now: Now, period: Period) -> Report {
+  claim succeeds == (user.role >= Role.office.rank())
+  claim if succeeds and lagos.is_in_calendar(now) {
+    has_counts_of(result, every_job(db), now, period)
+  }
+
   since = lagos.last_days(period.day_count, now).start
-  report_on(db, access.jobs_worked_on_since(db, user, since), now, period)
+  found = access.jobs_worked_on_since(db, user, since)
+  proof found_jobs_are_enough(db, found, since)
+  report_on(db, found, now, period)
 }
 
 pub fn report_on(db: State, found: Map<Int, Job>, now: Moment, period: Period) -> Report {
@@ -72,8 +80,7 @@ spec fn is_each_day_of(counts: [DayCount], now: Moment, period: Period) -> Bool 
 
 spec fn is_day_count(count: DayCount, jobs: [Job]) -> Bool {
   day = lagos.whole_day(count.date)
-  count.wasted == jobs.sum(job => wasted_in(job, day))
-    and count.delivered == jobs.sum(job => delivered_in(job, day))
+  count.wasted == total(jobs, :wasted, day) and count.delivered == total(jobs, :delivered, day)
 }
 
 pub fn count_day(jobs: [Job], date: time.Date) -> DayCount {
@@ -98,11 +105,9 @@ spec fn are_cause_counts(counts: [CauseCount], jobs: [Job], days: Days) -> Bool 
 
 spec fn is_cause_count(count: CauseCount, jobs: [Job], days: Days) -> Bool {
   CauseCount { reason, wasted, fixes_worked, fixes_failed } = count
-  wasted == jobs.sum(job => wasted_for(job, reason, days))
-    and fixes_worked
-      == jobs.sum(job => fixes_found(job, Finding { reason, verdict: :worked, days }))
-    and fixes_failed
-      == jobs.sum(job => fixes_found(job, Finding { reason, verdict: :failed, days }))
+  wasted == total(jobs, :wasted_for(reason), days)
+    and fixes_worked == total(jobs, :fixes(reason, :worked), days)
+    and fixes_failed == total(jobs, :fixes(reason, :failed), days)
 }
 
 fn count_causes(jobs: [Job], fixes: [PastFix], days: Days) -> List<CauseCount> {

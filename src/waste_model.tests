@@ -159,6 +159,10 @@ fn checked_report(stories: [Story], now: Moment, period: Period) -> Report {
   for number, story in stories { jobs[number] = act_out(story, number, edit diary) }
   report = waste.report_on(db, jobs, now, period)
   expect report == diary.report(now, period)
+
+  // Whatever the diary says, the table of causes mustn't contradict the total above it.
+  (total, by_cause) = (report.days.sum(day => day.wasted), report.causes.map(it => it.wasted))
+  expect (by_cause.max() else 0) <= total <= by_cause.sum()
   report
 }
 
