@@ -36,6 +36,10 @@ test "only dispatchers can tell what a rider's email address is" with scenarios 
       () => admin.post_call(Server.people.invite("Ann", "ann@example.com", :rider)),
       () => admin.post_call(Server.people.invite("Ann", "amy@example.com", :rider)),
     )
+
+    for outsider in [copy bo, anonymous()] {
+      expect outsider.send(correction(1001, "1 Marina")) fails _
+    }
   })
 }
 
@@ -46,6 +50,7 @@ test "a rider can't tell who a job is for once it has left them" with scenarios 
     number = crew.book("Ngozi")
     crew.waste_trip(number, [:unclear_directions])
     crew.send(crew.book("Tunde"), crew.emeka)
+    seen = crew.seen(number)
     _ = worlds.secretly_either(
       owner: crew.dayo.client,
       outsiders: [copy crew.musa.client, copy crew.emeka.client, anonymous()],
@@ -55,6 +60,9 @@ test "a rider can't tell who a job is for once it has left them" with scenarios 
 
     for rider in [copy crew.musa, copy crew.emeka] {
       expect rider.client.send(correction(number, "3 Marina")) fails e and e.kind is :forbidden
+      for attempt in [Server.dispatch.recall(seen), Server.dispatch.try_again(seen, "Go on.")] {
+        expect rider.client.send(attempt) fails e and e.kind is :forbidden
+      }
     }
   })
 }

@@ -34,9 +34,8 @@ export mutation send(
 ) {
   claim succeeds
     == (job_rules.is_rider(tx.members, rider_id)
-      and old db.saved_jobs().row(seen.value.number) is some(saved)
-      and saved.stage() is :ready
-      and seen.value == standing_of(seen.value.number, saved))
+      and job_as_seen(old db, seen.value) is some(job)
+      and job.stage() is :ready)
   claim if succeeds {
     changed_job(old db, db, seen.value.number) is some((before, after))
       and after == Job { ..before, progress: :riding(Ride { rider_id, sent_at: tx.now }) }
@@ -48,6 +47,12 @@ export mutation send(
 }
 
 export mutation recall(staff: Staff, edit db: State, seen: Seen<Standing>) {
+  claim succeeds == (job_as_seen(old db, seen.value) is some(job) and job.progress is :riding(_))
+  claim if succeeds {
+    changed_job(old db, db, seen.value.number) is some((before, after))
+      and after == Job { ..before, progress: :at_base }
+  }
+
   take_step(edit db, staff, seen, job => trips.recall(edit job))
 }
 
@@ -58,6 +63,13 @@ export mutation cancel(
   seen: Seen<Standing>,
   text: Explanation,
 ) {
+  claim succeeds == (job_as_seen(old db, seen.value) is some(job) and job.progress is :at_base)
+  claim if succeeds {
+    entry = Entry { author_id: tx.user_id, at: tx.now, text }
+    changed_job(old db, db, seen.value.number) is some((before, after))
+      and after == Job { ..before, progress: :canceled(entry) }
+  }
+
   why = Entry { author_id: tx.user_id, at: tx.now, text }
   take_step(edit db, staff, seen, job => trips.cancel(edit job, why))
 }
@@ -70,10 +82,7 @@ export mutation try_again(
   seen: Seen<Standing>,
   text: Explanation,
 ) {
-  claim succeeds
-    == (old db.saved_jobs().row(seen.value.number) is some(saved)
-      and can_try_again(saved)
-      and seen.value == standing_of(seen.value.number, saved))
+  claim succeeds == (job_as_seen(old db, seen.value) is some(job) and can_try_again(job))
   claim if succeeds {
     changed_job(old db, db, seen.value.number) is some((before, after))
       and has_new_decision(before, after, Entry { author_id: tx.user_id, at: tx.now, text })
@@ -109,6 +118,17 @@ export mutation choose_owner(
   owner = Owner { id: owner_id, chosen_by: tx.user_id, at: tx.now }
   causes.choose_owner(edit job, trip, reason, owner)
   db.put_job(number, job)
+}
+
+// The saved job, if it still stands as the dispatcher's screen showed it.
+spec fn job_as_seen(db: State, seen: Standing) -> Job? {
+  job = try db.saved_jobs().row(seen.number)
+  if (seen.trip, seen.stage, seen.rider_id)
+      == (job.failures.size + 1, job.stage(), job.rider_id()) {
+    job
+  } else {
+    none
+  }
 }
 
 fn take_step(
