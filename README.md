@@ -20,26 +20,43 @@ Open http://127.0.0.1:8081, sign in, and invite the team from *People*. `stet ru
     stet accept         # records the saved types, after they change
 
 ## What's proved, and what's only tested
-Proved of every mutation, and checked again as each change is saved (src/state.stet, src/job_rules.stet):
-- No job is with a rider while any of its causes is open.
-- After the same reason on two trips in a row, no job goes out until a dispatcher has decided.
-- Only a cause's owner can clear it, and only in their own name.
-- Only the rider who has a job can say how its trip went.
+The proofs trust Stet's store and accounts, and say nothing about a call that panics. None covers the page.
+
+**What may be saved.** These are proved of every mutation, including one that's added later, and are checked again as each change is saved (src/state.stet, src/job_rules.stet).
+- No job goes out while any of its causes is open, or after the same reason on two trips in a row until a dispatcher has decided.
+- No cause is given out or cleared while its job waits for that decision.
+- Only a cause's owner can clear it, and only the rider who has a job can say how its trip went.
 - Only a dispatcher or an admin books, sends, recalls or cancels a job, chooses an owner or decides.
+- A job is given only to a rider, and a cause only to someone in the office. At that moment they've accepted their invitation, and aren't disabled.
+- Only a dispatcher, an admin or the owner of one of its open causes corrects a job's details, and only until it's finished.
+- Each fix, decision, cancellation and choice of an owner has the name of whoever made it, and every step has the time that it was saved.
+- A ride ends only once, and a failed trip has at least one reason, and none twice.
 - No job, failed trip, fix or decision is removed or rewritten, and a finished job never reopens.
 
-Proved of the functions that decide. That the mutations and screens use them rightly is only tested:
-- A job is called ready, and can be sent, exactly when it's at base with no open cause and no repeat to decide on.
-- A failed trip opens a cause for each ticked reason, and for no other.
+**What has to be accepted.** Those rules would hold if everything were refused, so these are proved too (src/step_specs.stet, and the claims on the mutations).
+- Exactly when sending, recalling, canceling, choosing an owner, clearing a cause and trying again succeed, and that each makes its one change to that job, and no other to any job, name or customer's details.
+- Exactly when a rider's report is accepted. It changes only that job, and a failed trip opens a cause for each ticked reason, and for no other.
+- No job gets stuck. One that waits for a decision can be tried again, which ends the wait. One that's held by its causes has one that can be given out, and its new owner can clear it.
+- That booking a job and correcting its details succeed, and save what was typed, is only tested.
+
+**The figures** (src/waste.stet, src/waste_specs.stet).
+- For any saved jobs, the report counts exactly the trips that were wasted and delivered on each day, the trips wasted for each cause, and the fixes for each that were found to work or fail. The board's two counts for today are proved in the same way.
+- A period runs from its first midnight in Lagos up to the one that ends today, for any date from 1970 to beyond the year 8000.
 - A fix is judged to have failed exactly when its reason comes up on a later trip of that job.
-- A customer's saved details are opened for a rider only while that rider has the job.
+- The typical time to fix and the list of fixes that didn't work are only tested, against a plain diary of generated histories (src/waste_model.tests). The totals and percentages that the page works out, its charts and *My fixes* are tested on fixed examples.
 
-Who may correct a job's details is checked on every save, but isn't proved.
+**What a rider can read** (src/main.stet, src/access.stet).
+- A customer's saved details, and a job's fixes, decisions and riders' notes, are opened for a rider only while that rider has the job. Their screen is sent exactly those jobs.
+- Of any other job they get just the number, time and outcome of their own trips. That today's list misses none is only tested.
+- This rests on a list of the functions that may read a saved job or its details, which the compiler enforces. All but one are proved to give a rider no more than that, and that one takes `Staff`, so the server refuses riders. The list doesn't bind src/state.stet itself, or cover text that someone copies onto another job. That a rider's replies are the same whatever is written on a job that they don't have is tested.
 
-Only tested: that an owner can in fact clear their cause, that jobs go only to riders and causes only to the office, that no reply shows a rider someone else's job, every count and chart, the search, all of the page, and what happens in races, with lost replies and after a crash. The proofs trust Stet's store and accounts.
+**Roles.** One function changes roles, and it's proved to do so only for an admin. That's checked on every save too. The first admin comes from the settings. That a dispatcher can't rename someone who is invited to the office, and who may disable whom, are only tested. That only a dispatcher or an admin sets someone else's name is checked on every save, but isn't proved.
+
+Also only tested: signing in, the search, what the office's screens show of a job, all of the page, and what happens in races, with lost replies and after a crash.
 
 ## Finding your way
 - src/job.stet is a job, and trips.stet and causes.stet are the steps that it can take.
+- src/step_specs.stet and src/waste_specs.stet say what the steps and the figures have to be. Only claims use them.
 - src/access.stet says who may see what. The exports that the page calls are listed in src/routes.stet.
 - site/ is the page, which starts in site/src/app.stet, and share/ has what both sides use.
 - src/busy_week.tests sets up the data that most page tests read back. To look at it, run `stet eval src/main.stet` and enter `busy_week().dayo.client.open_tab("/").screenshot("board")`.

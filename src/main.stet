@@ -21,7 +21,8 @@ import ./state { database }
 // Only access.delivery_of can look inside a customer's saved details.
 claim never uses private_rows.read_as except [access.delivery_of]
 
-// Notes, fixes and decisions are in the saved jobs, which only these can read. Each says for whom.
+// Notes, fixes and decisions are in the saved jobs, which only these can read. Each claims for
+// whom, apart from job_to_dispatch, which takes `Staff`.
 claim never uses state.State.saved_jobs except [
   access.jobs_for_office,
   access.job_to_dispatch,
