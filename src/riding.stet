@@ -38,9 +38,15 @@ export query my_day(user: User, db: State, now: Now) -> Day {
 
   finished = access.own_trips_in(db, user, lagos.last_days(1, now))
   Day {
-    jobs: access.carried_jobs(db, user).map((number, job) => carried(db, user, number, job)),
+    jobs: all_carried(db, user, access.carried_jobs(db, user)),
     today: finished.sorted_by(trip => trip.ended_at).reversed(),
   }
+}
+
+fn all_carried(db: State, user: User, jobs: Map<Int, Job>) -> List<CarriedJob> {
+  claim if succeeds { result.map(it => it.number) == jobs.keys() }
+
+  jobs.map((number, job) => carried(db, user, number, job))
 }
 
 fn carried(db: State, user: User, number: Int, job: Job) -> CarriedJob {
