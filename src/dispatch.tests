@@ -70,3 +70,17 @@ test "an old screen can't recall a job from a rider that it didn't show" with sc
     expect crew.job(number).standing.rider_id == crew.emeka.id
   })
 }
+
+test "an old screen can't recall a job that has since gone out again with the same rider"
+    with scenarios {
+  play(() => {
+    crew = hire_crew()
+    number = crew.book("Ngozi")
+    crew.send(number, crew.musa)
+    recalling = Server.dispatch.recall(crew.seen(number))
+    crew.dayo.client.send(recalling)
+    crew.send(number, crew.musa)
+    expect signed_in("admin").send(recalling) fails e and e.code == "changed_elsewhere"
+    expect crew.job(number).standing.rider_id == crew.musa.id
+  })
+}

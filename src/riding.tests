@@ -37,6 +37,23 @@ test "a report from an old screen isn't taken for the job's next trip" {
   })
 }
 
+test "a report on a ride that was recalled isn't taken for the same rider's next" {
+  play(() => {
+    crew = hire_crew()
+    number = crew.book("Ngozi")
+    crew.send(number, crew.musa)
+    late = each(
+      Server.riding.report_failure(crew.trip(number), [:unclear_directions], ""),
+      Server.riding.deliver(crew.trip(number), ""),
+    )
+    crew.dayo.client.send(Server.dispatch.recall(crew.seen(number)))
+    crew.correct_address(number, crew.dayo, "1 Marina")
+    crew.send(number, crew.musa)
+    expect crew.musa.client.send(late) fails e and e.code == "changed_elsewhere"
+    crew.musa.client.send(Server.riding.deliver(crew.trip(number), ""))
+  })
+}
+
 // ## Through the page
 
 test "a rider sees only their own jobs, and their own trips from today" with test_tabs {
