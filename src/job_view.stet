@@ -71,6 +71,14 @@ pub fn standing_of(number: Int, job: Job) -> Standing {
   Standing { number, trip: job.failures.size + 1, stage: job.stage(), rider_id: job.rider_id() }
 }
 
+// A recall can't end any ride but the one that the dispatcher's screen showed.
+pub proof fn a_standing_names_one_ride(number: Int, seen: Job, saved: Job) {
+  claim if saved.progress is :riding(_)
+      and standing_of(number, seen) == standing_of(number, saved) {
+    seen.progress == saved.progress
+  }
+}
+
 pub fn cause_standing(number: Int, trip: Int, cause: Cause) -> CauseStanding {
   CauseStanding { number, trip, reason: cause.reason, owner_id: cause.owner?.id }
 }

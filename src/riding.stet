@@ -123,3 +123,12 @@ fn job_on_trip(db: State, user: User, seen: Seen<TripId>) -> Job {
 }
 
 fn trip_id(number: Int, job: Job) -> TripId { TripId { number, trip: job.failures.size + 1 } }
+
+// A report can't end any ride but the one that its rider's screen showed.
+pub proof fn a_trip_id_names_one_ride(number: Int, shown: Job, saved: Job) {
+  claim if shown.progress is :riding(was)
+      and saved.progress is :riding(now)
+      and was.rider_id == now.rider_id {
+    trip_id(number, shown) != trip_id(number, saved) or was == now
+  }
+}
