@@ -47,7 +47,8 @@ pub fn Crew.job(self, number: Int) -> ShownJob { @dayo.client.send(Server.jobs.o
 pub fn Crew.seen(self, number: Int) -> Seen<Standing> { Seen.of(@job(number).standing) }
 
 pub fn Crew.trip(self, number: Int) -> Seen<TripId> {
-  Seen.of(TripId { number, trip: @job(number).standing.trip })
+  Standing { trip, sent_at, .. } = @job(number).standing
+  Seen.of(TripId { number, trip, sent_at })
 }
 
 pub fn Crew.book(self, customer: Customer) -> Int {

@@ -123,8 +123,8 @@ export mutation choose_owner(
 // The saved job, if it still stands as the dispatcher's screen showed it.
 spec fn job_as_seen(db: State, seen: Standing) -> Job? {
   job = try db.saved_jobs().row(seen.number)
-  if (seen.trip, seen.stage, seen.rider_id)
-      == (job.failures.size + 1, job.stage(), job.rider_id()) {
+  if (seen.trip, seen.stage, seen.rider_id, seen.sent_at)
+      == (job.failures.size + 1, job.stage(), job.rider_id(), job.sent_at()) {
     job
   } else {
     none

@@ -44,6 +44,11 @@ pub fn Job.rider_id(self) -> Text? {
   if @progress is :riding(ride) { ride.rider_id } else { none }
 }
 
+// A recalled trip isn't counted, so only this tells its ride from the same rider's next.
+pub fn Job.sent_at(self) -> Moment? {
+  if @progress is :riding(ride) { ride.sent_at } else { none }
+}
+
 pub fn Job.is_closed(self) -> Bool { @progress is :delivered(_, _, _) | :canceled(_) }
 
 // The trips that have ended, with the oldest first.

@@ -12,7 +12,7 @@ import ./state { State }
 // All that a dispatcher goes by to send, recall, cancel or retry a job. The page sends this
 // back, and the server refuses if it has changed. `trip` is the one that's under way, or else the
 // next.
-pub data Standing { number: Int, trip: Int, stage: Stage, rider_id: Text? }
+pub data Standing { number: Int, trip: Int, stage: Stage, rider_id: Text?, sent_at: Moment? }
 
 // The same, for choosing a cause's owner.
 pub data CauseStanding { number: Int, trip: Int, reason: Reason, owner_id: Text? }
@@ -68,7 +68,13 @@ pub fn shown(db: State, user: User, number: Int, job: Job) -> ShownJob {
 }
 
 pub fn standing_of(number: Int, job: Job) -> Standing {
-  Standing { number, trip: job.failures.size + 1, stage: job.stage(), rider_id: job.rider_id() }
+  Standing {
+    number,
+    trip: job.failures.size + 1,
+    stage: job.stage(),
+    rider_id: job.rider_id(),
+    sent_at: job.sent_at(),
+  }
 }
 
 // A recall can't end any ride but the one that the dispatcher's screen showed.

@@ -12,7 +12,7 @@ import ./state { State, changed_job }
 import ./trips
 
 // A report names its trip, so that one from an old screen isn't taken for the job's next trip.
-pub data TripId { number: Int, trip: Int }
+pub data TripId { number: Int, trip: Int, sent_at: Moment? }
 
 // What went wrong on an earlier trip, and the latest thing that was done about it.
 pub data Briefing { reason: Reason, fix: SignedEntry }
@@ -112,17 +112,25 @@ export mutation report_failure(
 }
 
 spec fn is_on_trip(db: State, user: User, id: TripId) -> Bool {
-  job_with(db, user, id.number) is some(job) and id.trip == job.failures.size + 1
+  job_with(db, user, id.number) is some(job)
+    and id.trip == job.failures.size + 1
+    and job.progress is :riding(ride)
+    and id.sent_at == ride.sent_at
 }
 
 fn job_on_trip(db: State, user: User, seen: Seen<TripId>) -> Job {
   number = seen.value.number
   job = access.carried_job(db, user, number)
-  seen.check_unchanged(trip_id(number, job), message: "That trip has already been reported.")
+  seen.check_unchanged(
+    trip_id(number, job),
+    message: "That trip has already been reported or recalled.",
+  )
   job
 }
 
-fn trip_id(number: Int, job: Job) -> TripId { TripId { number, trip: job.failures.size + 1 } }
+fn trip_id(number: Int, job: Job) -> TripId {
+  TripId { number, trip: job.failures.size + 1, sent_at: job.sent_at() }
+}
 
 // A report can't end any ride but the one that its rider's screen showed.
 pub proof fn a_trip_id_names_one_ride(number: Int, shown: Job, saved: Job) {

@@ -28,12 +28,13 @@ test "a report from an old screen isn't taken for the job's next trip" {
   play(() => {
     crew = hire_crew()
     number = crew.book("Ngozi")
+    crew.send(number, crew.musa)
     failing = Server.riding.report_failure(crew.trip(number), [:shop_closed], "")
-    crew.waste_trip(number, [:shop_closed])
+    crew.musa.client.send(failing)
     crew.fix(number, :shop_closed, crew.amaka)
     crew.send(number, crew.musa)
     expect crew.musa.client.send(failing) fails e
-      and e.message == "That trip has already been reported."
+      and e.message == "That trip has already been reported or recalled."
   })
 }
 
