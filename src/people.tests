@@ -92,6 +92,22 @@ test "a dispatcher can invite a rider again, and an admin can invite anyone agai
   })
 }
 
+test "a dispatcher can withdraw a rider's invitation, and only an admin anyone else's"
+    with scenarios, test_tabs {
+  play(() => {
+    ((dayo, _), admin) = (invited("dayo", :dispatcher), signed_in("admin"))
+    (role, is_admin) = (each(Role.rider, Role.office), each(false, true))
+    (staff, may_withdraw) = (if is_admin { admin } else { dayo }, is_admin or role is :rider)
+    admin.send(Server.people.invite("Ann", "ann@example.com", role))
+    tab = staff.open_tab("/people")
+    tab.click("Change ann@example.com")
+    is_offered = tab.is_visible("Withdraw the invitation")
+    _ = staff.post_call(Server.people.withdraw(invitee(admin).id))
+    is_withdrawn = not admin.send(Server.people.list()).any(it => it.is_invited)
+    expect (is_offered, is_withdrawn) == (may_withdraw, may_withdraw)
+  })
+}
+
 test "inviting someone who has accepted changes nothing" with scenarios {
   play(() => {
     ((dayo, _), _, admin) =
