@@ -1,3 +1,4 @@
+import calls { ExportCall }
 import test_tabs { css }
 import server/scenarios { TestClient, anonymous, checkpoint, wait }
 import ./account { mailed_code, signed_in }
@@ -105,6 +106,45 @@ test "a dispatcher can withdraw a rider's invitation, and only an admin anyone e
     _ = staff.post_call(Server.people.withdraw(invitee(admin).id))
     is_withdrawn = not admin.send(Server.people.list()).any(it => it.is_invited)
     expect (is_offered, is_withdrawn) == (may_withdraw, may_withdraw)
+  })
+}
+
+type Step = invite(Role) | set_role(Role) | set_disabled(Bool) | withdraw
+
+fn call_for(step: Step, ann_id: Str) -> ExportCall<()> {
+  match step {
+    :invite(role) => Server.people.invite("Other", "ann@example.com", role)
+    :set_role(role) => Server.people.set_role(ann_id, role)
+    :set_disabled(is_disabled) => Server.people.set_disabled(ann_id, is_disabled)
+    :withdraw => Server.people.withdraw(ann_id)
+  }
+}
+
+fn roster(admin: TestClient) -> List<(Text, Text, Role)> {
+  admin.send(Server.people.list()).map(it => (it.email, it.name, it.role))
+}
+
+test "no two steps by a dispatcher undo a name or an office role that an admin gave"
+    with scenarios {
+  set_time_limit(2m)
+  play(() => {
+    ((dayo, _), admin) = (invited("dayo", :dispatcher), signed_in("admin"))
+    (role, has_accepted) = (each(Role.office, Role.dispatcher, Role.admin), each(false, true))
+    if has_accepted {
+      _ = invited("ann", role)
+    } else {
+      admin.send(Server.people.invite("ann", "ann@example.com", role))
+    }
+
+    (was, id) = (roster(admin), id_of(admin, "ann"))
+    var steps: List<Step> = [:set_disabled(true), :set_disabled(false), :withdraw]
+    for asked in Role.all { steps.extend([Step.invite(asked), Step.set_role(asked)]) }
+    for first in steps {
+      for second in steps {
+        for step in [first, second] { _ = dayo.post_call(call_for(step, id)) }
+        expect roster(admin) == was
+      }
+    }
   })
 }
 
