@@ -10,8 +10,6 @@ The brief is silent on these. Each says what the app does today.
 - **When has a fix failed?** When its reason comes back on any later trip of the same job, even if
   another trip came between. Only a reason on two trips in a row calls for a decision.
 - **Is "Something else" twice the same reason?** Yes. The dispatcher then reads both notes.
-- **May a dispatcher withdraw an admin's invitation to the office?** Yes, as they may disable office
-  staff. The address is then free, and they can invite it as a new rider.
 
 ## Rules that always hold
 1. A job is never with a rider while any of its causes is open.
@@ -48,7 +46,7 @@ Nobody joins without an invitation, and a visitor sees nothing.
 
 ## Other rules
 - Inviting someone again, before they've accepted, sends a new link and replaces their name and
-  role. A dispatcher can do that only for a rider.
+  role. A dispatcher can do that, or withdraw an invitation, only for a rider.
 - A rider who ticks "Something else" has to say what happened.
 - A job that's on the road has to be recalled before it's canceled. A trip that's recalled
   isn't counted, as wasted or otherwise.

@@ -2,6 +2,7 @@
 // test the user themselves.
 import calls
 import server/backend { Staff, Tx, User }
+import server/members { Member }
 import server/private_rows
 import ../share/delivery { Delivery }
 import ../share/lagos { Days }
@@ -13,6 +14,11 @@ import ./state { Jobs, State }
 pub fn is_in_office(user: User) -> Bool { user.role >= Role.office.rank() }
 
 pub fn may_dispatch(user: User) -> Bool { user.role >= Role.dispatcher.rank() }
+
+// Withdrawing an invitation takes away its role, and frees the address to be invited as a rider.
+pub fn may_withdraw(staff: Staff, invitee: Member) -> Bool {
+  staff.role >= Role.admin.rank() or invitee.role == Role.rider.rank()
+}
 
 // ## The office, which sees every job
 
