@@ -1,7 +1,8 @@
 import test_tabs { css }
 import server/scenarios
+import ../share/delivery { Phone }
 import ./busy_week { busy_week }
-import ./crew { hire_crew }
+import ./crew { hire_crew, parcel_for }
 import ./main { play }
 import ./dispatch
 
@@ -75,6 +76,25 @@ test "a rider sees only their own jobs, and their own trips from today" with tes
     crew.emeka.client.send(Server.riding.deliver(crew.trip(1008), ""))
     expect crew.emeka.client.send(Server.riding.my_day()).today.map(it => it.trip) == [2]
     expect crew.musa.client.send(Server.riding.my_day()).today.size == 4
+  })
+}
+
+test "a rider's phone button dials the customer, however the number was written" with test_tabs {
+  play(() => {
+    crew = hire_crew()
+    phones: List<Phone> = [
+      "+234 (0) 803 555 0142",
+      "+234(0)8035550142",
+      "+234 (803) 555-0142",
+      "(+234) 803 555 0142",
+    ]
+    for phone in phones {
+      booking = Server.dispatch.book(Delivery { ..parcel_for("Ngozi"), phone })
+      crew.send(crew.dayo.client.send(booking), crew.musa)
+    }
+
+    tab = crew.musa.client.open_tab("/")
+    for phone in phones { expect tab.attribute(phone, "href") == "tel:+2348035550142" }
   })
 }
 
