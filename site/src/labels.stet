@@ -3,7 +3,6 @@
 import icons { Icon }
 import locale
 import widgets/relative_time { RelativeTime }
-import ../../share/delivery { dialed }
 import ../../share/lagos
 import ../../share/reason { Reason }
 import ../../share/stage { Stage }
@@ -68,5 +67,5 @@ pub view FailedFixQuote(fix: SignedEntry) {
 }
 
 pub view PhoneLink(phone: Str, ...a) {
-  <a href="tel:{dialed(phone)}" ...><Icon name={icons.phone}/>{phone}</a>
+  <a href={Href.tel(phone)} ...><Icon name={icons.phone}/>{phone}</a>
 }
