@@ -28,6 +28,15 @@ test "a job is found by its number, name, place or phone" {
   })
 }
 
+test "a job is found by the number that a phone shows when its customer rings" {
+  play(() => {
+    tab = busy_week().bisi.client.open_tab("/jobs")
+    tab.type("Search", each("+234 803 555 0104", "0803-555-0104", "555-0104"))
+    wait(2s)
+    expect customers(tab) == ["Iya Basira Stores"]
+  })
+}
+
 test "jobs can be filtered, sorted and paged" {
   play(() => {
     tab = busy_week().bisi.client.open_tab("/jobs?filter=stage:ready,stage:canceled&sort=customer")
