@@ -1,7 +1,10 @@
 import test_tabs { BrowserTab, css }
 import server/scenarios { wait }
+import ../share/delivery { Phone }
 import ./account { signed_in }
 import ./busy_week { busy_week }
+import ./crew { parcel_for }
+import ./dispatch
 import ./main { play }
 
 with scenarios, test_tabs
@@ -34,6 +37,34 @@ test "a job is found by the number that a phone shows when its customer rings" {
     tab.type("Search", each("+234 803 555 0104", "0803-555-0104", "555-0104"))
     wait(2s)
     expect customers(tab) == ["Iya Basira Stores"]
+  })
+}
+
+fn ways_to_write(groups: [Str]) -> List<Phone> {
+  ["0", "234", "+234", "+234 ", "(+234) ", "+234 (0) ", "00234 "].flat_map(prefix => {
+    ["", " ", "-"].map(gap => Phone.of("{prefix}{groups.join(gap)}") else panic("not a number"))
+  })
+}
+
+test "however a number was booked and is searched for, just its jobs are found" {
+  play(() => {
+    admin = signed_in("admin")
+    numbers = [
+      ["803", "555", "0104"],
+      ["803", "555", "0105"],
+      ["703", "555", "0104"],
+      ["802", "340", "0234"],
+    ].map(groups => ways_to_write(groups))
+    booked = numbers.map(ways => {
+      ways.map(phone => admin.send(Server.dispatch.book(Delivery { ..parcel_for("Ngozi"), phone })))
+    })
+
+    for index, ways in numbers {
+      for search in ways {
+        found = admin.send(Server.job_search.find(Query { search, sort: "number" }))
+        expect found.rows.map(row => row.number) == booked[index]
+      }
+    }
   })
 }
 
