@@ -59,3 +59,4 @@ Nobody joins without an invitation, and a visitor sees nothing.
 - Disabling someone, or changing their role, doesn't move their jobs or causes. The dispatcher's
   board points those out, to be recalled or given to someone else.
 - A rider's list of finished trips covers today only.
+- The search finds a phone number however its digits are grouped, and takes +234 for a leading 0.

@@ -37,11 +37,5 @@ pub fn is_phone_number(text: Str) -> Bool {
     and text.bytes.all(byte => byte is '0'..='9' | ' ' | '+' | '-' | '(' | ')')
 }
 
-// The number as a phone dials it, with nothing between its digits.
-pub fn dialed(phone: Str) -> Text {
-  phone.bytes.filter(byte => byte is '0'..='9' | '+').utf8_lossy()
-}
-
-expect dialed("+234 (803) 555-0142") == "+2348035550142"
 expect is_phone_number(each("0803 555 0142", "+234 (803) 555-0142"))
 expect not is_phone_number(each("", "0803", "ring 08035550142", "0803555014208035550142"))

@@ -4,7 +4,7 @@ import text_search
 import extra/data_table { Query, ServerPage }
 import extra/text_order
 import server/backend { User }
-import ../share/delivery { Delivery, dialed }
+import ../share/delivery { Delivery, is_phone_number }
 import ../share/stage { Stage }
 import ./access
 import ./state { State }
@@ -23,12 +23,14 @@ pub JobRow is fields.Fields
 
 export query find(user: User, db: State, query: Query) -> ServerPage<JobRow> {
   (words, stages) = (query.search_words(), query.filter_values("stage"))
+  is_by_phone = is_phone_number(query.search)
   var rows = List<JobRow>()
   for number, job in access.all_jobs(db, user) {
     stage = job.stage()
     if not stages.is_empty() and not stages.has(stage.name) { continue }
     delivery = access.delivery_of(db, user, number)
-    if not has_words(number, delivery, words) { continue }
+    has_phone = is_by_phone and matches_phone(delivery.phone, query.search)
+    if not has_phone and not has_words(number, delivery, words) { continue }
     Delivery { customer, address, area, .. } = delivery
     wasted_trips = job.failures.size
     rows.push(JobRow {
@@ -46,12 +48,24 @@ export query find(user: User, db: State, query: Query) -> ServerPage<JobRow> {
   query.page_of(rows)
 }
 
-// A phone number is found however its digits were grouped.
 fn has_words(number: Int, delivery: Delivery, words: [Text]) -> Bool {
   if words.is_empty() { return true }
   Delivery { customer, phone, address, area, parcel, .. } = delivery
-  text = text_search.fold("{number} {customer} {address} {area} {parcel} {phone} {dialed(phone)}")
+  text = text_search.fold("{number} {customer} {address} {area} {parcel} {phone} {digits(phone)}")
   words.all(word => text.contains(word))
+}
+
+// A number is found however its digits are grouped, and with or without Nigeria's code.
+fn matches_phone(phone: Str, sought: Str) -> Bool {
+  digits(phone).contains(digits(sought)) or national_digits(phone) == national_digits(sought)
+}
+
+fn digits(phone: Str) -> Text { phone.bytes.filter(byte => byte.is_digit()).utf8_lossy() }
+
+fn national_digits(phone: Str) -> Text {
+  all = digits(phone)
+  national = all.strip_prefix("00234") else all.strip_prefix("234") else all[..]
+  national.strip_prefix("0") else national
 }
 
 // The rows begin in the order of their numbers, which is also the order that they were booked in.
