@@ -42,6 +42,12 @@ async function timeOf(query) {
 const many = (item) => Array.from({ length: 100_000 }, (_, i) => item(`${i}`.padStart(5, "0")));
 const queries = {
   "many stages": { filter: many((n) => `stage:${n}`).join(",") },
+  "many filters": { filter: many((n) => `${n}:ready`).join(",") },
+  "many words": { search: many((n) => n).join(" ") },
+  "one word many times": { search: many(() => "soap").join(" ") },
+  "one long number": { search: many((n) => n).join("") },
+  "many orders": { sort: many(() => "customer").join(",") },
+  "a huge page": { page_size: 2 ** 50 },
 };
 const delivery = {
   customer: "Ngozi",
