@@ -60,3 +60,4 @@ Nobody joins without an invitation, and a visitor sees nothing.
   board points those out, to be recalled or given to someone else.
 - A rider's list of finished trips covers today only.
 - The search finds a phone number however its digits are grouped, and takes +234 for a leading 0.
+- A search of more than 2,000 bytes, with its filter and order, is refused.

@@ -1,4 +1,5 @@
 // Every job that there has been, a page at a time, for finding one when a customer rings.
+import calls
 import fields
 import text_search
 import extra/data_table { Query, ServerPage }
@@ -8,6 +9,10 @@ import ../share/delivery { Delivery, is_phone_number }
 import ../share/stage { Stage }
 import ./access
 import ./state { State }
+
+// In bytes. Reading a query's words or filters takes time that grows with the square of their
+// number. This has room for all of a job's longest details, with every stage ticked.
+const max_query_size = 2_000
 
 pub data JobRow {
   number: Int,
@@ -22,6 +27,10 @@ pub data JobRow {
 pub JobRow is fields.Fields
 
 export query find(user: User, db: State, query: Query) -> ServerPage<JobRow> {
+  if query.search.size + query.filter.size + query.sort.size > max_query_size {
+    fail calls.invalid("That search is too long.")
+  }
+
   (words, stages) = (query.search_words(), query.filter_values("stage"))
   is_by_phone = is_phone_number(query.search)
   var rows = List<JobRow>()

@@ -79,6 +79,32 @@ test "jobs can be filtered, sorted and paged" {
   })
 }
 
+test "a search can have all of a job's longest details, but a far longer one is refused" {
+  play(() => {
+    admin = signed_in("admin")
+    [customer, address, area, parcel] =
+      [80, 200, 40, 120].map(limit => "📦".repeat(limit)) else never
+    _ = admin.send(Server.dispatch.book(Delivery {
+      customer,
+      phone: "0803 555 0142",
+      address,
+      area,
+      parcel,
+    }))
+
+    search = "1001 {customer} {address} {area} {parcel} 0803 555 0142"
+    filter = Stage.all.map(stage => "stage:{stage.name}").join(",")
+    expect admin.send(Server.job_search.find(Query { search, filter, sort: "-wasted_trips" })).total
+      == 1
+
+    long = "x".repeat(2_001)
+    for query in [Query { search: long }, Query { filter: long }, Query { sort: long }] {
+      expect admin.send(Server.job_search.find(query)) fails e
+        and e.message == "That search is too long."
+    }
+  })
+}
+
 test "an empty list says so" {
   play(() => {
     expect signed_in("admin").open_tab("/jobs").is_visible("No job has been booked yet.")
