@@ -85,3 +85,25 @@ test "with no trips there's nothing to count" {
     expect tab.is_visible("No trip was wasted.")
   })
 }
+
+test "the keyboard reaches each day's counts on the chart" with scenarios, test_tabs {
+  play(() => {
+    tab = busy_week().bisi.client.open_tab("/waste?period=month")
+    expect tab.count(css(".day[tabindex='0']")) == 1
+    tab.focus(css(".day[tabindex='0']"))
+    tips = ["left", "left", "right", "right"].map(key => {
+      tab.press(key)
+      wait(1s)
+      tab.texts(css("[role=tooltip]")).join("")
+    })
+
+    expect tips == [
+      "Mar 2: 4 wasted, 0 delivered",
+      "Mar 1: 2 wasted, 1 delivered",
+      "Mar 2: 4 wasted, 0 delivered",
+      "Mar 3: 3 wasted, 1 delivered",
+    ]
+    tab.press("right")
+    expect tab.is_focused("Mar 3: 3 wasted, 1 delivered")
+  })
+}
