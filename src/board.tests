@@ -158,3 +158,13 @@ test "the office's board has none of the dispatcher's buttons" {
     expect tab.count(css("main button")) == 0 and not tab.is_visible("Book a job")
   })
 }
+
+test "whatever has a tooltip can take the keyboard's focus, on every screen" {
+  play(() => {
+    tab = busy_week().dayo.client.open_tab("/")
+    for screen in ["board", "book", "fixes", "jobs", "jobs/1004", "people", "trips", "waste"] {
+      tab.visit("/{screen}")
+      expect tab.count(css("[data-tip]:not([tabindex]):not(button):not(a)")) == 0
+    }
+  })
+}
