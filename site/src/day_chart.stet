@@ -19,9 +19,19 @@ pub view DayChart(days: List<DayCount>) {
     <span class="end muted">"Busiest day: {@most.with_noun("trip", "trips")}"</span>
   </div>
   <div class="days" class.labeled={@is_labeled}>
-    for day in days {
+    for index, day in days {
       summary = "{short_date(day)}: {day.wasted} wasted, {day.delivered} delivered"
-      <div class="day" role="img" aria-label={summary} data-tip={summary}>
+      // Tab stops at today alone, and the arrow keys go from day to day.
+      <div
+        id="day-{index}"
+        class="day"
+        role="img"
+        aria-label={summary}
+        data-tip={summary}
+        tabindex={if index == days.size - 1 { 0 } else { -1 }}
+        on.keydown.left.prevent={Window.focus("day-{max(index - 1, 0)}")}
+        on.keydown.right.prevent={Window.focus("day-{min(index + 1, days.size - 1)}")}
+      >
         <Segment class="delivered" count={day.delivered} most={@most}/>
         <Segment class="wasted" count={day.wasted} most={@most}/>
       </div>
