@@ -1,7 +1,7 @@
 // What happens between people: races, screens that are behind, lost replies and restarts.
 import calls { Seen }
 import tasks
-import test_tabs { css }
+import test_tabs { browser_only, css }
 import server/scenarios { kill, start, wait }
 import ./account { signed_in }
 import ./busy_week { busy_week }
@@ -169,5 +169,25 @@ test "an owner whose cause is handed over as they clear it is told" with test_ta
     wait(10s)
     expect tab.has_text(css("body"), "This cause isn't yours")
     expect crew.job(1007).standing.stage == :being_fixed
+  })
+}
+
+test "a stray tap outside a form doesn't throw away what was typed in it" with test_tabs {
+  browser_only()
+  play(() => {
+    crew = busy_week()
+    (worker, button, field) = each(
+      (crew.emeka, "Couldn't deliver job 1010", "What did you see?"),
+      (crew.emeka, "Delivered job 1010", "Note (optional)"),
+      (crew.dayo, "Try job 1004 again", "What should be different this time?"),
+      (crew.dayo, "Cancel job 1004", "Why, and what happens to the parcel?"),
+    )
+    tab = worker.client.open_tab("/")
+    tab.click(button)
+    tab.type(field, "A long story.")
+    tab.point_at(css("dialog"), -10.0, -10.0)
+    tab.pointer_down()
+    tab.pointer_up()
+    expect tab.count(css("dialog")) == 1 and tab.value(field) == "A long story."
   })
 }
