@@ -1,6 +1,7 @@
 // The page. Each screen is a view with an address, in one of the files that's imported here.
 import calls { CallError }
 import site
+import widgets/dialog
 import ./layout { Doorway, Layout }
 import ./account_screen
 import ./board_screen
@@ -14,6 +15,10 @@ import ./rider_screen
 import ./search_screen
 import ./sign_in { SignInForm }
 import ./waste_screen
+
+// A tap outside one of these closes it, and loses what was typed. Use dialog.AlertDialog.
+claim never uses dialog.Dialog
+claim never uses dialog.Sheet
 
 const config = site.Config {}
 
