@@ -13,7 +13,7 @@ pub view TryAgainButton(standing: Standing) {
     "Try again"
   </button>
   if @is_open {
-    <dialog.Dialog class="form-dialog" aria-label="Try again" on.close={@is_open = false}>
+    <dialog.AlertDialog class="form-dialog" aria-label="Try again" on.close={@is_open = false}>
       <form key={standing.number} on.submit={await Server.dispatch.try_again(@decision.seen, form)}>
         <h2>"Try job {standing.number} again"</h2>
         <p class="muted">"Each cause still needs an owner and a new fix before a rider goes."</p>
@@ -23,7 +23,7 @@ pub view TryAgainButton(standing: Standing) {
           <button class="primary">"Save decision"</button>
         </footer>
       </form>
-    </dialog.Dialog>
+    </dialog.AlertDialog>
   }
 }
 
@@ -33,7 +33,7 @@ pub view CancelButton(standing: Standing) {
 
   <button aria-label="Cancel job {standing.number}" on.click={@is_open = true}>"Cancel job"</button>
   if @is_open {
-    <dialog.Dialog class="form-dialog" aria-label="Cancel a job" on.close={@is_open = false}>
+    <dialog.AlertDialog class="form-dialog" aria-label="Cancel a job" on.close={@is_open = false}>
       <form
         key={standing.number}
         on.submit={
@@ -49,7 +49,7 @@ pub view CancelButton(standing: Standing) {
           <button class="danger">"Cancel it"</button>
         </footer>
       </form>
-    </dialog.Dialog>
+    </dialog.AlertDialog>
   }
 }
 

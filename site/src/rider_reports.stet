@@ -27,7 +27,7 @@ pub view ReportButtons(trip_id: TripId, customer: Str) {
     </button>
   </div>
   if @report is some(report) {
-    <dialog.Dialog
+    <dialog.AlertDialog
       class="form-dialog"
       aria-label="Report on job {trip_id.number}"
       on.close={@report = none}
@@ -40,7 +40,7 @@ pub view ReportButtons(trip_id: TripId, customer: Str) {
         />
         :failed => <FailedForm seen={@decision.seen} on.close={@report = none}/>
       }
-    </dialog.Dialog>
+    </dialog.AlertDialog>
   }
 }
 
