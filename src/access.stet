@@ -3,7 +3,7 @@
 import calls
 import server/backend { Staff, Tx, User }
 import server/members { Member }
-import server/private_rows
+import server/private_rows { Private }
 import ../share/delivery { Delivery }
 import ../share/lagos { Days }
 import ./job { Job, Outcome, Trip }
@@ -153,9 +153,14 @@ pub fn delivery_to_correct(db: State, user: User, tx: Tx, number: Int) -> Delive
   delivery_of(db, user, number)
 }
 
+pub spec fn is_delivery_of(db: State, number: Int, delivery: Delivery) -> Bool {
+  db.deliveries.row(number) is some(stored) and stored == Private(stored.owner, delivery)
+}
+
 // This is the only way to look inside a saved Delivery.
 pub fn delivery_of(db: State, user: User, number: Int) -> Delivery {
   claim if succeeds and user.role < Role.office.rank() { job_with(db, user, number) is not none }
+  claim if succeeds { is_delivery_of(db, number, result) }
 
   if not is_in_office(user) { _ = carried_job(db, user, number) }
   stored = db.deliveries.get(number) else fail no_such_job(number)

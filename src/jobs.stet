@@ -21,6 +21,7 @@ export mutation correct(
 ) -> Delivery {
   claim identical(db.saved_jobs(), old db.saved_jobs()) and identical(db.names, old db.names)
   claim if succeeds { db.deliveries.differs_only_at(old db.deliveries, number) }
+  claim if succeeds { access.is_delivery_of(db, number, result) }
 
   corrected = change.over(access.delivery_to_correct(db, user, tx, number))
   db.deliveries.put(number, Private("{number}", corrected))

@@ -36,6 +36,10 @@ export query my_day(user: User, db: State, now: Now) -> Day {
     }
   }
 
+  claim if succeeds {
+    every it in result.jobs { access.is_delivery_of(db, it.number, it.delivery) }
+  }
+
   finished = access.own_trips_in(db, user, lagos.last_days(1, now))
   Day {
     jobs: all_carried(db, user, access.carried_jobs(db, user)),
@@ -45,12 +49,17 @@ export query my_day(user: User, db: State, now: Now) -> Day {
 
 fn all_carried(db: State, user: User, jobs: Map<Int, Job>) -> List<CarriedJob> {
   claim if succeeds { result.map(it => it.number) == jobs.keys() }
+  claim if succeeds {
+    every it in result { access.is_delivery_of(db, it.number, it.delivery) }
+  }
 
   jobs.map((number, job) => carried(db, user, number, job))
 }
 
 fn carried(db: State, user: User, number: Int, job: Job) -> CarriedJob {
-  claim if succeeds { result.number == number }
+  claim if succeeds {
+    result.number == number and access.is_delivery_of(db, number, result.delivery)
+  }
 
   CarriedJob {
     number,

@@ -11,6 +11,11 @@ pub table Role.rank(self) -> Int {
   :admin      => 5
 }
 
+// Every claim about who may do what goes by these ranks, and would hold if they were in the wrong
+// order. A new account has rank 0, so that has to be the role that sees least.
+claim 0 == Role.rider.rank()
+  and Role.rider.rank() < Role.office.rank() < Role.dispatcher.rank() < Role.admin.rank()
+
 pub fn with_rank(rank: Int) -> Role {
   Role.all.filter(role => role.rank() <= rank).max_by(role => role.rank()) else :rider
 }
