@@ -5,10 +5,11 @@ import test_tabs { browser_only, css }
 import server/scenarios { kill, start, wait }
 import ./account { signed_in }
 import ./busy_week { busy_week }
-import ./crew { hire_crew }
+import ./crew { hire_crew, hired }
 import ./dispatch
 import ./fixes
 import ./main { play }
+import ./people
 import ./riding
 import ../share/reason
 
@@ -68,6 +69,24 @@ test "a cause that's cleared as it's handed over is cleared by its owner, or sta
     } else {
       expect cause.owner?.name == "Bisi" and cause.fix is none
     }
+  })
+}
+
+test "of two admins who remove each other at once, one is left" {
+  play(() => {
+    admins = [hired("Ann", :admin), hired("Bo", :admin)]
+    is_demotion = each(false, true)
+    removals = admins.reversed().map(other => {
+      if is_demotion {
+        Server.people.set_role(other.id, :rider)
+      } else {
+        Server.people.set_disabled(other.id, true)
+      }
+    })
+
+    replies =
+      simulate(only: [], () => tasks.map_index(2, i => admins[i].client.post_call(removals[i])))
+    expect replies.count(reply => reply.status() == 200) == 1
   })
 }
 
