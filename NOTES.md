@@ -3,8 +3,20 @@
 ## Open questions
 The brief is silent on these. Each says what the app does today.
 
-- **May a dispatcher own a cause?** Yes, since they work in the office too. So a dispatcher can give
-  a cause to themselves and then clear it. The job shows who gave it to whom.
+- **May a dispatcher own a cause?** Yes, since they work in the office too. So a dispatcher can take
+  a cause from its owner, clear it with any text and resend the job, all alone. The job shows only
+  the last owner, and who chose them. The alternative is that nobody gives a cause to themselves.
+- **May a dispatcher enable someone whom an admin disabled?** Yes, if that's a rider or office staff.
+  Their old password works again, so someone who was dismissed from the office can read every
+  customer's details. The alternative is that only an admin enables anyone.
+- **Should recalls and corrections be recorded?** They aren't. A recalled ride leaves no sign of who
+  had the parcel, and a cause's owner can change its address with no sign of the old one or of who
+  changed it. The alternative is to show both in the job's history.
+- **May two people have the same name?** Yes, and the menus show just names and loads, so a job can
+  go to the wrong Musa. Nobody can be renamed once they've accepted. The alternative is to refuse a
+  name that's taken.
+- **Should a half-typed booking survive a reload?** Its phone number doesn't, since that's kept off
+  the device, and the rest is then only quoted. The alternative is to store the number there too.
 - **What may the dispatcher decide after a repeat?** To try again, saying what will be different, or
   to cancel the job. Trying again clears nothing: each cause still needs an owner and a fix.
 - **When has a fix failed?** When its reason comes back on any later trip of the same job, even if
@@ -29,17 +41,19 @@ The brief is silent on these. Each says what the app does today.
 10. Only an admin gives someone a role or changes it, whether or not they've accepted their
     invitation.
 11. A decision, a cancellation and the choice of an owner are recorded in the name of whoever made
-    them. Every step is recorded at the time that it was taken.
+    them. Whatever a job records has the time at which it was done.
 12. A job goes only to a rider, and a cause only to someone who isn't one. Either has to have
     accepted their invitation, and not be disabled.
 13. While a job waits for a decision, none of its causes can be given out or cleared.
+14. A report or a recall ends only the ride that was on the screen, even if the job has since gone
+    out again with the same rider.
 
 ### Who may see and do what
 | | Sees | Does |
 |-|-|-|
 | Rider | The jobs that they have now, with the fixes made for them, and how their own trips ended | Marks a job delivered, or ticks why it failed |
 | Office | Every job, the board and the figures | Clears the causes that they own, and corrects those jobs' details |
-| Dispatcher | The same, and everyone's email address | The same, and all of rule 4. Invites riders, and disables riders and office staff |
+| Dispatcher | The same, and everyone's email address | The same, and all of rule 4. Invites riders, and disables or enables riders and office staff |
 | Admin | The same | The same, and gives out roles |
 
 Nobody joins without an invitation, and a visitor sees nothing.
@@ -61,3 +75,5 @@ Nobody joins without an invitation, and a visitor sees nothing.
 - A rider's list of finished trips covers today only.
 - The search finds a phone number however its digits are grouped, and takes +234 for a leading 0.
 - A search of more than 2,000 bytes, with its filter and order, is refused.
+- *My fixes* shows someone's latest 20 fixes, on jobs that were worked on in the last 30 days.
+- A form stays open at a tap outside it. Escape, or the button that closes it, discards what was typed.

@@ -17,10 +17,11 @@ Open http://127.0.0.1:8081, sign in, and invite the team from *People*. `stet ru
 
     stet prove          # proves the claims
     stet test           # runs the tests, and with --scripts opens the built app in Chromium
+    stet test --browser # runs the page's tests in Chromium, with the one that needs it
     stet accept         # records the saved types, after they change
 
 ## What's proved, and what's only tested
-The proofs trust Stet's store and accounts, and say nothing about a call that panics. None covers the page.
+The proofs trust Stet's store and accounts, and say nothing about a call that panics. None covers the page, though the compiler checks that it uses neither of Stet's dialogs that close at a tap outside.
 
 **What may be saved.** These are proved of every mutation, including one that's added later, and are checked again as each change is saved (src/state.stet, src/job_rules.stet).
 - No job goes out while any of its causes is open, or after the same reason on two trips in a row until a dispatcher has decided.
@@ -29,7 +30,7 @@ The proofs trust Stet's store and accounts, and say nothing about a call that pa
 - Only a dispatcher or an admin books, sends, recalls or cancels a job, chooses an owner or decides.
 - A job is given only to a rider, and a cause only to someone in the office. At that moment they've accepted their invitation, and aren't disabled.
 - Only a dispatcher, an admin or the owner of one of its open causes corrects a job's details, and only until it's finished.
-- Each fix, decision, cancellation and choice of an owner has the name of whoever made it, and every step has the time that it was saved.
+- Each fix, decision, cancellation and choice of an owner has the name of whoever made it, and each of those, a booking, a sending and a trip's end has the time that it was saved. Recalls, corrections and a cause's earlier owners aren't recorded at all.
 - A ride ends only once, and a failed trip has at least one reason, and none twice.
 - No job, failed trip, fix or decision is removed or rewritten, and a finished job never reopens.
 
@@ -37,7 +38,9 @@ The proofs trust Stet's store and accounts, and say nothing about a call that pa
 - Exactly when sending, recalling, canceling, choosing an owner, clearing a cause and trying again succeed, and that each makes its one change to that job, and no other to any job, name or customer's details.
 - Exactly when a rider's report is accepted. It changes only that job, and a failed trip opens a cause for each ticked reason, and for no other.
 - No job gets stuck. One that waits for a decision can be tried again, which ends the wait. One that's held by its causes has one that can be given out, and its new owner can clear it.
-- That booking a job and correcting its details succeed, and save what was typed, is only tested.
+- A report or a recall ends only the ride that was on the screen. Rides are told apart by their rider and the time that they were sent.
+- A dispatcher's booking with valid details is never refused, and saves a new job with the details that were sent. That its number is free is checked on every call.
+- A correction changes only that job's details. That it succeeds, and saves what was typed, is only tested.
 
 **The figures** (src/waste.stet, src/waste_specs.stet).
 - For any saved jobs, the report counts exactly the trips that were wasted and delivered on each day, the trips wasted for each cause, and the fixes for each that were found to work or fail. The board's two counts for today are proved in the same way.
@@ -46,11 +49,11 @@ The proofs trust Stet's store and accounts, and say nothing about a call that pa
 - The typical time to fix and the list of fixes that didn't work are only tested, against a plain diary of generated histories (src/waste_model.tests). The totals and percentages that the page works out, its charts and *My fixes* are tested on fixed examples.
 
 **What a rider can read** (src/main.stet, src/access.stet).
-- A customer's saved details, and a job's fixes, decisions and riders' notes, are opened for a rider only while that rider has the job. Their screen is sent exactly those jobs.
+- A customer's saved details, and a job's fixes, decisions and riders' notes, are opened for a rider only while that rider has the job. Their screen is sent exactly those jobs, each with its own saved details. Which of their fixes and decisions it's sent is only tested.
 - Of any other job they get just the number, time and outcome of their own trips. That today's list misses none is only tested.
 - This rests on a list of the functions that may read a saved job or its details, which the compiler enforces. All but one are proved to give a rider no more than that, and that one takes `Staff`, so the server refuses riders. The list doesn't bind src/state.stet itself, or cover text that someone copies onto another job. That a rider's replies are the same whatever is written on a job that they don't have is tested.
 
-**Roles.** One function changes roles, and it's proved to do so only for an admin. That's checked on every save too. The first admin comes from the settings. That a dispatcher can't rename someone who is invited to the office, and who may disable whom, are only tested. That only a dispatcher or an admin sets someone else's name is checked on every save, but isn't proved.
+**Roles.** One function changes roles, and it's proved to do so only for an admin. That's checked on every save too. The roles are proved to rank rider, office, dispatcher, admin, from the lowest up. The first admin comes from the settings. That a dispatcher can't rename someone who is invited to the office or withdraw their invitation, and who may disable whom, are only tested. That only a dispatcher or an admin sets someone else's name is checked on every save, but isn't proved.
 
 Also only tested: signing in, the search, what the office's screens show of a job, all of the page, and what happens in races, with lost replies and after a crash.
 
