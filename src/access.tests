@@ -50,7 +50,7 @@ test "a rider can't tell who a job is for once it has left them" with scenarios 
     number = crew.book("Ngozi")
     crew.waste_trip(number, [:unclear_directions])
     crew.send(crew.book("Tunde"), crew.emeka)
-    seen = crew.seen(number)
+    (seen, trip) = (crew.seen(number), crew.trip(number))
     _ = worlds.secretly_either(
       owner: crew.dayo.client,
       outsiders: [copy crew.musa.client, copy crew.emeka.client, anonymous()],
@@ -60,7 +60,11 @@ test "a rider can't tell who a job is for once it has left them" with scenarios 
 
     for rider in [copy crew.musa, copy crew.emeka] {
       expect rider.client.send(correction(number, "3 Marina")) fails e and e.kind is :forbidden
-      for attempt in [Server.dispatch.recall(seen), Server.dispatch.try_again(seen, "Go on.")] {
+      for attempt in [
+        Server.dispatch.recall(seen),
+        Server.dispatch.try_again(seen, "Go on."),
+        Server.riding.deliver(trip, ""),
+      ] {
         expect rider.client.send(attempt) fails e and e.kind is :forbidden
       }
     }
@@ -105,6 +109,7 @@ test "a rider can't read what's been written on a job since they had it" with sc
     crew.emeka.client.send(Server.riding.report_failure(crew.trip(number), [:shop_closed], ""))
     crew.fix(number, :shop_closed, crew.amaka)
     crew.send(number, crew.musa)
+    delivering = Server.riding.deliver(crew.trip(number), "")
     for step in Note.all {
       writer = copy [crew.musa, crew.dayo, crew.amaka][Int(step)].client
       (one, other) = (writing(crew, number, step, "0803 1"), writing(crew, number, step, "0805 2"))
@@ -120,6 +125,7 @@ test "a rider can't read what's been written on a job since they had it" with sc
       }
 
       expect crew.emeka.client.send(one) fails e and e.kind is :forbidden
+      expect crew.emeka.client.send(delivering) fails e and e.kind is :forbidden
       if step is :decision { crew.give(number, :shop_closed, crew.amaka) }
     }
 
