@@ -169,3 +169,30 @@ test "an admin can disable another, even the first, but not themselves" with sce
     expect ann.send(Server.people.set_disabled(ann_id, true)) fails e and e.kind is :forbidden
   })
 }
+
+// ## Getting back in
+
+fn can_sign_in(name: Str) -> Bool {
+  anonymous().post_call(Server.account.sign_in(email_of(name), "a-password")).status() == 200
+}
+
+test "a dispatcher enables a rider, and only an admin enables someone from the office"
+    with scenarios {
+  play(() => {
+    ((dayo, _), admin) = (invited("dayo", :dispatcher), signed_in("admin"))
+    ((_, bisi), (_, emeka)) = (invited("bisi", :office), invited("emeka", :rider))
+    for id in [copy bisi, copy emeka] { admin.send(Server.people.set_disabled(id, true)) }
+    dayo.send(Server.people.set_disabled(emeka, false))
+    expect can_sign_in("emeka")
+
+    enabling = Server.people.set_disabled(bisi, false)
+    expect dayo.send(enabling) fails e and e.kind is :forbidden
+    expect not can_sign_in("bisi")
+    admin.send(enabling)
+    expect can_sign_in("bisi")
+
+    dayo.send(Server.people.set_disabled(bisi, true))
+    expect dayo.send(enabling) fails e and e.kind is :forbidden
+    expect not can_sign_in("bisi")
+  })
+}
