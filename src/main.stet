@@ -34,6 +34,9 @@ claim never uses state.State.saved_jobs except [
 // Only people.give_role can change someone's role.
 claim never uses members.set_role except [people.give_role]
 
+// Only people.enable can let someone who was disabled back in.
+claim never uses members.enable except [people.enable]
+
 fn main() {
   system.private_file_modes()  // so that this machine's other users can't read what it saves
   host = settings.host("HOST") else "127.0.0.1"

@@ -113,6 +113,16 @@ export mutation set_disabled(
   if is_disabled {
     members.disable(edit tx, id, members.as_staff(staff), database)
   } else {
-    members.enable(edit tx, id, members.as_staff(staff), database)
+    enable(staff, edit tx, id)
   }
+}
+
+// This is the only way to let someone back in.
+pub fn enable(staff: Staff, edit tx: Tx, id: Str) {
+  claim before members.enable(_, enabled_id, _, _) {
+    old tx.role >= Role.admin.rank()
+      or (old tx.members).get(enabled_id) is some(member) and member.role < Role.office.rank()
+  }
+
+  members.enable(edit tx, id, members.as_staff(staff), database)
 }

@@ -1,6 +1,6 @@
 import calls { ExportCall }
 import test_tabs { css }
-import server/scenarios { TestClient, anonymous, checkpoint, wait }
+import server/scenarios { TestClient, anonymous, checkpoint, kill, start, wait }
 import ./account { mailed_code, signed_in }
 import ./main { play }
 import ./people
@@ -111,6 +111,12 @@ test "a dispatcher can withdraw a rider's invitation, and only an admin anyone e
 
 type Step = invite(Role) | set_role(Role) | set_disabled(Bool) | withdraw
 
+fn every_step() -> List<Step> {
+  var steps: List<Step> = [:set_disabled(true), :set_disabled(false), :withdraw]
+  for asked in Role.all { steps.extend([Step.invite(asked), Step.set_role(asked)]) }
+  steps
+}
+
 fn call_for(step: Step, ann_id: Str) -> ExportCall<()> {
   match step {
     :invite(role) => Server.people.invite("Other", "ann@example.com", role)
@@ -137,10 +143,8 @@ test "no two steps by a dispatcher undo a name or an office role that an admin g
     }
 
     (was, id) = (roster(admin), id_of(admin, "ann"))
-    var steps: List<Step> = [:set_disabled(true), :set_disabled(false), :withdraw]
-    for asked in Role.all { steps.extend([Step.invite(asked), Step.set_role(asked)]) }
-    for first in steps {
-      for second in steps {
+    for first in every_step() {
+      for second in every_step() {
         for step in [first, second] { _ = dayo.post_call(call_for(step, id)) }
         expect roster(admin) == was
       }
@@ -194,5 +198,63 @@ test "a dispatcher enables a rider, and only an admin enables someone from the o
     dayo.send(Server.people.set_disabled(bisi, true))
     expect dayo.send(enabling) fails e and e.kind is :forbidden
     expect not can_sign_in("bisi")
+  })
+}
+
+test "People offers to enable someone exactly when the server would" with scenarios, test_tabs {
+  play(() => {
+    ((dayo, _), admin) = (invited("dayo", :dispatcher), signed_in("admin"))
+    (role, is_admin) = (each(Role.all), each(false, true))
+    (staff, may_enable) = (if is_admin { admin } else { dayo }, is_admin or role is :rider)
+    (_, id) = invited("ann", role)
+    admin.send(Server.people.set_disabled(id, true))
+    tab = staff.open_tab("/people")
+    expect tab.is_visible("Change ann@example.com") == may_enable  // No menu is left empty.
+    if may_enable {
+      tab.click("Change ann@example.com")
+      tab.click("Enable")
+    } else {
+      expect staff.send(Server.people.set_disabled(id, false)) fails e and e.kind is :forbidden
+    }
+
+    expect can_sign_in("ann") == may_enable
+  })
+}
+
+test "no two steps by a dispatcher, and no mailed link, let anyone but a rider back in"
+    with scenarios {
+  set_time_limit(2m)
+  play(() => {
+    ((dayo, _), admin) = (invited("dayo", :dispatcher), signed_in("admin"))
+    (role, has_accepted) = (each(Role.office, Role.dispatcher, Role.admin), each(false, true))
+    if has_accepted { _ = invited("ann", role) }
+    since = checkpoint()
+    if has_accepted {
+      anonymous().send(Server.reset.send_link("ann@example.com"))
+    } else {
+      admin.send(Server.people.invite("ann", "ann@example.com", role))
+    }
+
+    (code, id) = (mailed_code("ann", since), id_of(admin, "ann"))
+    admin.send(Server.people.set_disabled(id, true))
+    for first in every_step() {
+      for second in every_step() {
+        for step in [first, second] { _ = dayo.post_call(call_for(step, id)) }
+        expect admin.send(Server.people.list()).any(it => it.id == id and it.is_disabled)
+      }
+    }
+
+    _ = anonymous().post_call(Server.reset.set_password(code, "a-password"))
+    expect not can_sign_in("ann")
+  })
+}
+
+test "a restart doesn't let the first admin back in" with scenarios {
+  play(() => {
+    (ann, _) = invited("ann", :admin)
+    ann.send(Server.people.set_disabled(id_of(ann, "admin"), true))
+    kill()
+    start([])
+    expect can_sign_in("ann") and not can_sign_in("admin")
   })
 }
