@@ -6,9 +6,6 @@ The brief is silent on these. Each says what the app does today.
 - **May a dispatcher own a cause?** Yes, since they work in the office too. So a dispatcher can take
   a cause from its owner, clear it with any text and resend the job, all alone. The job shows only
   the last owner, and who chose them. The alternative is that nobody gives a cause to themselves.
-- **May a dispatcher enable someone whom an admin disabled?** Yes, if that's a rider or office staff.
-  Their old password works again, so someone who was dismissed from the office can read every
-  customer's details. The alternative is that only an admin enables anyone.
 - **Should recalls and corrections be recorded?** They aren't. A recalled ride leaves no sign of who
   had the parcel, and a cause's owner can change its address with no sign of the old one or of who
   changed it. The alternative is to show both in the job's history.
@@ -47,20 +44,24 @@ The brief is silent on these. Each says what the app does today.
 13. While a job waits for a decision, none of its causes can be given out or cleared.
 14. A report or a recall ends only the ride that was on the screen, even if the job has since gone
     out again with the same rider.
+15. Someone who isn't a rider, once disabled, gets back in only if an admin lets them, whoever
+    disabled them.
 
 ### Who may see and do what
 | | Sees | Does |
 |-|-|-|
 | Rider | The jobs that they have now, with the fixes made for them, and how their own trips ended | Marks a job delivered, or ticks why it failed |
 | Office | Every job, the board and the figures | Clears the causes that they own, and corrects those jobs' details |
-| Dispatcher | The same, and everyone's email address | The same, and all of rule 4. Invites riders, and disables or enables riders and office staff |
-| Admin | The same | The same, and gives out roles |
+| Dispatcher | The same, and everyone's email address | The same, and all of rule 4. Invites riders, disables riders and office staff, and enables riders |
+| Admin | The same | The same, gives out roles, and enables anyone |
 
 Nobody joins without an invitation, and a visitor sees nothing.
 
 ## Other rules
 - Inviting someone again, before they've accepted, sends a new link and replaces their name and
   role. A dispatcher can do that, or withdraw an invitation, only for a rider.
+- Who may enable someone goes by the role that they have now. So if an admin makes a disabled
+  person a rider, a dispatcher can enable them.
 - A rider who ticks "Something else" has to say what happened.
 - A job that's on the road has to be recalled before it's canceled. A trip that's recalled
   isn't counted, as wasted or otherwise.

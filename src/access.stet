@@ -20,6 +20,11 @@ pub fn may_withdraw(staff: Staff, invitee: Member) -> Bool {
   staff.role >= Role.admin.rank() or invitee.role == Role.rider.rank()
 }
 
+// Whoever is enabled has their old password, and anyone but a rider can then read every job.
+pub fn may_enable(rank: Int, member: Member) -> Bool {
+  rank >= Role.admin.rank() or member.role == Role.rider.rank()
+}
+
 // ## The office, which sees every job
 
 pub fn jobs_for_office(db: State, user: User) -> read Jobs? fails nothing {

@@ -1,13 +1,13 @@
 // What dispatchers and admins do to other people's accounts. Each can change those of a lower rank,
 // and admins can also demote or disable each other. Nobody can change their own, so an admin is
-// always left.
+// always left. Only an admin enables anyone but a rider.
 //
 // Nothing here sets a password or an address, since whoever can do that can sign in as anyone, and
 // read what's private to them. People choose their own passwords, by a link that's mailed to them.
 import calls
 import fields
 import server/backend { After, Staff, Tx }
-import server/members
+import server/members { Member }
 import server/password_reset
 import ./access
 import ./account
@@ -50,10 +50,16 @@ export query list(staff: Staff) -> List<Person> {
     role: roles.with_rank(member.role),
     is_invited: member.invited,
     is_disabled: member.disabled,
-    may_change: member.role < staff.role
-      or (member.role == staff.role and staff.role >= Role.admin.rank() and member.id != staff.id),
+    may_change: may_change(staff, member),
     may_withdraw: member.invited and access.may_withdraw(staff, member),
   })
+}
+
+// Staff who can't enable a disabled member can do nothing else to them either.
+fn may_change(staff: Staff, member: Member) -> Bool {
+  if member.disabled and not access.may_enable(staff.role, member) { return false }
+  member.role < staff.role
+    or (member.role == staff.role and staff.role >= Role.admin.rank() and member.id != staff.id)
 }
 
 // Adds a member, and mails them a link. Until they've used it, inviting them again sends a new one.
@@ -122,6 +128,11 @@ pub fn enable(staff: Staff, edit tx: Tx, id: Str) {
   claim before members.enable(_, enabled_id, _, _) {
     old tx.role >= Role.admin.rank()
       or (old tx.members).get(enabled_id) is some(member) and member.role < Role.office.rank()
+  }
+
+  member = tx.members.get(id) else fail calls.not_found()
+  if not access.may_enable(tx.role, member) {
+    fail calls.forbidden("Only an admin can enable anyone but a rider.")
   }
 
   members.enable(edit tx, id, members.as_staff(staff), database)
