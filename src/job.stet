@@ -12,8 +12,14 @@ pub data Ride { rider_id: Text, sent_at: Moment }
 
 pub data Owner { id: Text, chosen_by: Text, at: Moment }
 
-// One reason why one trip failed. It's open until it has a fix.
-pub data Cause { reason: Reason, owner: Owner? = none, fix: Entry? = none }
+// One reason why one trip failed. It's open until it has a fix. `earlier_owners` has the oldest
+// first.
+pub data Cause {
+  reason: Reason,
+  owner: Owner? = none,
+  earlier_owners: List<Owner> = [],
+  fix: Entry? = none,
+}
 
 // A wasted trip. `decision` is a dispatcher's choice to try again after a repeated reason.
 pub data Failure {

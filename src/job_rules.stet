@@ -65,6 +65,24 @@ fn keeps_cause(before: Cause, after: Cause) -> Bool {
   after.reason == before.reason and (before.fix is none or after == before)
 }
 
+// A cause's owners change only when it goes to someone else, and the one that it had is then kept.
+pub fn keeps_every_owner(before: Job, after: Job) -> Bool {
+  every index, failure in after.failures {
+    every position, cause in failure.causes {
+      keeps_owners(cause_at(before, index, position), cause)
+    }
+  }
+}
+
+fn keeps_owners(earlier: Cause?, after: Cause) -> Bool {
+  before = earlier else return after.earlier_owners.is_empty()
+  if before.owner is some(replaced) and after.owner != before.owner {
+    after.owner?.id != replaced.id and after.earlier_owners == before.earlier_owners + [replaced]
+  } else {
+    after.earlier_owners == before.earlier_owners
+  }
+}
+
 pub fn stays_closed(before: Job, after: Job) -> Bool {
   before.progress is :at_base | :riding(_) or after == before
 }

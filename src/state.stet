@@ -186,6 +186,14 @@ pub State is saved_state.Stored {
     kept_only_to_office = tx.keeps_rule("a cause goes only to the office", only_to_office)
     proved require kept_only_to_office
 
+    are_owners_kept = jobs.all_changes(before.jobs, (_, old_job, new_job) => {
+      (some(earlier), some(later)) = (old_job, new_job) else return true
+      job_rules.keeps_every_owner(earlier, later)
+    })
+
+    kept_owners = tx.keeps_rule("a cause keeps every owner that it has had", are_owners_kept)
+    proved require kept_owners
+
     may_set_details = deliveries.all_changes(before.deliveries, (number, _, details) => {
       job = jobs.get(number) else return false
       details is not none and job_rules.may_set_details(job, tx.user_id, is_dispatcher)

@@ -63,11 +63,9 @@ fn broken_by_giving(
   to: Account = :working(:office),
 ) -> Text {
   broken_with(to, job, user_id, role, (it, id) => {
-    it.failures[job.failures.size - 1].causes[0].owner = Owner {
-      id,
-      chosen_by: entry.author_id,
-      at: entry.at,
-    }
+    edit cause = it.failures[job.failures.size - 1].causes[0]
+    if copy cause.owner is some(replaced) { cause.earlier_owners.push(replaced) }
+    cause.owner = Owner { id, chosen_by: entry.author_id, at: entry.at }
   })
 }
 
@@ -186,6 +184,31 @@ test "a job's history is never rewritten, even by an admin" {
   ]
 
   expect outcomes.all(it => it.contains("never rewritten"))
+}
+
+test "a cause keeps every owner that it has had, and gains none that it hasn't" {
+  (amaka, bisi) = (owner_named("amaka"), owner_named("bisi"))
+  var job = held_job()
+  job.failures[0].causes[0].earlier_owners = [bisi]
+  earlier: List<List<Owner>> = [[], [bisi], [amaka], [bisi, amaka], [amaka, bisi], [bisi, bisi]]
+  (kept, is_handed_over) = (each(earlier), each(false, true))
+  broken = broken_with(:working(:office), job, "dayo", :admin, (it, id) => {
+    if is_handed_over { it.failures[0].causes[0].owner = owner_named(id) }
+    it.failures[0].causes[0].earlier_owners = kept
+  })
+
+  is_right = if is_handed_over { kept == [bisi, amaka] } else { kept == [bisi] }
+  expect broken == if is_right { "" } else { "a cause keeps every owner that it has had" }
+  expect broken_by_report("musa", [Cause { reason: :shop_closed, earlier_owners: [bisi] }])
+    .contains("every owner")
+}
+
+test "choosing the owner that a cause already has can't change who chose them" {
+  var job = held_job()
+  edit cause = job.failures[0].causes[0]
+  if each(false, true) { cause.earlier_owners.push(owner_named("amaka")) }
+  cause.owner = Owner { id: "amaka", chosen_by: "admin", at: noon }
+  expect not job_rules.keeps_every_owner(held_job(), job)
 }
 
 test "a ride ends once, and in one way" {
