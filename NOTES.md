@@ -4,8 +4,8 @@
 The brief is silent on these. Each says what the app does today.
 
 - **May a dispatcher own a cause?** Yes, since they work in the office too. So a dispatcher can take
-  a cause from its owner, clear it with any text and resend the job, all alone. The job shows only
-  the last owner, and who chose them. The alternative is that nobody gives a cause to themselves.
+  a cause from its owner, clear it with any text and resend the job, all alone. The job shows every
+  owner, and who chose them. The alternative is that nobody gives a cause to themselves.
 - **Should recalls and corrections be recorded?** They aren't. A recalled ride leaves no sign of who
   had the parcel, and a cause's owner can change its address with no sign of the old one or of who
   changed it. The alternative is to show both in the job's history.
@@ -46,6 +46,8 @@ The brief is silent on these. Each says what the app does today.
     out again with the same rider.
 15. Someone who isn't a rider, once disabled, gets back in only if an admin lets them, whoever
     disabled them.
+16. Every change of a cause's owner is recorded with who made it and when, and is never removed or
+    rewritten.
 
 ### Who may see and do what
 | | Sees | Does |
@@ -62,6 +64,8 @@ Nobody joins without an invitation, and a visitor sees nothing.
   role. A dispatcher can do that, or withdraw an invitation, only for a rider.
 - Who may enable someone goes by the role that they have now. So if an admin makes a disabled
   person a rider, a dispatcher can enable them.
+- Under each cause, a job's page shows every owner that it has had, oldest first. Choosing the owner
+  that it already has changes nothing.
 - A rider who ticks "Something else" has to say what happened.
 - A job that's on the road has to be recalled before it's canceled. A trip that's recalled
   isn't counted, as wasted or otherwise.

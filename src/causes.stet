@@ -8,12 +8,15 @@ import ./step_specs {
 }
 import ./trips
 
+// Choosing the owner that it already has changes nothing.
 pub fn choose_owner(edit job: Job, trip: Int, reason: Reason, owner: Owner) {
   claim succeeds == can_work_on(old job, trip, reason)
   claim if fails { job == old job } else { has_new_owner(old job, job, trip, reason, owner) }
 
   (index, position) = find_open(job, trip, reason)
-  job.failures[index].causes[position].owner = owner
+  edit cause = job.failures[index].causes[position]
+  if cause.owner?.id == owner.id { return }
+  if replace(edit cause.owner, owner) is some(replaced) { cause.earlier_owners.push(replaced) }
 }
 
 pub fn clear(edit job: Job, trip: Int, reason: Reason, fix: Entry) {

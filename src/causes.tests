@@ -39,6 +39,17 @@ test "only a cause's present owner can clear it, and only once" {
   expect choose_owner(edit job, 1, :shop_closed, owner_named("amaka")) fails _
 }
 
+test "a cause that goes back to an earlier owner lists them again" {
+  var job = Job { booked_at: noon }
+  fail_with(edit job, [:shop_closed])
+  for id in ["amaka", "bisi", "bisi", "amaka"] {
+    choose_owner(edit job, 1, :shop_closed, owner_named(id))
+  }
+
+  cause = open_cause(job, 1, :shop_closed)
+  expect cause.earlier_owners.map(it => it.id) == ["amaka", "bisi"] and cause.owner?.id == "amaka"
+}
+
 test "a cause that the job doesn't have isn't found" {
   var job = Job { booked_at: noon }
   fail_with(edit job, [:shop_closed])

@@ -6,7 +6,7 @@ import ../share/stage { Stage }
 import ../share/verdict { Verdict }
 import ./access
 import ./account { name_of }
-import ./job { Cause, Entry, Job }
+import ./job { Cause, Entry, Job, Owner }
 import ./state { State }
 
 // All that a dispatcher goes by to send, recall, cancel or retry a job. The page sends this
@@ -19,11 +19,12 @@ pub data CauseStanding { number: Int, trip: Int, reason: Reason, owner_id: Text?
 
 pub data SignedEntry { author: Text, at: Moment, text: Text }
 
-pub data ShownOwner { name: Text, chosen_by: Text }
+pub data ShownOwner { name: Text, chosen_by: Text, at: Moment }
 
 pub data ShownCause {
   standing: CauseStanding,
   owner: ShownOwner?,
+  earlier_owners: List<ShownOwner>,
   fix: SignedEntry?,
   verdict: Verdict,
   is_repeat: Bool,           // The trip before had this reason too.
@@ -108,15 +109,17 @@ fn shown_failure(db: State, number: Int, job: Job, index: Size) -> ShownFailure 
 fn shown_cause(db: State, number: Int, job: Job, index: Size, cause: Cause) -> ShownCause {
   ShownCause {
     standing: cause_standing(number, index + 1, cause),
-    owner: cause.owner.map(owner => ShownOwner {
-      name: name_of(db, owner.id),
-      chosen_by: name_of(db, owner.chosen_by),
-    }),
+    owner: cause.owner.map(owner => shown_owner(db, owner)),
+    earlier_owners: cause.earlier_owners.map(owner => shown_owner(db, owner)),
     fix: cause.fix.map(entry => signed(db, entry)),
     verdict: job.verdict(index, cause.reason),
     is_repeat: index > 0 and job.failures[index - 1].has(cause.reason),
     failed_fix: job.last_fix_before(index, cause.reason).map(entry => signed(db, entry)),
   }
+}
+
+fn shown_owner(db: State, owner: Owner) -> ShownOwner {
+  ShownOwner { name: name_of(db, owner.id), chosen_by: name_of(db, owner.chosen_by), at: owner.at }
 }
 
 fn shown_progress(db: State, job: Job) -> ShownProgress {

@@ -50,7 +50,8 @@ test "a job's screen tells its story, with a verdict on each fix" with test_tabs
       "Bisi's fix · Mar 1, 12:00 PM",
       "Amaka's fix · Mar 2, 11:00 AM",
     ]
-    expect tab.is_visible("Have her send a map pin.") and tab.is_visible("Given to Bisi by Dayo")
+    expect tab.is_visible("Have her send a map pin.")
+    expect tab.is_visible("Given to Bisi by Dayo · Mar 1, 12:00 PM")
   })
 }
 

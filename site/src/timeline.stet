@@ -85,7 +85,15 @@ view CauseCard(cause: ShownCause, me: Me, is_open: Bool) {
     }
     if is_open and cause.standing.owner_id == me.id { <FixForm cause={cause.standing}/> }
     if cause.owner is some(owner) {
-      <small class="muted">"Given to {owner.name} by {owner.chosen_by}"</small>
+      <ol class="owners" aria-label="Owners">
+        for i, given in cause.earlier_owners + [owner] key i {
+          <li>
+            <small class="muted">
+              "Given to {given.name} by {given.chosen_by} · {day_and_time(given.at)}"
+            </small>
+          </li>
+        }
+      </ol>
     }
   </article>
 }
