@@ -124,6 +124,12 @@ pub fn ends_each_ride_once(before: Job, after: Job) -> Bool {
     or after.progress is :at_base | :delivered(_, _, _)
 }
 
+pub fn is_recall(before: Job, after: Job) -> Bool {
+  before.progress is :riding(_)
+    and after.progress is :at_base
+    and after.failures.size == before.failures.size
+}
+
 // Any new decision, cancellation or choice of an owner has the name of `user_id`.
 pub fn is_signed_by(before: Job, after: Job, user_id: Str) -> Bool {
   if after.progress is :canceled(why) and after.progress != before.progress {

@@ -5,6 +5,7 @@ import server/private_rows { Private }
 import server/saved_state
 import server/store
 import ../share/delivery { Delivery }
+import ./intervention { Intervention }
 import ./job { Job }
 import ./job_rules
 import ./roles { Role }
@@ -44,6 +45,8 @@ pub type State {
   // By number. It's private, since notes and fixes hold customers' phone numbers and addresses too.
   jobs: store.Table<Int, Job, store.InMemory, JobIndexes> = store.Table(),
   pub deliveries: store.Table<Int, Private<Delivery>> = store.Table(),  // by job number
+  // By job number, and then by how many that job had before.
+  interventions: store.Table<(Int, Int), Intervention> = store.Table(),
 }
 
 pub State is store.Tables
@@ -62,6 +65,10 @@ pub fn State.add_job(edit self, take job: Job) -> Int {
 }
 
 pub fn State.put_job(edit self, number: Int, take job: Job) { @jobs.put(number, job) }
+
+fn State.next_intervention(self, number: Int) -> (Int, Int) {
+  (number, @interventions.count_under(number))
+}
 
 // For claims. It returns the job as it was and as it is, or none if any other row has changed too.
 pub spec fn changed_job(before: State, after: State, number: Int) -> (Job, Job)? {
@@ -91,7 +98,7 @@ pub State is saved_state.Stored {
   // This runs after every change, whichever mutation, job or sign-up made it. If a rule is broken,
   // nothing is saved. `proved require` has the prover show that no mutation ever breaks one.
   fn rules(before: State, after: State, edit tx: saved_state.Tx) {
-    State { names, jobs, deliveries } = after
+    State { names, jobs, deliveries, interventions } = after
     is_dispatcher = tx.role >= Role.dispatcher.rank()
 
     only_own_name = names.all_changes(before.names, (member_id, _, _) => member_id == tx.user_id)
@@ -204,6 +211,30 @@ pub State is saved_state.Stored {
       may_set_details,
     )
     proved require kept_may_set_details
+
+    are_recalls_recorded = jobs.all_changes(before.jobs, (number, old_job, new_job) => {
+      (some(earlier), some(later)) = (old_job, new_job) else return true
+      not job_rules.is_recall(earlier, later)
+        or interventions.get(before.next_intervention(number))?.act is some(:recall(_))
+    })
+
+    kept_recalls = tx.keeps_rule("every recall is recorded", are_recalls_recorded)
+    proved require kept_recalls
+
+    are_fixed = interventions.all_old_rows(before.interventions, _ => false)
+    kept_fixed = tx.keeps_rule("an intervention is never removed or rewritten", are_fixed)
+    proved require kept_fixed
+
+    are_true = interventions.all_changes(before.interventions, (key, _, added) => {
+      it = added else return true
+      key == before.next_intervention(key.0)
+        and it.author_id == tx.user_id
+        and it.at == tx.now
+        and has_happened(before, after, key.0, it)
+    })
+
+    kept_true = tx.keeps_rule("an intervention says who did what, and when", are_true)
+    proved require kept_true
   }
 
   // These are true of every saved job, and a release tests them on the rows that it starts with.
@@ -232,5 +263,13 @@ pub State is saved_state.Stored {
     )
     kept_no_reason_twice = checks.keeps_rule("no trip has the same reason twice", no_reason_twice)
     proved require kept_no_reason_twice
+  }
+}
+
+// Whether this change did to that job just what the intervention says.
+fn has_happened(before: State, after: State, number: Int, it: Intervention) -> Bool {
+  (some(earlier), some(later)) = (before.jobs.get(number), after.jobs.get(number)) else return false
+  it.failures_before == earlier.failures.size and match it.act {
+    :recall(ride) => earlier.progress == :riding(ride) and job_rules.is_recall(earlier, later)
   }
 }

@@ -145,12 +145,29 @@ test "only a job's rider can say how its trip went" {
     .contains("job's rider")
 }
 
+fn recall_by(author_id: Str) -> Intervention {
+  Intervention { author_id, at: noon, failures_before: 0, act: :recall(musas_ride()) }
+}
+
+// Takes job 1 from Musa, and saves `record` under `key`.
+fn broken_by_recall(
+  user_id: Str,
+  role: Role,
+  record: Intervention,
+  key: (Int, Int) = (1, 0),
+) -> Text {
+  broken_by(user_id, role, state_with(riding_job()), db => {
+    _ = db.jobs.update(1, job => { job.progress = :at_base })
+    db.interventions.put(key, record)
+  })
+}
+
 test "only a dispatcher can book, send, recall, cancel, choose an owner or decide" {
   role = each(Role.rider, Role.office, Role.dispatcher)
   outcomes = [
     broken_by("musa", role, State {}, db => db.jobs.put(1, Job { booked_at: noon })),
     broken_by_sending(fixed_job(), "musa", role),
-    broken_on(riding_job(), "musa", role, job => { job.progress = :at_base }),
+    broken_by_recall("musa", role, recall_by("musa")),
     broken_on(held_job(), "musa", role, job => { job.progress = :canceled(entry_by("musa")) }),
     broken_by_giving(held_job(), "musa", role, entry_by("musa")),
     broken_on(held_job(), "musa", role, job => { job.failures[0].decision = entry_by("musa") }),
@@ -322,6 +339,38 @@ test "only a dispatcher or an open cause's owner can set an unfinished job's det
   var booked = state_with(held_job())
   booked.deliveries.put(1, Private("1", parcel_for("Ngozi")))
   expect broken_by("dayo", :admin, booked, db => db.deliveries.remove(1)).contains("details")
+}
+
+test "every recall is recorded, just as it happened" {
+  recall = recall_by("dayo")
+  expect broken_by_recall("dayo", :admin, recall) == ""
+  expect broken_on(riding_job(), "dayo", :admin, job => { job.progress = :at_base })
+    == "every recall is recorded"
+  expect broken_by_recall("dayo", :admin, recall, key: each((1, 1), (2, 0)))
+    == "every recall is recorded"
+
+  untrue = [
+    recall_by("bisi"),
+    Intervention { ..recall, at: noon + 1ms },
+    Intervention { ..recall, failures_before: 1 },
+    Intervention { ..recall, act: :recall(Ride { ..musas_ride(), rider_id: "emeka" }) },
+    Intervention { ..recall, act: :recall(Ride { ..musas_ride(), sent_at: noon - 1ms }) },
+  ]
+  expect untrue.all(it => broken_by_recall("dayo", :admin, it).contains("who did what"))
+  expect broken_by("dayo", :admin, state_with(riding_job()), db => {
+    db.interventions.put((1, 0), recall)
+  }).contains("who did what")
+}
+
+test "an intervention is never removed or rewritten, even by an admin" {
+  var saved = state_with(Job { booked_at: noon })
+  saved.interventions.put((1, 0), recall_by("bisi"))
+  outcomes = [
+    broken_by("dayo", :admin, saved, db => db.interventions.remove((1, 0))),
+    broken_by("dayo", :admin, saved, db => db.interventions.put((1, 0), recall_by("dayo"))),
+  ]
+
+  expect outcomes.all(it => it.contains("never removed or rewritten"))
 }
 
 test "only a dispatcher can set someone else's name" {

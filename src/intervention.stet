@@ -1,0 +1,9 @@
+// The steps that replace something about a job, each kept with what it replaced. They're saved
+// apart from the Job, so they count in no figure, and the code that serves riders never has them.
+import ./job { Ride }
+
+pub type Act = recall(Ride)
+
+// `failures_before` is how many trips had failed by then. It places this among them, which its time
+// can't do if two times are equal or the clock has been set back.
+pub data Intervention { author_id: Text, at: Moment, failures_before: Int, act: Act }
