@@ -46,8 +46,8 @@ The brief is silent on these. Each says what the app does today.
     out again with the same rider.
 15. Someone who isn't a rider, once disabled, gets back in only if an admin lets them, whoever
     disabled them.
-16. Every change of a cause's owner is recorded with who made it and when, and is never removed or
-    rewritten.
+16. Every change of a cause's owner, and every recall, is recorded with who made it and when, and is
+    never removed or rewritten.
 
 ### Who may see and do what
 | | Sees | Does |
@@ -67,8 +67,10 @@ Nobody joins without an invitation, and a visitor sees nothing.
 - Under each cause, a job's page shows every owner that it has had, oldest first. Choosing the owner
   that it already has changes nothing.
 - A rider who ticks "Something else" has to say what happened.
-- A job that's on the road has to be recalled before it's canceled. A trip that's recalled
-  isn't counted, as wasted or otherwise.
+- A job that's on the road has to be recalled before it's canceled. A recalled ride isn't a trip: it
+  takes no trip number, counts in no figure, and doesn't separate two trips in a row.
+- A job's page shows each recall among its trips: the rider, when they were sent, who recalled the
+  job, and when.
 - A fix has worked once the job is delivered without its reason coming back.
 - A wasted trip counts once in the total, and once under each reason that the rider ticked.
 - The figures count a fix on the day that it was found to work or fail. The typical time to fix is

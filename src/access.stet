@@ -6,6 +6,7 @@ import server/members { Member }
 import server/private_rows { Private }
 import ../share/delivery { Delivery }
 import ../share/lagos { Days }
+import ./intervention { Intervention }
 import ./job { Job, Outcome, Trip }
 import ./job_rules
 import ./roles { Role }
@@ -66,6 +67,13 @@ pub fn jobs_worked_on_since(db: State, user: User, since: Moment) -> Map<Int, Jo
   }
 
   office_jobs(db, user).all_by(it => it.last_worked).from(since).to_map()
+}
+
+pub fn interventions_on(db: State, user: User, number: Int) -> List<Intervention> {
+  claim succeeds == (user.role >= Role.office.rank() and db.saved_jobs().row(number) is not none)
+
+  _ = job(db, user, number)
+  db.saved_interventions(number)
 }
 
 pub fn job_to_dispatch(db: State, _: Staff, number: Int) -> Job {

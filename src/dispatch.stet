@@ -9,10 +9,11 @@ import ../share/delivery { Delivery }
 import ../share/note { Explanation }
 import ./access
 import ./causes
+import ./intervention { Intervention }
 import ./job { Entry, Job, Owner, Ride }
 import ./job_rules
 import ./job_view { CauseStanding, Standing, cause_standing, standing_of }
-import ./state { State, changed_job }
+import ./state { State, changed_job, intervened_job }
 import ./step_specs { can_try_again, can_work_on, cause_named, has_new_decision, has_new_owner }
 import ./team
 import ./trips
@@ -53,14 +54,22 @@ export mutation send(
   take_step(edit db, staff, seen, job => trips.send(edit job, ride))
 }
 
-export mutation recall(staff: Staff, edit db: State, seen: Seen<Standing>) {
+export mutation recall(staff: Staff, edit db: State, edit tx: Tx, seen: Seen<Standing>) {
   claim succeeds == (job_as_seen(old db, seen.value) is some(job) and job.progress is :riding(_))
   claim if succeeds {
-    changed_job(old db, db, seen.value.number) is some((before, after))
+    intervened_job(old db, db, seen.value.number) is some((before, after))
       and after == Job { ..before, progress: :at_base }
   }
 
+  was = access.job_to_dispatch(db, staff, seen.value.number)
   take_step(edit db, staff, seen, job => trips.recall(edit job))
+  :riding(ride) = was.progress else never
+  db.add_intervention(seen.value.number, Intervention {
+    author_id: tx.user_id,
+    at: tx.now,
+    failures_before: was.failures.size,
+    act: :recall(ride),
+  })
 }
 
 export mutation cancel(

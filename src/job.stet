@@ -50,7 +50,7 @@ pub fn Job.rider_id(self) -> Text? {
   if @progress is :riding(ride) { ride.rider_id } else { none }
 }
 
-// A recalled trip isn't counted, so only this tells its ride from the same rider's next.
+// A recalled ride isn't a trip, so only this tells its ride from the same rider's next.
 pub fn Job.sent_at(self) -> Moment? {
   if @progress is :riding(ride) { ride.sent_at } else { none }
 }

@@ -31,6 +31,9 @@ claim never uses state.State.saved_jobs except [
   access.own_trips_in,
 ]
 
+// Only access.interventions_on can read a job's interventions, and it claims for whom.
+claim never uses state.State.saved_interventions except [access.interventions_on]
+
 // Only people.give_role can change someone's role.
 claim never uses members.set_role except [people.give_role]
 

@@ -6,6 +6,7 @@ import ./account_mail
 import ./board
 import ./dispatch
 import ./fixes
+import ./history
 import ./job_search
 import ./jobs
 import ./people
@@ -28,6 +29,7 @@ pub fn add(edit router: backend.Router) {
   board.add_routes(edit router)
   dispatch.add_routes(edit router)
   fixes.add_routes(edit router)
+  history.add_routes(edit router)
   job_search.add_routes(edit router)
   jobs.add_routes(edit router)
   people.add_routes(edit router)

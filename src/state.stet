@@ -66,6 +66,16 @@ pub fn State.add_job(edit self, take job: Job) -> Int {
 
 pub fn State.put_job(edit self, number: Int, take job: Job) { @jobs.put(number, job) }
 
+// This is the only way to read a job's interventions, and main.stet says who may call it. The oldest
+// is first.
+pub fn State.saved_interventions(self, number: Int) -> List<Intervention> {
+  @interventions.all().under(number).values()
+}
+
+pub fn State.add_intervention(edit self, number: Int, take intervention: Intervention) {
+  @interventions.insert(@next_intervention(number), intervention)
+}
+
 fn State.next_intervention(self, number: Int) -> (Int, Int) {
   (number, @interventions.count_under(number))
 }
@@ -75,6 +85,11 @@ pub spec fn changed_job(before: State, after: State, number: Int) -> (Job, Job)?
   if not identical(after, State { ..before, jobs: after.jobs }) { return none }
   if not after.jobs.differs_only_at(before.jobs, number) { return none }
   (try before.jobs.row(number), try after.jobs.row(number))
+}
+
+// The same, for a step that also adds an intervention. The rules below say exactly what that holds.
+pub spec fn intervened_job(before: State, after: State, number: Int) -> (Job, Job)? {
+  changed_job(State { ..before, interventions: after.interventions }, after, number)
 }
 
 pub const database = saved_state.Database<State>.new()

@@ -1,6 +1,7 @@
 // One job: where it stands, each trip that it has had, and the customer's details.
 import ../../share/stage { Stage }
 import ../../src/account { Me }
+import ../../src/history
 import ../../src/job_view { ShownJob }
 import ../../src/jobs
 import ./decisions { CancelButton, TryAgainButton }
@@ -22,6 +23,7 @@ table next_step(stage: Stage) -> Str {
 view JobScreen(number: Int) at "/jobs/{number}" in Shell {
   live me = await Server.account.me()
   live job = await Server.jobs.one(number)
+  live interventions = await Server.history.of_job(number)
 
   <title>"Job {number}"</title>
   <main class="flow">
@@ -33,7 +35,7 @@ view JobScreen(number: Int) at "/jobs/{number}" in Shell {
       if @me.may_dispatch { <DispatcherButtons job={@job}/> }
     </header>
     <div class="with-aside">
-      <Timeline job={@job} me={@me}/>
+      <Timeline job={@job} interventions={@interventions} me={@me}/>
       <DetailsCard job={@job}/>
     </div>
   </main>

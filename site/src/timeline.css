@@ -8,6 +8,7 @@
 
 .event-heading { display: flex; flex-wrap: wrap; align-items: baseline; gap: 0 0.75rem }
 .event-heading > h2 { margin: 0; font-size: 1.05rem }
+.recalled > p { margin: 0; overflow-wrap: anywhere }
 .cause { display: grid; grid-template-columns: minmax(0, 1fr); gap: 0.6rem; padding: 0.9rem }
 .owners { margin: 0; padding: 0; list-style: none; overflow-wrap: anywhere }
 .owners > li { margin: 0 }

@@ -1,18 +1,21 @@
 // All that has happened to a job, from its booking on.
 import ../../src/account { Me }
+import ../../src/history { ShownIntervention }
 import ../../src/job_view { ShownCause, ShownFailure, ShownJob }
 import ./fix_form { FixForm }
 import ./handing_out { OwnerMenu }
 import ./labels { Quote, ReasonLabel, VerdictBadge, day_and_time }
 
-pub view Timeline(job: ShownJob, me: Me) {
+pub view Timeline(job: ShownJob, interventions: List<ShownIntervention>, me: Me) {
   live trip = job.standing.trip
   live is_being_worked_on = job.standing.stage is :needs_owner | :being_fixed
 
   <ol class="timeline">
     <Event title="Booked" at={job.booked_at}/>
+    <Interventions all={interventions} after_trip={0}/>
     for failure in job.failures {
       <FailedTrip failure={failure} me={me} is_being_worked_on={@is_being_worked_on}/>
+      <Interventions all={interventions} after_trip={failure.trip}/>
     }
     match job.progress {
       :at_base => {}
@@ -40,6 +43,20 @@ view Event(title: Str, at: Moment, children: view(), ...li) {
     <div class="event-heading"><h2>{title}</h2><small class="muted">{day_and_time(at)}</small></div>
     children()
   </li>
+}
+
+view Interventions(all: List<ShownIntervention>, after_trip: Int) {
+  for it in all if it.trips_before == after_trip {
+    match it.act {
+      :recall(rider, sent_at) => <Event
+        class="recalled"
+        title="Recalled from {rider} by {it.author}"
+        at={it.at}
+      >
+        <p>"{rider} was sent with it on {day_and_time(sent_at)}."</p>
+      </Event>
+    }
+  }
 }
 
 view FailedTrip(failure: ShownFailure, me: Me, is_being_worked_on: Bool) {
