@@ -1,12 +1,15 @@
-// The interventions that a job's screen shows among its trips.
+// The recalls and corrections that a job's screen shows among its trips.
 import server/backend { User }
+import ../share/detail { ChangedDetail }
 import ./access
 import ./account { name_of }
+import ./intervention { Intervention }
+import ./job { Job }
 import ./state { State }
 
-pub type ShownAct = recall(rider: Text, sent_at: Moment)
+pub type ShownAct = recall(rider: Text, sent_at: Moment) | correction(List<ChangedDetail>)
 
-// It stands after the job's first `trips_before` trips.
+// It stands after the job's first `trips_before` trips, of which the last may be under way.
 pub data ShownIntervention {
   key position: Int,
   trips_before: Int,
@@ -18,16 +21,33 @@ pub data ShownIntervention {
 // The oldest is first.
 export query of_job(user: User, db: State, number: Int) -> List<ShownIntervention> {
   saved = access.interventions_on(db, user, number)
+  before_ride = count_before_ride(access.job(db, user, number), saved)
   List.filled_by(saved.size, position => {
     it = saved[position]
     ShownIntervention {
       position,
-      trips_before: it.failures_before,
+      trips_before: if position < before_ride {
+        it.failures_before
+      } else {
+        it.failures_before + 1
+      },
       author: name_of(db, it.author_id),
       at: it.at,
       act: match it.act {
         :recall(ride) => :recall(name_of(db, ride.rider_id), ride.sent_at)
+        :correction(was, now, _) => :correction(detail.changes(was, now))
       },
     }
   })
+}
+
+// A trip that has ended is shown at its end, but one that's under way is shown at its start. This
+// is how many of the interventions came before that, or all of them if the job isn't out.
+fn count_before_ride(job: Job, saved: [Intervention]) -> Int {
+  if job.progress is not :riding(_) { return saved.size }
+  last_before = saved.find_last_where(it => {
+    it.failures_before < job.failures.size or it.act is not :correction(_, _, true)
+  })
+
+  last_before.map(position => position + 1) else 0
 }

@@ -66,8 +66,8 @@ pub fn State.add_job(edit self, take job: Job) -> Int {
 
 pub fn State.put_job(edit self, number: Int, take job: Job) { @jobs.put(number, job) }
 
-// This is the only way to read a job's interventions, and main.stet says who may call it. The oldest
-// is first.
+// This is the only way to read a job's interventions, and main.stet says who may call it. The
+// oldest is first.
 pub fn State.saved_interventions(self, number: Int) -> List<Intervention> {
   @interventions.all().under(number).values()
 }
@@ -286,5 +286,13 @@ fn has_happened(before: State, after: State, number: Int, it: Intervention) -> B
   (some(earlier), some(later)) = (before.jobs.get(number), after.jobs.get(number)) else return false
   it.failures_before == earlier.failures.size and match it.act {
     :recall(ride) => earlier.progress == :riding(ride) and job_rules.is_recall(earlier, later)
+    :correction(was, now, is_during_ride) => was != now
+      and before.has_delivery(number, was)
+      and after.has_delivery(number, now)
+      and is_during_ride == (earlier.progress is :riding(_))
   }
+}
+
+fn State.has_delivery(self, number: Int, delivery: Delivery) -> Bool {
+  @deliveries.get(number) is some(stored) and stored == Private(stored.owner, delivery)
 }

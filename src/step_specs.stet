@@ -45,7 +45,11 @@ pub spec fn has_new_owner(
   if replaced.id == owner.id { return after == before }
   cause_named(after, trip, reason) is some(now)
     and now.earlier_owners == cause.earlier_owners + [replaced]
-    and replaces_cause(before, after, trip, Cause { ..cause, owner, earlier_owners: now.earlier_owners })
+    and replaces_cause(before, after, trip, Cause {
+      ..cause,
+      owner,
+      earlier_owners: now.earlier_owners,
+    })
 }
 
 pub spec fn has_new_fix(before: Job, after: Job, trip: Int, reason: Reason, fix: Entry) -> Bool {

@@ -1,4 +1,5 @@
 // All that has happened to a job, from its booking on.
+import ../../share/detail { ChangedDetail }
 import ../../src/account { Me }
 import ../../src/history { ShownIntervention }
 import ../../src/job_view { ShownCause, ShownFailure, ShownJob }
@@ -35,6 +36,7 @@ pub view Timeline(job: ShownJob, interventions: List<ShownIntervention>, me: Me)
         <Quote caption="{why.author} says" text={why.text}/>
       </Event>
     }
+    <Interventions all={interventions} after_trip={@trip}/>
   </ol>
 }
 
@@ -55,8 +57,27 @@ view Interventions(all: List<ShownIntervention>, after_trip: Int) {
       >
         <p>"{rider} was sent with it on {day_and_time(sent_at)}."</p>
       </Event>
+      :correction(changes) => <Event class="corrected" title="Corrected by {it.author}" at={it.at}>
+        <Changes changes={changes}/>
+      </Event>
     }
   }
+}
+
+view Changes(changes: List<ChangedDetail>) {
+  <dl class="changes">
+    for change in changes {
+      <div>
+        <dt>{change.detail.label}</dt>
+        <dd>
+          "From "
+          if change.was.is_empty() { "nothing" } else { <del>{change.was}</del> }
+          " to "
+          if change.now.is_empty() { "nothing" } else { <ins>{change.now}</ins> }
+        </dd>
+      </div>
+    }
+  </dl>
 }
 
 view FailedTrip(failure: ShownFailure, me: Me, is_being_worked_on: Bool) {
