@@ -236,6 +236,17 @@ pub State is saved_state.Stored {
     kept_recalls = tx.keeps_rule("every recall is recorded", are_recalls_recorded)
     proved require kept_recalls
 
+    are_corrections_recorded = deliveries.all_changes(
+      before.deliveries,
+      (number, old_details, _) => {
+        old_details is none
+          or interventions.get(before.next_intervention(number))?.act is some(:correction(_, _, _))
+      },
+    )
+
+    kept_corrections = tx.keeps_rule("every correction is recorded", are_corrections_recorded)
+    proved require kept_corrections
+
     are_fixed = interventions.all_old_rows(before.interventions, _ => false)
     kept_fixed = tx.keeps_rule("an intervention is never removed or rewritten", are_fixed)
     proved require kept_fixed

@@ -362,6 +362,34 @@ test "every recall is recorded, just as it happened" {
   }).contains("who did what")
 }
 
+// Changes job 1's customer from Ngozi to `customer`, and saves a record of `act`, if there is one.
+fn broken_by_correction(job: Job, customer: delivery.Customer, act: intervention.Act?) -> Text {
+  var booked = state_with(job)
+  booked.deliveries.put(1, Private("1", parcel_for("Ngozi")))
+  broken_by("dayo", :admin, booked, db => {
+    db.deliveries.put(1, Private("1", parcel_for(customer)))
+    if act is some(it) {
+      db.add_intervention(1, Intervention { ..recall_by("dayo"), act: it })
+    }
+  })
+}
+
+test "every correction is recorded, just as it happened" {
+  (job, is_out) = each((Job { booked_at: noon }, false), (riding_job(), true))
+  (ngozi, tunde, femi) = (parcel_for("Ngozi"), parcel_for("Tunde"), parcel_for("Femi"))
+  expect broken_by_correction(job, "Tunde", :correction(ngozi, tunde, is_out)) == ""
+  expect broken_by_correction(job, "Ngozi", none) == ""
+  expect broken_by_correction(job, "Tunde", none) == "every correction is recorded"
+
+  untrue = [
+    broken_by_correction(job, "Tunde", :correction(femi, tunde, is_out)),
+    broken_by_correction(job, "Tunde", :correction(ngozi, femi, is_out)),
+    broken_by_correction(job, "Tunde", :correction(ngozi, tunde, not is_out)),
+    broken_by_correction(job, "Ngozi", :correction(ngozi, ngozi, is_out)),
+  ]
+  expect untrue.all(it => it.contains("who did what"))
+}
+
 test "an intervention is never removed or rewritten, even by an admin" {
   var saved = state_with(Job { booked_at: noon })
   saved.interventions.put((1, 0), recall_by("bisi"))
