@@ -6,9 +6,6 @@ The brief is silent on these. Each says what the app does today.
 - **May a dispatcher own a cause?** Yes, since they work in the office too. So a dispatcher can take
   a cause from its owner, clear it with any text and resend the job, all alone. The job shows every
   owner, and who chose them. The alternative is that nobody gives a cause to themselves.
-- **Should recalls and corrections be recorded?** They aren't. A recalled ride leaves no sign of who
-  had the parcel, and a cause's owner can change its address with no sign of the old one or of who
-  changed it. The alternative is to show both in the job's history.
 - **May two people have the same name?** Yes, and the menus show just names and loads, so a job can
   go to the wrong Musa. Nobody can be renamed once they've accepted. The alternative is to refuse a
   name that's taken.
@@ -46,14 +43,15 @@ The brief is silent on these. Each says what the app does today.
     out again with the same rider.
 15. Someone who isn't a rider, once disabled, gets back in only if an admin lets them, whoever
     disabled them.
-16. Every change of a cause's owner, and every recall, is recorded with who made it and when, and is
-    never removed or rewritten.
+16. Every change of owner, recall and correction is recorded with who made it and when, and is never
+    removed or rewritten.
+17. A rider never gets a job's earlier details.
 
 ### Who may see and do what
 | | Sees | Does |
 |-|-|-|
 | Rider | The jobs that they have now, with the fixes made for them, and how their own trips ended | Marks a job delivered, or ticks why it failed |
-| Office | Every job, the board and the figures | Clears the causes that they own, and corrects those jobs' details |
+| Office | Every job and its history, the board and the figures | Clears the causes that they own, and corrects those jobs' details |
 | Dispatcher | The same, and everyone's email address | The same, and all of rule 4. Invites riders, disables riders and office staff, and enables riders |
 | Admin | The same | The same, gives out roles, and enables anyone |
 
@@ -69,8 +67,14 @@ Nobody joins without an invitation, and a visitor sees nothing.
 - A rider who ticks "Something else" has to say what happened.
 - A job that's on the road has to be recalled before it's canceled. A recalled ride isn't a trip: it
   takes no trip number, counts in no figure, and doesn't separate two trips in a row.
-- A job's page shows each recall among its trips: the rider, when they were sent, who recalled the
-  job, and when.
+- A job's page shows each recall: the rider, when they were sent, who recalled the job, and when. It
+  shows each correction: who made it and when, with the old and new value of each detail that
+  changed. One that changes nothing adds nothing.
+- Recalls and corrections stand among the trips in the order that they happened, even if the clock
+  has been set back. A trip stands at its end, or while it's under way, at its start.
+- A job that was saved before its history was kept has its causes' latest owners as the first that
+  are known, and none of its earlier recalls or corrections.
+- The search finds only a job's current details.
 - A fix has worked once the job is delivered without its reason coming back.
 - A wasted trip counts once in the total, and once under each reason that the rider ticked.
 - The figures count a fix on the day that it was found to work or fail. The typical time to fix is

@@ -4,6 +4,7 @@ import server/backend { Tx, User }
 import server/private_rows { Private }
 import ../share/delivery { Delivery }
 import ./access
+import ./intervention { Intervention }
 import ./job_view { ShownJob }
 import ./state { State }
 
@@ -23,7 +24,18 @@ export mutation correct(
   claim if succeeds { db.deliveries.differs_only_at(old db.deliveries, number) }
   claim if succeeds { access.is_delivery_of(db, number, result) }
 
-  corrected = change.over(access.delivery_to_correct(db, user, tx, number))
+  was = access.delivery_to_correct(db, user, tx, number)
+  corrected = change.over(was)
+  if corrected == was { return was }
+
+  job = access.job(db, user, number)
   db.deliveries.put(number, Private("{number}", corrected))
+  db.add_intervention(number, Intervention {
+    author_id: tx.user_id,
+    at: tx.now,
+    failures_before: job.failures.size,
+    act: :correction(was, corrected, job.progress is :riding(_)),
+  })
+
   corrected
 }
