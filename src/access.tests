@@ -9,6 +9,7 @@ import ./busy_week { busy_week }
 import ./crew { Crew, hire_crew, hired, parcel_for }
 import ./main { play }
 import ./people { invited }
+import ./history
 import ./jobs
 import ./fixes
 import ./dispatch
@@ -67,6 +68,31 @@ test "a rider can't tell who a job is for once it has left them" with scenarios 
       ] {
         expect rider.client.send(attempt) fails e and e.kind is :forbidden
       }
+    }
+  })
+}
+
+test "a rider can't tell what a job's details were before, even while they have it" with scenarios {
+  set_time_limit(5m)
+  two_worlds.run(play, worlds => {
+    crew = hire_crew()
+    number = crew.book("Ngozi")
+    _ = worlds.secretly_either(
+      owner: crew.dayo.client,
+      outsiders: [copy crew.musa.client, anonymous()],
+      () => crew.dayo.client.post_call(correction(number, "1 Marina")),
+      () => crew.dayo.client.post_call(correction(number, "2 Broad Street")),
+    )
+
+    crew.correct_address(number, crew.dayo, "21 Commercial Avenue")
+    crew.send(number, crew.musa)
+    crew.musa.client.send(Server.riding.report_failure(crew.trip(number), [:shop_closed], ""))
+    crew.fix(number, :shop_closed, crew.amaka)
+    crew.send(number, crew.musa)
+    deciding = Server.dispatch.try_again(crew.seen(number), "Go on.")
+    for outsider in [copy crew.musa.client, anonymous()] {
+      expect outsider.send(correction(number, "3 Marina")) fails _
+      expect outsider.send(deciding) fails _
     }
   })
 }
@@ -153,6 +179,7 @@ test "someone who is made a rider can't read the jobs that they worked on" with 
     expect not same_call.post_call(correcting).contains(was.phone)
     expect crew.amaka.client.send(Server.fixes.my_desk()) fails e and e.kind is :forbidden
     expect crew.amaka.client.send(Server.jobs.one(1007)) fails e and e.kind is :forbidden
+    expect crew.amaka.client.send(Server.history.of_job(1007)) fails e and e.kind is :forbidden
     expect crew.clear(1007, :unclear_directions, crew.amaka) fails e and e.kind is :forbidden
   })
 }

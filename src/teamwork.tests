@@ -1,16 +1,19 @@
 // What happens between people: races, screens that are behind, lost replies and restarts.
-import calls { Seen }
+import calls { Edit, Seen }
 import tasks
 import test_tabs { browser_only, css }
 import server/scenarios { kill, start, wait }
 import ./account { signed_in }
 import ./busy_week { busy_week }
-import ./crew { hire_crew, hired }
+import ./crew { hire_crew, hired, parcel_for }
 import ./dispatch
 import ./fixes
+import ./history
+import ./jobs
 import ./main { play }
 import ./people
 import ./riding
+import ../share/delivery { Delivery }
 import ../share/reason
 
 with scenarios
@@ -69,6 +72,43 @@ test "a cause that's cleared as it's handed over is cleared by its owner, or sta
     } else {
       expect cause.owner?.name == "Bisi" and cause.fix is none
     }
+  })
+}
+
+test "of two recalls and two corrections at once, one of each is made and recorded" {
+  play(() => {
+    crew = hire_crew()
+    (number, booked) = (crew.book("Ngozi"), parcel_for("Ngozi"))
+    crew.send(number, crew.musa)
+    desks = [copy crew.dayo.client, signed_in("admin")]
+    recalling = Server.dispatch.recall(crew.seen(number))
+    edits = [Delivery { ..booked, area: "Ikeja" }, Delivery { ..booked, area: "Lekki" }]
+    correcting = edits.map(it => Server.jobs.correct(number, Edit.of(booked, it)))
+    replies = simulate(only: [], () => tasks.map_index(4, i => {
+      if i < 2 { desks[i].post_call(recalling) } else { desks[i - 2].post_call(correcting[i - 2]) }
+    }))
+
+    made = ["Dayo recalled", "Admin recalled", "Dayo chose Ikeja", "Admin chose Lekki"]
+    recorded = crew.bisi.client.send(Server.history.of_job(number)).map(it => match it.act {
+      :recall(_, _) => "{it.author} recalled"
+      :correction(changes) => "{it.author} chose {changes[0].now}"
+    })
+
+    expect recorded.size == 2
+    expect every i in 0..4 { recorded.has(made[i]) == (replies[i].status() == 200) }
+  })
+}
+
+test "a recall is recorded once, even if the server crashes or its disk fails" {
+  play(() => {
+    crew = hire_crew()
+    number = crew.book("Ngozi")
+    crew.send(number, crew.musa)
+    recalling = Server.dispatch.recall(crew.seen(number))
+    same_call = crew.dayo.client.with_header("idempotency-key", "first-recall")
+    _ = simulate(() => same_call.post_call(recalling))
+    same_call.send(recalling)
+    expect crew.bisi.client.send(Server.history.of_job(number)).size == 1
   })
 }
 

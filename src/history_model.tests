@@ -1,0 +1,79 @@
+// Compares a job's screen with a diary that's written as things happen, on generated stories.
+import test_tabs { css }
+import server/scenarios { move_clock }
+import ../share/reason { Reason }
+import ./crew { Crew, hired }
+import ./dispatch
+import ./main { play }
+import ./riding
+
+with scenarios, test_tabs
+
+// `move` recalls the job. If the job is at base, that and `waste_trip` send it instead.
+type Step = move | waste_trip | correct | save_unchanged | set_clock_back
+
+type Story = List<Step> where it.size <= 12
+
+// `sent_after` is how many lines it had when the ride that's under way began.
+data Diary { lines: List<Text> = ["Booked"], trip: Int = 1, sent_after: Size? = none }
+
+fn Diary.headings(self) -> List<Text> {
+  var lines = copy @lines
+  if @sent_after is some(count) { lines.insert(count, "Trip {@trip}: out with Musa") }
+  lines
+}
+
+fn act_out(step: Step, crew: Crew, number: Int, edit diary: Diary) {
+  match step {
+    :move | :waste_trip if diary.sent_after is none => {
+      crew.send(number, crew.musa)
+      diary.sent_after = diary.lines.size
+    }
+    :move => {
+      crew.dayo.client.send(Server.dispatch.recall(crew.seen(number)))
+      diary.lines.push("Recalled from Musa by Dayo")
+      diary.sent_after = none
+    }
+    :waste_trip => {
+      reason = Reason.all[diary.trip % 2]
+      crew.musa.client.send(Server.riding.report_failure(crew.trip(number), [reason], ""))
+      crew.fix(number, reason, crew.dayo)
+      diary.lines.push("Trip {diary.trip}: Musa couldn't deliver")
+      (diary.trip, diary.sent_after) = (diary.trip + 1, none)
+    }
+    :correct => {
+      crew.correct_address(number, crew.dayo, "{diary.lines.size} Marina")
+      diary.lines.push("Corrected by Dayo")
+    }
+    :save_unchanged => crew.correct_address(number, crew.dayo, crew.job(number).delivery.address)
+    :set_clock_back => move_clock(-5m)
+  }
+}
+
+fn check_story(story: [Step], is_finished: Bool) {
+  (dayo, musa) = (hired("Dayo", :dispatcher), hired("Musa", :rider))
+  crew = Crew { dayo, amaka: dayo, bisi: dayo, musa, emeka: musa }
+  (number, other) = (crew.book("Ngozi"), crew.book("Tunde"))
+  crew.correct_address(other, dayo, "1 Broad Street")
+  var diary = Diary {}
+  for step in story { act_out(step, crew, number, edit diary) }
+  if is_finished and diary.sent_after.take() is not none {
+    musa.client.send(Server.riding.deliver(crew.trip(number), ""))
+    diary.lines.push("Trip {diary.trip}: delivered by Musa")
+  } else if is_finished {
+    dayo.client.send(Server.dispatch.cancel(crew.seen(number), "Too far."))
+    diary.lines.push("Canceled")
+  }
+
+  expect dayo.client.open_tab("/jobs/{number}").texts(css(".event-heading h2")) == diary.headings()
+}
+
+test "a job's history is in the order that it happened" (story: Story, is_finished: Bool) {
+  set_time_limit(5m)
+  play(() => check_story(story, is_finished))
+}
+
+test "only the corrections made on the ride that's under way stand after its start" {
+  ride: List<Step> = [:correct, :set_clock_back, :move, :correct, :set_clock_back, :correct]
+  play(() => check_story(ride + [each(Step.move, :waste_trip)] + ride, each(false, true)))
+}
