@@ -40,6 +40,30 @@ test "a job is found by the number that a phone shows when its customer rings" {
   })
 }
 
+test "a pasted number is booked without its unseen characters, and is found" {
+  play(() => {
+    pasted = "\u{202a}+234\u{a0}803\u{2011}555\u{2011}0142\u{202c}"
+    tab = signed_in("admin").open_tab("/book")
+    tab.type("Customer", "Ngozi")
+    tab.type("Phone", "\u{202a}0803\u{202c}")
+    tab.type("Address", "14 Herbert Macaulay Way")
+    tab.type("Area", "Yaba")
+    tab.type("Parcel", "Soap")
+    tab.click("Book job")
+    expect tab.is_visible("Enter a phone number, such as 0803 555 0142.")
+    tab.type("Phone", pasted)
+    tab.click("Book job")
+    expect tab.is_visible("Job 1001 is booked.")
+
+    tab.visit("/jobs/1001")
+    expect tab.attribute("+234 803-555-0142", "href") == "tel:+2348035550142"
+    tab.visit("/jobs")
+    tab.type("Search", each(pasted, "08035550142"))
+    wait(2s)
+    expect customers(tab) == ["Ngozi"]
+  })
+}
+
 fn ways_to_write(groups: [Str]) -> List<Phone> {
   ["0", "234", "+234", "+234 ", "(+234) ", "+234 (0) ", "00234 "].flat_map(prefix => {
     ["", " ", "-"].map(gap => Phone.of("{prefix}{groups.join(gap)}") else panic("not a number"))
