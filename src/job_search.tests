@@ -5,6 +5,7 @@ import ./account { signed_in }
 import ./busy_week { busy_week }
 import ./crew { parcel_for }
 import ./dispatch
+import ./jobs
 import ./main { play }
 
 with scenarios, test_tabs
@@ -40,19 +41,22 @@ test "a job is found by the number that a phone shows when its customer rings" {
   })
 }
 
+fn book_by_form(tab: BrowserTab, phone: Str) {
+  tab.type("Customer", "Ngozi")
+  tab.type("Phone", phone)
+  tab.type("Address", "14 Herbert Macaulay Way")
+  tab.type("Area", "Yaba")
+  tab.type("Parcel", "Soap")
+  tab.click("Book job")
+}
+
 test "a pasted number is booked without its unseen characters, and is found" {
   play(() => {
     pasted = "\u{202a}+234\u{a0}803\u{2011}555\u{2011}0142\u{202c}"
     tab = signed_in("admin").open_tab("/book")
-    tab.type("Customer", "Ngozi")
-    tab.type("Phone", "\u{202a}0803\u{202c}")
-    tab.type("Address", "14 Herbert Macaulay Way")
-    tab.type("Area", "Yaba")
-    tab.type("Parcel", "Soap")
-    tab.click("Book job")
+    book_by_form(tab, "\u{202a}0803\u{202c}")
     expect tab.is_visible("Enter a phone number, such as 0803 555 0142.")
-    tab.type("Phone", pasted)
-    tab.click("Book job")
+    book_by_form(tab, pasted)
     expect tab.is_visible("Job 1001 is booked.")
 
     tab.visit("/jobs/1001")
@@ -61,6 +65,50 @@ test "a pasted number is booked without its unseen characters, and is found" {
     tab.type("Search", each(pasted, "08035550142"))
     wait(2s)
     expect customers(tab) == ["Ngozi"]
+  })
+}
+
+// Each character that a pasted number may carry, with what it counts as.
+fn pasted_characters() -> List<(Text, Text)> {
+  kinds = [
+    ("\u{a0}\u{202f}", " "),
+    ("\u{2010}\u{2011}\u{2012}\u{2013}\u{2014}\u{2015}", "-"),
+    ("\u{200b}\u{200c}\u{200d}\u{200e}\u{200f}", ""),
+    ("\u{202a}\u{202b}\u{202c}\u{202d}\u{202e}", ""),
+    ("\u{2066}\u{2067}\u{2068}\u{2069}", ""),
+  ]
+
+  kinds.flat_map(((characters, plain)) => characters.chars.list().map(it => ("{it}", Text(plain))))
+}
+
+test "a number with any pasted character is booked, corrected and found as if it were typed" {
+  set_time_limit(2m)
+  play(() => {
+    admin = signed_in("admin")
+    tab = admin.open_tab("/")
+    for index, (pasted, plain) in pasted_characters() {
+      (number, last) = (1001 + index, "{7100 + index}")
+      tab.visit("/book")
+      book_by_form(tab, "|0803|555|{last}|".replace("|", pasted))
+      expect admin.send(Server.jobs.one(number)).delivery.phone
+        == "|0803|555|{last}|".replace("|", plain)
+
+      // Pasting the same number again is no correction.
+      tab.visit("/jobs/{number}")
+      for _ in 0..2 {
+        tab.click("Correct job {number}")
+        tab.type("Phone", "0805|555|{last}".replace("|", pasted))
+        tab.click("Save")
+        expect tab.count(css("dialog")) == 0 and tab.count(css(".corrected")) == 1
+      }
+
+      expect admin.send(Server.jobs.one(number)).delivery.phone
+        == "0805|555|{last}".replace("|", plain)
+      for search in ["|+234|805|555|{last}|", "|55|{last}", "ngozi 555|{last}"] {
+        found = admin.send(Server.job_search.find(Query { search: search.replace("|", pasted) }))
+        expect found.rows.map(row => row.number) == [number]
+      }
+    }
   })
 }
 
