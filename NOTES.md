@@ -85,6 +85,9 @@ Nobody joins without an invitation, and a visitor sees nothing.
   board points those out, to be recalled or given to someone else.
 - A rider's list of finished trips covers today only.
 - The search finds a phone number however its digits are grouped, and takes +234 for a leading 0.
+- In a phone number that's booked, corrected or searched for, U+00A0 and U+202F count as a space,
+  and U+2010 to U+2015 as "-". U+200B to U+200F, U+202A to U+202E and U+2066 to U+2069 are dropped.
+  What's left has to be a valid number to be saved, and is what's shown and dialed.
 - A search of more than 2,000 bytes, with its filter and order, is refused.
 - *My fixes* shows someone's latest 20 fixes, on jobs that were worked on in the last 30 days.
 - A form stays open at a tap outside it. Escape, or the button that closes it, discards what was typed.

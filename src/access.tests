@@ -1,12 +1,12 @@
-import calls { Edit, ExportCall, Seen }
+import calls { ExportCall, Seen }
 import server/access_test { Customer }
 import server/scenarios { anonymous }
 import server/two_worlds
-import ../share/delivery { Address, Delivery }
+import ../share/delivery { Address, Delivery, TypedDelivery }
 import ../share/note { Explanation }
 import ./account { joined, signed_in }
 import ./busy_week { busy_week }
-import ./crew { Crew, hire_crew, hired, parcel_for }
+import ./crew { Crew, correction_of, hire_crew, hired, parcel_for }
 import ./main { play }
 import ./people { invited }
 import ./history
@@ -97,9 +97,9 @@ test "a rider can't tell what a job's details were before, even while they have 
   })
 }
 
-fn correction(number: Int, address: Address) -> ExportCall<Delivery> {
+fn correction(number: Int, address: Address) -> ExportCall<TypedDelivery> {
   booked = parcel_for("Ngozi")
-  Server.jobs.correct(number, Edit.of(booked, Delivery { ..booked, address }))
+  correction_of(number, booked, Delivery { ..booked, address })
 }
 
 test "a rider can't read the office's notes on a job that isn't with them" with scenarios {
@@ -171,7 +171,7 @@ test "someone who is made a rider can't read the jobs that they worked on" with 
   play(() => {
     crew = busy_week()
     was = crew.job(1007).delivery
-    correcting = Server.jobs.correct(1007, Edit.of(was, Delivery { ..was, address: "1 Marina" }))
+    correcting = correction_of(1007, was, Delivery { ..was, address: "1 Marina" })
     same_call = crew.amaka.client.with_header("idempotency-key", "a-correction")
     expect same_call.post_call(correcting).contains(was.phone)
     signed_in("admin").send(Server.people.set_role(crew.amaka.id, :rider))

@@ -14,7 +14,7 @@
 //   1009                                                       ready
 //   1010                                                       with Emeka
 import server/scenarios { wait }
-import ../share/delivery { Delivery }
+import ../share/delivery { TypedDelivery }
 import ./crew { Crew, hire_crew }
 import ./dispatch
 
@@ -36,7 +36,7 @@ table Booking | customer: delivery.Customer | address: delivery.Address | area: 
 pub fn busy_week() -> Crew {
   crew = hire_crew()
   for booking in Booking.all {
-    _ = crew.dayo.client.send(Server.dispatch.book(Delivery {
+    _ = crew.dayo.client.send(Server.dispatch.book(TypedDelivery {
       customer: booking.customer,
       phone: "0803 555 01{(Int(booking) + 1).zero_pad(2)}",
       address: booking.address,

@@ -1,7 +1,7 @@
 // The people in most scenes, and the steps that take a job through its life by calling the server.
-import calls { Edit, Seen }
+import calls { Edit, ExportCall, Seen }
 import server/scenarios { TestClient }
-import ../share/delivery { Address, Customer, Delivery }
+import ../share/delivery { Address, Customer, Delivery, TypedDelivery }
 import ../share/note { Explanation, Remark }
 import ../share/reason { Reason }
 import ./dispatch
@@ -42,6 +42,10 @@ pub fn parcel_for(customer: Customer) -> Delivery {
   }
 }
 
+pub fn correction_of(number: Int, was: Delivery, now: Delivery) -> ExportCall<TypedDelivery> {
+  Server.jobs.correct(number, Edit.of(was.typed(), now.typed()))
+}
+
 pub fn Crew.job(self, number: Int) -> ShownJob { @dayo.client.send(Server.jobs.one(number)) }
 
 pub fn Crew.seen(self, number: Int) -> Seen<Standing> { Seen.of(@job(number).standing) }
@@ -52,7 +56,7 @@ pub fn Crew.trip(self, number: Int) -> Seen<TripId> {
 }
 
 pub fn Crew.book(self, customer: Customer) -> Int {
-  @dayo.client.send(Server.dispatch.book(parcel_for(customer)))
+  @dayo.client.send(Server.dispatch.book(parcel_for(customer).typed()))
 }
 
 pub fn Crew.send(self, number: Int, rider: Worker) {
@@ -103,5 +107,5 @@ pub fn Crew.try_again(self, number: Int, text: Explanation = "Ring first this ti
 
 pub fn Crew.correct_address(self, number: Int, worker: Worker, address: Address) {
   was = @job(number).delivery
-  _ = worker.client.send(Server.jobs.correct(number, Edit.of(was, Delivery { ..was, address })))
+  _ = worker.client.send(correction_of(number, was, Delivery { ..was, address }))
 }

@@ -5,7 +5,7 @@
 import calls { Seen }
 import server/backend { Staff, Tx }
 import server/private_rows { Private }
-import ../share/delivery { Delivery }
+import ../share/delivery { TypedDelivery }
 import ../share/note { Explanation }
 import ./access
 import ./causes
@@ -20,16 +20,16 @@ import ./trips
 
 // Returns the new job's number.
 // allow(mass-assignment): a dispatcher is meant to set all of a Delivery.
-export mutation book(_: Staff, edit db: State, edit tx: Tx, delivery: Delivery) -> Int {
+export mutation book(_: Staff, edit db: State, edit tx: Tx, delivery: TypedDelivery) -> Int {
   claim succeeds and db.saved_jobs().row(result) == Job { booked_at: tx.now }
-  claim succeeds and access.is_delivery_of(db, result, delivery)
+  claim succeeds and access.is_delivery_of(db, result, delivery.plain())
   claim succeeds and (old db).saved_jobs().row(result) is none
   claim succeeds
     and db.saved_jobs().differs_only_at(old db.saved_jobs(), result)
     and db.deliveries.differs_only_at(old db.deliveries, result)
 
   number = db.add_job(Job { booked_at: tx.now })
-  db.deliveries.insert(number, Private("{number}", delivery))
+  db.deliveries.insert(number, Private("{number}", delivery.plain()))
   number
 }
 

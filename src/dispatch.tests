@@ -7,7 +7,7 @@ import ./people { invited }
 
 test "jobs are numbered in order, and only a dispatcher can book one" with scenarios {
   play(() => {
-    booking = Server.dispatch.book(parcel_for("Ngozi"))
+    booking = Server.dispatch.book(parcel_for("Ngozi").typed())
     expect invited("amaka", :office).0.send(booking) fails e and e.kind is :forbidden
     expect invited("dayo", :dispatcher).0.send(booking) == 1001
     expect signed_in("admin").send(booking) == 1002

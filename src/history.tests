@@ -1,14 +1,12 @@
 // What a job's screen says about who did what to it. A scene starts at 10:00 in Lagos.
-import calls { Edit }
 import test_tabs { css }
 import extra/data_table { Query }
 import server/scenarios { kill, start, wait }
 import ../share/delivery { Delivery }
 import ./account { signed_in }
-import ./crew { Crew, hire_crew, parcel_for }
+import ./crew { Crew, correction_of, hire_crew, parcel_for }
 import ./dispatch
 import ./job_search
-import ./jobs
 import ./main { play }
 import ./riding
 import ./waste
@@ -79,7 +77,7 @@ test "a correction shows the old address to the office, but not to a search or a
   play(() => {
     crew = hire_crew()
     booked = Delivery { ..parcel_for("Ngozi"), address: "12 Herbert Macaulay Way" }
-    number = crew.dayo.client.send(Server.dispatch.book(booked))
+    number = crew.dayo.client.send(Server.dispatch.book(booked.typed()))
     crew.waste_trip(number, [:unclear_directions])
     crew.give(number, :unclear_directions, crew.amaka)
     tab = crew.amaka.client.open_tab("/jobs/{number}")
@@ -110,13 +108,12 @@ test "each correction has just the details that it changed, and one that's refus
     crew = hire_crew()
     (number, booked) = (crew.book("Ngozi"), parcel_for("Ngozi"))
     moved = Delivery { ..booked, area: "Ebute Metta", directions: "Blue gate" }
-    _ = signed_in("admin").send(Server.jobs.correct(number, Edit.of(booked, moved)))
-    redialing = Edit.of(moved, Delivery { ..moved, phone: "0805 555 0177" })
-    expect crew.bisi.client.send(Server.jobs.correct(number, redialing)) fails e
-      and e.kind is :forbidden
+    _ = signed_in("admin").send(correction_of(number, booked, moved))
+    redialing = correction_of(number, moved, Delivery { ..moved, phone: "0805 555 0177" })
+    expect crew.bisi.client.send(redialing) fails e and e.kind is :forbidden
     wait(5m)
-    moving_back = Edit.of(moved, Delivery { ..moved, area: "Yaba" })
-    _ = crew.dayo.client.send(Server.jobs.correct(number, moving_back))
+    moving_back = correction_of(number, moved, Delivery { ..moved, area: "Yaba" })
+    _ = crew.dayo.client.send(moving_back)
     if each(false, true) {
       kill()
       start([])

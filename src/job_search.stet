@@ -5,7 +5,7 @@ import text_search
 import extra/data_table { Query, ServerPage }
 import extra/text_order
 import server/backend { User }
-import ../share/delivery { Delivery, is_phone_number }
+import ../share/delivery { Delivery, is_phone_number, plain_phone }
 import ../share/stage { Stage }
 import ./access
 import ./state { State }
@@ -31,8 +31,9 @@ export query find(user: User, db: State, query: Query) -> ServerPage<JobRow> {
     fail calls.invalid("That search is too long.")
   }
 
-  (words, stages) = (query.search_words(), query.filter_values("stage"))
-  is_by_phone = is_phone_number(query.search)
+  words = query.search_words().map(word => Word { text: word, as_phone: plain_phone(word) })
+  stages = query.filter_values("stage")
+  is_by_phone = is_phone_number(plain_phone(query.search))
   var rows = List<JobRow>()
   for number, job in access.all_jobs(db, user) {
     stage = job.stage()
@@ -57,11 +58,16 @@ export query find(user: User, db: State, query: Query) -> ServerPage<JobRow> {
   query.page_of(rows)
 }
 
-fn has_words(number: Int, delivery: Delivery, words: [Text]) -> Bool {
+// A word may be part of a pasted number. But it's sought as it is too, since a name or an address
+// keeps the characters that a number loses.
+data Word { text: Text, as_phone: Text }
+
+fn has_words(number: Int, delivery: Delivery, words: [Word]) -> Bool {
   if words.is_empty() { return true }
   Delivery { customer, phone, address, area, parcel, .. } = delivery
-  text = text_search.fold("{number} {customer} {address} {area} {parcel} {phone} {digits(phone)}")
-  words.all(word => text.contains(word))
+  phones = "{phone} {digits(phone)}"
+  text = text_search.fold("{number} {customer} {address} {area} {parcel} {phones}")
+  words.all(word => text.contains(word.text) or phones.contains(word.as_phone))
 }
 
 // A number is found however its digits are grouped, and with or without Nigeria's code.

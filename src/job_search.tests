@@ -1,6 +1,6 @@
 import test_tabs { BrowserTab, css }
 import server/scenarios { wait }
-import ../share/delivery { Phone }
+import ../share/delivery { Phone, TypedDelivery }
 import ./account { signed_in }
 import ./busy_week { busy_week }
 import ./crew { parcel_for }
@@ -104,11 +104,20 @@ test "a number with any pasted character is booked, corrected and found as if it
 
       expect admin.send(Server.jobs.one(number)).delivery.phone
         == "0805|555|{last}".replace("|", plain)
-      for search in ["|+234|805|555|{last}|", "|55|{last}", "ngozi 555|{last}"] {
+      for search in ["|+234|805|555|{last}|", "55|{last}", "ngozi 555|{last}"] {
         found = admin.send(Server.job_search.find(Query { search: search.replace("|", pasted) }))
         expect found.rows.map(row => row.number) == [number]
       }
     }
+  })
+}
+
+test "a name is still found by the dashes and joiners that it was booked with" {
+  play(() => {
+    (admin, name) =
+      (signed_in("admin"), each("Ade\u{2013}Bola", "Mehr\u{200c}naz", "Shop 12\u{2015}14"))
+    _ = admin.send(Server.dispatch.book(parcel_for(name).typed()))
+    expect admin.send(Server.job_search.find(Query { search: name })).total == 1
   })
 }
 
@@ -128,7 +137,9 @@ test "however a number was booked and is searched for, just its jobs are found" 
       ["802", "340", "0234"],
     ].map(groups => ways_to_write(groups))
     booked = numbers.map(ways => {
-      ways.map(phone => admin.send(Server.dispatch.book(Delivery { ..parcel_for("Ngozi"), phone })))
+      ways.map(
+        phone => admin.send(Server.dispatch.book(Delivery { ..parcel_for("Ngozi"), phone }.typed()))
+      )
     })
 
     for index, ways in numbers {
@@ -156,7 +167,7 @@ test "a search can have all of a job's longest details, but a far longer one is 
     admin = signed_in("admin")
     [customer, address, area, parcel] =
       [80, 200, 40, 120].map(limit => "📦".repeat(limit)) else never
-    _ = admin.send(Server.dispatch.book(Delivery {
+    _ = admin.send(Server.dispatch.book(TypedDelivery {
       customer,
       phone: "0803 555 0142",
       address,

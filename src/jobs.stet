@@ -2,7 +2,7 @@
 import calls { Edit }
 import server/backend { Tx, User }
 import server/private_rows { Private }
-import ../share/delivery { Delivery }
+import ../share/delivery { TypedDelivery }
 import ./access
 import ./intervention { Intervention }
 import ./job_view { ShownJob }
@@ -18,15 +18,15 @@ export mutation correct(
   edit db: State,
   edit tx: Tx,
   number: Int,
-  change: Edit<Delivery>,
-) -> Delivery {
+  change: Edit<TypedDelivery>,
+) -> TypedDelivery {
   claim identical(db.saved_jobs(), old db.saved_jobs()) and identical(db.names, old db.names)
   claim if succeeds { db.deliveries.differs_only_at(old db.deliveries, number) }
-  claim if succeeds { access.is_delivery_of(db, number, result) }
+  claim if succeeds { access.is_delivery_of(db, number, result.plain()) }
 
   was = access.delivery_to_correct(db, user, tx, number)
-  corrected = change.over(was)
-  if corrected == was { return was }
+  corrected = change.over(was.typed()).plain()
+  if corrected == was { return was.typed() }
 
   job = access.job(db, user, number)
   db.deliveries.put(number, Private("{number}", corrected))
@@ -37,5 +37,5 @@ export mutation correct(
     act: :correction(was, corrected, job.progress is :riding(_)),
   })
 
-  corrected
+  corrected.typed()
 }

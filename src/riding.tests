@@ -89,7 +89,7 @@ test "a rider's phone button dials the customer, however the number was written"
       "(+234) 803 555 0142",
     ]
     for phone in phones {
-      booking = Server.dispatch.book(Delivery { ..parcel_for("Ngozi"), phone })
+      booking = Server.dispatch.book(Delivery { ..parcel_for("Ngozi"), phone }.typed())
       crew.send(crew.dayo.client.send(booking), crew.musa)
     }
 

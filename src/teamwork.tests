@@ -1,15 +1,14 @@
 // What happens between people: races, screens that are behind, lost replies and restarts.
-import calls { Edit, Seen }
+import calls { Seen }
 import tasks
 import test_tabs { browser_only, css }
 import server/scenarios { kill, start, wait }
 import ./account { signed_in }
 import ./busy_week { busy_week }
-import ./crew { hire_crew, hired, parcel_for }
+import ./crew { correction_of, hire_crew, hired, parcel_for }
 import ./dispatch
 import ./fixes
 import ./history
-import ./jobs
 import ./main { play }
 import ./people
 import ./riding
@@ -83,7 +82,7 @@ test "of two recalls and two corrections at once, one of each is made and record
     desks = [copy crew.dayo.client, signed_in("admin")]
     recalling = Server.dispatch.recall(crew.seen(number))
     edits = [Delivery { ..booked, area: "Ikeja" }, Delivery { ..booked, area: "Lekki" }]
-    correcting = edits.map(it => Server.jobs.correct(number, Edit.of(booked, it)))
+    correcting = edits.map(it => correction_of(number, booked, it))
     replies = simulate(only: [], () => tasks.map_index(4, i => {
       if i < 2 { desks[i].post_call(recalling) } else { desks[i - 2].post_call(correcting[i - 2]) }
     }))

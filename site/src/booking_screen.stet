@@ -2,7 +2,7 @@
 import editing { Draft }
 import router
 import widgets/toasts
-import ../../share/delivery { Delivery }
+import ../../share/delivery { TypedDelivery }
 import ../../src/account
 import ../../src/dispatch
 import ./delivery_fields { DeliveryFields }
@@ -20,7 +20,7 @@ view BookingScreen() at "/book" in Shell {
 
 // It stays open after a booking, since jobs tend to come in batches.
 view BookingForm() {
-  var draft = Draft<Delivery>.blank()
+  var draft = Draft<TypedDelivery>.blank()
 
   <form
     edits={edit @draft}

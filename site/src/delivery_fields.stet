@@ -1,9 +1,9 @@
 // The fields of a job's details, for booking it and for correcting it.
 import editing { Draft }
-import ../../share/delivery { Delivery }
+import ../../share/delivery { TypedDelivery }
 import ./layout { Field }
 
-pub view DeliveryFields(edit draft: Draft<Delivery>) {
+pub view DeliveryFields(edit draft: Draft<TypedDelivery>) {
   <div class="field-pair">
     <Field label="Customer" value={edit @draft.customer} required autocomplete="off" autofocus/>
     <Field label="Phone" type="tel" value={edit @draft.phone} required autocomplete="off"/>

@@ -41,7 +41,7 @@ pub view Details(job: ShownJob) {
 }
 
 view CorrectionDialog(job: ShownJob, on.close) {
-  var draft = Draft.of(job.delivery)
+  var draft = Draft.of(job.delivery.typed())
 
   <dialog.AlertDialog class="form-dialog" aria-label="Correct the details" on.close={on.close()}>
     <form
