@@ -1,7 +1,7 @@
 import test_tabs { BrowserTab, css }
 import server/scenarios { anonymous, checkpoint, wait }
 import ./account { mailed_code, signed_in }
-import ./crew { hired, parcel_for }
+import ./crew { Crew, hired, parcel_for }
 import ./dispatch
 import ./jobs
 import ./main { play }
@@ -42,5 +42,46 @@ test "two riders with the same name are shown with their addresses, until one le
     tab.click("Send job 1002")
     expect choices(tab) == ["Emeka free", "Musa free"]
     expect tab.is_visible(css("[aria-label='Musa']"))
+  })
+}
+
+test "in either menu, just the names that differ only in capitals or spaces have an address" {
+  set_time_limit(2m)
+  play(() => {
+    (role, other_role, menu) = each(
+      (Role.rider, Role.office, "Send job 1002"),
+      (Role.office, Role.rider, "Owner of Shop closed on job 1001"),
+    )
+    namesakes: List<account.UserName> = [
+      "Musa Bello",
+      "MUSA BELLO",
+      " Musa  Bello ",
+      "MusaBello",
+      "Musa\u{a0}Bello",
+      "Ṣọla",
+      "s\u{323}o\u{323}la",
+    ]
+    others: List<account.UserName> = ["Musa", "Musa Bell", "Sola", "Tobi", "Uche"]
+    for i, name in namesakes + others { _ = hired_as(name, "person{i}", role) }
+
+    // Neither of these is in the same menu as their namesake.
+    admin = signed_in("admin")
+    _ = hired_as("Tobi", "elsewhere", other_role)
+    admin.send(Server.people.invite("Uche", "invited@example.com", role))
+
+    (dayo, emeka) = (hired("Dayo", :dispatcher), hired("Emeka", :rider))
+    crew = Crew { dayo, amaka: dayo, bisi: dayo, musa: emeka, emeka }
+    crew.waste_trip(crew.book("Ngozi"), [:shop_closed])
+    _ = crew.book("Tunde")
+    tab = dayo.client.open_tab("/board")
+    tab.click(menu)
+    with_address = choices(tab).filter(it => it.contains("@"))
+    expect with_address.size == namesakes.size
+    expect tab.count(css("[role=menuitem][aria-label*='@']")) == namesakes.size
+    for i in 0..namesakes.size {
+      expect with_address.count(it => it.contains(" person{i}@example.com")) == 1
+    }
+
+    expect emeka.client.send(Server.team.current()) fails e and e.kind is :forbidden
   })
 }
