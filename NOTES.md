@@ -6,9 +6,6 @@ The brief is silent on these. Each says what the app does today.
 - **May a dispatcher own a cause?** Yes, since they work in the office too. So a dispatcher can take
   a cause from its owner, clear it with any text and resend the job, all alone. The job shows every
   owner, and who chose them. The alternative is that nobody gives a cause to themselves.
-- **May two people have the same name?** Yes, and the menus show just names and loads, so a job can
-  go to the wrong Musa. Nobody can be renamed once they've accepted. The alternative is to refuse a
-  name that's taken.
 - **Should a half-typed booking survive a reload?** Its phone number doesn't, since that's kept off
   the device, and the rest is then only quoted. The alternative is to store the number there too.
 - **What may the dispatcher decide after a repeat?** To try again, saying what will be different, or
@@ -83,6 +80,9 @@ Nobody joins without an invitation, and a visitor sees nothing.
   leaves out anything that's dated after today, as it can be if the clock is set back.
 - Disabling someone, or changing their role, doesn't move their jobs or causes. The dispatcher's
   board points those out, to be recalled or given to someone else.
+- Where two choices in "Send with…", or in the menu of owners, have the same name, each has their
+  email address beside it. Names are the same if they differ only in capitals or spaces, so
+  "MusaBello" is "Musa Bello". Accents count.
 - A rider's list of finished trips covers today only.
 - The search finds a phone number however its digits are grouped, and takes +234 for a leading 0.
 - In a phone number that's booked, corrected or searched for, U+00A0 and U+202F count as a space,

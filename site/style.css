@@ -59,6 +59,7 @@ h1 > .badge { margin-inline-start: 0.4rem; vertical-align: middle; letter-spacin
 .quote.decided { border-color: var(--danfo) }
 .quote > figcaption { margin: 0; font-size: 0.8rem; text-align: start; color: var(--muted-foreground) }
 .quote > blockquote { margin: 0; padding: 0; border: 0; color: inherit; font-style: normal; white-space: pre-line; overflow-wrap: anywhere }
+.colleague-email { white-space: normal; overflow-wrap: anywhere }
 .colleague-load { margin-inline-start: auto; padding-inline-start: 1.5rem }
 .owner-menu { max-width: 12rem }
 .owner-menu > span { overflow: hidden; text-overflow: ellipsis }

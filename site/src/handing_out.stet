@@ -81,8 +81,12 @@ view Choices(colleagues: List<Colleague>?, load_words: Str, nobody: Str, on.choo
   choices = colleagues else return
 
   for colleague in choices {
-    <menus.MenuItem aria-label={colleague.name} on.click={await on.choose(colleague)}>
+    <menus.MenuItem
+      aria-label={if colleague.email is some(email) { "{colleague.name}, {email}" } else { colleague.name }}
+      on.click={await on.choose(colleague)}
+    >
       {colleague.name}
+      if colleague.email is some(email) { <small class="muted colleague-email">{email}</small> }
       <small class="muted colleague-load">
         if colleague.load == 0 { "free" } else { "{colleague.load} {load_words}" }
       </small>
