@@ -1,31 +1,13 @@
 // See long_search.sh.
 import assert from "node:assert/strict";
-import { spawn } from "node:child_process";
-import { once } from "node:events";
-import { mkdtempSync, rmSync } from "node:fs";
-import { tmpdir } from "node:os";
-import { join } from "node:path";
+import { withServer } from "./built_server.mjs";
 
-const [email, password] = ["admin@example.com", "a-long-password"];
-const folder = mkdtempSync(join(tmpdir(), "long-search-"));
-const server = spawn(process.argv[2], {
-  env: { PORT: "0", DATA: join(folder, "data"), ADMIN_EMAIL: email, ADMIN_PASSWORD: password },
-  stdio: ["ignore", "pipe", "ignore"],
-  timeout: 120_000,
-});
-const stopped = once(server, "exit");
-let origin;
-let cookie = "";
+let admin;
 
 async function call(name, body) {
-  const response = await fetch(`${origin}/_calls/${name}`, {
-    method: "POST",
-    headers: { "content-type": "application/json", origin, cookie },
-    body: JSON.stringify(body),
-  });
+  const response = await admin(name, body);
   const text = await response.text();
   assert.ok(response.ok || text.includes("That search is too long."), text);
-  return response;
 }
 
 // The best of three, in milliseconds.
@@ -57,12 +39,8 @@ const delivery = {
   parcel: "Soap",
 };
 
-try {
-  const [ready] = await once(server.stdout, "data");
-  origin = `http://127.0.0.1:${`${ready}`.match(/ready (\d+)/)[1]}`;
-  const session = await call("account/sign_in", { email, password });
-  cookie = session.headers.getSetCookie().map((it) => it.split(";")[0]).join("; ");
-
+await withServer(async (signIn) => {
+  admin = await signIn("admin");
   for (let batch = 0; batch < 500; batch++) {
     await Promise.all(Array.from({ length: 12 }, () => call("dispatch/book", { delivery })));
   }
@@ -71,8 +49,4 @@ try {
     console.log(`${name}: ${time} ms`);
     assert.ok(time < 1000, `${name} took ${time} ms`);
   }
-} finally {
-  server.kill();
-  await stopped;
-  rmSync(folder, { recursive: true });
-}
+});

@@ -1,0 +1,28 @@
+// See before_history.sh.
+import assert from "node:assert/strict";
+import { withServer } from "./built_server.mjs";
+
+const number = 1001;
+
+await withServer(async (signIn) => {
+  const dayo = await signIn("dayo");
+
+  async function call(name, body) {
+    const response = await dayo(name, body);
+    assert.equal(response.status, 200, name);
+    return response.json();
+  }
+
+  const cause = async () => (await call("jobs/one", { number })).failures[0].causes[0];
+
+  const saved = await cause();
+  assert.deepEqual([saved.owner.name, saved.owner.chosen_by], ["Amaka", "Dayo"]);
+  assert.deepEqual(saved.earlier_owners, []);
+  assert.deepEqual(await call("history/of_job", { number }), []);
+
+  const bisi = (await call("people/list", {})).find((person) => person.name === "Bisi");
+  await call("dispatch/choose_owner", { seen: saved.standing, owner_id: bisi.id });
+  const handedOver = await cause();
+  assert.deepEqual(handedOver.earlier_owners, [saved.owner]);
+  assert.deepEqual([handedOver.owner.name, handedOver.owner.chosen_by], ["Bisi", "Dayo"]);
+}, "test/before_history.tar.gz");
