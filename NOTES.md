@@ -1,18 +1,7 @@
 # Notes
 
 ## Open questions
-The brief is silent on these. Each says what the app does today.
-
-- **May a dispatcher own a cause?** Yes, since they work in the office too. So a dispatcher can take
-  a cause from its owner, clear it with any text and resend the job, all alone. The job shows every
-  owner, and who chose them. The alternative is that nobody gives a cause to themselves.
-- **Should a half-typed booking survive a reload?** Its phone number doesn't, since that's kept off
-  the device, and the rest is then only quoted. The alternative is to store the number there too.
-- **What may the dispatcher decide after a repeat?** To try again, saying what will be different, or
-  to cancel the job. Trying again clears nothing: each cause still needs an owner and a fix.
-- **When has a fix failed?** When its reason comes back on any later trip of the same job, even if
-  another trip came between. Only a reason on two trips in a row calls for a decision.
-- **Is "Something else" twice the same reason?** Yes. The dispatcher then reads both notes.
+There are none.
 
 ## Rules that always hold
 1. A job is never with a rider while any of its causes is open.
@@ -61,7 +50,11 @@ Nobody joins without an invitation, and a visitor sees nothing.
   person a rider, a dispatcher can enable them.
 - Under each cause, a job's page shows every owner that it has had, oldest first. Choosing the owner
   that it already has changes nothing.
-- A rider who ticks "Something else" has to say what happened.
+- A dispatcher may own a cause, and may take one over.
+- After a repeat, the dispatcher tries again, saying what will be different, or cancels the job.
+  Trying again clears nothing: each cause still needs an owner and a fix.
+- A rider who ticks "Something else" has to say what happened. Twice is the same reason, whatever
+  the two notes say.
 - A job that's on the road has to be recalled before it's canceled. A recalled ride isn't a trip: it
   takes no trip number, counts in no figure, and doesn't separate two trips in a row.
 - A job's page shows each recall: the rider, when they were sent, who recalled the job, and when. It
@@ -72,7 +65,8 @@ Nobody joins without an invitation, and a visitor sees nothing.
 - A job that was saved before its history was kept has its causes' latest owners as the first that
   are known, and none of its earlier recalls or corrections.
 - The search finds only a job's current details.
-- A fix has worked once the job is delivered without its reason coming back.
+- A fix has failed if its reason returns on any later trip of that job, even if another trip came
+  between. It has worked once the job is delivered without its reason coming back.
 - A wasted trip counts once in the total, and once under each reason that the rider ticked.
 - The figures count a fix on the day that it was found to work or fail. The typical time to fix is
   the median, for the fixes that were made in the period.
@@ -90,4 +84,6 @@ Nobody joins without an invitation, and a visitor sees nothing.
   What's left has to be a valid number to be saved, and is what's shown and dialed.
 - A search of more than 2,000 bytes, with its filter and order, is refused.
 - *My fixes* shows someone's latest 20 fixes, on jobs that were worked on in the last 30 days.
+- A half-typed booking's phone number stays off the device. After a reload it's gone, and the rest
+  is only quoted.
 - A form stays open at a tap outside it. Escape, or the button that closes it, discards what was typed.

@@ -74,6 +74,14 @@ test "the same reason on two trips in a row waits for a decision, every time" {
   }
 }
 
+test "something else twice is the same reason, whatever the notes say" {
+  var job = Job { booked_at: noon }
+  fail_and_fix(edit job, [:something_else])
+  trips.send(edit job, musas_ride())
+  trips.report_failure(edit job, "musa", noon, [:something_else], "A flat tire.")
+  expect job.stage() == :needs_decision
+}
+
 test "recalling a job doesn't hide a repeat" {
   var job = Job { booked_at: noon }
   fail_and_fix(edit job, [:shop_closed])

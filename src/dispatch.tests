@@ -1,5 +1,5 @@
-import test_tabs
-import server/scenarios
+import test_tabs { TabStorageArea }
+import server/scenarios { wait }
 import ./account { signed_in }
 import ./crew { hire_crew, parcel_for }
 import ./main { play }
@@ -27,6 +27,23 @@ test "the booking form explains a bad phone number" with scenarios, test_tabs {
     tab.type("Phone", "0803 555 0142")
     tab.click("Book job")
     expect tab.is_visible("Job 1001 is booked.")
+  })
+}
+
+test "a half-typed booking's phone number stays off the device" with scenarios, test_tabs {
+  play(() => {
+    tab = signed_in("admin").open_tab("/book")
+    tab.type("Customer", "Ngozi")
+    tab.type("Phone", "0803 555 0177")
+    wait(5s)
+    tab.reload()
+    stored = TabStorageArea.all.flat_map(area => {
+      tab.stored_keys(area).filter_map(key => tab.stored(area, key))
+    })
+
+    expect not stored.any(it => it.contains("0177"))
+    expect tab.value("Phone") == "" and tab.screen().contains("Ngozi")
+    expect not tab.screen().contains("0177")
   })
 }
 
