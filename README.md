@@ -6,7 +6,9 @@ A board for a Lagos delivery team. It sends each failed job to whoever can remov
 - **Dispatchers** book and send jobs, give each cause to someone in the office, and decide what to do when the same reason comes up twice in a row.
 - **The office** clears its causes by recording a fix, and sees whether each fix worked. *Wasted trips* counts the failures by cause and by day.
 
-[NOTES.md](NOTES.md) has the rules, who may see and do what, and the open questions.
+A job's page shows who did what to it: each trip, every owner of each cause, and each recall and correction.
+
+[NOTES.md](NOTES.md) has the rules, and who may see and do what.
 
 ## Running it
 It's written in Stet, and needs Node 22.15 or later to develop.
@@ -30,17 +32,19 @@ The proofs trust Stet's store and accounts, and say nothing about a call that pa
 - Only a dispatcher or an admin books, sends, recalls or cancels a job, chooses an owner or decides.
 - A job is given only to a rider, and a cause only to someone in the office. At that moment they've accepted their invitation, and aren't disabled.
 - Only a dispatcher, an admin or the owner of one of its open causes corrects a job's details, and only until it's finished.
-- Each fix, decision, cancellation and choice of an owner has the name of whoever made it, and each of those, a booking, a sending and a trip's end has the time that it was saved. Recalls, corrections and a cause's earlier owners aren't recorded at all.
+- Each fix, decision, cancellation and choice of an owner has the name of whoever made it, and each of those, a booking, a sending and a trip's end has the time that it was saved.
+- A cause that changes hands keeps every owner that it had, in order. Choosing the owner that it already has changes nothing.
+- Every recall is recorded with its rider and when they were sent, and every change to a job's details with what they were and what they became. Each record has who made it, when, and its place among the failed trips. None is made of anything that didn't happen, or of a correction that changed nothing.
 - A ride ends only once, and a failed trip has at least one reason, and none twice.
-- No job, failed trip, fix or decision is removed or rewritten, and a finished job never reopens.
+- No job, failed trip, fix, decision, recall or correction is removed or rewritten, and a finished job never reopens.
 
 **What has to be accepted.** Those rules would hold if everything were refused, so these are proved too (src/step_specs.stet, and the claims on the mutations).
 - Exactly when sending, recalling, canceling, choosing an owner, clearing a cause and trying again succeed, and that each makes its one change to that job, and no other to any job, name or customer's details.
 - Exactly when a rider's report is accepted. It changes only that job, and a failed trip opens a cause for each ticked reason, and for no other.
 - No job gets stuck. One that waits for a decision can be tried again, which ends the wait. One that's held by its causes has one that can be given out, and its new owner can clear it.
 - A report or a recall ends only the ride that was on the screen. Rides are told apart by their rider and the time that they were sent.
-- A dispatcher's booking with valid details is never refused, and saves a new job with the details that were sent. That its number is free is checked on every call.
-- A correction changes only that job's details. That it succeeds, and saves what was typed, is only tested.
+- A dispatcher's booking with valid details is never refused, and saves a new job with the details that were sent. A phone number that's valid as it was typed is saved as it is. What's dropped from a pasted one, or replaced, is only tested. That the job's number is free is checked on every call, and so is the place of a new recall or correction.
+- A correction changes only that job's details, and adds its record. That it succeeds, and saves what was typed, is only tested.
 
 **The figures** (src/waste.stet, src/waste_specs.stet).
 - For any saved jobs, the report counts exactly the trips that were wasted and delivered on each day, the trips wasted for each cause, and the fixes for each that were found to work or fail. The board's two counts for today are proved in the same way.
@@ -50,21 +54,23 @@ The proofs trust Stet's store and accounts, and say nothing about a call that pa
 
 **What a rider can read** (src/main.stet, src/access.stet).
 - A customer's saved details, and a job's fixes, decisions and riders' notes, are opened for a rider only while that rider has the job. Their screen is sent exactly those jobs, each with its own saved details. Which of their fixes and decisions it's sent is only tested.
+- A job's recalls and corrections, which hold its earlier details, are never opened for a rider, even one who has the job. One function may read them, and it's proved to refuse riders. That doesn't cover an old address that someone quotes in a fix or a decision.
 - Of any other job they get just the number, time and outcome of their own trips. That today's list misses none is only tested.
 - This rests on a list of the functions that may read a saved job or its details, which the compiler enforces. All but one are proved to give a rider no more than that, and that one takes `Staff`, so the server refuses riders. The list doesn't bind src/state.stet itself, or cover text that someone copies onto another job. That a rider's replies are the same whatever is written on a job that they don't have is tested.
 
-**Roles.** One function changes roles, and it's proved to do so only for an admin. That's checked on every save too. The roles are proved to rank rider, office, dispatcher, admin, from the lowest up. The first admin comes from the settings. That a dispatcher can't rename someone who is invited to the office or withdraw their invitation, and who may disable whom, are only tested. That only a dispatcher or an admin sets someone else's name is checked on every save, but isn't proved.
+**Roles.** One function changes roles, and it's proved to do so only for an admin. That's checked on every save too. The roles are proved to rank rider, office, dispatcher, admin, from the lowest up. The first admin comes from the settings. One function enables accounts, and it's proved to enable only riders unless an admin asks. That an invitation, a mailed link or a restart doesn't let someone back in is only tested. That a dispatcher can't rename someone who is invited to the office or withdraw their invitation, and who may disable whom, are only tested. That only a dispatcher or an admin sets someone else's name is checked on every save, but isn't proved.
 
-Also only tested: signing in, the search, what the office's screens show of a job, all of the page, and what happens in races, with lost replies and after a crash.
+Also only tested: signing in, the search, what the office's screens show of a job, the order of its history (against a diary, in src/history_model.tests), which names get an address in a menu, that a job saved before histories were kept still opens, all of the page, and what happens in races, with lost replies and after a crash.
 
 ## Finding your way
 - src/job.stet is a job, and trips.stet and causes.stet are the steps that it can take.
+- src/intervention.stet is a recall or a correction as it's saved, and history.stet places those among a job's trips.
 - src/step_specs.stet and src/waste_specs.stet say what the steps and the figures have to be. Only claims use them.
 - src/access.stet says who may see what. The exports that the page calls are listed in src/routes.stet.
 - site/ is the page, which starts in site/src/app.stet, and share/ has what both sides use.
 - src/busy_week.tests sets up the data that most page tests read back. To look at it, run `stet eval src/main.stet` and enter `busy_week().dayo.client.open_tab("/").screenshot("board")`.
 
-The page uses Stet's look, data tables, dialogs, menus, toasts, tooltips and icons. It leaves out extra/sortable, since a job's column follows from its causes and can't be changed by dragging. It leaves out widgets/combobox, since a small team fits in a menu and a rider ticks ten large boxes faster than they could type, and widgets/tabs, since the period is a filter on one screen.
+The page uses Stet's look, data tables, dialogs, menus, toasts, tooltips and icons. It leaves out extra/sortable, since a job's column follows from its causes and can't be changed by dragging. It leaves out widgets/combobox, since a small team fits in a menu and a rider ticks ten large boxes faster than they could type, and widgets/tabs, since the period is a filter on one screen. It leaves out extra/diff_view, which compares files and documents, since a correction is a few short values that are each shown whole.
 
 A rider's Map button opens Google Maps, which then gets that address.
 
@@ -77,3 +83,5 @@ For a hosting service, run `stet release --verify --target x86_64-linux-gnu` and
 - DATA is the folder that it saves in, which has to be on a disk that lasts. After the first start, set DATA_THERE=1, so that it won't start empty if that disk is missing. Back it up with `out/backup --from FOLDER --to NEW_FOLDER`, and never with cp.
 - ADMIN_EMAIL and ADMIN_PASSWORD add an admin. Use an address that's yours, since its mail can reset the password. If no admin can sign in, a new address adds another.
 - Invitations and forgotten passwords go by mail, so nobody can be invited without it. SMTP is the mail relay's HOST:PORT, and SMTP_LOGIN is user:password@HOST if it needs a login. MAIL_FROM is the sender's address, and SITE_URL is where a mail's links lead.
+
+Once a job has been recalled or corrected, or a cause has changed hands, a release from before histories were kept won't start on that data. So take a backup before you upgrade from one.

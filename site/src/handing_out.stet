@@ -82,7 +82,9 @@ view Choices(colleagues: List<Colleague>?, load_words: Str, nobody: Str, on.choo
 
   for colleague in choices {
     <menus.MenuItem
-      aria-label={if colleague.email is some(email) { "{colleague.name}, {email}" } else { colleague.name }}
+      aria-label={
+        if colleague.email is some(email) { "{colleague.name}, {email}" } else { colleague.name }
+      }
       on.click={await on.choose(colleague)}
     >
       {colleague.name}
