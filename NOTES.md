@@ -31,17 +31,47 @@ There are none.
     disabled them.
 16. Every change of owner, recall and correction is recorded with who made it and when, and is never
     removed or rewritten.
-17. A rider never gets a job's earlier details.
+17. A rider never gets a job's earlier details, or an earlier agreed time. They get the present one
+    only while they have the job.
+18. No job is sent more than two hours before its agreed start, or at or after its agreed end.
+19. Only someone who may correct a job's details sets, changes or removes its agreed time, and never
+    while it's on the road.
+20. Every change to an agreed time is recorded with who made it and when, and never changes how an
+    ended trip is judged.
 
 ### Who may see and do what
 | | Sees | Does |
 |-|-|-|
 | Rider | The jobs that they have now, with the fixes made for them, and how their own trips ended | Marks a job delivered, or ticks why it failed |
-| Office | Every job and its history, the board and the figures | Clears the causes that they own, and corrects those jobs' details |
+| Office | Every job and its history, the board and the figures | Clears the causes that they own, and corrects those jobs' details and agreed times |
 | Dispatcher | The same, and everyone's email address | The same, and all of rule 4. Invites riders, disables riders and office staff, and enables riders |
 | Admin | The same | The same, gives out roles, and enables anyone |
 
 Nobody joins without an invitation, and a visitor sees nothing.
+
+## Agreed times
+- A job may have a start, an end or both, in Lagos and to the minute. The end is after the start.
+  When the time is set, its end, or its start if it has no end, is in the future and at most 30
+  times 24 hours ahead. A start that has an end may be any time before that.
+- A time can be given with a booking or a fix, and then both are saved or neither is. Clearing both
+  fields removes it.
+- A change is refused if someone else has changed the time since the form was opened, even if
+  they've changed it back. The form then has the present time in place of the typed one, and can be
+  saved again. Someone's own change in another form doesn't stop them.
+- Leaving the time alone, or saving the one that the job has, keeps it and records nothing, even if
+  it has passed or someone else has just set it. A recall or a failed trip keeps it too.
+- Decisions and open causes come first. A job that would otherwise be ready is *Waiting* until two
+  hours before its start, and *Time missed* from its end. Either can be canceled, and a refusal to
+  send one gives its time. A job with only a start is never missed.
+- A job whose end passes on the road stays with its rider, and is marked late.
+- The board lists waiting jobs by earliest start, and missed and ready ones by earliest end, with
+  those that have none last. Ties go by job number. An open board or job page follows the server's
+  clock.
+- A trip is early if it ended before the start that its job had then, late if it ended at or after
+  the end, and otherwise on time. *Wasted trips* counts those by when the trip ended, for delivered
+  and wasted trips separately. A trip with no agreed time is in none of them.
+- An agreed time reads the same on every device and in a refusal, as in "Tuesday, Mar 2, 14:00 to
+  16:00". It has years only if its start and its end are in different ones.
 
 ## Other rules
 - Inviting someone again, before they've accepted, sends a new link and replaces their name and
@@ -60,8 +90,9 @@ Nobody joins without an invitation, and a visitor sees nothing.
 - A job's page shows each recall: the rider, when they were sent, who recalled the job, and when. It
   shows each correction: who made it and when, with the old and new value of each detail that
   changed. One that changes nothing adds nothing.
-- Recalls and corrections stand among the trips in the order that they happened, even if the clock
-  has been set back. A trip stands at its end, or while it's under way, at its start.
+- Recalls, corrections and changes of the agreed time stand among the trips in the order that they
+  happened, even if the clock has been set back. A trip stands at its end, or while it's under way,
+  at its start. A change of time shows the old one and the new.
 - A job that was saved before its history was kept has its causes' latest owners as the first that
   are known, and none of its earlier recalls or corrections.
 - The search finds only a job's current details.
