@@ -20,6 +20,12 @@ pub fn date(at: Moment) -> time.Date {
   time.date(at + utc_offset)
 }
 
+// The hour and the minute, as in "09:05".
+pub fn clock(at: Moment) -> Text {
+  shown = time.time_of_day(at + utc_offset)
+  "{shown.hour.zero_pad(2)}:{shown.minute.zero_pad(2)}"
+}
+
 // Some whole days, from one midnight up to another, which isn't included.
 pub data Days { start: Moment, end: Moment }
 
