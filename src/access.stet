@@ -179,3 +179,24 @@ pub fn delivery_of(db: State, user: User, number: Int) -> Delivery {
   stored = db.deliveries.get(number) else fail no_such_job(number)
   stored.read(private_rows.read_as(stored.owner)) else panic("a row's owner can read it")
 }
+
+// ## Agreed times
+
+// Returns why this user can't change the job's agreed time, or none if they can.
+pub fn retiming_refusal(user_id: Str, rank: Int, found: Job) -> Str? {
+  claim (result is none) == job_rules.may_set_time(found, user_id, rank >= Role.dispatcher.rank())
+
+  if found.is_closed() { return "This job is finished, so its agreed time can't be changed." }
+  if found.progress is :riding(_) {
+    return "This job is on the road, so its agreed time can't be changed."
+  }
+
+  if correction_refusal(user_id, rank, found) is none { return none }
+  "Only a dispatcher, or the owner of an open cause, can change a job's agreed time."
+}
+
+pub fn job_to_retime(db: State, user: User, tx: Tx, number: Int) -> Job {
+  found = job(db, user, number)
+  if retiming_refusal(tx.user_id, tx.role, found) is some(why) { fail calls.forbidden(why) }
+  found
+}

@@ -1,6 +1,7 @@
 // The people in most scenes, and the steps that take a job through its life by calling the server.
 import calls { Edit, ExportCall, Seen }
 import server/scenarios { TestClient }
+import ../share/agreed_time { AgreedTime }
 import ../share/delivery { Address, Customer, Delivery, TypedDelivery }
 import ../share/note { Explanation, Remark }
 import ../share/reason { Reason }
@@ -9,6 +10,7 @@ import ./fixes
 import ./job_view { CauseStanding, ShownJob, Standing }
 import ./jobs
 import ./people { invited }
+import ./retiming { TimeChange }
 import ./riding { TripId }
 import ./roles { Role }
 
@@ -55,8 +57,8 @@ pub fn Crew.trip(self, number: Int) -> Seen<TripId> {
   Seen.of(TripId { number, trip, sent_at })
 }
 
-pub fn Crew.book(self, customer: Customer) -> Int {
-  @dayo.client.send(Server.dispatch.book(parcel_for(customer).typed()))
+pub fn Crew.book(self, customer: Customer, agreed: AgreedTime = AgreedTime {}) -> Int {
+  @dayo.client.send(Server.dispatch.book(parcel_for(customer).typed(), agreed: agreed))
 }
 
 pub fn Crew.send(self, number: Int, rider: Worker) {
@@ -108,4 +110,13 @@ pub fn Crew.try_again(self, number: Int, text: Explanation = "Ring first this ti
 pub fn Crew.correct_address(self, number: Int, worker: Worker, address: Address) {
   was = @job(number).delivery
   _ = worker.client.send(correction_of(number, was, Delivery { ..was, address }))
+}
+
+// As from a form that's opened now.
+pub fn Crew.change_to(self, number: Int, agreed: AgreedTime) -> TimeChange {
+  TimeChange { opened_after: @job(number).intervention_count, agreed }
+}
+
+pub fn Crew.retime(self, number: Int, worker: Worker, agreed: AgreedTime) {
+  worker.client.send(Server.retiming.save(number, @change_to(number, agreed)))
 }

@@ -5,6 +5,7 @@
 import calls { Seen }
 import server/backend { Staff, Tx }
 import server/private_rows { Private }
+import ../share/agreed_time { AgreedTime }
 import ../share/delivery { TypedDelivery }
 import ../share/note { Explanation }
 import ./access
@@ -13,6 +14,7 @@ import ./intervention { Intervention }
 import ./job { Entry, Job, Owner, Ride }
 import ./job_rules
 import ./job_view { CauseStanding, Standing, cause_standing, standing_of }
+import ./retiming
 import ./state { State, changed_job, intervened_job }
 import ./step_specs { can_try_again, can_work_on, cause_named, has_new_decision, has_new_owner }
 import ./team
@@ -20,16 +22,20 @@ import ./trips
 
 // Returns the new job's number.
 // allow(mass-assignment): a dispatcher is meant to set all of a Delivery.
-export mutation book(_: Staff, edit db: State, edit tx: Tx, delivery: TypedDelivery) -> Int {
-  claim succeeds and db.saved_jobs().row(result) == Job { booked_at: tx.now }
-  claim succeeds and access.is_delivery_of(db, result, delivery.plain())
-  claim succeeds and (old db).saved_jobs().row(result) is none
-  claim succeeds
-    and db.saved_jobs().differs_only_at(old db.saved_jobs(), result)
-    and db.deliveries.differs_only_at(old db.deliveries, result)
+export mutation book(_: Staff, edit db: State, edit tx: Tx, delivery: TypedDelivery, agreed: AgreedTime = AgreedTime {}) -> Int {
+  claim succeeds == job_rules.can_be_agreed(agreed, tx.now)
+  claim if succeeds { db.saved_jobs().row(result) == Job { booked_at: tx.now, agreed } }
+  claim if succeeds { access.is_delivery_of(db, result, delivery.plain()) }
+  claim if succeeds { (old db).saved_jobs().row(result) is none }
+  claim if succeeds {
+    db.saved_jobs().differs_only_at(old db.saved_jobs(), result)
+      and db.deliveries.differs_only_at(old db.deliveries, result)
+  }
 
-  number = db.add_job(Job { booked_at: tx.now })
+  retiming.check(agreed, tx.now)
+  number = db.add_job(Job { booked_at: tx.now, agreed })
   db.deliveries.insert(number, Private("{number}", delivery.plain()))
+  if agreed.is_set() { retiming.record(edit db, tx, number, Job { booked_at: tx.now }, agreed) }
   number
 }
 

@@ -1,5 +1,6 @@
-// The recalls and corrections that a job's screen shows among its trips.
+// The recalls, corrections and changes of time that a job's screen shows among its trips.
 import server/backend { User }
+import ../share/agreed_time { AgreedTime }
 import ../share/detail { ChangedDetail }
 import ./access
 import ./account { name_of }
@@ -7,7 +8,10 @@ import ./intervention { Intervention }
 import ./job { Job }
 import ./state { State }
 
-pub type ShownAct = recall(rider: Text, sent_at: Moment) | correction(List<ChangedDetail>)
+pub type ShownAct =
+  | recall(rider: Text, sent_at: Moment)
+  | correction(List<ChangedDetail>)
+  | retiming(was: AgreedTime, now: AgreedTime)
 
 // It stands after the job's first `trips_before` trips, of which the last may be under way.
 pub data ShownIntervention {
@@ -36,6 +40,7 @@ export query of_job(user: User, db: State, number: Int) -> List<ShownInterventio
       act: match it.act {
         :recall(ride) => :recall(name_of(db, ride.rider_id), ride.sent_at)
         :correction(was, now, _) => :correction(detail.changes(was, now))
+        :retiming(was, now) => :retiming(was, now)
       },
     }
   })

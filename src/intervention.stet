@@ -1,9 +1,13 @@
 // The steps that replace something about a job, each kept with what it replaced. They're saved
 // apart from the Job, so they count in no figure, and the code that serves riders never has them.
+import ../share/agreed_time { AgreedTime }
 import ../share/delivery { Delivery }
 import ./job { Ride }
 
-pub type Act = recall(Ride) | correction(was: Delivery, now: Delivery, is_during_ride: Bool)
+pub type Act =
+  | recall(Ride)
+  | correction(was: Delivery, now: Delivery, is_during_ride: Bool)
+  | retiming(was: AgreedTime, now: AgreedTime)
 
 // `failures_before` is how many trips had failed by then. It places this among them, which its time
 // can't do if two times are equal or the clock has been set back.

@@ -1,4 +1,5 @@
 // A job and its trips. Nothing here knows about accounts or the store.
+import ../share/agreed_time { AgreedTime }
 import ../share/note { Explanation, Remark }
 import ../share/reason { Reason }
 import ../share/stage { Stage }
@@ -37,7 +38,7 @@ pub type Progress =
   | canceled(Entry)
 
 // `failures` has the oldest first.
-pub data Job { booked_at: Moment, failures: List<Failure> = [], progress: Progress = :at_base }
+pub data Job { booked_at: Moment, failures: List<Failure> = [], progress: Progress = :at_base, agreed: AgreedTime = AgreedTime {} }
 
 pub type Outcome = delivered | failed(List<Reason>)
 

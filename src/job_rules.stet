@@ -1,6 +1,8 @@
 // What has to be true of a saved job, and of each change to one. state.stet applies these to every
-// mutation. They use none of Job's methods, so that a slip in one of those can't hide here too.
+// mutation. They use none of Job's or AgreedTime's methods, so that a slip in one of those can't
+// hide here too.
 import server/members { Members }
+import ../share/agreed_time { AgreedTime }
 import ./job { Cause, Failure, Job }
 import ./roles { Role }
 
@@ -227,4 +229,27 @@ pub fn may_set_details(job: Job, user_id: Str, is_dispatcher: Bool) -> Bool {
   })
 
   job.progress is :at_base | :riding(_) and (is_dispatcher or owns_open_cause)
+}
+
+// ## About a change to a job's agreed time
+
+pub fn may_set_time(job: Job, user_id: Str, is_dispatcher: Bool) -> Bool {
+  job.progress is :at_base and may_set_details(job, user_id, is_dispatcher)
+}
+
+pub fn can_be_agreed(agreed: AgreedTime, now: Moment) -> Bool {
+  match (agreed.start, agreed.end) {
+    (none, none) => true
+    (some(only), none) | (none, some(only)) => is_minute(only) and is_within_30_days(only, now)
+    (some(start), some(end)) => is_minute(start)
+      and is_minute(end)
+      and start < end
+      and is_within_30_days(end, now)
+  }
+}
+
+fn is_minute(at: Moment) -> Bool { at.micros().floor_mod(60_000_000) == 0 }
+
+fn is_within_30_days(at: Moment, now: Moment) -> Bool {
+  0 < at.micros() - now.micros() <= 30 * 86_400_000_000
 }

@@ -1,5 +1,6 @@
 // A job as the office's screens show it.
 import server/backend { User }
+import ../share/agreed_time { AgreedTime }
 import ../share/delivery { Delivery }
 import ../share/reason { Reason }
 import ../share/stage { Stage }
@@ -53,6 +54,8 @@ pub data ShownJob {
   booked_at: Moment,
   failures: List<ShownFailure>,
   progress: ShownProgress,
+  agreed: AgreedTime,
+  intervention_count: Int,  // For a form that changes the agreed time.
   may_correct: Bool,
 }
 
@@ -64,6 +67,8 @@ pub fn shown(db: State, user: User, number: Int, job: Job) -> ShownJob {
     booked_at: job.booked_at,
     failures: List.filled_by(job.failures.size, index => shown_failure(db, number, job, index)),
     progress: shown_progress(db, job),
+    agreed: job.agreed,
+    intervention_count: db.intervention_count(number),
     may_correct: access.correction_refusal(user.id, user.role, job) is none,
   }
 }

@@ -31,7 +31,8 @@ claim never uses state.State.saved_jobs except [
   access.own_trips_in,
 ]
 
-// A job's earlier details are in its interventions, which only this can read. It claims for whom.
+// A job's earlier details and agreed times are in its interventions, which only this can read. It
+// claims for whom.
 claim never uses state.State.saved_interventions except [access.interventions_on]
 
 // Only people.give_role can change someone's role.

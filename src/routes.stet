@@ -11,6 +11,7 @@ import ./job_search
 import ./jobs
 import ./people
 import ./reset
+import ./retiming
 import ./riding
 import ./state { database }
 import ./team
@@ -34,6 +35,7 @@ pub fn add(edit router: backend.Router) {
   jobs.add_routes(edit router)
   people.add_routes(edit router)
   reset.add_routes(edit router)
+  retiming.add_routes(edit router)
   riding.add_routes(edit router)
   team.add_routes(edit router)
   waste.add_routes(edit router)

@@ -4,8 +4,9 @@ import server/members
 import server/private_rows { Private }
 import server/saved_state
 import server/store
+import ../share/agreed_time { AgreedTime }
 import ../share/delivery { Delivery }
-import ./intervention { Intervention }
+import ./intervention { Act, Intervention }
 import ./job { Job }
 import ./job_rules
 import ./roles { Role }
@@ -76,8 +77,10 @@ pub fn State.add_intervention(edit self, number: Int, take intervention: Interve
   @interventions.insert(@next_intervention(number), intervention)
 }
 
+pub fn State.intervention_count(self, number: Int) -> Int { @interventions.count_under(number) }
+
 fn State.next_intervention(self, number: Int) -> (Int, Int) {
-  (number, @interventions.count_under(number))
+  (number, @intervention_count(number))
 }
 
 // For claims. It returns the job as it was and as it is, or none if any other row has changed too.
@@ -227,6 +230,35 @@ pub State is saved_state.Stored {
     )
     proved require kept_may_set_details
 
+    may_set_time = jobs.all_changes(before.jobs, (_, old_job, new_job) => {
+      (some(earlier), some(later)) = (old_job, new_job) else return true
+      later.agreed == earlier.agreed
+        or (later.progress is :at_base
+          and job_rules.may_set_time(earlier, tx.user_id, is_dispatcher))
+    })
+
+    kept_may_set_time = tx.keeps_rule(
+      "only a dispatcher or an open cause's owner can change an agreed time, and only at base",
+      may_set_time,
+    )
+    proved require kept_may_set_time
+
+    are_times_valid = jobs.all_changes(before.jobs, (_, old_job, new_job) => {
+      agreed = time_of(new_job)
+      agreed == time_of(old_job) or job_rules.can_be_agreed(agreed, tx.now)
+    })
+
+    kept_times_valid = tx.keeps_rule("a new agreed time is a valid one", are_times_valid)
+    proved require kept_times_valid
+
+    are_times_recorded = jobs.all_changes(before.jobs, (number, old_job, new_job) => {
+      time_of(new_job) == time_of(old_job)
+        or interventions.get(before.next_intervention(number))?.act is some(:retiming(_, _))
+    })
+
+    kept_times = tx.keeps_rule("every change of an agreed time is recorded", are_times_recorded)
+    proved require kept_times
+
     are_recalls_recorded = jobs.all_changes(before.jobs, (number, old_job, new_job) => {
       (some(earlier), some(later)) = (old_job, new_job) else return true
       not job_rules.is_recall(earlier, later)
@@ -294,15 +326,26 @@ pub State is saved_state.Stored {
 
 // Whether this change did to that job just what the intervention says.
 fn has_happened(before: State, after: State, number: Int, it: Intervention) -> Bool {
-  (some(earlier), some(later)) = (before.jobs.get(number), after.jobs.get(number)) else return false
+  later = after.jobs.get(number) else return false
+  earlier = before.jobs.get(number)
+    else return it.failures_before == 0 and is_retiming(it.act, AgreedTime {}, later.agreed)
+
   it.failures_before == earlier.failures.size and match it.act {
     :recall(ride) => earlier.progress == :riding(ride) and job_rules.is_recall(earlier, later)
     :correction(was, now, is_during_ride) => was != now
       and before.has_delivery(number, was)
       and after.has_delivery(number, now)
       and is_during_ride == (earlier.progress is :riding(_))
+    :retiming(_, _) => is_retiming(it.act, earlier.agreed, later.agreed)
   }
 }
+
+fn is_retiming(act: Act, was: AgreedTime, now: AgreedTime) -> Bool {
+  was != now and act == :retiming(was, now)
+}
+
+// A job has no agreed time before it's booked.
+fn time_of(job: read Job?) -> AgreedTime { job?.agreed else AgreedTime {} }
 
 fn State.has_delivery(self, number: Int, delivery: Delivery) -> Bool {
   @deliveries.get(number) is some(stored) and stored == Private(stored.owner, delivery)

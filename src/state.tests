@@ -390,6 +390,81 @@ test "every correction is recorded, just as it happened" {
   expect untrue.all(it => it.contains("who did what"))
 }
 
+// Gives job 1 this time, and saves a record of `act`, if there is one.
+fn broken_by_retiming(job: Job, user_id: Str, role: Role, agreed: AgreedTime, act: Act?) -> Text {
+  broken_by(user_id, role, state_with(job), db => {
+    db.put_job(1, Job { ..job, agreed })
+    if act is some(it) {
+      failures_before = job.failures.size
+      db.add_intervention(1, Intervention {
+        author_id: user_id,
+        at: noon,
+        failures_before,
+        act: it,
+      })
+    }
+  })
+}
+
+fn broken_by_setting(job: Job, user_id: Str, role: Role, agreed: AgreedTime = by_two) -> Text {
+  broken_by_retiming(job, user_id, role, agreed, :retiming(job.agreed, agreed))
+}
+
+const by_two = AgreedTime { end: noon + 2h }
+
+test "only a dispatcher or an open cause's owner can change an agreed time, and only at base" {
+  expect broken_by_setting(fixed_job(), "dayo", :dispatcher) == ""
+  expect broken_by_setting(held_job(), "amaka", :office) == ""
+  outcomes = [
+    broken_by_setting(held_job(), "bisi", :office),
+    broken_by_setting(fixed_job(), "amaka", :office),
+    broken_by_setting(riding_job(), "dayo", :admin),
+    broken_with(:working(:rider), fixed_job(), "dayo", :admin, (it, rider_id) => {
+      (it.progress, it.agreed) = (:riding(Ride { rider_id, sent_at: noon }), by_two)
+    }),
+  ]
+
+  expect outcomes.all(it => it.contains("can change an agreed time"))
+}
+
+test "a new agreed time is a valid one" {
+  expect broken_by_setting(fixed_job(), "dayo", :admin, agreed: AgreedTime { end: noon + 720h })
+    == ""
+  agreed = each(
+    AgreedTime { start: noon },
+    AgreedTime { end: noon + 720h + 1m },
+    AgreedTime { end: noon + 61s },
+    AgreedTime { start: noon + 1s, end: noon + 1h },
+    AgreedTime { start: noon + 1h, end: noon + 1h },
+  )
+
+  expect broken_by_setting(fixed_job(), "dayo", :admin, agreed: agreed).contains("a valid one")
+  expect broken_by("dayo", :admin, State {}, db => db.put_job(1, Job { booked_at: noon, agreed }))
+    .contains("a valid one")
+}
+
+test "every change of an agreed time is recorded, just as it happened" {
+  (job, no_time, by_three) = (fixed_job(), AgreedTime {}, AgreedTime { end: noon + 3h })
+  booking = Job { booked_at: noon, agreed: by_two }
+  unrecorded = [
+    broken_by_retiming(job, "dayo", :admin, by_two, none),
+    broken_by_retiming(booking, "dayo", :admin, no_time, none),
+    broken_by("dayo", :admin, State {}, db => db.put_job(1, booking)),
+  ]
+  expect unrecorded.all(it => it == "every change of an agreed time is recorded")
+
+  untrue = [
+    broken_by_retiming(job, "dayo", :admin, by_two, :retiming(by_three, by_two)),
+    broken_by_retiming(job, "dayo", :admin, by_two, :retiming(no_time, by_three)),
+    broken_by_retiming(booking, "dayo", :admin, by_two, :retiming(by_two, by_two)),
+    broken_by("dayo", :admin, State {}, db => {
+      db.put_job(1, booking)
+      db.add_intervention(1, Intervention { ..recall_by("dayo"), act: :retiming(by_three, by_two) })
+    }),
+  ]
+  expect untrue.all(it => it.contains("who did what"))
+}
+
 test "an intervention is never removed or rewritten, even by an admin" {
   var saved = state_with(Job { booked_at: noon })
   saved.interventions.put((1, 0), recall_by("bisi"))

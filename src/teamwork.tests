@@ -91,6 +91,7 @@ test "of two recalls and two corrections at once, one of each is made and record
     recorded = crew.bisi.client.send(Server.history.of_job(number)).map(it => match it.act {
       :recall(_, _) => "{it.author} recalled"
       :correction(changes) => "{it.author} chose {changes[0].now}"
+      :retiming(_, _) => "{it.author} changed the time"
     })
 
     expect recorded.size == 2

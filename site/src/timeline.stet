@@ -1,4 +1,5 @@
 // All that has happened to a job, from its booking on.
+import ../../share/agreed_time { AgreedTime }
 import ../../share/detail { ChangedDetail }
 import ../../src/account { Me }
 import ../../src/history { ShownIntervention }
@@ -60,8 +61,22 @@ view Interventions(all: List<ShownIntervention>, after_trip: Int) {
       :correction(changes) => <Event class="corrected" title="Corrected by {it.author}" at={it.at}>
         <Changes changes={changes}/>
       </Event>
+      :retiming(was, now) => <Event
+        class="retimed"
+        title="Agreed time {what_was_done(was, now)} by {it.author}"
+        at={it.at}
+      >
+        <dl class="changes">
+          <div><dt>"Was"</dt><dd><del>{was.in_words()}</del></dd></div>
+          <div><dt>"Now"</dt><dd><ins>{now.in_words()}</ins></dd></div>
+        </dl>
+      </Event>
     }
   }
+}
+
+fn what_was_done(was: AgreedTime, now: AgreedTime) -> Str {
+  if not was.is_set() { "set" } else if now.is_set() { "changed" } else { "removed" }
 }
 
 view Changes(changes: List<ChangedDetail>) {
