@@ -3,11 +3,18 @@ import time
 import ./lagos
 
 const furthest_ahead = 30 * 24h
+const time_for_traffic = 2h
 
 // One that has neither a start nor an end stands for no agreed time. The end isn't part of it.
 pub data AgreedTime { start: Moment? = none, end: Moment? = none }
 
 pub fn AgreedTime.is_set(self) -> Bool { @start is not none or @end is not none }
+
+pub fn AgreedTime.is_too_soon_to_send(self, now: Moment) -> Bool {
+  @start is some(start) and start - now > time_for_traffic
+}
+
+pub fn AgreedTime.has_ended(self, now: Moment) -> Bool { @end is some(end) and now >= end }
 
 // Returns why a job can't be given this time now, or none if it can.
 pub fn AgreedTime.refusal(self, now: Moment) -> Text? {

@@ -18,12 +18,12 @@ test "a job is ready again only once the last of its causes is cleared" {
   fail_with(edit job, [:shop_closed, :damaged_packing])
   choose_owner(edit job, 1, :shop_closed, owner_named("amaka"))
   clear(edit job, 1, :shop_closed, entry_by("amaka"))
-  expect job.stage() == :needs_owner
+  expect job.stage(noon) == :needs_owner
   choose_owner(edit job, 1, :damaged_packing, owner_named("bisi"))
-  expect job.stage() == :being_fixed
+  expect job.stage(noon) == :being_fixed
   expect trips.send(edit job, musas_ride()) fails _
   clear(edit job, 1, :damaged_packing, entry_by("bisi"))
-  expect job.stage() == :ready
+  expect job.stage(noon) == :ready
 }
 
 test "only a cause's present owner can clear it, and only once" {
@@ -63,11 +63,11 @@ test "the same reason on two trips in a row waits for a decision, every time" {
   fail_and_fix(edit job, [:shop_closed, :damaged_packing])
   for trip in 2..=3 {
     fail_with(edit job, [:shop_closed])
-    expect job.stage() == :needs_decision
+    expect job.stage(noon) == :needs_decision
     expect choose_owner(edit job, trip, :shop_closed, owner_named("amaka")) fails e
       and e.message.contains("has to decide")
     try_again(edit job, entry_by("dayo"))
-    expect job.stage() == :needs_owner
+    expect job.stage(noon) == :needs_owner
     expect try_again(edit job, entry_by("dayo")) fails _
     choose_owner(edit job, trip, :shop_closed, owner_named("amaka"))
     clear(edit job, trip, :shop_closed, entry_by("amaka"))
@@ -79,7 +79,7 @@ test "something else twice is the same reason, whatever the notes say" {
   fail_and_fix(edit job, [:something_else])
   trips.send(edit job, musas_ride())
   trips.report_failure(edit job, "musa", noon, [:something_else], "A flat tire.")
-  expect job.stage() == :needs_decision
+  expect job.stage(noon) == :needs_decision
 }
 
 test "recalling a job doesn't hide a repeat" {
@@ -88,7 +88,7 @@ test "recalling a job doesn't hide a repeat" {
   trips.send(edit job, musas_ride())
   trips.recall(edit job)
   fail_with(edit job, [:shop_closed])
-  expect job.stage() == :needs_decision
+  expect job.stage(noon) == :needs_decision
 }
 
 test "a reason that returns after another trip needs no decision, but its fix has failed" {
@@ -97,7 +97,7 @@ test "a reason that returns after another trip needs no decision, but its fix ha
   fail_and_fix(edit job, [:damaged_packing])
   expect job.verdict(0, :shop_closed) == :untested
   fail_with(edit job, [:shop_closed])
-  expect job.stage() == :needs_owner
+  expect job.stage(noon) == :needs_owner
   expect job.verdict(0, :shop_closed) == :failed and job.verdict(1, :damaged_packing) == :untested
 }
 

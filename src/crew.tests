@@ -1,6 +1,6 @@
 // The people in most scenes, and the steps that take a job through its life by calling the server.
 import calls { Edit, ExportCall, Seen }
-import server/scenarios { TestClient }
+import server/scenarios { TestClient, checkpoint, wait }
 import ../share/agreed_time { AgreedTime }
 import ../share/delivery { Address, Customer, Delivery, TypedDelivery }
 import ../share/note { Explanation, Remark }
@@ -120,3 +120,6 @@ pub fn Crew.change_to(self, number: Int, agreed: AgreedTime) -> TimeChange {
 pub fn Crew.retime(self, number: Int, worker: Worker, agreed: AgreedTime) {
   worker.client.send(Server.retiming.save(number, @change_to(number, agreed)))
 }
+
+// Lets time pass until the server's clock shows this.
+pub fn wait_until(at: Moment) { wait(at - Moment.from_ms(checkpoint().at)) }

@@ -48,8 +48,8 @@ export mutation send(
 ) {
   claim succeeds
     == (job_rules.is_rider(tx.members, rider_id)
-      and job_as_seen(old db, seen.value) is some(job)
-      and job.stage() is :ready)
+      and job_as_seen(old db, seen.value, tx.now) is some(job)
+      and job.stage(tx.now) is :ready)
   claim if succeeds {
     changed_job(old db, db, seen.value.number) is some((before, after))
       and after == Job { ..before, progress: :riding(Ride { rider_id, sent_at: tx.now }) }
@@ -57,18 +57,18 @@ export mutation send(
 
   team.check_can_ride(tx, rider_id)
   ride = Ride { rider_id, sent_at: tx.now }
-  take_step(edit db, staff, seen, job => trips.send(edit job, ride))
+  take_step(edit db, staff, seen, tx.now, job => trips.send(edit job, ride))
 }
 
 export mutation recall(staff: Staff, edit db: State, edit tx: Tx, seen: Seen<Standing>) {
-  claim succeeds == (job_as_seen(old db, seen.value) is some(job) and job.progress is :riding(_))
+  claim succeeds == (job_as_seen(old db, seen.value, tx.now) is some(job) and job.progress is :riding(_))
   claim if succeeds {
     intervened_job(old db, db, seen.value.number) is some((before, after))
       and after == Job { ..before, progress: :at_base }
   }
 
   was = access.job_to_dispatch(db, staff, seen.value.number)
-  take_step(edit db, staff, seen, job => trips.recall(edit job))
+  take_step(edit db, staff, seen, tx.now, job => trips.recall(edit job))
   :riding(ride) = was.progress else never
   db.add_intervention(seen.value.number, Intervention {
     author_id: tx.user_id,
@@ -85,7 +85,7 @@ export mutation cancel(
   seen: Seen<Standing>,
   text: Explanation,
 ) {
-  claim succeeds == (job_as_seen(old db, seen.value) is some(job) and job.progress is :at_base)
+  claim succeeds == (job_as_seen(old db, seen.value, tx.now) is some(job) and job.progress is :at_base)
   claim if succeeds {
     entry = Entry { author_id: tx.user_id, at: tx.now, text }
     changed_job(old db, db, seen.value.number) is some((before, after))
@@ -93,7 +93,7 @@ export mutation cancel(
   }
 
   why = Entry { author_id: tx.user_id, at: tx.now, text }
-  take_step(edit db, staff, seen, job => trips.cancel(edit job, why))
+  take_step(edit db, staff, seen, tx.now, job => trips.cancel(edit job, why))
 }
 
 // The decision to go on with a job that has failed twice in a row for the same reason.
@@ -104,14 +104,14 @@ export mutation try_again(
   seen: Seen<Standing>,
   text: Explanation,
 ) {
-  claim succeeds == (job_as_seen(old db, seen.value) is some(job) and can_try_again(job))
+  claim succeeds == (job_as_seen(old db, seen.value, tx.now) is some(job) and can_try_again(job))
   claim if succeeds {
     changed_job(old db, db, seen.value.number) is some((before, after))
       and has_new_decision(before, after, Entry { author_id: tx.user_id, at: tx.now, text })
   }
 
   decision = Entry { author_id: tx.user_id, at: tx.now, text }
-  take_step(edit db, staff, seen, job => causes.try_again(edit job, decision))
+  take_step(edit db, staff, seen, tx.now, job => causes.try_again(edit job, decision))
 }
 
 export mutation choose_owner(
@@ -143,10 +143,10 @@ export mutation choose_owner(
 }
 
 // The saved job, if it still stands as the dispatcher's screen showed it.
-spec fn job_as_seen(db: State, seen: Standing) -> Job? {
+spec fn job_as_seen(db: State, seen: Standing, now: Moment) -> Job? {
   job = try db.saved_jobs().row(seen.number)
   if (seen.trip, seen.stage, seen.rider_id, seen.sent_at)
-      == (job.failures.size + 1, job.stage(), job.rider_id(), job.sent_at()) {
+      == (job.failures.size + 1, job.stage(now), job.rider_id(), job.sent_at()) {
     job
   } else {
     none
@@ -157,11 +157,12 @@ fn take_step(
   edit db: State,
   staff: Staff,
   seen: Seen<Standing>,
+  now: Moment,
   step: fn(edit Job) fails calls.CallError,
 ) {
   number = seen.value.number
   var job = access.job_to_dispatch(db, staff, number)
-  standing = standing_of(number, job)
+  standing = standing_of(number, job, now)
   step(edit job)
   seen.check_unchanged(standing)
   db.put_job(number, job)

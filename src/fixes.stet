@@ -21,18 +21,18 @@ pub data OpenCause { job: ShownJob, failure: ShownFailure, cause: ShownCause }
 pub data Desk { open: List<OpenCause>, recent: List<ShownFix> }
 
 export query my_desk(user: User, db: State, now: Now) -> Desk {
-  Desk { open: open_causes(db, user), recent: recent_fixes(db, user, now) }
+  Desk { open: open_causes(db, user, now), recent: recent_fixes(db, user, now) }
 }
 
 export query my_open_count(user: User, db: State) -> Int {
   access.open_jobs(db, user).values().sum(job => job.open_causes_of(user.id))
 }
 
-fn open_causes(db: State, user: User) -> List<OpenCause> {
+fn open_causes(db: State, user: User, now: Moment) -> List<OpenCause> {
   var open = List<OpenCause>()
   for number, saved in access.open_jobs(db, user) {
     if saved.open_causes_of(user.id) == 0 { continue }
-    job = job_view.shown(db, user, number, saved)
+    job = job_view.shown(db, user, number, saved, now)
     for failure in job.failures {
       mine = failure.causes.filter(it => it.fix is none and it.standing.owner_id == user.id)
       open.append(mine.map(cause => OpenCause { job, failure, cause }))

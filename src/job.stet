@@ -4,6 +4,7 @@ import ../share/note { Explanation, Remark }
 import ../share/reason { Reason }
 import ../share/stage { Stage }
 import ../share/verdict { Verdict }
+import ./job_rules
 
 // Something that a person wrote, such as a fix or a decision.
 pub data Entry { author_id: Text, at: Moment, text: Explanation }
@@ -125,10 +126,13 @@ pub fn Job.open_causes_of(self, owner_id: Str) -> Int {
   })
 }
 
-pub fn Job.stage(self) -> Stage {
+pub fn Job.stage(self, now: Moment) -> Stage {
+  spec is_clear = @progress is :at_base and not @needs_decision() and not @has_open_cause()
+
   // The board calls a job ready exactly when it can be sent.
-  claim (result == :ready)
-    == (@progress is :at_base and not @needs_decision() and not @has_open_cause())
+  claim (result == :ready) == (is_clear and job_rules.may_go_at(@agreed, now))
+  claim (result == :time_missed) == (is_clear and @agreed.end is some(end) and now >= end)
+  claim (result is :waiting | :time_missed | :ready) == is_clear
   claim (result == :needs_decision) == (@progress is :at_base and @needs_decision())
 
   match @progress {
@@ -136,9 +140,10 @@ pub fn Job.stage(self) -> Stage {
     :delivered(_, _, _) => :delivered
     :canceled(_) => :canceled
     :at_base if @needs_decision() => :needs_decision
-    :at_base if not @has_open_cause() => :ready
-    :at_base if @has_unowned_cause() => :needs_owner
-    :at_base => :being_fixed
+    :at_base if @has_open_cause() => if @has_unowned_cause() { :needs_owner } else { :being_fixed }
+    :at_base if @agreed.has_ended(now) => :time_missed
+    :at_base if @agreed.is_too_soon_to_send(now) => :waiting
+    :at_base => :ready
   }
 }
 

@@ -37,6 +37,19 @@ fn share_no_reason(earlier: Failure, later: Failure) -> Bool {
   earlier.causes.all(one => later.causes.all(other => one.reason != other.reason))
 }
 
+// A job's time can't change once it has gone out, so it's still the one that it was sent with.
+pub fn goes_out_only_in_time(job: Job) -> Bool {
+  match job.progress {
+    :riding(ride) | :delivered(ride, _, _) => may_go_at(job.agreed, ride.sent_at)
+    :at_base | :canceled(_) => true
+  }
+}
+
+pub fn may_go_at(agreed: AgreedTime, at: Moment) -> Bool {
+  (agreed.start is not some(start) or start.micros() - at.micros() <= 2 * 3_600_000_000)
+    and (agreed.end is not some(end) or at < end)
+}
+
 pub fn has_each_reason_once(job: Job) -> Bool {
   claim result == every failure in job.failures { failure.causes.all_distinct(it => it.reason) }
 

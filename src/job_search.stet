@@ -4,7 +4,7 @@ import fields
 import text_search
 import extra/data_table { Query, ServerPage }
 import extra/text_order
-import server/backend { User }
+import server/backend { Now, User }
 import ../share/delivery { Delivery, is_phone_number, plain_phone }
 import ../share/stage { Stage }
 import ./access
@@ -26,7 +26,7 @@ pub data JobRow {
 
 pub JobRow is fields.Fields
 
-export query find(user: User, db: State, query: Query) -> ServerPage<JobRow> {
+export query find(user: User, db: State, now: Now, query: Query) -> ServerPage<JobRow> {
   if query.search.size + query.filter.size + query.sort.size > max_query_size {
     fail calls.invalid("That search is too long.")
   }
@@ -36,7 +36,7 @@ export query find(user: User, db: State, query: Query) -> ServerPage<JobRow> {
   is_by_phone = is_phone_number(plain_phone(query.search))
   var rows = List<JobRow>()
   for number, job in access.all_jobs(db, user) {
-    stage = job.stage()
+    stage = job.stage(now)
     if not stages.is_empty() and not stages.has(stage.name) { continue }
     delivery = access.delivery_of(db, user, number)
     has_phone = is_by_phone and matches_phone(delivery.phone, query.search)

@@ -59,10 +59,10 @@ pub data ShownJob {
   may_correct: Bool,
 }
 
-pub fn shown(db: State, user: User, number: Int, job: Job) -> ShownJob {
+pub fn shown(db: State, user: User, number: Int, job: Job, now: Moment) -> ShownJob {
   ShownJob {
     number,
-    standing: standing_of(number, job),
+    standing: standing_of(number, job, now),
     delivery: access.delivery_of(db, user, number),
     booked_at: job.booked_at,
     failures: List.filled_by(job.failures.size, index => shown_failure(db, number, job, index)),
@@ -73,20 +73,20 @@ pub fn shown(db: State, user: User, number: Int, job: Job) -> ShownJob {
   }
 }
 
-pub fn standing_of(number: Int, job: Job) -> Standing {
+pub fn standing_of(number: Int, job: Job, now: Moment) -> Standing {
   Standing {
     number,
     trip: job.failures.size + 1,
-    stage: job.stage(),
+    stage: job.stage(now),
     rider_id: job.rider_id(),
     sent_at: job.sent_at(),
   }
 }
 
 // A recall can't end any ride but the one that the dispatcher's screen showed.
-pub proof fn a_standing_names_one_ride(number: Int, seen: Job, saved: Job) {
+pub proof fn a_standing_names_one_ride(number: Int, seen: Job, seen_at: Moment, saved: Job, now: Moment) {
   claim if saved.progress is :riding(_)
-      and standing_of(number, seen) == standing_of(number, saved) {
+      and standing_of(number, seen, seen_at) == standing_of(number, saved, now) {
     seen.progress == saved.progress
   }
 }

@@ -1,6 +1,6 @@
 // What the office reads about jobs, and corrections to their details.
 import calls { Edit }
-import server/backend { Tx, User }
+import server/backend { Now, Tx, User }
 import server/private_rows { Private }
 import ../share/delivery { TypedDelivery }
 import ./access
@@ -8,8 +8,8 @@ import ./intervention { Intervention }
 import ./job_view { ShownJob }
 import ./state { State }
 
-export query one(user: User, db: State, number: Int) -> ShownJob {
-  job_view.shown(db, user, number, access.job(db, user, number))
+export query one(user: User, db: State, now: Now, number: Int) -> ShownJob {
+  job_view.shown(db, user, number, access.job(db, user, number), now)
 }
 
 // allow(mass-assignment): whoever may correct a Delivery may set all of it.

@@ -314,6 +314,17 @@ pub State is saved_state.Stored {
       checks.keeps_rule("no job goes out after a repeat without a decision", all_decided)
     proved require kept_all_decided
 
+    all_in_time = after.jobs.all_new_values(
+      before.jobs,
+      job => job_rules.goes_out_only_in_time(job),
+      holds => holds,
+    )
+    kept_all_in_time = checks.keeps_rule(
+      "no job goes out over two hours before its agreed start, or once its agreed end has come",
+      all_in_time,
+    )
+    proved require kept_all_in_time
+
     no_reason_twice = after.jobs.all_new_values(
       before.jobs,
       job => job_rules.has_each_reason_once(job),

@@ -102,6 +102,18 @@ test "no job goes out after a repeat without a decision" {
   expect broken_by_sending(repeated, "dayo", :admin).contains("without a decision")
 }
 
+test "no job goes out over two hours before its agreed start, or once its agreed end has come" {
+  (agreed, may_go) = each(
+    (AgreedTime { start: noon + 2h }, true),
+    (AgreedTime { start: noon + 2h + 1ms }, false),
+    (AgreedTime { start: noon - 1h, end: noon + 1ms }, true),
+    (AgreedTime { start: noon - 1h, end: noon }, false),
+  )
+
+  broken = broken_by_sending(Job { ..fixed_job(), agreed }, "dayo", :admin)
+  expect if may_go { broken == "" } else { broken.contains("before its agreed start") }
+}
+
 test "a saved job's earlier trips were each cleared and decided before the next" {
   var job = fixed_job()
   fail_and_fix(edit job, [:shop_closed])

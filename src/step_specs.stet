@@ -1,5 +1,6 @@
 // Exactly when each step between two trips is allowed, and all that it changes. The saved rules
 // would hold if every step were refused, so the steps and their mutations claim these too.
+import ../share/agreed_time { AgreedTime }
 import ../share/reason { Reason }
 import ./job { Cause, Entry, Failure, Job, Owner }
 import ./job_rules
@@ -78,16 +79,16 @@ spec fn replaces_cause(before: Job, after: Job, trip: Int, cause: Cause) -> Bool
 // ## No saved job gets stuck
 
 // A job that's held for a decision can be tried again, which ends the wait.
-pub proof fn every_repeat_can_be_decided(job: Job, after: Job, decision: Entry) {
+pub proof fn every_repeat_can_be_decided(job: Job, after: Job, decision: Entry, now: Moment) {
   require job_rules.goes_out_only_when_decided(job)
-  claim can_try_again(job) == (job.stage() is :needs_decision)
+  claim can_try_again(job) == (job.stage(now) is :needs_decision)
   claim if has_new_decision(job, after, decision) { not after.needs_decision() }
 }
 
-// A job that's held for anything else has a cause that can be given out, and so cleared.
-pub proof fn every_open_cause_can_be_worked_on(job: Job) {
+// A job that's held by its causes has one that can be given out, and so cleared.
+pub proof fn every_open_cause_can_be_worked_on(job: Job, now: Moment) {
   require job_rules.has_each_reason_once(job)
-  claim if job.stage() is :needs_owner | :being_fixed {
+  claim if job.stage(now) is :needs_owner | :being_fixed {
     any index, failure in job.failures {
       any cause in failure.causes { can_work_on(job, index + 1, cause.reason) }
     }
@@ -103,4 +104,17 @@ pub proof fn its_new_owner_can_clear_it(
 ) {
   require can_work_on(job, trip, reason), has_new_owner(job, after, trip, reason, owner)
   claim can_clear(after, trip, reason, owner.id)
+}
+
+// A job that's held by its time can go once that's removed, and one that's waiting can go at its
+// start. No valid time makes a job missed as it's set.
+pub proof fn no_time_holds_a_job_for_good(job: Job, now: Moment) {
+  claim if job.stage(now) is :waiting | :time_missed {
+    Job { ..job, agreed: AgreedTime {} }.stage(now) is :ready
+  }
+
+  claim if job_rules.can_be_agreed(job.agreed, now) {
+    job.stage(now) is not :time_missed
+      and if job.stage(now) is :waiting { job.agreed.start is some(start) and job.stage(start) is :ready }
+  }
 }

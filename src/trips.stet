@@ -3,6 +3,7 @@ import calls
 import ../share/note { Remark }
 import ../share/reason { Reason }
 import ./job { Cause, Entry, Failure, Job, Ride }
+import ./job_rules
 
 pub fn send(edit job: Job, ride: Ride) {
   // The saved data's rules would all hold if no job ever went out, so this says exactly when one
@@ -10,7 +11,8 @@ pub fn send(edit job: Job, ride: Ride) {
   claim succeeds
     == (old job.progress is :at_base
       and not old job.needs_decision()
-      and not old job.has_open_cause())
+      and not old job.has_open_cause()
+      and job_rules.may_go_at(old job.agreed, ride.sent_at))
   claim if succeeds { job == Job { ..old job, progress: :riding(ride) } }
 
   check_at_base(job)
@@ -19,6 +21,7 @@ pub fn send(edit job: Job, ride: Ride) {
     fail calls.invalid("This job can't go out until all of its causes are cleared.")
   }
 
+  check_in_time(job, ride.sent_at)
   job.progress = :riding(ride)
 }
 
@@ -103,6 +106,20 @@ pub fn check_decided(job: Job) {
   if job.needs_decision() {
     fail calls.invalid(
       "This job failed twice for the same reason, so a dispatcher has to decide first."
+    )
+  }
+}
+
+fn check_in_time(job: Job, now: Moment) {
+  if job.agreed.has_ended(now) {
+    fail calls.invalid(
+      "This job's agreed time was {job.agreed.in_words()}. Give it a new time, or remove that one, before you send it."
+    )
+  }
+
+  if job.agreed.is_too_soon_to_send(now) {
+    fail calls.invalid(
+      "This job's agreed time is {job.agreed.in_words()}. It can't go out until two hours before that starts."
     )
   }
 }

@@ -15,6 +15,8 @@ table next_step(stage: Stage) -> Str {
   :needs_decision => "The same reason came up twice in a row. A dispatcher has to decide."
   :needs_owner    => "A dispatcher has to give each cause to someone in the office."
   :being_fixed    => "It can go out again once every cause is cleared."
+  :waiting        => "It can go out from two hours before its agreed start."
+  :time_missed    => "Its agreed time has passed. A dispatcher has to give it a new one, or remove it."
   :ready          => "Nothing is in the way. It's waiting for a rider."
   :on_the_road    => "Its rider will say how the trip went."
   else            => "There's nothing more to do."
@@ -45,7 +47,7 @@ view DispatcherButtons(job: ShownJob) {
   live stage = job.standing.stage
 
   <div class="row">
-    if @stage is :needs_decision | :needs_owner | :being_fixed | :ready {
+    if @stage is :needs_decision | :needs_owner | :being_fixed | :waiting | :time_missed | :ready {
       <CancelButton standing={job.standing}/>
     }
     if @stage is :needs_decision { <TryAgainButton standing={job.standing}/> }

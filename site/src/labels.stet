@@ -31,7 +31,7 @@ pub view ReasonLabel(reason: Reason) {
 pub view StageBadge(stage: Stage) {
   <span
     class="badge"
-    class.danger={stage is :needs_decision | :needs_owner}
+    class.danger={stage is :needs_decision | :needs_owner | :time_missed}
     class.warning={stage is :being_fixed}
     class.success={stage is :ready | :delivered}
     class.busy={stage is :on_the_road}

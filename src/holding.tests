@@ -1,0 +1,121 @@
+// When a job that has an agreed time may go. A scene starts on Monday, March 1, at 10:00 in Lagos.
+import test_tabs { css }
+import server/scenarios { kill, start }
+import ../share/agreed_time { AgreedTime, between, march }
+import ./crew { hire_crew, wait_until }
+import ./dispatch
+import ./job { Job, Ride }
+import ./main { play }
+import ./trips
+
+with scenarios, test_tabs
+
+test "a job may go from exactly two hours before its start, up to its end" {
+  (now, stage) = each(
+    (march(2, 12) - 1ms, "waiting"),
+    (march(2, 12), "ready"),
+    (march(2, 16) - 1ms, "ready"),
+    (march(2, 16), "time_missed"),
+  )
+
+  var job = Job { booked_at: march(1, 10), agreed: between(march(2, 14), march(2, 16)) }
+  expect job.stage(now).name == stage
+  _ = trips.send(edit job, Ride { rider_id: "musa", sent_at: now }) catch e {
+    expect e.message.contains("Tuesday, Mar 2, 14:00 to 16:00")
+  }
+
+  expect (job.progress is :riding(_)) == (stage == "ready")
+}
+
+test "a job that has only a start is never missed" {
+  job = Job { booked_at: march(1, 10), agreed: AgreedTime { start: march(2, 14) } }
+  expect job.stage(march(300, 0)) == :ready
+}
+
+test "a job waits through a restart, and an open job page follows the clock" {
+  play(() => {
+    crew = hire_crew()
+    number = crew.book("Ngozi", agreed: between(march(2, 14), march(2, 16)))
+    kill()
+    start([])
+    wait_until(march(2, 11, minute: 59))
+    tab = crew.dayo.client.open_tab("/jobs/{number}")
+    expect tab.texts(css("h1 .badge")) == ["Waiting"] and not tab.is_visible("Send job {number}")
+    expect crew.send(number, crew.musa) fails e
+      and e.message
+        == "This job's agreed time is Tuesday, Mar 2, 14:00 to 16:00. It can't go out until two hours before that starts."
+
+    wait_until(march(2, 12, minute: 1))
+    expect tab.texts(css("h1 .badge")) == ["Ready to send"]
+    tab.click("Send job {number}")
+    tab.click("Musa")
+    expect crew.job(number).standing.stage == :on_the_road
+  })
+}
+
+test "a missed job can't be sent, even from an old screen, until its time is removed" {
+  play(() => {
+    crew = hire_crew()
+    number = crew.book("Ngozi", agreed: AgreedTime { end: march(1, 12) })
+    ready = crew.seen(number)
+    expect ready.value.stage == :ready
+    wait_until(march(1, 12))
+    expect crew.job(number).standing.stage == :time_missed
+    expect crew.dayo.client.send(Server.dispatch.send(ready, crew.musa.id)) fails e
+      and e.message.starts_with("This job's agreed time was before Monday, Mar 1, 12:00.")
+
+    wait_until(march(1, 12, minute: 10))
+    crew.retime(number, crew.dayo, AgreedTime {})
+    tab = crew.dayo.client.open_tab("/jobs/{number}")
+    expect tab.texts(css("h1 .badge")) == ["Ready to send"]
+    expect tab.texts(css(".retimed .event-heading"))
+      == ["Agreed time set by Dayo Mar 1, 10:00 AM", "Agreed time removed by Dayo Mar 1, 12:10 PM"]
+    tab.visit("/board")
+    expect tab.is_visible("Today: 0 delivered, 0 trips wasted")
+  })
+}
+
+test "a decision and an open cause come before the agreed time" {
+  play(() => {
+    crew = hire_crew()
+    number = crew.book("Ngozi")
+    crew.waste_trip(number, [:shop_closed])
+    crew.fix(number, :shop_closed, crew.amaka)
+    crew.waste_trip(number, [:shop_closed])
+    crew.retime(number, crew.dayo, AgreedTime { start: march(1, 15) })
+    expect crew.job(number).standing.stage == :needs_decision
+    crew.try_again(number)
+    expect crew.job(number).standing.stage == :needs_owner
+    wait_until(march(1, 15))
+    expect crew.send(number, crew.musa) fails e and e.message.contains("causes are cleared")
+  })
+}
+
+test "a job that's waiting or missed can be canceled" {
+  play(() => {
+    crew = hire_crew()
+    number = crew.book("Ngozi", agreed: between(march(1, 14), march(1, 16)))
+    wait_until(march(1, each(11, 16)))
+    tab = crew.dayo.client.open_tab("/jobs/{number}")
+    tab.click("Cancel job {number}")
+    tab.type("Why, and what happens to the parcel?", "She'll collect it.")
+    tab.click("Cancel it")
+    expect crew.job(number).standing.stage == :canceled
+  })
+}
+
+test "All jobs shows the two stages, and filters by them" {
+  play(() => {
+    crew = hire_crew()
+    _ = crew.book("Ngozi")
+    _ = crew.book("Tunde", agreed: AgreedTime { end: march(1, 11) })
+    _ = crew.book("Femi", agreed: AgreedTime { start: march(2, 9) })
+    wait_until(march(1, 11))
+    tab = crew.bisi.client.open_tab("/jobs")
+    expect tab.texts(css("tbody .badge")) == ["Waiting", "Time missed", "Ready to send"]
+    for (stage, customer) in [("waiting", "Femi"), ("time_missed", "Tunde"), ("ready", "Ngozi")] {
+      tab.visit("/jobs?filter=stage:{stage}")
+      expect tab.texts(css(".row-link")) == [customer]
+    }
+  })
+}
