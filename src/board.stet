@@ -22,7 +22,8 @@ export query current(user: User, db: State, now: Now) -> Board {
   proof found_jobs_are_enough(db, todays_jobs, midnight)
   today = waste.count_day(todays_jobs.values(), date)
   Board {
-    jobs: access.open_jobs(db, user).map((number, job) => job_view.shown(db, user, number, job, now)),
+    jobs: access.open_jobs(db, user)
+      .map((number, job) => job_view.shown(db, user, number, job, now)),
     delivered_today: today.delivered,
     wasted_today: today.wasted,
   }

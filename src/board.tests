@@ -1,8 +1,10 @@
 import test_tabs { BrowserTab, css }
 import server/scenarios { move_clock, wait }
+import ../share/agreed_time { AgreedTime, between, march }
 import ./account { signed_in }
 import ./busy_week { busy_week }
-import ./crew { hire_crew }
+import ./crew { hire_crew, wait_until }
+import ./dispatch
 import ./main { play }
 import ./people
 import ./riding
@@ -22,7 +24,7 @@ test "each unfinished job is in the column of whoever acts next" {
     expect customers_in(tab, "Being fixed") == ["Kemi Balogun"]
     expect customers_in(tab, "Ready to send") == ["Grace Pharmacy", "Seun Ajayi"]
     expect customers_in(tab, "On the road") == ["Halima Sani", "Zainab Bello"]
-    expect tab.texts(css(".lane .count")) == ["1", "1", "2", "2"]
+    expect tab.texts(css(".lane .count")) == ["1", "1", "0", "2", "2"]
     expect tab.is_visible("Today: 1 delivered, 3 trips wasted")
   })
 }
@@ -78,6 +80,83 @@ test "an empty board says so" {
     tab = signed_in("admin").open_tab("/board")
     expect tab.is_visible("Nobody is out.")
       and not tab.is_visible("Failed twice for the same reason")
+  })
+}
+
+// ## Agreed times
+
+test "waiting jobs go by their start and ready ones by their end, as an open board follows the clock" {
+  play(() => {
+    crew = hire_crew()
+    _ = crew.book("1001")
+    _ = crew.book("1002", agreed: AgreedTime { end: march(1, 17) })
+    _ = crew.book("1003", agreed: between(march(1, 11), march(1, 13)))
+    _ = crew.book("1004", agreed: AgreedTime { start: march(2, 9) })
+    _ = crew.book("1005", agreed: between(march(1, 15), march(1, 18)))
+    expect crew.dayo.client.open_tab("/jobs?filter=stage:waiting").texts(css(".row-link"))
+      == ["1005", "1004"]
+
+    tab = crew.dayo.client.open_tab("/board")
+    expect customers_in(tab, "Ready to send") == ["1003", "1002", "1001"]
+    expect customers_in(tab, "Waiting") == ["1005", "1004"]
+    expect not tab.is_visible("Time missed") and not tab.is_visible("Send job 1005")
+
+    wait_until(march(1, 13, minute: 1))
+    expect customers_in(tab, "Time missed") == ["1003"]
+    expect customers_in(tab, "Ready to send") == ["1002", "1005", "1001"]
+    expect customers_in(tab, "Waiting") == ["1004"]
+    expect tab.is_visible("Send job 1005") and not tab.is_visible("Send job 1003")
+  })
+}
+
+test "ties go by job number, and a start doesn't order ready or missed jobs" {
+  play(() => {
+    crew = hire_crew()
+    times = [
+      AgreedTime { start: march(1, 11) },
+      between(march(1, 11), march(1, 13)),
+      between(march(1, 9), march(1, 13)),
+      between(march(1, 11), march(1, 12)),
+      AgreedTime {},
+      between(march(2, 9), march(2, 17)),
+      between(march(2, 9), march(2, 10)),
+      between(march(2, 8), march(2, 18)),
+    ]
+
+    for index, agreed in times { _ = crew.book("{index + 1}", agreed: agreed) }
+    tab = crew.bisi.client.open_tab("/board")
+    expect customers_in(tab, "Ready to send") == ["4", "2", "3", "1", "5"]
+    expect customers_in(tab, "Waiting") == ["8", "6", "7"]
+    wait_until(march(1, 13, minute: 1))
+    expect customers_in(tab, "Time missed") == ["4", "2", "3"]
+    expect tab.count(css("main button")) == 0
+  })
+}
+
+test "every card has its job's agreed time, and only one on the road is marked late" {
+  play(() => {
+    crew = busy_week()
+    crew.dayo.client.send(Server.dispatch.recall(crew.seen(1010)))
+    for number in [1004, 1006, 1007, 1008, 1010] {
+      crew.retime(number, crew.dayo, AgreedTime { end: march(3, 13, minute: number - 1000) })
+    }
+
+    crew.retime(1009, crew.dayo, AgreedTime { start: march(4, 9) })
+    crew.send(1010, crew.emeka)
+    wait_until(march(3, 13, minute: 9))
+    (board, page) = (crew.bisi.client.open_tab("/board"), crew.dayo.client.open_tab("/jobs/1010"))
+    expect not board.is_visible("Late") and not page.is_visible("Late")
+    wait(2m)
+    expect board.texts(css(".agreed")) == [
+      "Agreed: before Wednesday, Mar 3, 13:04",
+      "Agreed: before Wednesday, Mar 3, 13:08",
+      "Agreed: before Wednesday, Mar 3, 13:06",
+      "Agreed: before Wednesday, Mar 3, 13:07",
+      "Agreed: from Thursday, Mar 4, 09:00",
+      "Agreed: before Wednesday, Mar 3, 13:10 Late",
+    ]
+    expect page.texts(css(".agreed-time")) == ["before Wednesday, Mar 3, 13:10 Late"]
+    expect customers_in(board, "On the road") == ["Halima Sani", "Zainab Bello"]
   })
 }
 

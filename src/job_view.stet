@@ -55,6 +55,7 @@ pub data ShownJob {
   failures: List<ShownFailure>,
   progress: ShownProgress,
   agreed: AgreedTime,
+  is_late: Bool,  // It's on the road, and its agreed end has come.
   intervention_count: Int,  // For a form that changes the agreed time.
   may_correct: Bool,
 }
@@ -68,6 +69,7 @@ pub fn shown(db: State, user: User, number: Int, job: Job, now: Moment) -> Shown
     failures: List.filled_by(job.failures.size, index => shown_failure(db, number, job, index)),
     progress: shown_progress(db, job),
     agreed: job.agreed,
+    is_late: job.progress is :riding(_) and job.agreed.has_ended(now),
     intervention_count: db.intervention_count(number),
     may_correct: access.correction_refusal(user.id, user.role, job) is none,
   }

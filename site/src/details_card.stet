@@ -25,6 +25,15 @@ pub view Details(job: ShownJob) {
       <div><dt>"Directions"</dt><dd>{@delivery.directions}</dd></div>
     }
     <div><dt>"Parcel"</dt><dd>{@delivery.parcel}</dd></div>
+    if job.agreed.is_set() {
+      <div>
+        <dt>"Agreed time"</dt>
+        <dd class="agreed-time">
+          {job.agreed.in_words()}
+          if job.is_late { " " <span class="badge danger">"Late"</span> }
+        </dd>
+      </div>
+    }
   </dl>
   if job.may_correct {
     <button

@@ -1,6 +1,7 @@
 .job-card { display: grid; grid-template-columns: minmax(0, 1fr); gap: 0.6rem; padding: 0.75rem }
 h3 { font-size: 1rem; overflow-wrap: anywhere }
 hgroup > p { margin: 0; font-size: 0.85rem }
+.card-heading { display: grid; grid-template-columns: minmax(0, 1fr); gap: 0.4rem; font-size: 0.9rem }
 
 .job-card > :global(button) { width: 100% }
 
@@ -14,5 +15,7 @@ hgroup > p { margin: 0; font-size: 0.85rem }
 
 .decision-card { display: grid; grid-template-columns: 2fr 3fr 3fr auto; align-items: start; gap: 1rem 1.5rem; padding: 0.9rem }
 .decision-card > .stack { --gap: 0.4rem }
+
+.missed-card { display: flex; flex-wrap: wrap; align-items: start; justify-content: space-between; gap: 1rem 1.5rem; padding: 0.9rem }
 
 @media (max-width: 64rem) { .decision-card { grid-template-columns: minmax(0, 1fr) } }

@@ -3,7 +3,7 @@ import icons { Icon }
 import ../../src/job_view { ShownCause, ShownJob }
 import ./decisions { CancelButton, TryAgainButton }
 import ./handing_out { RecallButton, OwnerMenu, SendMenu }
-import ./labels { Ago, FailedFixQuote, Quote, ReasonLabel }
+import ./labels { AgreedLine, Ago, FailedFixQuote, Quote, ReasonLabel }
 
 pub view JobCard(job: ShownJob, may_dispatch: Bool) {
   <article class="card job-card">
@@ -37,10 +37,13 @@ pub view JobCard(job: ShownJob, may_dispatch: Bool) {
 }
 
 view CardHeading(job: ShownJob) {
-  <hgroup>
-    <h3><a class="title-link" href="/jobs/{job.number}">{job.delivery.customer}</a></h3>
-    <p>"Job {job.number} · {job.delivery.area}"</p>
-  </hgroup>
+  <div class="card-heading">
+    <hgroup>
+      <h3><a class="title-link" href="/jobs/{job.number}">{job.delivery.customer}</a></h3>
+      <p>"Job {job.number} · {job.delivery.area}"</p>
+    </hgroup>
+    <AgreedLine agreed={job.agreed} is_late={job.is_late}/>
+  </div>
 }
 
 view CauseLine(cause: ShownCause, may_dispatch: Bool) {
@@ -81,6 +84,15 @@ pub view DecisionCard(job: ShownJob, may_dispatch: Bool) {
         <TryAgainButton standing={job.standing}/>
         <CancelButton standing={job.standing}/>
       </div>
+    }
+  </article>
+}
+
+pub view MissedCard(job: ShownJob, may_dispatch: Bool) {
+  <article class="card missed-card">
+    <CardHeading job={job}/>
+    if may_dispatch {
+      <div class="row"><CancelButton standing={job.standing}/></div>
     }
   </article>
 }

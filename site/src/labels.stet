@@ -3,6 +3,7 @@
 import icons { Icon }
 import locale
 import widgets/relative_time { RelativeTime }
+import ../../share/agreed_time { AgreedTime }
 import ../../share/lagos
 import ../../share/reason { Reason }
 import ../../share/stage { Stage }
@@ -52,6 +53,18 @@ pub fn time_of_day(at: Moment) -> Text { locale.moment_time(at, zone: lagos.zone
 
 pub fn day_and_time(at: Moment) -> Text {
   "{locale.moment_date(at, :month_and_day, zone: lagos.zone)}, {time_of_day(at)}"
+}
+
+pub view AgreedLine(agreed: AgreedTime, is_late: Bool = false) {
+  if agreed.is_set() {
+    <p class="agreed">
+      <Icon name={icons.clock}/>
+      <span>
+        "Agreed: {agreed.in_words()}"
+        if is_late { " " <span class="badge danger">"Late"</span> }
+      </span>
+    </p>
+  }
 }
 
 // Someone's words, under a caption that says whose they are.
