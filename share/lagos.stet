@@ -26,6 +26,8 @@ pub fn clock(at: Moment) -> Text {
   "{shown.hour.zero_pad(2)}:{shown.minute.zero_pad(2)}"
 }
 
+pub fn moment_at(day: time.Date, of_day: time.TimeOfDay) -> Moment { day.at(of_day) - utc_offset }
+
 // Some whole days, from one midnight up to another, which isn't included.
 pub data Days { start: Moment, end: Moment }
 

@@ -186,7 +186,10 @@ pub fn delivery_of(db: State, user: User, number: Int) -> Delivery {
 pub fn retiming_refusal(user_id: Str, rank: Int, found: Job) -> Str? {
   claim (result is none) == job_rules.may_set_time(found, user_id, rank >= Role.dispatcher.rank())
 
-  if found.is_closed() { return "This job is finished, so its agreed time can't be changed." }
+  if found.is_closed() {
+    return "This job is finished, so its agreed time can't be changed."
+  }
+
   if found.progress is :riding(_) {
     return "This job is on the road, so its agreed time can't be changed."
   }

@@ -1,5 +1,6 @@
 // The people in most scenes, and the steps that take a job through its life by calling the server.
 import calls { Edit, ExportCall, Seen }
+import test_tabs { BrowserTab }
 import server/scenarios { TestClient, checkpoint, wait }
 import ../share/agreed_time { AgreedTime }
 import ../share/delivery { Address, Customer, Delivery, TypedDelivery }
@@ -123,3 +124,10 @@ pub fn Crew.retime(self, number: Int, worker: Worker, agreed: AgreedTime) {
 
 // Lets time pass until the server's clock shows this.
 pub fn wait_until(at: Moment) { wait(at - Moment.from_ms(checkpoint().at)) }
+
+// Their page, on a device that's eight hours ahead of Lagos.
+pub fn tab_in_tokyo(worker: Worker, address: Str) -> BrowserTab {
+  first = test_tabs.open_blank_tab(browser: "tokyo")
+  first.set_time_zone("Asia/Tokyo")
+  worker.client.open_tab(address, browser: "tokyo")
+}

@@ -22,9 +22,18 @@ import ./trips
 
 // Returns the new job's number.
 // allow(mass-assignment): a dispatcher is meant to set all of a Delivery.
-export mutation book(_: Staff, edit db: State, edit tx: Tx, delivery: TypedDelivery, agreed: AgreedTime = AgreedTime {}) -> Int {
+export mutation book(
+  _: Staff,
+  edit db: State,
+  edit tx: Tx,
+  delivery: TypedDelivery,
+  agreed: AgreedTime = AgreedTime {},
+) -> Int {
   claim succeeds == job_rules.can_be_agreed(agreed, tx.now)
-  claim if succeeds { db.saved_jobs().row(result) == Job { booked_at: tx.now, agreed } }
+  claim if succeeds {
+    db.saved_jobs().row(result) == Job { booked_at: tx.now, agreed }
+  }
+
   claim if succeeds { access.is_delivery_of(db, result, delivery.plain()) }
   claim if succeeds { (old db).saved_jobs().row(result) is none }
   claim if succeeds {
@@ -35,7 +44,10 @@ export mutation book(_: Staff, edit db: State, edit tx: Tx, delivery: TypedDeliv
   retiming.check(agreed, tx.now)
   number = db.add_job(Job { booked_at: tx.now, agreed })
   db.deliveries.insert(number, Private("{number}", delivery.plain()))
-  if agreed.is_set() { retiming.record(edit db, tx, number, Job { booked_at: tx.now }, agreed) }
+  if agreed.is_set() {
+    retiming.record(edit db, tx, number, Job { booked_at: tx.now }, agreed)
+  }
+
   number
 }
 
@@ -61,7 +73,8 @@ export mutation send(
 }
 
 export mutation recall(staff: Staff, edit db: State, edit tx: Tx, seen: Seen<Standing>) {
-  claim succeeds == (job_as_seen(old db, seen.value, tx.now) is some(job) and job.progress is :riding(_))
+  claim succeeds
+    == (job_as_seen(old db, seen.value, tx.now) is some(job) and job.progress is :riding(_))
   claim if succeeds {
     intervened_job(old db, db, seen.value.number) is some((before, after))
       and after == Job { ..before, progress: :at_base }
@@ -85,7 +98,8 @@ export mutation cancel(
   seen: Seen<Standing>,
   text: Explanation,
 ) {
-  claim succeeds == (job_as_seen(old db, seen.value, tx.now) is some(job) and job.progress is :at_base)
+  claim succeeds
+    == (job_as_seen(old db, seen.value, tx.now) is some(job) and job.progress is :at_base)
   claim if succeeds {
     entry = Entry { author_id: tx.user_id, at: tx.now, text }
     changed_job(old db, db, seen.value.number) is some((before, after))

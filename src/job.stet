@@ -39,7 +39,12 @@ pub type Progress =
   | canceled(Entry)
 
 // `failures` has the oldest first.
-pub data Job { booked_at: Moment, failures: List<Failure> = [], progress: Progress = :at_base, agreed: AgreedTime = AgreedTime {} }
+pub data Job {
+  booked_at: Moment,
+  failures: List<Failure> = [],
+  progress: Progress = :at_base,
+  agreed: AgreedTime = AgreedTime {},
+}
 
 pub type Outcome = delivered | failed(List<Reason>)
 

@@ -254,10 +254,8 @@ pub fn can_be_agreed(agreed: AgreedTime, now: Moment) -> Bool {
   match (agreed.start, agreed.end) {
     (none, none) => true
     (some(only), none) | (none, some(only)) => is_minute(only) and is_within_30_days(only, now)
-    (some(start), some(end)) => is_minute(start)
-      and is_minute(end)
-      and start < end
-      and is_within_30_days(end, now)
+    (some(start), some(end)) =>
+      is_minute(start) and is_minute(end) and start < end and is_within_30_days(end, now)
   }
 }
 

@@ -55,9 +55,10 @@ pub data ShownJob {
   failures: List<ShownFailure>,
   progress: ShownProgress,
   agreed: AgreedTime,
-  is_late: Bool,  // It's on the road, and its agreed end has come.
+  is_late: Bool,            // It's on the road, and its agreed end has come.
   intervention_count: Int,  // For a form that changes the agreed time.
   may_correct: Bool,
+  may_retime: Bool,
 }
 
 pub fn shown(db: State, user: User, number: Int, job: Job, now: Moment) -> ShownJob {
@@ -72,6 +73,7 @@ pub fn shown(db: State, user: User, number: Int, job: Job, now: Moment) -> Shown
     is_late: job.progress is :riding(_) and job.agreed.has_ended(now),
     intervention_count: db.intervention_count(number),
     may_correct: access.correction_refusal(user.id, user.role, job) is none,
+    may_retime: access.retiming_refusal(user.id, user.role, job) is none,
   }
 }
 
@@ -86,7 +88,13 @@ pub fn standing_of(number: Int, job: Job, now: Moment) -> Standing {
 }
 
 // A recall can't end any ride but the one that the dispatcher's screen showed.
-pub proof fn a_standing_names_one_ride(number: Int, seen: Job, seen_at: Moment, saved: Job, now: Moment) {
+pub proof fn a_standing_names_one_ride(
+  number: Int,
+  seen: Job,
+  seen_at: Moment,
+  saved: Job,
+  now: Moment,
+) {
   claim if saved.progress is :riding(_)
       and standing_of(number, seen, seen_at) == standing_of(number, saved, now) {
     seen.progress == saved.progress

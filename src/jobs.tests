@@ -66,10 +66,10 @@ test "a dispatcher is offered only the steps that a job's stage allows" with tes
     expect offered == [
       "",
       "",
-      "Cancel job, Try again, Correct the details",
+      "Cancel job, Try again, Correct the details, Set the time",
       "Recall, Correct the details",
-      "Cancel job, With Amaka, Correct the details",
-      "Cancel job, Send with…, Correct the details",
+      "Cancel job, With Amaka, Correct the details, Set the time",
+      "Cancel job, Send with…, Correct the details, Set the time",
     ]
   })
 }
@@ -79,6 +79,8 @@ test "in the office, only an open cause's owner is offered a correction" with te
     crew = busy_week()
     expect crew.amaka.client.open_tab("/jobs/1007").is_visible("Correct job 1007")
     expect not crew.bisi.client.open_tab("/jobs/1007").is_visible("Correct job 1007")
+    expect crew.amaka.client.open_tab("/jobs/1007").is_visible("Set the time of job 1007")
+    expect not crew.bisi.client.open_tab("/jobs/1007").is_visible("Set the time of job 1007")
   })
 }
 

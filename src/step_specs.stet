@@ -115,6 +115,8 @@ pub proof fn no_time_holds_a_job_for_good(job: Job, now: Moment) {
 
   claim if job_rules.can_be_agreed(job.agreed, now) {
     job.stage(now) is not :time_missed
-      and if job.stage(now) is :waiting { job.agreed.start is some(start) and job.stage(start) is :ready }
+      and if job.stage(now) is :waiting {
+        job.agreed.start is some(start) and job.stage(start) is :ready
+      }
   }
 }

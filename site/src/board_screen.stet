@@ -65,11 +65,7 @@ view BoardScreen() at "/board" in Shell {
     }
     <div class="lanes">
       for stage in column_stages key stage {
-        <Lane
-          stage={stage}
-          jobs={jobs_in(stage, @current.jobs)}
-          may_dispatch={@me.may_dispatch}
-        />
+        <Lane stage={stage} jobs={jobs_in(stage, @current.jobs)} may_dispatch={@me.may_dispatch}/>
       }
     </div>
   </main>

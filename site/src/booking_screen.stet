@@ -7,6 +7,7 @@ import ../../src/account
 import ../../src/dispatch
 import ./delivery_fields { DeliveryFields }
 import ./shell { Shell }
+import ./time_fields { TimeFields, TypedTime }
 
 view BookingScreen() at "/book" in Shell {
   live me = await Server.account.me()
@@ -22,16 +23,21 @@ view BookingScreen() at "/book" in Shell {
 view BookingForm() {
   var draft = Draft<TypedDelivery>.blank()
 
+  fn book(delivery: TypedDelivery, typed: TypedTime) -> Int {
+    await Server.dispatch.book(delivery, agreed: typed.agreed())
+  }
+
   <form
     edits={edit @draft}
     key={1}
     on.submit={
-      number = await Server.dispatch.book(form)
+      number = await book(form)
       form.reset()
       toasts.show("Job {number} is booked.", kind: :success)
     }
   >
     <DeliveryFields draft={edit @draft}/>
+    <TimeFields/>
     <footer>
       <button type="button" on.click={router.push("/board")}>"Back to the board"</button>
       <button class="primary">"Book job"</button>

@@ -6,11 +6,13 @@ import ../../src/job_view { ShownJob }
 import ../../src/jobs
 import ./delivery_fields { DeliveryFields }
 import ./labels { PhoneLink }
+import ./time_dialog { TimeButton }
 
 pub view DetailsCard(job: ShownJob) {
   <article class="card details" aria-label="Details">
     <h2>{job.delivery.customer}</h2>
     <Details job={job}/>
+    <TimeButton job={job} class="small correct"/>
   </article>
 }
 

@@ -4,6 +4,7 @@ import ../../src/job_view { ShownCause, ShownJob }
 import ./decisions { CancelButton, TryAgainButton }
 import ./handing_out { RecallButton, OwnerMenu, SendMenu }
 import ./labels { AgreedLine, Ago, FailedFixQuote, Quote, ReasonLabel }
+import ./time_dialog { TimeButton }
 
 pub view JobCard(job: ShownJob, may_dispatch: Bool) {
   <article class="card job-card">
@@ -92,7 +93,10 @@ pub view MissedCard(job: ShownJob, may_dispatch: Bool) {
   <article class="card missed-card">
     <CardHeading job={job}/>
     if may_dispatch {
-      <div class="row"><CancelButton standing={job.standing}/></div>
+      <div class="row">
+        <TimeButton job={job} class="primary"/>
+        <CancelButton standing={job.standing}/>
+      </div>
     }
   </article>
 }
