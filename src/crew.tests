@@ -104,6 +104,12 @@ pub fn Crew.fix(self, number: Int, reason: Reason, owner: Worker, text: Explanat
   @clear(number, reason, owner, text)
 }
 
+pub fn Crew.fix_with_time(self, number: Int, reason: Reason, owner: Worker, agreed: AgreedTime) {
+  @give(number, reason, owner)
+  (trip, change) = (@cause(number, reason).trip, @change_to(number, agreed))
+  owner.client.send(Server.fixes.clear(number, trip, reason, "Sorted.", change: change))
+}
+
 pub fn Crew.try_again(self, number: Int, text: Explanation = "Ring first this time.") {
   @dayo.client.send(Server.dispatch.try_again(@seen(number), text))
 }

@@ -5,11 +5,12 @@ import ../share/note { Explanation }
 import ../share/reason { Reason }
 import ./access
 import ./causes
-import ./job { Entry }
+import ./job { Entry, Job }
 import ./job_view { ShownCause, ShownFailure, ShownJob }
 import ./past_fixes { ShownFix }
+import ./retiming { TimeChange }
 import ./roles { Role }
-import ./state { State, changed_job }
+import ./state { State, changed_job, intervened_job }
 import ./step_specs { can_clear, has_new_fix }
 
 const recent_days = 30
@@ -50,7 +51,8 @@ fn recent_fixes(db: State, user: User, now: Moment) -> List<ShownFix> {
   mine.map(it => it.shown(db))
 }
 
-// Records a fix. A cause belongs to one trip, so an old screen can't clear a later trip's.
+// Records a fix, and any change of the agreed time with it. A cause belongs to one trip, so an old
+// screen can't clear a later trip's.
 export mutation clear(
   user: User,
   edit db: State,
@@ -59,21 +61,26 @@ export mutation clear(
   trip: Int,
   reason: Reason,
   text: Explanation,
+  change: TimeChange? = none,
 ) {
+  spec fix = Entry { author_id: (old tx).user_id, at: (old tx).now, text }
   claim succeeds
     == (user.role >= Role.office.rank()
       and old db.saved_jobs().row(number) is some(saved)
-      and can_clear(saved, trip, reason, tx.user_id))
-  claim if succeeds {
+      and can_clear(saved, trip, reason, tx.user_id)
+      and (change is not some(it) or retiming.is_acceptable(old db, tx, number, saved, it)))
+  claim if succeeds and change is none {
     changed_job(old db, db, number) is some((before, after))
-      and has_new_fix(before, after, trip, reason, Entry {
-        author_id: tx.user_id,
-        at: tx.now,
-        text,
-      })
+      and has_new_fix(before, after, trip, reason, fix)
+  }
+
+  claim if succeeds and change is some(it) {
+    intervened_job(old db, db, number) is some((before, after))
+      and has_new_fix(Job { ..before, agreed: it.agreed }, after, trip, reason, fix)
   }
 
   var job = access.job(db, user, number)
   causes.clear(edit job, trip, reason, Entry { author_id: tx.user_id, at: tx.now, text })
+  if change is some(it) { retiming.apply(edit db, user, tx, number, edit job, it) }
   db.put_job(number, job)
 }

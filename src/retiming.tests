@@ -6,6 +6,7 @@ import ../share/agreed_time { between, march }
 import ./account { signed_in }
 import ./crew { Crew, hire_crew }
 import ./dispatch
+import ./fixes
 import ./history
 import ./main { play }
 import ./riding
@@ -50,7 +51,7 @@ test "each setting, change and removal is in the history, and saving the same ti
   })
 }
 
-test "a time that's refused makes no job, and changes none" {
+test "a time that's refused makes no job, changes none and clears no cause" {
   play(() => {
     crew = hire_crew()
     refused = [
@@ -61,14 +62,32 @@ test "a time that's refused makes no job, and changes none" {
     ]
 
     number = crew.book("Ngozi")
+    crew.waste_trip(number, [:shop_closed])
     for agreed in refused {
+      expect crew.fix_with_time(number, :shop_closed, crew.amaka, agreed) fails e
+        and e.message.starts_with("The agreed")
       expect crew.book("Tunde", agreed: agreed) fails e and e.message.starts_with("The agreed")
       expect crew.retime(number, crew.dayo, agreed) fails e and e.message.starts_with("The agreed")
     }
 
     expect not crew.job(number).agreed.is_set() and history_size(crew, number) == 0
+    expect crew.job(number).standing.stage == :being_fixed
     expect crew.book("Femi", agreed: between(march(1, 9), march(1, 10, minute: 1))) == 1002
     expect crew.book("Kemi", agreed: AgreedTime { start: march(31, 10) }) == 1003
+  })
+}
+
+test "a fix that's refused changes no time" {
+  play(() => {
+    crew = hire_crew()
+    number = crew.book("Ngozi")
+    crew.waste_trip(number, [:shop_closed, :wrong_item])
+    crew.give(number, :shop_closed, crew.amaka)
+    crew.give(number, :wrong_item, crew.bisi)
+    change = crew.change_to(number, AgreedTime { end: march(2, 17) })
+    clearing = Server.fixes.clear(number, 1, :shop_closed, "Sorted.", change: change)
+    expect crew.bisi.client.send(clearing) fails e and e.kind is :forbidden
+    expect not crew.job(number).agreed.is_set() and history_size(crew, number) == 0
   })
 }
 

@@ -1,17 +1,29 @@
 // The form in which an owner records a fix, and so clears a cause.
 import icons { Icon }
 import widgets/toasts
+import ../../share/note { Explanation }
 import ../../src/fixes
-import ../../src/job_view { CauseStanding }
+import ../../src/job_view { CauseStanding, ShownJob }
+import ./time_fields { TimeChangeFields, TypedTime, change_to }
 
-pub view FixForm(cause: CauseStanding) {
+pub view FixForm(job: ShownJob, cause: CauseStanding) {
   live name = "{cause.reason.label} on job {cause.number}"
+  var restarts = 0
 
+  fn save(text: Explanation, opened_after: Int, typed: TypedTime) {
+    change = change_to(job, opened_after, typed)
+    await Server.fixes.clear(cause.number, cause.trip, cause.reason, text, change: change) catch e {
+      if e.code == "time_changed" { @restarts += 1 }
+      fail e
+    }
+  }
+
+  // allow(unchecked-edit): the server refuses a TimeChange that someone else's has overtaken.
   <form
     class="fix-form"
     key={(cause.number, cause.trip, cause.reason)}
     on.submit={
-      await Server.fixes.clear(cause.number, cause.trip, cause.reason, form)
+      await save(form)
       toasts.show("You've cleared {@name}.", kind: :success)
     }
   >
@@ -26,6 +38,7 @@ pub view FixForm(cause: CauseStanding) {
         ></textarea>
       </label>
     </div>
+    <TimeChangeFields key={@restarts} job={job}/>
     <div class="row">
       <button class="primary" aria-label="Clear {@name}">
         <Icon name={icons.check}/>"Clear this cause"

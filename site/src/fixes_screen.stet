@@ -57,7 +57,7 @@ view OpenCauseCard(open: OpenCause) {
           text={decision.text}
         />
       }
-      <FixForm cause={cause.standing}/>
+      <FixForm job={job} cause={cause.standing}/>
     </div>
     <div class="customer">
       <h3>

@@ -42,13 +42,15 @@ fn field_text(at: Moment?) -> Text {
 // in. To have them start over, give this a new key.
 pub view TimeChangeFields(job: ShownJob) {
   var opened_after = job.intervention_count
-  var removals = 0
+  var is_removed = false
 
   <div class="time-change">
     <input type="hidden" name="opened_after" value="{@opened_after}"/>
-    <TimeFields key={@removals} agreed={if @removals == 0 { job.agreed } else { AgreedTime {} }}/>
+    <TimeFields key={@is_removed} agreed={if @is_removed { AgreedTime {} } else { job.agreed }}/>
     if job.agreed.is_set() {
-      <button type="button" class="small ghost" on.click={@removals += 1}>"Remove the time"</button>
+      <button type="button" class="small ghost" on.click={@is_removed = not @is_removed}>
+        if @is_removed { "Put the time back" } else { "Remove the time" }
+      </button>
     }
   </div>
 }

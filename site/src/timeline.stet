@@ -16,7 +16,7 @@ pub view Timeline(job: ShownJob, interventions: List<ShownIntervention>, me: Me)
     <Event title="Booked" at={job.booked_at}/>
     <Interventions all={interventions} after_trip={0}/>
     for failure in job.failures {
-      <FailedTrip failure={failure} me={me} is_being_worked_on={@is_being_worked_on}/>
+      <FailedTrip job={job} failure={failure} me={me} is_being_worked_on={@is_being_worked_on}/>
       <Interventions all={interventions} after_trip={failure.trip}/>
     }
     match job.progress {
@@ -95,7 +95,7 @@ view Changes(changes: List<ChangedDetail>) {
   </dl>
 }
 
-view FailedTrip(failure: ShownFailure, me: Me, is_being_worked_on: Bool) {
+view FailedTrip(job: ShownJob, failure: ShownFailure, me: Me, is_being_worked_on: Bool) {
   <Event
     class="failed"
     title="Trip {failure.trip}: {failure.rider} couldn't deliver"
@@ -108,13 +108,18 @@ view FailedTrip(failure: ShownFailure, me: Me, is_being_worked_on: Bool) {
       <Quote class="decided" caption="{decision.author} decided to try again" text={decision.text}/>
     }
     for cause in failure.causes key cause.standing.reason {
-      <CauseCard cause={cause} me={me} is_open={is_being_worked_on and cause.fix is none}/>
+      <CauseCard
+        job={job}
+        cause={cause}
+        me={me}
+        is_open={is_being_worked_on and cause.fix is none}
+      />
     }
   </Event>
 }
 
 // `is_open` says that the cause can be given out or cleared now.
-view CauseCard(cause: ShownCause, me: Me, is_open: Bool) {
+view CauseCard(job: ShownJob, cause: ShownCause, me: Me, is_open: Bool) {
   <article class="card cause">
     <div class="row">
       <ReasonLabel reason={cause.standing.reason}/>
@@ -136,7 +141,7 @@ view CauseCard(cause: ShownCause, me: Me, is_open: Bool) {
         text={fix.text}
       />
     }
-    if is_open and cause.standing.owner_id == me.id { <FixForm cause={cause.standing}/> }
+    if is_open and cause.standing.owner_id == me.id { <FixForm job={job} cause={cause.standing}/> }
     if cause.owner is some(owner) {
       <ol class="owners" aria-label="Owners">
         for i, given in cause.earlier_owners + [owner] key i {
