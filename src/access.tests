@@ -2,6 +2,7 @@ import calls { ExportCall, Seen }
 import server/access_test { Customer }
 import server/scenarios { anonymous }
 import server/two_worlds
+import ../share/agreed_time { AgreedTime, between, march }
 import ../share/delivery { Address, Delivery, TypedDelivery }
 import ../share/note { Explanation }
 import ./account { joined, signed_in }
@@ -13,6 +14,7 @@ import ./history
 import ./jobs
 import ./fixes
 import ./dispatch
+import ./retiming
 import ./riding
 
 // This fails if a user can see or change what's another's, or use what's only for staff. It finds
@@ -92,6 +94,34 @@ test "a rider can't tell what a job's details were before, even while they have 
     deciding = Server.dispatch.try_again(crew.seen(number), "Go on.")
     for outsider in [copy crew.musa.client, anonymous()] {
       expect outsider.send(correction(number, "3 Marina")) fails _
+      expect outsider.send(deciding) fails _
+    }
+  })
+}
+
+test "a rider can't tell a job's earlier agreed time, even while they have it" with scenarios {
+  set_time_limit(5m)
+  two_worlds.run(play, worlds => {
+    crew = hire_crew()
+    number = crew.book("Ngozi")
+    [one, other] = [march(2, 9), march(3, 9)].map(end => {
+      Server.retiming.save(number, crew.change_to(number, AgreedTime { end }))
+    }) else never
+
+    _ = worlds.secretly_either(
+      owner: crew.dayo.client,
+      outsiders: [copy crew.musa.client, anonymous()],
+      () => crew.dayo.client.post_call(one),
+      () => crew.dayo.client.post_call(other),
+    )
+
+    crew.retime(number, crew.dayo, AgreedTime { end: march(4, 9) })
+    crew.waste_trip(number, [:shop_closed])
+    crew.fix(number, :shop_closed, crew.amaka)
+    crew.send(number, crew.musa)
+    deciding = Server.dispatch.try_again(crew.seen(number), "Go on.")
+    for outsider in [copy crew.musa.client, anonymous()] {
+      expect outsider.send(one) fails _
       expect outsider.send(deciding) fails _
     }
   })
@@ -228,12 +258,13 @@ fn set_up_users(name: Str) -> Customer {
   (dispatcher, leaver) = (hired("desk-{name}", :dispatcher), hired("left-{name}", :dispatcher))
   crew = Crew { dayo: dispatcher, amaka: clerk, bisi: clerk, musa: rider, emeka: rider }
   crew.deliver(crew.book("First customer of {name}"))
-  wasted = crew.book("Second customer of {name}")
+  wasted = crew.book("Second customer of {name}", agreed: between(march(1, 9), march(2, 9)))
   crew.waste_trip(wasted, [:shop_closed], "Shut, says {name}")
-  crew.fix(wasted, :shop_closed, clerk)
+  crew.fix_with_time(wasted, :shop_closed, clerk, between(march(1, 9), march(3, 9)))
   crew.waste_trip(wasted, [:shop_closed, :wrong_item], "Still shut, says {name}")
   crew.try_again(wasted)
   crew.give(wasted, :wrong_item, clerk)
+  crew.retime(wasted, dispatcher, between(march(2, 9), march(2, 17)))
   carried = crew.book("Third customer of {name}")
   crew.send(carried, rider)
   crew.correct_address(carried, dispatcher, "1 Marina")

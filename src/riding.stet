@@ -1,6 +1,7 @@
 // What a rider sees and does.
 import calls { Seen }
 import server/backend { Now, Tx, User }
+import ../share/agreed_time { AgreedTime }
 import ../share/delivery { Delivery }
 import ../share/lagos
 import ../share/note { Remark }
@@ -22,6 +23,7 @@ pub data CarriedJob {
   key number: Int,
   trip_id: TripId,
   delivery: Delivery,
+  agreed: AgreedTime,
   briefings: List<Briefing>,
   instruction: SignedEntry?,
 }
@@ -40,6 +42,10 @@ export query my_day(user: User, db: State, now: Now) -> Day {
     every it in result.jobs { access.is_delivery_of(db, it.number, it.delivery) }
   }
 
+  claim if succeeds {
+    every it in result.jobs { job_with(db, user, it.number)?.agreed == it.agreed }
+  }
+
   finished = access.own_trips_in(db, user, lagos.last_days(1, now))
   Day {
     jobs: all_carried(db, user, access.carried_jobs(db, user)),
@@ -53,18 +59,25 @@ fn all_carried(db: State, user: User, jobs: Map<Int, Job>) -> List<CarriedJob> {
     every it in result { access.is_delivery_of(db, it.number, it.delivery) }
   }
 
+  claim if succeeds {
+    every it in result { jobs.get(it.number)?.agreed == it.agreed }
+  }
+
   jobs.map((number, job) => carried(db, user, number, job))
 }
 
 fn carried(db: State, user: User, number: Int, job: Job) -> CarriedJob {
   claim if succeeds {
-    result.number == number and access.is_delivery_of(db, number, result.delivery)
+    result.number == number
+      and result.agreed == job.agreed
+      and access.is_delivery_of(db, number, result.delivery)
   }
 
   CarriedJob {
     number,
     trip_id: trip_id(number, job),
     delivery: access.delivery_of(db, user, number),
+    agreed: job.agreed,
     briefings: Reason.all.filter_map(reason => {
       job.last_fix_before(job.failures.size, reason)
         .map(fix => Briefing { reason, fix: signed(db, fix) })

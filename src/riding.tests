@@ -1,8 +1,9 @@
 import test_tabs { css }
 import server/scenarios
+import ../share/agreed_time { between, march }
 import ../share/delivery { Phone }
 import ./busy_week { busy_week }
-import ./crew { hire_crew, parcel_for }
+import ./crew { hire_crew, parcel_for, tab_in_tokyo, wait_until }
 import ./main { play }
 import ./dispatch
 
@@ -148,5 +149,23 @@ test "a rider has to tick a reason, and to explain something else" with test_tab
     failure = copy crew.job(1010).failures[0]
     expect failure.causes.map(it => it.standing.reason) == [:shop_closed, :something_else]
     expect failure.remark == "A dog."
+  })
+}
+
+test "a rider sees the present agreed time in Lagos, and only while they have the job"
+    with test_tabs {
+  play(() => {
+    crew = hire_crew()
+    number = crew.book("Ngozi", agreed: between(march(1, 14), march(1, 16)))
+    crew.retime(number, crew.dayo, between(march(2, 14), march(2, 16)))
+    wait_until(march(2, 12))
+    crew.send(number, crew.musa)
+    crew.send(crew.book("Tunde"), crew.musa)
+    tab = tab_in_tokyo(crew.musa, "/trips")
+    expect tab.texts(css(".address + .agreed")) == ["Agreed: Tuesday, Mar 2, 14:00 to 16:00"]
+    expect not crew.musa.client.post_call(Server.riding.my_day()).contains("2027-03-01")
+
+    crew.dayo.client.send(Server.dispatch.recall(crew.seen(number)))
+    expect not crew.musa.client.post_call(Server.riding.my_day()).contains("2027-03-02T13:00")
   })
 }

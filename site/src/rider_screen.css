@@ -2,6 +2,7 @@
 .carried h2 { font-size: 1.25rem }
 .carried p { margin: 0 }
 .address { font-size: 1.1rem; font-weight: 600 }
+.carried :global(.agreed) { margin-block: 0.3rem }
 .directions { white-space: pre-line }
 
 .what-changed { display: grid; gap: 0.5rem; padding: 0.75rem; border-radius: var(--radius); background: color-mix(in oklab, var(--good) 9%, var(--card)) }

@@ -2,7 +2,7 @@
 import icons { Icon }
 import ../../src/access { OwnTrip }
 import ../../src/riding { CarriedJob }
-import ./labels { PhoneLink, Quote, ReasonLabel, time_of_day }
+import ./labels { AgreedLine, PhoneLink, Quote, ReasonLabel, time_of_day }
 import ./rider_reports { ReportButtons }
 import ./shell { Shell }
 
@@ -44,6 +44,7 @@ view CarriedCard(job: CarriedJob) {
     </hgroup>
     <div>
       <p class="address">"{@delivery.address}, {@delivery.area}"</p>
+      <AgreedLine agreed={job.agreed}/>
       if not @delivery.directions.is_blank() { <p class="directions">{@delivery.directions}</p> }
     </div>
     <div class="row">
