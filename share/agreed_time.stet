@@ -1,6 +1,7 @@
 // When the customer has agreed to take a parcel.
 import time
 import ./lagos
+import ./timing { Timing }
 
 const furthest_ahead = 30 * 24h
 const time_for_traffic = 2h
@@ -15,6 +16,13 @@ pub fn AgreedTime.is_too_soon_to_send(self, now: Moment) -> Bool {
 }
 
 pub fn AgreedTime.has_ended(self, now: Moment) -> Bool { @end is some(end) and now >= end }
+
+// Judges a trip that ended then. It's none if no time was agreed.
+pub fn AgreedTime.timing(self, ended_at: Moment) -> Timing? {
+  if not @is_set() { return none }
+  if @start is some(start) and ended_at < start { return :early }
+  if @has_ended(ended_at) { :late } else { :on_time }
+}
 
 // Returns why a job can't be given this time now, or none if it can.
 pub fn AgreedTime.refusal(self, now: Moment) -> Text? {

@@ -33,6 +33,18 @@ test "a time may have begun already, and may be exactly 30 days ahead" {
   ) == ""
 }
 
+test "a trip is early before the start, and late from the end on" {
+  ends = [march(1, 14) - 1ms, march(1, 14), march(1, 16) - 1ms, march(1, 16)]
+  (agreed, labels) = each(
+    (between(march(1, 14), march(1, 16)), "Early, On time, On time, Late"),
+    (AgreedTime { start: march(1, 14) }, "Early, On time, On time, On time"),
+    (AgreedTime { end: march(1, 16) }, "On time, On time, On time, Late"),
+    (AgreedTime {}, ""),
+  )
+
+  expect ends.filter_map(at => agreed.timing(at)).map(it => Text(it.label)).join(", ") == labels
+}
+
 test "a time is put in words by Lagos's days and clock" {
   expect between(march(2, 14), march(2, 16)).in_words() == "Tuesday, Mar 2, 14:00 to 16:00"
   expect AgreedTime { start: march(7, 0, minute: 5) }.in_words() == "from Sunday, Mar 7, 00:05"

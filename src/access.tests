@@ -264,7 +264,11 @@ fn set_up_users(name: Str) -> Customer {
   crew.waste_trip(wasted, [:shop_closed, :wrong_item], "Still shut, says {name}")
   crew.try_again(wasted)
   crew.give(wasted, :wrong_item, clerk)
-  crew.retime(wasted, dispatcher, between(march(2, 9), march(2, 17)))
+  crew.retime(
+    crew.book("Waiting customer of {name}"),
+    dispatcher,
+    between(march(2, 9), march(2, 17)),
+  )
   carried = crew.book("Third customer of {name}")
   crew.send(carried, rider)
   crew.correct_address(carried, dispatcher, "1 Marina")

@@ -133,7 +133,6 @@ pub fn wait_until(at: Moment) { wait(at - Moment.from_ms(checkpoint().at)) }
 
 // Their page, on a device that's eight hours ahead of Lagos.
 pub fn tab_in_tokyo(worker: Worker, address: Str) -> BrowserTab {
-  first = test_tabs.open_blank_tab(browser: "tokyo")
-  first.set_time_zone("Asia/Tokyo")
-  worker.client.open_tab(address, browser: "tokyo")
+  test_tabs.open_blank_tab(browser: worker.id).set_time_zone("Asia/Tokyo")
+  worker.client.open_tab(address, browser: worker.id)
 }

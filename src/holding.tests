@@ -2,10 +2,11 @@
 import test_tabs { css }
 import server/scenarios { kill, start }
 import ../share/agreed_time { AgreedTime, between, march }
-import ./crew { hire_crew, wait_until }
+import ./crew { hire_crew, tab_in_tokyo, wait_until }
 import ./dispatch
 import ./job { Job, Ride }
 import ./main { play }
+import ./riding
 import ./trips
 
 with scenarios, test_tabs
@@ -117,5 +118,78 @@ test "All jobs shows the two stages, and filters by them" {
       tab.visit("/jobs?filter=stage:{stage}")
       expect tab.texts(css(".row-link")) == [customer]
     }
+  })
+}
+
+// ## Whether it was kept
+
+test "a fix's time holds its job until Tuesday, and a delivery at its start is on time" {
+  set_time_limit(2m)
+  play(() => {
+    crew = hire_crew()
+    number = crew.book("Ngozi")
+    crew.waste_trip(number, [:shop_closed])
+    wait_until(march(1, 12) + 30s)
+    crew.fix_with_time(number, :shop_closed, crew.amaka, between(march(2, 14), march(2, 16)))
+    kill()
+    start([])
+    expect crew.job(number).standing.stage == :waiting
+    figures = tab_in_tokyo(crew.amaka, "/waste")
+    expect figures.texts(css(".stats dd"))[6] == "2h"
+    figures.close()
+
+    wait_until(march(2, 11, minute: 59))
+    board = tab_in_tokyo(crew.dayo, "/board")
+    expect crew.send(number, crew.musa) fails e and e.message.contains("14:00 to 16:00")
+    wait_until(march(2, 12, minute: 1))
+    expect board.has_text(css(".stage-ready"), "Ngozi")
+    crew.send(number, crew.musa)
+    expect tab_in_tokyo(crew.musa, "/trips").is_visible("Agreed: Tuesday, Mar 2, 14:00 to 16:00")
+
+    wait_until(march(2, 14))
+    crew.musa.client.send(Server.riding.deliver(crew.trip(number), ""))
+    board.visit("/jobs/{number}")
+    expect board.texts(css(".event-heading")) == [
+      "Booked Mar 1, 10:00 AM",
+      "Trip 1: Musa couldn't deliver Mar 1, 10:00 AM",
+      "Agreed time set by Amaka Mar 1, 12:00 PM",
+      "Trip 2: delivered by Musa Mar 2, 2:00 PM On time",
+    ]
+  })
+}
+
+test "a trip whose end passes on the road is late, and stays so when the job gets a new time" {
+  play(() => {
+    crew = hire_crew()
+    number = crew.book("Ngozi", agreed: between(march(1, 14), march(1, 16)))
+    tuesday = between(march(2, 9), march(2, 11))
+    wait_until(march(1, 15, minute: 30))
+    crew.send(number, crew.musa)
+    expect crew.retime(number, crew.dayo, tuesday) fails e and e.message.contains("on the road")
+    expect not crew.job(number).is_late
+    wait_until(march(1, 16))
+    board = crew.dayo.client.open_tab("/board")
+    expect board.texts(css(".stage-on_the_road .badge")) == ["Late"]
+    board.close()
+
+    wait_until(march(1, 16, minute: 10))
+    crew.musa.client.send(Server.riding.report_failure(crew.trip(number), [:customer_away], ""))
+    expect crew.job(number).standing.stage == :needs_owner
+    crew.give(number, :customer_away, crew.amaka)
+    tab = crew.amaka.client.open_tab("/jobs/{number}")
+    tab.type("Fix for Customer not there on job {number}", "She'll be in tomorrow.")
+    tab.click("Clear Customer not there on job {number}")
+    expect tab.texts(css("h1 .badge")) == ["Time missed"]
+
+    crew.retime(number, crew.dayo, tuesday)
+    tab.reload()
+    expect tab.texts(css("h1 .badge")) == ["Waiting"]
+    expect tab.texts(css(".failed .event-heading .badge")) == ["Late"]
+    tab.close()
+
+    wait_until(march(2, 7))
+    crew.send(number, crew.musa)
+    expect crew.musa.client.send(Server.riding.my_day()).jobs.map(it => it.agreed) == [tuesday]
+    expect not crew.musa.client.open_tab("/trips").screen().contains("Monday")
   })
 }

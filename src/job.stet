@@ -3,6 +3,7 @@ import ../share/agreed_time { AgreedTime }
 import ../share/note { Explanation, Remark }
 import ../share/reason { Reason }
 import ../share/stage { Stage }
+import ../share/timing { Timing }
 import ../share/verdict { Verdict }
 import ./job_rules
 
@@ -23,13 +24,15 @@ pub data Cause {
   fix: Entry? = none,
 }
 
-// A wasted trip. `decision` is a dispatcher's choice to try again after a repeated reason.
+// A wasted trip. `decision` is a dispatcher's choice to try again after a repeated reason. `timing`
+// is saved as the trip ends, since the job may then be given another time.
 pub data Failure {
   ride: Ride,
   at: Moment,
   remark: Remark,
   causes: List<Cause>,
   decision: Entry? = none,
+  timing: Timing? = none,
 }
 
 pub type Progress =
@@ -63,6 +66,17 @@ pub fn Job.sent_at(self) -> Moment? {
 }
 
 pub fn Job.is_closed(self) -> Bool { @progress is :delivered(_, _, _) | :canceled(_) }
+
+// A delivered job never changes, so it still has the time that its last trip is judged by.
+pub fn Job.delivery_timing(self) -> Timing? {
+  claim if @progress is :delivered(_, at, _) {
+    result == job_rules.timing_of(@agreed, at)
+  } else {
+    result is none
+  }
+
+  if @progress is :delivered(_, at, _) { @agreed.timing(at) } else { none }
+}
 
 // The trips that have ended, with the oldest first.
 pub fn Job.trips(self) -> List<Trip> {

@@ -3,6 +3,7 @@
 // hide here too.
 import server/members { Members }
 import ../share/agreed_time { AgreedTime }
+import ../share/timing { Timing }
 import ./job { Cause, Failure, Job }
 import ./roles { Role }
 
@@ -70,7 +71,8 @@ pub fn keeps_history(before: Job, after: Job) -> Bool {
 }
 
 fn keeps_failure(before: Failure, after: Failure) -> Bool {
-  (after.ride, after.at, after.remark) == (before.ride, before.at, before.remark)
+  (after.ride, after.at, after.remark, after.timing)
+      == (before.ride, before.at, before.remark, before.timing)
     and (before.decision is none or after.decision == before.decision)
     and after.causes.size == before.causes.size
     and every position, cause in before.causes { keeps_cause(cause, after.causes[position]) }
@@ -137,6 +139,21 @@ pub fn ends_each_ride_once(before: Job, after: Job) -> Bool {
   before.progress is not :riding(_)
     or after.progress == before.progress
     or after.progress is :at_base | :delivered(_, _, _)
+}
+
+pub fn judges_by_its_time(before: Job, after: Job) -> Bool {
+  every index in before.failures.size..after.failures.size {
+    after.failures[index].timing == timing_of(before.agreed, after.failures[index].at)
+  }
+}
+
+pub fn timing_of(agreed: AgreedTime, ended_at: Moment) -> Timing? {
+  match (agreed.start, agreed.end) {
+    (none, none) => none
+    (some(start), _) if ended_at < start => :early
+    (_, some(end)) if ended_at >= end => :late
+    else => :on_time
+  }
 }
 
 pub fn is_recall(before: Job, after: Job) -> Bool {

@@ -4,6 +4,7 @@ import ../share/agreed_time { AgreedTime }
 import ../share/delivery { Delivery }
 import ../share/reason { Reason }
 import ../share/stage { Stage }
+import ../share/timing { Timing }
 import ../share/verdict { Verdict }
 import ./access
 import ./account { name_of }
@@ -39,12 +40,13 @@ pub data ShownFailure {
   remark: Text,
   causes: List<ShownCause>,
   decision: SignedEntry?,
+  timing: Timing?,
 }
 
 pub type ShownProgress =
   | at_base
   | riding(rider: Text, sent_at: Moment)
-  | delivered(rider: Text, at: Moment, remark: Text)
+  | delivered(rider: Text, at: Moment, remark: Text, timing: Timing?)
   | canceled(SignedEntry)
 
 pub data ShownJob {
@@ -118,6 +120,7 @@ fn shown_failure(db: State, number: Int, job: Job, index: Size) -> ShownFailure 
     remark: failure.remark,
     causes: failure.causes.map(cause => shown_cause(db, number, job, index, cause)),
     decision: failure.decision.map(entry => signed(db, entry)),
+    timing: failure.timing,
   }
 }
 
@@ -141,7 +144,8 @@ fn shown_progress(db: State, job: Job) -> ShownProgress {
   match job.progress {
     :at_base => :at_base
     :riding(ride) => :riding(name_of(db, ride.rider_id), ride.sent_at)
-    :delivered(ride, at, remark) => :delivered(name_of(db, ride.rider_id), at, remark)
+    :delivered(ride, at, remark) =>
+      :delivered(name_of(db, ride.rider_id), at, remark, job.delivery_timing())
     :canceled(why) => :canceled(signed(db, why))
   }
 }

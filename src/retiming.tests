@@ -39,7 +39,7 @@ test "each setting, change and removal is in the history, and saving the same ti
     expect tab.texts(css(".event-heading")) == [
       "Booked Mar 1, 10:00 AM",
       "Agreed time set by Dayo Mar 1, 10:00 AM",
-      "Trip 1: Musa couldn't deliver Mar 1, 10:00 AM",
+      "Trip 1: Musa couldn't deliver Mar 1, 10:00 AM On time",
       "Agreed time changed by Amaka Mar 1, 10:05 AM",
       "Agreed time removed by Dayo Mar 1, 10:10 AM",
     ]

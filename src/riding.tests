@@ -127,7 +127,7 @@ test "a rider marks a job delivered" with test_tabs {
     tab.click("Delivered job 1010")
     tab.type("Note (optional)", "Her sister took it.")
     tab.click("Yes, delivered")
-    expect crew.job(1010).progress is :delivered("Emeka", _, "Her sister took it.")
+    expect crew.job(1010).progress is :delivered("Emeka", _, "Her sister took it.", none)
     expect tab.is_visible("0 to deliver, 1 delivered today") and not tab.is_visible("Zainab Bello")
   })
 }

@@ -170,6 +170,14 @@ pub State is saved_state.Stored {
     kept_ends_once = tx.keeps_rule("a ride ends once, and in one way", ends_once)
     proved require kept_ends_once
 
+    is_judged = jobs.all_changes(before.jobs, (_, old_job, new_job) => {
+      (some(earlier), some(later)) = (old_job, new_job) else return true
+      job_rules.judges_by_its_time(earlier, later)
+    })
+
+    kept_judged = tx.keeps_rule("a failed trip is judged by the time that its job had", is_judged)
+    proved require kept_judged
+
     is_signed = jobs.all_changes(before.jobs, (_, old_job, new_job) => {
       (some(earlier), some(later)) = (old_job, new_job) else return true
       job_rules.is_signed_by(earlier, later, tx.user_id)

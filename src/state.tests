@@ -1,5 +1,6 @@
 // These tests break each rule in `State.rules` on purpose. The mutations never do, so nothing else
 // would notice if a rule were weakened or removed.
+import ../share/timing
 import ./accounts_fixture { Account, with_account }
 import ./causes { fail_and_fix, owner_named }
 import ./crew { parcel_for }
@@ -259,6 +260,20 @@ test "a ride ends once, and in one way" {
   ]
 
   expect outcomes.all(it => it.contains("ends once"))
+}
+
+test "a failed trip is judged by the time that its job had, once and for all" {
+  out = Job { ..riding_job(), agreed: AgreedTime { start: noon + 1h } }
+  timings: List<timing.Timing?> = [none, :early, :on_time, :late]
+  judged = each(timings)
+  broken = broken_on(out, "musa", :rider, job => {
+    job.failures.push(Failure { ..failure_of([Cause { reason: :shop_closed }]), timing: judged })
+    job.progress = :at_base
+  })
+
+  expect if judged == :early { broken == "" } else { broken.contains("is judged by") }
+  expect broken_on(held_job(), "dayo", :admin, job => { job.failures[0].timing = :on_time })
+    .contains("never rewritten")
 }
 
 test "no trip has the same reason twice" {

@@ -77,7 +77,7 @@ pub fn report_failure(
     fail calls.invalid("Say what else went wrong.", field: "remark")
   }
 
-  job.failures.push(Failure { ride, at: now, remark, causes })
+  job.failures.push(Failure { ride, at: now, remark, causes, timing: job.agreed.timing(now) })
   job.progress = :at_base
 }
 

@@ -5,7 +5,7 @@ import widgets/dialog
 import ../../src/job_view { ShownJob }
 import ../../src/jobs
 import ./delivery_fields { DeliveryFields }
-import ./labels { PhoneLink }
+import ./labels { PhoneLink, TimingBadge }
 import ./time_dialog { TimeButton }
 
 pub view DetailsCard(job: ShownJob) {
@@ -32,7 +32,7 @@ pub view Details(job: ShownJob) {
         <dt>"Agreed time"</dt>
         <dd class="agreed-time">
           {job.agreed.in_words()}
-          if job.is_late { " " <span class="badge danger">"Late"</span> }
+          if job.is_late { " " <TimingBadge timing={:late}/> }
         </dd>
       </div>
     }

@@ -7,6 +7,7 @@ import ../../share/agreed_time { AgreedTime }
 import ../../share/lagos
 import ../../share/reason { Reason }
 import ../../share/stage { Stage }
+import ../../share/timing { Timing }
 import ../../share/verdict { Verdict }
 import ../../src/job_view { SignedEntry }
 
@@ -47,6 +48,17 @@ pub view VerdictBadge(verdict: Verdict) {
   </span>
 }
 
+pub view TimingBadge(timing: Timing) {
+  <span
+    class="badge"
+    class.warning={timing is :early}
+    class.success={timing is :on_time}
+    class.danger={timing is :late}
+  >
+    {timing.label}
+  </span>
+}
+
 pub view Ago(at: Moment) { <RelativeTime at={at} is_past={true}/> }
 
 pub fn time_of_day(at: Moment) -> Text { locale.moment_time(at, zone: lagos.zone) }
@@ -61,7 +73,7 @@ pub view AgreedLine(agreed: AgreedTime, is_late: Bool = false) {
       <Icon name={icons.clock}/>
       <span>
         "Agreed: {agreed.in_words()}"
-        if is_late { " " <span class="badge danger">"Late"</span> }
+        if is_late { " " <TimingBadge timing={:late}/> }
       </span>
     </p>
   }

@@ -1,12 +1,13 @@
 // All that has happened to a job, from its booking on.
 import ../../share/agreed_time { AgreedTime }
 import ../../share/detail { ChangedDetail }
+import ../../share/timing { Timing }
 import ../../src/account { Me }
 import ../../src/history { ShownIntervention }
 import ../../src/job_view { ShownCause, ShownFailure, ShownJob }
 import ./fix_form { FixForm }
 import ./handing_out { OwnerMenu }
-import ./labels { Quote, ReasonLabel, VerdictBadge, day_and_time }
+import ./labels { Quote, ReasonLabel, TimingBadge, VerdictBadge, day_and_time }
 
 pub view Timeline(job: ShownJob, interventions: List<ShownIntervention>, me: Me) {
   live trip = job.standing.trip
@@ -26,10 +27,11 @@ pub view Timeline(job: ShownJob, interventions: List<ShownIntervention>, me: Me)
         title="Trip {@trip}: out with {rider}"
         at={sent_at}
       />
-      :delivered(rider, at, remark) => <Event
+      :delivered(rider, at, remark, timing) => <Event
         class="delivered"
         title="Trip {@trip}: delivered by {rider}"
         at={at}
+        timing={timing}
       >
         if not remark.is_blank() { <Quote caption="{rider} says" text={remark}/> }
       </Event>
@@ -41,9 +43,13 @@ pub view Timeline(job: ShownJob, interventions: List<ShownIntervention>, me: Me)
   </ol>
 }
 
-view Event(title: Str, at: Moment, children: view(), ...li) {
+view Event(title: Str, at: Moment, timing: Timing? = none, children: view(), ...li) {
   <li ...>
-    <div class="event-heading"><h2>{title}</h2><small class="muted">{day_and_time(at)}</small></div>
+    <div class="event-heading">
+      <h2>{title}</h2>
+      <small class="muted">{day_and_time(at)}</small>
+      if timing is some(it) { <TimingBadge timing={it}/> }
+    </div>
     children()
   </li>
 }
@@ -100,6 +106,7 @@ view FailedTrip(job: ShownJob, failure: ShownFailure, me: Me, is_being_worked_on
     class="failed"
     title="Trip {failure.trip}: {failure.rider} couldn't deliver"
     at={failure.at}
+    timing={failure.timing}
   >
     if not failure.remark.is_blank() {
       <Quote caption="{failure.rider} says" text={failure.remark}/>
