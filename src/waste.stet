@@ -1,10 +1,12 @@
-// Counts the wasted trips by cause, and the fixes that didn't work.
+// Counts the wasted trips by cause, the fixes that didn't work, and the agreed times that were
+// kept.
 import fields
 import time
 import server/backend { Now, User }
 import ../share/lagos { Days }
 import ../share/period { Period }
 import ../share/reason { Reason }
+import ../share/timing { Timing }
 import ./access
 import ./job { Job }
 import ./past_fixes { PastFix, ShownFix }
@@ -20,9 +22,14 @@ pub CauseCount is fields.Fields
 
 pub data DayCount { key date: time.Date, delivered: Int, wasted: Int }
 
+pub data TimingCount { timing: Timing, delivered: Int, wasted: Int }
+
+pub TimingCount is fields.Fields
+
 pub data Report {
   days: List<DayCount>,
   causes: List<CauseCount>,  // Those with nothing to count are left out.
+  timings: List<TimingCount>,
   median_fix_time: time.Milliseconds?,
   failed_fixes: List<ShownFix>,  // The latest to fail comes first.
 }
@@ -49,6 +56,7 @@ pub fn report_on(db: State, found: Map<Int, Job>, now: Moment, period: Period) -
   Report {
     days: count_days(jobs, now, period),
     causes: count_causes(jobs, fixes, days),
+    timings: count_timings(jobs, days),
     median_fix_time: median(
       fixes.filter(it => days.has(it.fix.at)).map(it => it.fix.at - it.opened_at)
     ),
@@ -56,12 +64,13 @@ pub fn report_on(db: State, found: Map<Int, Job>, now: Moment, period: Period) -
   }
 }
 
-// The report has each day of the period and each reason with something to count, once, with the
-// counts that these jobs give.
+// The report has each day of the period, each reason with something to count and each timing, once,
+// with the counts that these jobs give.
 spec fn has_counts_of(report: Report, jobs: [Job], now: Moment, period: Period) -> Bool {
   is_each_day_of(report.days, now, period)
     and every it in report.days { is_day_count(it, jobs) }
     and are_cause_counts(report.causes, jobs, lagos.last_days(period.day_count, now))
+    and are_timing_counts(report.timings, jobs, lagos.last_days(period.day_count, now))
 }
 
 fn count_days(jobs: [Job], now: Moment, period: Period) -> List<DayCount> {
@@ -128,6 +137,34 @@ fn count_cause(jobs: [Job], fixes: [PastFix], days: Days, reason: Reason) -> Cau
     wasted: jobs.sum(job => job.failures.count(it => days.has(it.at) and it.has(reason))),
     fixes_worked: fixes.count(it => it.reason == reason and it.is_judged(:worked, days)),
     fixes_failed: fixes.count(it => it.reason == reason and it.is_judged(:failed, days)),
+  }
+}
+
+spec fn are_timing_counts(counts: [TimingCount], jobs: [Job], days: Days) -> Bool {
+  counts.map(it => it.timing) == Timing.all
+    and every it in counts { is_timing_count(it, jobs, days) }
+}
+
+spec fn is_timing_count(count: TimingCount, jobs: [Job], days: Days) -> Bool {
+  count.delivered == total(jobs, :delivered_with(count.timing), days)
+    and count.wasted == total(jobs, :wasted_with(count.timing), days)
+}
+
+fn count_timings(jobs: [Job], days: Days) -> List<TimingCount> {
+  claim are_timing_counts(result, jobs, days)
+
+  Timing.all.map(timing => count_timing(jobs, days, timing))
+}
+
+fn count_timing(jobs: [Job], days: Days, timing: Timing) -> TimingCount {
+  claim result.timing == timing and is_timing_count(result, jobs, days)
+
+  TimingCount {
+    timing,
+    delivered: jobs.count(job => {
+      job.progress is :delivered(_, at, _) and days.has(at) and job.delivery_timing() == timing
+    }),
+    wasted: jobs.sum(job => job.failures.count(it => days.has(it.at) and it.timing == timing)),
   }
 }
 

@@ -1,9 +1,13 @@
 // The answers here were worked out by hand from the list at the top of busy_week.tests.
 import test_tabs { BrowserTab, css }
 import server/scenarios { wait }
+import ../share/agreed_time { between, march }
 import ./account { signed_in }
 import ./busy_week { busy_week }
+import ./crew { hire_crew, wait_until }
+import ./dispatch
 import ./main { play }
+import ./riding
 
 with scenarios, test_tabs
 
@@ -78,11 +82,44 @@ test "a fix that's made today for an older trip is in today's time to fix" {
   })
 }
 
+test "trips with an agreed time are counted as early, on time or late, and the rest aren't" {
+  play(() => {
+    crew = hire_crew()
+    for _ in 0..4 {
+      _ = crew.book("Ngozi", agreed: between(march(1, 14), march(1, 16)))
+    }
+
+    _ = crew.book("Tunde")
+    wait_until(march(1, 13))
+    for number in 1001..=1005 { crew.send(number, crew.musa) }
+    wait_until(march(1, 13, minute: 10))
+    crew.dayo.client.send(Server.dispatch.recall(crew.seen(1004)))
+    crew.send(1004, crew.musa)
+    for (number, hour, minute) in [
+      (1001, 13, 59), (1005, 14, 30), (1004, 15, 0), (1002, 15, 59), (1003, 16, 0),
+    ] {
+      wait_until(march(1, hour, minute: minute))
+      crew.musa.client.send(
+        if number == 1004 {
+          Server.riding.report_failure(crew.trip(number), [:shop_closed], "")
+        } else {
+          Server.riding.deliver(crew.trip(number), "")
+        }
+      )
+    }
+
+    tab = crew.bisi.client.open_tab("/waste?period=today")
+    expect totals(tab)[..4] == ["1", "20% of 5 trips", "4", "80% of 5 trips"]
+    expect tab.texts(css("[aria-label='Trips by agreed time'] tbody tr"))
+      == ["Early 1 0", "On time 1 1", "Late 1 0"]
+  })
+}
+
 test "with no trips there's nothing to count" {
   play(() => {
     tab = signed_in("admin").open_tab("/waste")
     expect totals(tab)[..7] == ["0", "No trips", "0", "No trips", "0", "No tested fixes", "–"]
-    expect tab.is_visible("No trip was wasted.")
+    expect tab.is_visible("No trip was wasted.") and tab.is_visible("No trip had an agreed time.")
   })
 }
 

@@ -2,15 +2,17 @@
 // written as things happen, and takes Lagos's dates from the time zone database.
 import time
 import tzdata
+import ../share/agreed_time { AgreedTime }
 import ../share/period { Period }
 import ../share/reason { Reason }
+import ../share/timing { Timing }
 import ./causes { owner_named }
 import ./job { Entry, Job, Ride }
 import ./job_view { SignedEntry }
 import ./past_fixes { ShownFix }
 import ./state { empty_state }
 import ./trips
-import ./waste { CauseCount, DayCount, Report }
+import ./waste { CauseCount, DayCount, Report, TimingCount }
 
 // ## Histories
 
@@ -40,16 +42,32 @@ data When { midnight: Midnight, offset: Offset }
 
 fn When.moment(self) -> Moment { last_midnight - 24h * @midnight.days_ago + @offset.length }
 
+// The time that a job has as a trip ends. A start or an end is this far from that trip's end.
+data Window { start: Offset?, end: Offset? }
+
+fn Window.around(self, at: Moment) -> AgreedTime {
+  AgreedTime { start: @start.map(it => at + it.length), end: @end.map(it => at + it.length) }
+}
+
+fn Window.timing(self) -> Timing? {
+  if @start is some(:just_after | :at_utcs) { return :early }
+  if @end is some(:exactly | :just_before | :at_noon) { return :late }
+  if self == no_window { none } else { :on_time }
+}
+
+const no_window = Window { start: none, end: none }
+
 // With only three reasons, they often come back.
 data Tick { reason: Int where 0 <= it <= 2, fixed: When }
-data Attempt { ended: When, tick: Tick, more_ticks: List<Tick> }
+data Attempt { ended: When, tick: Tick, more_ticks: List<Tick>, window: Window }
 
-type Ending = unfixed | canceled | ready | recalled | riding | delivered(When)
+type Ending = unfixed | canceled | ready | recalled | riding | delivered(When, Window)
 
 // Its times can be in any order, as they are after a clock has been set back.
 data Story { attempts: List<Attempt>, ending: Ending }
 
-data TripLine { number: Int, at: Moment, reasons: List<Reason> }  // A delivery has no reasons.
+// A delivery has no reasons.
+data TripLine { number: Int, at: Moment, reasons: List<Reason>, timing: Timing? }
 data FixLine { number: Int, trip: Int, reason: Reason, opened_at: Moment, at: Moment }
 data Diary { trips: List<TripLine> = [], fixes: List<FixLine> = [] }
 
@@ -62,8 +80,10 @@ fn act_out(story: Story, number: Int, edit diary: Diary) -> Job {
     (at, trip, ticks) = (attempt.ended.moment(), index + 1, [attempt.tick] + attempt.more_ticks)
     reasons = ticks.map(tick => Reason.all[tick.reason])
     trips.send(edit job, ride)
+    job.agreed = attempt.window.around(at)
     trips.report_failure(edit job, "musa", at, reasons, "")
-    diary.trips.push(TripLine { number, at, reasons })
+    job.agreed = AgreedTime {}
+    diary.trips.push(TripLine { number, at, reasons, timing: attempt.window.timing() })
     if trip == story.attempts.size and story.ending is :unfixed { return job }
 
     if job.needs_decision() { causes.try_again(edit job, entry_at(at)) }
@@ -75,13 +95,14 @@ fn act_out(story: Story, number: Int, edit diary: Diary) -> Job {
     }
   }
 
-  if story.ending is :recalled | :riding | :delivered(_) { trips.send(edit job, ride) }
+  if story.ending is :recalled | :riding | :delivered(_, _) { trips.send(edit job, ride) }
   match story.ending {
     :canceled => trips.cancel(edit job, entry_at(last_midnight - 1h))
     :recalled => trips.recall(edit job)
-    :delivered(when) => {
+    :delivered(when, window) => {
+      job.agreed = window.around(when.moment())
       trips.deliver(edit job, "musa", when.moment(), "")
-      diary.trips.push(TripLine { number, at: when.moment(), reasons: [] })
+      diary.trips.push(TripLine { number, at: when.moment(), reasons: [], timing: window.timing() })
     }
     else => {}
   }
@@ -130,6 +151,11 @@ fn Diary.report(self, now: Moment, period: Period) -> Report {
         fixes_failed: failed.count(it => it.1.reason == reason),
       })
       .filter(it => (it.wasted, it.fixes_worked, it.fixes_failed) != (0, 0, 0)),
+    timings: Timing.all.map(timing => TimingCount {
+      timing,
+      delivered: ended.count(it => it.timing == timing and it.reasons.is_empty()),
+      wasted: ended.count(it => it.timing == timing and not it.reasons.is_empty()),
+    }),
     median_fix_time: middle_of(waits),
     failed_fixes: failed
       .sorted_by(it => it.0)
@@ -172,7 +198,7 @@ test "the figures agree with a diary, on any history" (stories: List<Story>, now
 
 fn shut_shop(midnight: Midnight, offset: Offset) -> Attempt {
   ended = When { midnight, offset }
-  Attempt { ended, tick: Tick { reason: 1, fixed: ended }, more_ticks: [] }
+  Attempt { ended, tick: Tick { reason: 1, fixed: ended }, more_ticks: [], window: no_window }
 }
 
 test "a period has its first and last moments in Lagos, and none beyond them" {

@@ -2,8 +2,10 @@
 // fields, and use none of Job's methods.
 import ../share/lagos { Days }
 import ../share/reason { Reason }
+import ../share/timing { Timing }
 import ../share/verdict { Verdict }
 import ./job { Failure, Job }
+import ./job_rules
 import ./state { State }
 
 spec fn is_ticked(failure: Failure, reason: Reason) -> Bool {
@@ -22,6 +24,15 @@ spec fn delivered_in(job: Job, days: Days) -> Int {
 
 spec fn wasted_for(job: Job, reason: Reason, days: Days) -> Int {
   job.failures.count(failure => days.has(failure.at) and is_ticked(failure, reason))
+}
+
+spec fn wasted_with(job: Job, timing: Timing, days: Days) -> Int {
+  job.failures.count(failure => days.has(failure.at) and failure.timing == timing)
+}
+
+spec fn delivered_with(job: Job, timing: Timing, days: Days) -> Int {
+  :delivered(_, at, _) = job.progress else return 0
+  if days.has(at) and job_rules.timing_of(job.agreed, at) == timing { 1 } else { 0 }
 }
 
 // ## Fixes, which count when they're found to work or fail
@@ -67,13 +78,21 @@ pub spec fn fixes_found(job: Job, sought: Finding) -> Int {
 
 // ## Totals
 
-pub type Figure = wasted | delivered | wasted_for(Reason) | fixes(Reason, Verdict)
+pub type Figure =
+  | wasted
+  | delivered
+  | wasted_for(Reason)
+  | wasted_with(Timing)
+  | delivered_with(Timing)
+  | fixes(Reason, Verdict)
 
 spec fn added_by(job: Job, figure: Figure, days: Days) -> Int {
   match figure {
     :wasted => wasted_in(job, days)
     :delivered => delivered_in(job, days)
     :wasted_for(reason) => wasted_for(job, reason, days)
+    :wasted_with(timing) => wasted_with(job, timing, days)
+    :delivered_with(timing) => delivered_with(job, timing, days)
     :fixes(reason, verdict) => fixes_found(job, Finding { reason, verdict, days })
   }
 }

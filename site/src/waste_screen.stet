@@ -2,10 +2,10 @@
 import locale
 import extra/data_table
 import ../../share/period { Period }
-import ../../src/waste { CauseCount, Report }
+import ../../src/waste { CauseCount, Report, TimingCount }
 import ./day_chart { DayChart }
 import ./fix_list { FixList }
-import ./labels { ReasonLabel }
+import ./labels { ReasonLabel, TimingBadge }
 import ./shell { Shell }
 
 view WasteScreen(edit period: Period = :week) at "/waste" in Shell {
@@ -31,6 +31,10 @@ view WasteScreen(edit period: Period = :week) at "/waste" in Shell {
           <h2>"By cause"</h2>
           <CauseTable causes={@report.causes}/>
           <small class="muted">"A trip that failed for two reasons is counted under both."</small>
+        </section>
+        <section>
+          <h2>"Did we keep the agreed time?"</h2>
+          <TimingTable timings={@report.timings}/>
         </section>
         if @report.days.size > 1 {
           <section><h2>"By day"</h2><DayChart days={@report.days}/></section>
@@ -117,4 +121,27 @@ view CauseTable(causes: List<CauseCount>) {
       }
     }
   </data_table.Table>
+}
+
+view TimingTable(timings: List<TimingCount>) {
+  live columns = [
+    data_table.column("timing", "Trip ended", sortable: false),
+    data_table.column("delivered", "Delivered", sortable: false),
+    data_table.column("wasted", "Wasted", sortable: false),
+  ]
+  live table = data_table.table(timings, it => Text(it.timing.name), @columns)
+
+  if timings.all(it => it.delivered + it.wasted == 0) {
+    <p class="muted">"No trip had an agreed time."</p>
+  } else {
+    <data_table.Table table={@table} label="Trips by agreed time">
+      view cell(count, field) {
+        match field {
+          "timing" => <TimingBadge timing={count.timing}/>
+          else => "{@table.cell_text(count, field)}"
+        }
+      }
+    </data_table.Table>
+    <small class="muted">"Trips with no agreed time aren't counted here."</small>
+  }
 }
