@@ -1,6 +1,7 @@
 // Compares a job's screen with a diary that's written as things happen, on generated stories.
 import test_tabs { css }
 import server/scenarios { move_clock }
+import ../share/agreed_time { AgreedTime, march }
 import ../share/reason { Reason }
 import ./crew { Crew, hired }
 import ./dispatch
@@ -10,12 +11,24 @@ import ./riding
 with scenarios, test_tabs
 
 // `move` recalls the job. If the job is at base, that and `waste_trip` send it instead.
-type Step = move | waste_trip | correct | save_unchanged | set_clock_back
+type Step = move | waste_trip | correct | save_unchanged | set_time(Deadline) | set_clock_back
+
+// A job that has any of these is ready to send.
+type Deadline = no_time | tuesday | wednesday
+
+fn Deadline.agreed(self) -> AgreedTime {
+  if self is :no_time { AgreedTime {} } else { AgreedTime { end: march(1 + Int(self), 12) } }
+}
 
 type Story = List<Step> where it.size <= 12
 
 // `sent_after` is how many lines it had when the ride that's under way began.
-data Diary { lines: List<Text> = ["Booked"], trip: Int = 1, sent_after: Size? = none }
+data Diary {
+  lines: List<Text> = ["Booked"],
+  trip: Int = 1,
+  sent_after: Size? = none,
+  deadline: Deadline = :no_time,
+}
 
 fn Diary.headings(self) -> List<Text> {
   var lines = copy @lines
@@ -46,6 +59,18 @@ fn act_out(step: Step, crew: Crew, number: Int, edit diary: Diary) {
       diary.lines.push("Corrected by Dayo")
     }
     :save_unchanged => crew.correct_address(number, crew.dayo, crew.job(number).delivery.address)
+    :set_time(deadline) if diary.sent_after is not none => {
+      expect crew.retime(number, crew.dayo, deadline.agreed()) fails e and e.kind is :forbidden
+    }
+    :set_time(deadline) => {
+      crew.retime(number, crew.dayo, deadline.agreed())
+      match (replace(edit diary.deadline, deadline), deadline) {
+        (was, now) if was == now => {}
+        (:no_time, _) => diary.lines.push("Agreed time set by Dayo")
+        (_, :no_time) => diary.lines.push("Agreed time removed by Dayo")
+        else => diary.lines.push("Agreed time changed by Dayo")
+      }
+    }
     :set_clock_back => move_clock(-5m)
   }
 }
@@ -66,6 +91,7 @@ fn check_story(story: [Step], is_finished: Bool) {
   }
 
   expect dayo.client.open_tab("/jobs/{number}").texts(css(".event-heading h2")) == diary.headings()
+  expect crew.job(number).agreed == diary.deadline.agreed()
 }
 
 test "a job's history is in the order that it happened" (story: Story, is_finished: Bool) {
@@ -76,4 +102,19 @@ test "a job's history is in the order that it happened" (story: Story, is_finish
 test "only the corrections made on the ride that's under way stand after its start" {
   ride: List<Step> = [:correct, :set_clock_back, :move, :correct, :set_clock_back, :correct]
   play(() => check_story(ride + [each(Step.move, :waste_trip)] + ride, each(false, true)))
+}
+
+test "a change of time stands before the ride that's under way, even if the clock is set back" {
+  story: List<Step> = [
+    :set_time(:tuesday),
+    :move,
+    each(Step.move, :waste_trip),
+    :set_time(:wednesday),
+    :set_clock_back,
+    :move,
+    :set_time(:no_time),
+    :correct,
+  ]
+
+  play(() => check_story(story, each(false, true)))
 }

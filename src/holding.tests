@@ -2,7 +2,7 @@
 import test_tabs { css }
 import server/scenarios { kill, start }
 import ../share/agreed_time { AgreedTime, between, march }
-import ./crew { hire_crew, tab_in_tokyo, wait_until }
+import ./crew { hire_crew, wait_until }
 import ./dispatch
 import ./job { Job, Ride }
 import ./main { play }
@@ -134,17 +134,19 @@ test "a fix's time holds its job until Tuesday, and a delivery at its start is o
     kill()
     start([])
     expect crew.job(number).standing.stage == :waiting
-    figures = tab_in_tokyo(crew.amaka, "/waste")
+    figures = crew.amaka.client.open_tab("/waste")
     expect figures.texts(css(".stats dd"))[6] == "2h"
     figures.close()
 
     wait_until(march(2, 11, minute: 59))
-    board = tab_in_tokyo(crew.dayo, "/board")
+    board = crew.dayo.client.open_tab("/board")
     expect crew.send(number, crew.musa) fails e and e.message.contains("14:00 to 16:00")
     wait_until(march(2, 12, minute: 1))
     expect board.has_text(css(".stage-ready"), "Ngozi")
     crew.send(number, crew.musa)
-    expect tab_in_tokyo(crew.musa, "/trips").is_visible("Agreed: Tuesday, Mar 2, 14:00 to 16:00")
+    phone = crew.musa.client.open_tab("/trips")  // riding.tests puts it in another time zone.
+    expect phone.is_visible("Agreed: Tuesday, Mar 2, 14:00 to 16:00")
+    phone.close()
 
     wait_until(march(2, 14))
     crew.musa.client.send(Server.riding.deliver(crew.trip(number), ""))

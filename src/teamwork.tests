@@ -11,7 +11,9 @@ import ./fixes
 import ./history
 import ./main { play }
 import ./people
+import ./retiming
 import ./riding
+import ../share/agreed_time { AgreedTime, march }
 import ../share/delivery { Delivery }
 import ../share/reason
 
@@ -96,6 +98,67 @@ test "of two recalls and two corrections at once, one of each is made and record
 
     expect recorded.size == 2
     expect every i in 0..4 { recorded.has(made[i]) == (replies[i].status() == 200) }
+  })
+}
+
+test "of two owners who each give a time with their fix at once, one saves both and one neither" {
+  play(() => {
+    crew = hire_crew()
+    number = crew.book("Ngozi")
+    owners = [copy crew.amaka, copy crew.bisi]
+    reasons: List<reason.Reason> = [:shop_closed, :wrong_item]
+    crew.waste_trip(number, copy reasons)
+    for i in 0..2 { crew.give(number, reasons[i], owners[i]) }
+    changes = [2, 3].map(day => crew.change_to(number, AgreedTime { start: march(day, 9) }))
+    replies = simulate(only: [], () => tasks.map_index(2, i => {
+      owners[i].client.post_call(
+        Server.fixes.clear(number, 1, reasons[i], "Done.", change: changes[i])
+      )
+    }))
+
+    job = crew.job(number)
+    expect crew.bisi.client.send(Server.history.of_job(number)).size == 1
+    expect replies.count(reply => reply.status() == 200) == 1
+    for i, reply in replies {
+      expect (job.agreed == changes[i].agreed) == (reply.status() == 200)
+      expect (job.failures[0].causes[i].fix is not none) == (reply.status() == 200)
+    }
+  })
+}
+
+test "a job that's put off as it's sent either goes without the time, or waits with it" {
+  play(() => {
+    crew = hire_crew()
+    number = crew.book("Ngozi")
+    desks = [copy crew.dayo.client, signed_in("admin")]
+    attempts = [
+      Server.dispatch.send(crew.seen(number), crew.musa.id),
+      Server.retiming.save(number, crew.change_to(number, AgreedTime { start: march(2, 9) })),
+    ]
+    replies = simulate(only: [], () => tasks.map_index(2, i => desks[i].post_call(attempts[i])))
+
+    expect replies.count(reply => reply.status() == 200) == 1
+    job = crew.job(number)
+    expect (job.standing.stage.name, job.agreed.is_set())
+      == if replies[0].status() == 200 { ("on_the_road", false) } else { ("waiting", true) }
+  })
+}
+
+test "a fix and its time are saved together and once, even if the server crashes or its disk fails" {
+  play(() => {
+    crew = hire_crew()
+    number = crew.book("Ngozi")
+    crew.waste_trip(number, [:shop_closed])
+    crew.give(number, :shop_closed, crew.amaka)
+    change = crew.change_to(number, AgreedTime { start: march(9, 9) })
+    clearing = Server.fixes.clear(number, 1, :shop_closed, "Done.", change: change)
+    same_call = crew.amaka.client.with_header("idempotency-key", "first-fix")
+    _ = simulate(() => same_call.post_call(clearing))
+    job = crew.job(number)
+    expect job.agreed.is_set() == (job.failures[0].causes[0].fix is not none)
+    same_call.send(clearing)
+    expect crew.job(number).standing.stage == :waiting
+    expect crew.bisi.client.send(Server.history.of_job(number)).size == 1
   })
 }
 

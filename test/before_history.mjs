@@ -25,4 +25,14 @@ await withServer(async (signIn) => {
   const handedOver = await cause();
   assert.deepEqual(handedOver.earlier_owners, [saved.owner]);
   assert.deepEqual([handedOver.owner.name, handedOver.owner.chosen_by], ["Bisi", "Dayo"]);
+
+  // It has no agreed time, and giving it one doesn't judge the trip that it had already made.
+  const job = await call("jobs/one", { number });
+  assert.deepEqual(job.agreed, {});
+  const end = new Date((Math.floor(Date.now() / 60_000) + 60) * 60_000).toISOString();
+  const change = { opened_after: job.intervention_count, agreed: { end } };
+  await call("retiming/save", { number, change });
+  const retimed = await call("jobs/one", { number });
+  assert.equal(retimed.agreed.end, end);
+  assert.ok(!("timing" in retimed.failures[0]));
 }, "test/before_history.tar.gz");
