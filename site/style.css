@@ -54,6 +54,7 @@ h1 > .badge { margin-inline-start: 0.4rem; vertical-align: middle; letter-spacin
 .reason { display: inline-flex; align-items: center; gap: 0.4rem; font-weight: 600 }
 .reason > svg { flex: none; color: var(--muted-foreground) }
 .agreed { display: flex; gap: 0.4rem; margin: 0; font-weight: 600 }
+.agreed small { display: block; font-weight: 400 }
 .agreed > svg { flex: none; height: 1lh; color: var(--muted-foreground) }
 .quote { margin: 0; padding: 0.1rem 0 0.1rem 0.75rem; border-inline-start: 3px solid var(--border) }
 .quote.failed { border-color: var(--bad) }

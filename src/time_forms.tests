@@ -1,5 +1,5 @@
 // The forms that take an agreed time. A scene starts on Monday, March 1, at 10:00 in Lagos.
-import test_tabs { css }
+import test_tabs { browser_only, css }
 import server/scenarios { wait }
 import ../share/agreed_time { AgreedTime, between, march }
 import ./account { signed_in }
@@ -185,5 +185,20 @@ test "a fix whose time is invalid says why, and keeps what was typed" {
     expect tab.has_text(css(".fix-form"), "The agreed start has to be in the future.")
     expect tab.value("Start") == "2027-03-01T09:00"
       and tab.value("Fix for {shop}") == "Open at nine."
+  })
+}
+
+// A browser gives such a field no value, as it does a blank one.
+test "a date that has no time of day stops the form, and isn't taken for no time" {
+  browser_only()
+  play(() => {
+    crew = two_causes()
+    tab = crew.amaka.client.open_tab("/fixes")
+    tab.type("Fix for {shop}", "Open tomorrow.")
+    tab.focus("Start")
+    for key in "03022027".chars { tab.press("{key}") }
+    tab.click("Clear {shop}")
+    expect tab.count(css(".field-error")) == 1
+    expect crew.job(1001).failures[0].causes[0].fix is none
   })
 }

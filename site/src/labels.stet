@@ -72,7 +72,8 @@ pub view AgreedLine(agreed: AgreedTime, is_late: Bool = false) {
     <p class="agreed">
       <Icon name={icons.clock}/>
       <span>
-        "Agreed: {agreed.in_words()}"
+        <small class="muted">"Agreed: "</small>
+        {agreed.in_words()}
         if is_late { " " <TimingBadge timing={:late}/> }
       </span>
     </p>

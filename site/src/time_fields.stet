@@ -48,7 +48,7 @@ pub view TimeChangeFields(job: ShownJob) {
     <input type="hidden" name="opened_after" value="{@opened_after}"/>
     <TimeFields key={@is_removed} agreed={if @is_removed { AgreedTime {} } else { job.agreed }}/>
     if job.agreed.is_set() {
-      <button type="button" class="small ghost" on.click={@is_removed = not @is_removed}>
+      <button type="button" class="small" on.click={@is_removed = not @is_removed}>
         if @is_removed { "Put the time back" } else { "Remove the time" }
       </button>
     }

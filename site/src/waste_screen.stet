@@ -5,7 +5,7 @@ import ../../share/period { Period }
 import ../../src/waste { CauseCount, Report, TimingCount }
 import ./day_chart { DayChart }
 import ./fix_list { FixList }
-import ./labels { ReasonLabel, TimingBadge }
+import ./labels { ReasonLabel }
 import ./shell { Shell }
 
 view WasteScreen(edit period: Period = :week) at "/waste" in Shell {
@@ -137,7 +137,7 @@ view TimingTable(timings: List<TimingCount>) {
     <data_table.Table table={@table} label="Trips by agreed time">
       view cell(count, field) {
         match field {
-          "timing" => <TimingBadge timing={count.timing}/>
+          "timing" => "{count.timing.label}"
           else => "{@table.cell_text(count, field)}"
         }
       }
