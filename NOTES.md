@@ -63,10 +63,12 @@ Nobody joins without an invitation, and a visitor sees nothing.
 - Decisions and open causes come first. A job that would otherwise be ready is *Waiting* until two
   hours before its start, and *Time missed* from its end. Either can be canceled, and a refusal to
   send one gives its time. A job with only a start is never missed.
+- If the clock moves a job to another stage while a dispatcher has it on the screen, canceling it is
+  stopped once, as it is after anyone's change.
 - A job whose end passes on the road stays with its rider, and is marked late.
 - The board lists waiting jobs by earliest start, and missed and ready ones by earliest end, with
-  those that have none last. Ties go by job number. An open board or job page follows the server's
-  clock.
+  those that have none last. Ties go by job number. A dispatcher can change a missed job's time, or
+  cancel it, from its card. An open board, job page or *All jobs* follows the server's clock.
 - A trip is early if it ended before the start that its job had then, late if it ended at or after
   the end, and otherwise on time. *Wasted trips* counts those by when the trip ended, for delivered
   and wasted trips separately. A trip with no agreed time is in none of them.
