@@ -145,7 +145,7 @@ test "a fix's time holds its job until Tuesday, and a delivery at its start is o
     expect board.has_text(css(".stage-ready"), "Ngozi")
     crew.send(number, crew.musa)
     phone = crew.musa.client.open_tab("/trips")  // riding.tests puts it in another time zone.
-    expect phone.is_visible("Agreed: Tuesday, Mar 2, 14:00 to 16:00")
+    expect phone.texts(css(".agreed")) == ["Agreed: Tuesday, Mar 2, 14:00 to 16:00"]
     phone.close()
 
     wait_until(march(2, 14))
