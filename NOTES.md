@@ -1,15 +1,18 @@
 # Notes
 
 ## Open questions
-There are none.
+- **Should a job that's already late be handed over?** The new rider counts as sent at that moment,
+  and rule 18 says that no job is sent at or after its agreed end. The ticket for handovers doesn't
+  lift that rule, so such a handover is refused. Its rider can still finish the trip, or a dispatcher
+  can recall it, change its time and send it. To allow it, rule 18 needs an exception.
 
 ## Rules that always hold
 1. A job is never with a rider while any of its causes is open.
 2. Only a cause's owner can clear it, and only by recording a fix in their own name.
 3. After the same reason on two trips in a row, a job doesn't go out again until a dispatcher has
    decided that it should.
-4. Only a dispatcher books, sends, recalls or cancels a job, chooses a cause's owner, or decides
-   on a repeat.
+4. Only a dispatcher books, sends, hands over, recalls or cancels a job, chooses a cause's owner, or
+   decides on a repeat.
 5. Only the rider who has a job can say how the trip went. A trip ends once, and one that fails
    has at least one cause, and no reason twice.
 6. No job, failed trip, cause, fix or decision is ever removed or rewritten. Only an open cause can
@@ -25,19 +28,21 @@ There are none.
 12. A job goes only to a rider, and a cause only to someone who isn't one. Either has to have
     accepted their invitation, and not be disabled.
 13. While a job waits for a decision, none of its causes can be given out or cleared.
-14. A report or a recall ends only the ride that was on the screen, even if the job has since gone
-    out again with the same rider.
+14. A report, a recall or a handover ends only the ride that was on the screen, even if the job has
+    since gone out again with the same rider, or been handed back to them.
 15. Someone who isn't a rider, once disabled, gets back in only if an admin lets them, whoever
     disabled them.
-16. Every change of owner, recall and correction is recorded with who made it and when, and is never
-    removed or rewritten.
+16. Every change of owner, recall, handover and correction is recorded with who made it and when,
+    and is never removed or rewritten.
 17. A rider never gets a job's earlier details, or an earlier agreed time. They get the present one
     only while they have the job.
-18. No job is sent more than two hours before its agreed start, or at or after its agreed end.
+18. No job is sent more than two hours before its agreed start, or at or after its agreed end. A
+    handover counts as a sending.
 19. Only someone who may correct a job's details sets, changes or removes its agreed time, and never
     while it's on the road.
 20. Every change to an agreed time is recorded with who made it and when, and never changes how an
     ended trip is judged.
+21. A job is with one rider at most, and a handover is either saved whole or not at all.
 
 ### Who may see and do what
 | | Sees | Does |
@@ -65,7 +70,8 @@ Nobody joins without an invitation, and a visitor sees nothing.
   send one gives its time. A job with only a start is never missed.
 - If the clock moves a job to another stage while a dispatcher has it on the screen, canceling it is
   stopped once, as it is after anyone's change.
-- A job whose end passes on the road stays with its rider, and is marked late.
+- A job whose end passes on the road stays with its rider, and is marked late. A handover is then
+  refused, and the refusal gives its time.
 - The board lists waiting jobs by earliest start, and missed and ready ones by earliest end, with
   those that have none last. Ties go by job number. A dispatcher can change a missed job's time, or
   cancel it, from its card. An open board, job page or *All jobs* follows the server's clock.
@@ -74,6 +80,19 @@ Nobody joins without an invitation, and a visitor sees nothing.
   and wasted trips separately. A trip with no agreed time is in none of them.
 - An agreed time reads the same on every device and in a refusal, as in "Tuesday, Mar 2, 14:00 to
   16:00". It has years only if its start and its end are in different ones.
+
+## Handovers
+- "Hand to…" gives a job that's on the road to another rider, at once and without asking again. It
+  has the choices of "Send with…" but for the job's rider, and says so if that leaves none. A rider
+  whose namesake has the job keeps their email address there.
+- The job stays on the road, and the new rider counts as sent at that moment. The first rider may
+  have been disabled, or given another role. A job may be handed back to someone who had it before.
+- A handover isn't a trip: it takes no trip number, counts in no figure, and doesn't separate two
+  trips in a row. The trip's outcome is in the name of the rider who reports it.
+- A handover is refused if the job has been reported, recalled or handed over since the screen
+  showed it, which is as it stood when the menu was opened. A refusal says why.
+- A job's page shows each handover as one entry: the first rider, when they were sent, the new rider,
+  who handed it over, and when.
 
 ## Other rules
 - Inviting someone again, before they've accepted, sends a new link and replaces their name and
@@ -92,9 +111,9 @@ Nobody joins without an invitation, and a visitor sees nothing.
 - A job's page shows each recall: the rider, when they were sent, who recalled the job, and when. It
   shows each correction: who made it and when, with the old and new value of each detail that
   changed. One that changes nothing adds nothing.
-- Recalls, corrections and changes of the agreed time stand among the trips in the order that they
-  happened, even if the clock has been set back. A trip stands at its end, or while it's under way,
-  at its start. A change of time shows the old one and the new.
+- Recalls, handovers, corrections and changes of the agreed time stand among the trips in the order
+  that they happened, even if the clock has been set back. A trip stands at its end, or while it's
+  under way, where its present rider was sent. A change of time shows the old one and the new.
 - A job that was saved before its history was kept has its causes' latest owners as the first that
   are known, and none of its earlier recalls or corrections.
 - The search finds only a job's current details.
