@@ -1,4 +1,5 @@
-// The recalls, corrections and changes of time that a job's screen shows among its trips.
+// The recalls, handovers, corrections and changes of time that a job's screen shows among its
+// trips.
 import server/backend { User }
 import ../share/agreed_time { AgreedTime }
 import ../share/detail { ChangedDetail }
@@ -12,6 +13,7 @@ pub type ShownAct =
   | recall(rider: Text, sent_at: Moment)
   | correction(List<ChangedDetail>)
   | retiming(was: AgreedTime, now: AgreedTime)
+  | handover(rider: Text, sent_at: Moment, new_rider: Text)
 
 // It stands after the job's first `trips_before` trips, of which the last may be under way.
 pub data ShownIntervention {
@@ -41,13 +43,16 @@ export query of_job(user: User, db: State, number: Int) -> List<ShownInterventio
         :recall(ride) => :recall(name_of(db, ride.rider_id), ride.sent_at)
         :correction(was, now, _) => :correction(detail.changes(was, now))
         :retiming(was, now) => :retiming(was, now)
+        :handover(ride, new_rider_id) =>
+          :handover(name_of(db, ride.rider_id), ride.sent_at, name_of(db, new_rider_id))
       },
     }
   })
 }
 
-// A trip that has ended is shown at its end, but one that's under way is shown at its start. This
-// is how many of the interventions came before that, or all of them if the job isn't out.
+// A trip that has ended is shown at its end, but one that's under way is shown where its present
+// rider was sent. This is how many of the interventions came before that, or all of them if the job
+// isn't out.
 fn count_before_ride(job: Job, saved: [Intervention]) -> Int {
   if job.progress is not :riding(_) { return saved.size }
   last_before = saved.find_last_where(it => {

@@ -8,6 +8,7 @@ pub type Act =
   | recall(Ride)
   | correction(was: Delivery, now: Delivery, is_during_ride: Bool)
   | retiming(was: AgreedTime, now: AgreedTime)
+  | handover(was: Ride, new_rider_id: Text)
 
 // `failures_before` is how many trips had failed by then. It places this among them, which its time
 // can't do if two times are equal or the clock has been set back.

@@ -129,8 +129,8 @@ pub fn only_its_rider_reports(before: Job, after: Job, user_id: Str) -> Bool {
   }
 }
 
-// A ride ends in one way: it's recalled, it fails once, or the parcel is delivered. It doesn't pass
-// to another rider, and a job isn't canceled from under it.
+// A ride ends in one way: it's recalled, it's handed over, it fails once, or the parcel is
+// delivered. Its rider isn't sent afresh, and a job isn't canceled from under it.
 pub fn ends_each_ride_once(before: Job, after: Job) -> Bool {
   if after.failures.size > before.failures.size {
     return after.failures.size == before.failures.size + 1 and after.progress is :at_base
@@ -139,6 +139,7 @@ pub fn ends_each_ride_once(before: Job, after: Job) -> Bool {
   before.progress is not :riding(_)
     or after.progress == before.progress
     or after.progress is :at_base | :delivered(_, _, _)
+    or is_handover(before, after)
 }
 
 pub fn judges_by_its_time(before: Job, after: Job) -> Bool {
@@ -160,6 +161,12 @@ pub fn is_recall(before: Job, after: Job) -> Bool {
   before.progress is :riding(_)
     and after.progress is :at_base
     and after.failures.size == before.failures.size
+}
+
+pub fn is_handover(before: Job, after: Job) -> Bool {
+  before.progress is :riding(first)
+    and after.progress is :riding(next)
+    and next.rider_id != first.rider_id
 }
 
 // Any new decision, cancellation or choice of an owner has the name of `user_id`.

@@ -147,7 +147,7 @@ pub State is saved_state.Stored {
     })
 
     kept_only_dispatchers = tx.keeps_rule(
-      "only a dispatcher can book, send, recall, cancel, choose an owner or decide",
+      "only a dispatcher can book, send, hand over, recall, cancel, choose an owner or decide",
       only_dispatchers,
     )
     proved require kept_only_dispatchers
@@ -276,6 +276,15 @@ pub State is saved_state.Stored {
     kept_recalls = tx.keeps_rule("every recall is recorded", are_recalls_recorded)
     proved require kept_recalls
 
+    are_handovers_recorded = jobs.all_changes(before.jobs, (number, old_job, new_job) => {
+      (some(earlier), some(later)) = (old_job, new_job) else return true
+      not job_rules.is_handover(earlier, later)
+        or interventions.get(before.next_intervention(number))?.act is some(:handover(_, _))
+    })
+
+    kept_handovers = tx.keeps_rule("every handover is recorded", are_handovers_recorded)
+    proved require kept_handovers
+
     are_corrections_recorded = deliveries.all_changes(
       before.deliveries,
       (number, old_details, _) => {
@@ -356,6 +365,10 @@ fn has_happened(before: State, after: State, number: Int, it: Intervention) -> B
       and after.has_delivery(number, now)
       and is_during_ride == (earlier.progress is :riding(_))
     :retiming(_, _) => is_retiming(it.act, earlier.agreed, later.agreed)
+    :handover(ride, new_rider_id) => earlier.progress == :riding(ride)
+      and job_rules.is_handover(earlier, later)
+      and later.progress is :riding(next)
+      and next.rider_id == new_rider_id
   }
 }
 

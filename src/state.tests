@@ -175,11 +175,33 @@ fn broken_by_recall(
   })
 }
 
-test "only a dispatcher can book, send, recall, cancel, choose an owner or decide" {
+fn handover_by(author_id: Str, new_rider_id: Str) -> Intervention {
+  Intervention { ..recall_by(author_id), act: :handover(musas_ride(), new_rider_id) }
+}
+
+// Gives job 1 to an account, and saves the record that's made from that account's id, if any.
+fn broken_by_handover(
+  job: Job,
+  user_id: Str,
+  role: Role,
+  record: fn(Str) -> Intervention?,
+  to: Account = :working(:rider),
+  sent_at: Moment = noon,
+) -> Text {
+  var tx = saved_state.fake_tx(user_id, noon, role.rank())
+  (accounts, rider_id) = with_account(to)
+  tx.members = accounts
+  var after = state_with(Job { ..job, progress: :riding(Ride { rider_id, sent_at }) })
+  if record(rider_id) is some(it) { after.add_intervention(1, it) }
+  broken_rule(state_with(job), after, edit tx)
+}
+
+test "only a dispatcher can book, send, hand over, recall, cancel, choose an owner or decide" {
   role = each(Role.rider, Role.office, Role.dispatcher)
   outcomes = [
     broken_by("musa", role, State {}, db => db.jobs.put(1, Job { booked_at: noon })),
     broken_by_sending(fixed_job(), "musa", role),
+    broken_by_handover(riding_job(), "musa", role, id => handover_by("musa", id)),
     broken_by_recall("musa", role, recall_by("musa")),
     broken_on(held_job(), "musa", role, job => { job.progress = :canceled(entry_by("musa")) }),
     broken_by_giving(held_job(), "musa", role, entry_by("musa")),
@@ -254,7 +276,7 @@ test "a ride ends once, and in one way" {
       job.progress = :delivered(musas_ride(), noon, "")
     }),
     broken_on(riding_job(), "dayo", :admin, job => {
-      job.progress = :riding(Ride { rider_id: "emeka", sent_at: noon })
+      job.progress = :riding(Ride { rider_id: "musa", sent_at: noon + 1m })
     }),
     broken_on(riding_job(), "dayo", :admin, job => { job.progress = :canceled(entry_by("dayo")) }),
   ]
@@ -387,6 +409,47 @@ test "every recall is recorded, just as it happened" {
   expect broken_by("dayo", :admin, state_with(riding_job()), db => {
     db.interventions.put((1, 0), recall)
   }).contains("who did what")
+}
+
+test "every handover is recorded, just as it happened" {
+  job = riding_job()
+  expect broken_by_handover(job, "dayo", :admin, id => handover_by("dayo", id)) == ""
+  expect broken_by_handover(job, "dayo", :admin, _ => none) == "every handover is recorded"
+  expect broken_by_handover(job, "dayo", :admin, _ => recall_by("dayo"))
+    == "every handover is recorded"
+
+  other_ride =
+    each(Ride { ..musas_ride(), rider_id: "emeka" }, Ride { ..musas_ride(), sent_at: noon - 1ms })
+  untrue = [
+    broken_by_handover(job, "dayo", :admin, id => handover_by("bisi", id)),
+    broken_by_handover(job, "dayo", :admin, _ => handover_by("dayo", "tunde")),
+    broken_by_handover(job, "dayo", :admin, id => {
+      Intervention { ..handover_by("dayo", id), at: noon + 1ms }
+    }),
+    broken_by_handover(job, "dayo", :admin, id => {
+      Intervention { ..handover_by("dayo", id), act: :handover(other_ride, id) }
+    }),
+    broken_by_handover(Job { booked_at: noon }, "dayo", :admin, id => handover_by("dayo", id)),
+    broken_by("dayo", :admin, state_with(job), db => {
+      db.add_intervention(1, handover_by("dayo", "musa"))
+    }),
+  ]
+  expect untrue.all(it => it.contains("who did what"))
+}
+
+test "a handover follows the rules for sending a job" {
+  job = riding_job()
+  to = each(Account.working(:office), :disabled(:rider), :invited(:rider), :missing)
+  expect broken_by_handover(job, "dayo", :admin, id => handover_by("dayo", id), to: to)
+    == "a job goes only to a rider"
+  expect broken_by_handover(job, "dayo", :admin, id => handover_by("dayo", id), sent_at: noon - 1ms)
+    .contains("at the time")
+
+  ride = Ride { ..musas_ride(), sent_at: noon - 1h }
+  late = Job { ..job, progress: :riding(ride), agreed: AgreedTime { end: noon } }
+  expect broken_by_handover(late, "dayo", :admin, id => {
+    Intervention { ..handover_by("dayo", id), act: :handover(ride, id) }
+  }).contains("its agreed end has come")
 }
 
 // Changes job 1's customer from Ngozi to `customer`, and saves a record of `act`, if there is one.

@@ -94,6 +94,7 @@ test "of two recalls and two corrections at once, one of each is made and record
       :recall(_, _) => "{it.author} recalled"
       :correction(changes) => "{it.author} chose {changes[0].now}"
       :retiming(_, _) => "{it.author} changed the time"
+      :handover(_, _, _) => "{it.author} handed it over"
     })
 
     expect recorded.size == 2

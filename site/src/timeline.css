@@ -8,7 +8,7 @@
 
 .event-heading { display: flex; flex-wrap: wrap; align-items: baseline; gap: 0 0.75rem }
 .event-heading > h2 { margin: 0; font-size: 1.05rem }
-.recalled > p { margin: 0; overflow-wrap: anywhere }
+.ended-ride { margin: 0; overflow-wrap: anywhere }
 .changes { display: grid; grid-template-columns: minmax(0, 1fr); gap: 0.4rem; margin: 0 }
 .changes > div { display: block }
 .changes dt { font-size: 0.8rem; font-weight: 400; color: var(--muted-foreground) }

@@ -62,7 +62,14 @@ view Interventions(all: List<ShownIntervention>, after_trip: Int) {
         title="Recalled from {rider} by {it.author}"
         at={it.at}
       >
-        <p>"{rider} was sent with it on {day_and_time(sent_at)}."</p>
+        <EndedRide rider={rider} sent_at={sent_at}/>
+      </Event>
+      :handover(rider, sent_at, new_rider) => <Event
+        class="handed-over"
+        title="Handed from {rider} to {new_rider} by {it.author}"
+        at={it.at}
+      >
+        <EndedRide rider={rider} sent_at={sent_at}/>
       </Event>
       :correction(changes) => <Event class="corrected" title="Corrected by {it.author}" at={it.at}>
         <Changes changes={changes}/>
@@ -79,6 +86,10 @@ view Interventions(all: List<ShownIntervention>, after_trip: Int) {
       </Event>
     }
   }
+}
+
+view EndedRide(rider: Str, sent_at: Moment) {
+  <p class="ended-ride">"{rider} was sent with it on {day_and_time(sent_at)}."</p>
 }
 
 fn what_was_done(was: AgreedTime, now: AgreedTime) -> Str {
