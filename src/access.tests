@@ -220,6 +220,7 @@ test "the server refuses every dispatcher's button to everyone else" with scenar
     unowned = Seen.of(crew.cause(1006, :wrong_item))
     attempts = [
       Server.dispatch.send(crew.seen(1009), crew.musa.id),
+      Server.dispatch.hand_over(crew.seen(1005), crew.emeka.id),
       Server.dispatch.recall(crew.seen(1010)),
       Server.dispatch.cancel(crew.seen(1008), "Too far."),
       Server.dispatch.try_again(crew.seen(1004), "Go on."),

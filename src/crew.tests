@@ -66,6 +66,10 @@ pub fn Crew.send(self, number: Int, rider: Worker) {
   @dayo.client.send(Server.dispatch.send(@seen(number), rider.id))
 }
 
+pub fn Crew.hand_over(self, number: Int, rider: Worker) {
+  @dayo.client.send(Server.dispatch.hand_over(@seen(number), rider.id))
+}
+
 // Sends the job with Musa, who delivers it.
 pub fn Crew.deliver(self, number: Int) {
   @send(number, @musa)

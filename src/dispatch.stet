@@ -3,14 +3,14 @@
 // A step is tried before `seen` is compared, since its own refusal says more than that something
 // has changed. Nothing is saved unless both pass.
 import calls { Seen }
-import server/backend { Staff, Tx }
+import server/backend { Staff, Tx, User }
 import server/private_rows { Private }
 import ../share/agreed_time { AgreedTime }
 import ../share/delivery { TypedDelivery }
 import ../share/note { Explanation }
 import ./access
 import ./causes
-import ./intervention { Intervention }
+import ./intervention { Act, Intervention }
 import ./job { Entry, Job, Owner, Ride }
 import ./job_rules
 import ./job_view { CauseStanding, Standing, cause_standing, standing_of }
@@ -72,6 +72,47 @@ export mutation send(
   take_step(edit db, staff, seen, tx.now, job => trips.send(edit job, ride))
 }
 
+export mutation hand_over(
+  staff: Staff,
+  edit db: State,
+  edit tx: Tx,
+  seen: Seen<Standing>,
+  rider_id: Text,
+) {
+  claim succeeds
+    == (job_rules.is_rider(tx.members, rider_id)
+      and job_as_seen(old db, seen.value, tx.now) is some(job)
+      and job.progress is :riding(first)
+      and first.rider_id != rider_id
+      and job_rules.may_go_at(job.agreed, tx.now))
+  claim if succeeds {
+    intervened_job(old db, db, seen.value.number) is some((before, after))
+      and after == Job { ..before, progress: :riding(Ride { rider_id, sent_at: tx.now }) }
+  }
+
+  // The parcel is never left on two riders' lists, or on nobody's.
+  claim if succeeds {
+    every user: User {
+      (access.job_with(db, user, seen.value.number) is not none) == (user.id == rider_id)
+    }
+  }
+
+  team.check_can_ride(tx, rider_id)
+  was = access.job_to_dispatch(db, staff, seen.value.number)
+  ride = Ride { rider_id, sent_at: tx.now }
+  take_step(
+    edit db,
+    staff,
+    seen,
+    tx.now,
+    job => trips.hand_over(edit job, ride),
+    if_changed: "This job has been reported, recalled or handed over since your screen showed it.",
+  )
+
+  :riding(first) = was.progress else never
+  record(edit db, tx, seen.value.number, was, :handover(first, rider_id))
+}
+
 export mutation recall(staff: Staff, edit db: State, edit tx: Tx, seen: Seen<Standing>) {
   claim succeeds
     == (job_as_seen(old db, seen.value, tx.now) is some(job) and job.progress is :riding(_))
@@ -83,12 +124,7 @@ export mutation recall(staff: Staff, edit db: State, edit tx: Tx, seen: Seen<Sta
   was = access.job_to_dispatch(db, staff, seen.value.number)
   take_step(edit db, staff, seen, tx.now, job => trips.recall(edit job))
   :riding(ride) = was.progress else never
-  db.add_intervention(seen.value.number, Intervention {
-    author_id: tx.user_id,
-    at: tx.now,
-    failures_before: was.failures.size,
-    act: :recall(ride),
-  })
+  record(edit db, tx, seen.value.number, was, :recall(ride))
 }
 
 export mutation cancel(
@@ -173,11 +209,21 @@ fn take_step(
   seen: Seen<Standing>,
   now: Moment,
   step: fn(edit Job) fails calls.CallError,
+  if_changed: Str? = none,
 ) {
   number = seen.value.number
   var job = access.job_to_dispatch(db, staff, number)
   standing = standing_of(number, job, now)
   step(edit job)
-  seen.check_unchanged(standing)
+  seen.check_unchanged(standing, message: if_changed)
   db.put_job(number, job)
+}
+
+fn record(edit db: State, tx: Tx, number: Int, job: Job, take act: Act) {
+  db.add_intervention(number, Intervention {
+    author_id: tx.user_id,
+    at: tx.now,
+    failures_before: job.failures.size,
+    act,
+  })
 }

@@ -60,7 +60,8 @@ pub fn Job.rider_id(self) -> Text? {
   if @progress is :riding(ride) { ride.rider_id } else { none }
 }
 
-// A recalled ride isn't a trip, so only this tells its ride from the same rider's next.
+// A ride that's recalled or handed over isn't a trip, so only this tells it from the same rider's
+// next.
 pub fn Job.sent_at(self) -> Moment? {
   if @progress is :riding(ride) { ride.sent_at } else { none }
 }

@@ -11,9 +11,9 @@ import ./account { name_of }
 import ./job { Cause, Entry, Job, Owner }
 import ./state { State }
 
-// All that a dispatcher goes by to send, recall, cancel or retry a job. The page sends this
-// back, and the server refuses if it has changed. `trip` is the one that's under way, or else the
-// next.
+// All that a dispatcher goes by to send, hand over, recall, cancel or retry a job. The page sends
+// this back, and the server refuses if it has changed. `trip` is the one that's under way, or else
+// the next.
 pub data Standing { number: Int, trip: Int, stage: Stage, rider_id: Text?, sent_at: Moment? }
 
 // The same, for choosing a cause's owner.
@@ -89,7 +89,7 @@ pub fn standing_of(number: Int, job: Job, now: Moment) -> Standing {
   }
 }
 
-// A recall can't end any ride but the one that the dispatcher's screen showed.
+// A recall or a handover can't end any ride but the one that the dispatcher's screen showed.
 pub proof fn a_standing_names_one_ride(
   number: Int,
   seen: Job,

@@ -145,7 +145,7 @@ fn job_on_trip(db: State, user: User, seen: Seen<TripId>) -> Job {
   job = access.carried_job(db, user, number)
   seen.check_unchanged(
     trip_id(number, job),
-    message: "That trip has already been reported or recalled.",
+    message: "That trip has already been reported, recalled or handed over.",
   )
   job
 }

@@ -36,7 +36,7 @@ test "a report from an old screen isn't taken for the job's next trip" {
     crew.fix(number, :shop_closed, crew.amaka)
     crew.send(number, crew.musa)
     expect crew.musa.client.send(failing) fails e
-      and e.message == "That trip has already been reported or recalled."
+      and e.message == "That trip has already been reported, recalled or handed over."
   })
 }
 

@@ -1,4 +1,5 @@
-// Sending a job out, and the ways that a trip or a job can end. Each step says why if it's refused.
+// Sending a job out or handing it over, and the ways that a trip or a job can end. Each step says why
+// if it's refused.
 import calls
 import ../share/note { Remark }
 import ../share/reason { Reason }
@@ -19,6 +20,29 @@ pub fn send(edit job: Job, ride: Ride) {
   check_decided(job)
   if job.has_open_cause() {
     fail calls.invalid("This job can't go out until all of its causes are cleared.")
+  }
+
+  check_in_time(job, ride.sent_at)
+  job.progress = :riding(ride)
+}
+
+// The new rider counts as sent, so the job's agreed time has to allow a sending.
+pub fn hand_over(edit job: Job, ride: Ride) {
+  claim succeeds
+    == (old job.progress is :riding(first)
+      and first.rider_id != ride.rider_id
+      and job_rules.may_go_at(old job.agreed, ride.sent_at))
+  claim if succeeds { job == Job { ..old job, progress: :riding(ride) } }
+
+  :riding(first) = job.progress else fail calls.invalid(
+    "This job isn't on the road any more. It has been reported or recalled."
+  )
+
+  if first.rider_id == ride.rider_id { fail calls.invalid("That rider already has this job.") }
+  if job.agreed.has_ended(ride.sent_at) {
+    fail calls.invalid(
+      "This job's agreed time was {job.agreed.in_words()}, so no other rider can be sent. Recall it, and give it a new time first."
+    )
   }
 
   check_in_time(job, ride.sent_at)
