@@ -91,6 +91,8 @@ Nobody joins without an invitation, and a visitor sees nothing.
   trips in a row. The trip's outcome is in the name of the rider who reports it.
 - A handover is refused if the job has been reported, recalled or handed over since the screen
   showed it, which is as it stood when the menu was opened. A refusal says why.
+- If someone else hands a job over while a dispatcher has it on the screen, recalling it is stopped
+  once, as it is after anyone's change.
 - A job's page shows each handover as one entry: the first rider, when they were sent, the new rider,
   who handed it over, and when.
 

@@ -1,12 +1,11 @@
 // Handing a job on the road to another rider. A scene starts on Monday at 10:00 in Lagos.
-import test_tabs { css }
-import server/scenarios { kill, move_clock, start }
+import test_tabs { BrowserTab, css }
+import server/scenarios { kill, move_clock, start, wait }
 import ../share/agreed_time { between, march }
 import ../share/delivery { Delivery }
 import ./account { signed_in }
 import ./crew { Crew, Worker, correction_of, hire_crew, hired, wait_until }
 import ./dispatch
-import ./history
 import ./main { play }
 import ./people
 import ./riding
@@ -193,5 +192,123 @@ test "a job is handed over only while its agreed time would let it be sent" {
     expect crew.hand_over(number, crew.musa) fails e
       and e.message.contains("was Monday, Mar 1, 12:00 to 13:00, so no other rider can be sent")
     expect numbers_with(crew.emeka) == [number] and crew.job(number).is_late
+  })
+}
+
+// ## Through the page
+
+const menu = "Hand job 1001 to another rider"
+
+fn hand_to(tab: BrowserTab, rider: Str) {
+  tab.click(menu)
+  tab.click(rider)
+}
+
+fn recall_from(tab: BrowserTab) {
+  tab.click("Recall job 1001")
+  tab.click(css("dialog button", text: "Recall"))
+}
+
+test "the menu offers the other riders with their loads, and choosing one hands the job over" {
+  play(() => {
+    (crew, tunde) = (hire_crew(), hired("Tunde", :rider))
+    number = job_with_musa(crew)
+    crew.send(crew.book("Femi"), tunde)
+    tab = crew.dayo.client.open_tab(each("/board", "/jobs/1001"))
+    tab.click(menu)
+    expect tab.texts(css("[role=menuitem]")) == ["Emeka free", "Tunde 1 on the road"]
+    tab.click("Emeka")
+    expect tab.is_visible("Job 1001 is with Emeka.") and numbers_with(crew.emeka) == [number]
+
+    tab.click(menu)
+    expect tab.texts(css("[role=menuitem]")) == ["Musa free", "Tunde 1 on the road"]
+    tab.click("Musa")
+    expect numbers_with(crew.musa) == [number]
+  })
+}
+
+test "the menu says so if there's no other rider" {
+  play(() => {
+    crew = hire_crew()
+    _ = job_with_musa(crew)
+    crew.dayo.client.send(Server.people.set_disabled(crew.emeka.id, true))
+    tab = crew.dayo.client.open_tab("/board")
+    tab.click(menu)
+    expect tab.texts(css("[role=menuitem]")) == ["There's no other rider"]
+  })
+}
+
+test "the first rider's open report is refused, and the job can be recalled from the second" {
+  play(() => {
+    crew = hire_crew()
+    number = job_with_musa(crew)
+    desk = crew.dayo.client.open_tab("/board")
+    phone = crew.musa.client.open_tab("/trips", browser: "phone")
+    phone.click("Couldn't deliver job 1001")
+    phone.click("Shop closed")
+    phone.set_network(:late_request(2s))
+    phone.click("Send to the office")
+    hand_to(desk, "Emeka")
+    wait(10s)
+    expect phone.has_text(css("body"), "Job 1001 isn't with you now.")
+    expect phone.is_visible("0 to deliver, 0 delivered today")
+    expect numbers_with(crew.emeka) == [number] and crew.job(number).failures.is_empty()
+
+    recall_from(desk)
+    expect crew.job(number).standing.stage == :ready
+    expect shown(crew, number)
+      == ["Booked", "Handed from Musa to Emeka by Dayo", "Recalled from Emeka by Dayo"]
+  })
+}
+
+// What the admin was doing, on a screen that showed Musa, as Dayo handed the job to Emeka.
+type Overtaken = watching | choosing | handing_over | recalling
+
+test "a step from a screen that shows the first rider is refused, and works once it shows the next" {
+  play(() => {
+    (crew, tunde) = (hire_crew(), hired("Tunde", :rider))
+    number = job_with_musa(crew)
+    tab = signed_in("admin").open_tab(each("/board", "/jobs/1001"))
+    doing = each(Overtaken.all)
+    if doing is :handing_over | :recalling { tab.set_network(:late_request(2s)) }
+    match doing {
+      :watching => {}
+      :choosing => tab.click(menu)
+      :handing_over => hand_to(tab, "Tunde")
+      :recalling => recall_from(tab)
+    }
+
+    crew.hand_over(number, crew.emeka)
+    wait(5s)
+    if doing is :choosing { tab.click("Tunde") }
+    expect tab.has_text(css("body"), "handed over since your screen showed it")
+      == (doing is :choosing | :handing_over)
+    expect numbers_with(crew.emeka) == [number] and crew.job(number).intervention_count == 1
+
+    tab.set_network(:ok)
+    expect tab.has_text(css(".carrier, .riding"), "Emeka")
+    hand_to(tab, "Tunde")
+    expect numbers_with(tunde) == [number]
+    expect shown(crew, number) == [
+      "Booked",
+      "Handed from Musa to Emeka by Dayo",
+      "Handed from Emeka to Tunde by Admin",
+      "Trip 1: out with Tunde",
+    ]
+  })
+}
+
+test "a recall that's confirmed after someone else's handover is stopped once" {
+  play(() => {
+    crew = hire_crew()
+    number = job_with_musa(crew)
+    tab = signed_in("admin").open_tab(each("/board", "/jobs/1001"))
+    tab.click("Recall job 1001")
+    crew.hand_over(number, crew.emeka)
+    wait(5s)
+    tab.click(css("dialog button", text: "Recall"))
+    expect numbers_with(crew.emeka) == [number]
+    recall_from(tab)
+    expect crew.job(number).standing.stage == :ready
   })
 }

@@ -67,7 +67,7 @@ test "a dispatcher is offered only the steps that a job's stage allows" with tes
       "",
       "",
       "Cancel job, Try again, Correct the details, Set the time",
-      "Recall, Correct the details",
+      "Hand to…, Recall, Correct the details",
       "Cancel job, With Amaka, Correct the details, Set the time",
       "Cancel job, Send with…, Correct the details, Set the time",
     ]

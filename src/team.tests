@@ -45,6 +45,18 @@ test "two riders with the same name are shown with their addresses, until one le
   })
 }
 
+test "a rider keeps their address in the handover menu when their namesake has the job" {
+  play(() => {
+    (dayo, musa, _) = (hired("Dayo", :dispatcher), hired("Musa", :rider), hired("Emeka", :rider))
+    _ = hired_as("Musa", "musa.b", :rider)
+    crew = Crew { dayo, amaka: dayo, bisi: dayo, musa, emeka: musa }
+    crew.send(crew.book("Ngozi"), musa)
+    tab = dayo.client.open_tab("/board")
+    tab.click("Hand job 1001 to another rider")
+    expect choices(tab) == ["Emeka free", "Musa musa.b@example.com free"]
+  })
+}
+
 test "in either menu, just the names that differ only in capitals or spaces have an address" {
   set_time_limit(2m)
   play(() => {

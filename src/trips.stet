@@ -1,5 +1,5 @@
-// Sending a job out or handing it over, and the ways that a trip or a job can end. Each step says why
-// if it's refused.
+// Sending a job out or handing it over, and the ways that a trip or a job can end. Each step says
+// why if it's refused.
 import calls
 import ../share/note { Remark }
 import ../share/reason { Reason }

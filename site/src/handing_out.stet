@@ -1,5 +1,5 @@
 // A dispatcher's controls for giving a job to a rider, and a cause to an owner.
-import calls
+import calls { Seen }
 import icons { Icon }
 import widgets/dialog
 import widgets/menus
@@ -54,13 +54,42 @@ pub view OwnerMenu(cause: ShownCause) {
   }
 }
 
-pub view RecallButton(standing: Standing, ...button) {
+pub view FormerRiderWarning(standing: Standing) {
   live team = Server.team.current()
-  live decision = calls.deciding_on(standing)
 
   if has_left(standing.rider_id, @team?.riders) {
     <small class="danger">"They're no longer a rider. Get the parcel back."</small>
   }
+}
+
+pub view HandOverMenu(standing: Standing, ...menus.Menu) {
+  live team = Server.team.current()
+
+  <menus.Menu aria-label="Hand job {standing.number} to another rider" ...>
+    view label() { <Icon name={icons.arrow_right_left}/> "Hand to…" }
+    <OtherRiders standing={standing} riders={@team?.riders}/>
+  </menus.Menu>
+}
+
+// This appears as its menu opens, and goes by the job as it stood then. `calls.deciding_on` would
+// also stop someone whose screen was already showing the present rider.
+view OtherRiders(standing: Standing, riders: List<Colleague>?) {
+  var seen = Seen.of(standing)
+
+  <Choices
+    colleagues={riders.map(all => all.filter(rider => rider.id != @seen.value.rider_id))}
+    load_words="on the road"
+    nobody="There's no other rider"
+    on.choose={
+      await Server.dispatch.hand_over(@seen, value.id)
+      toasts.show("Job {standing.number} is with {value.name}.", kind: :success)
+    }
+  />
+}
+
+pub view RecallButton(standing: Standing, ...button) {
+  live decision = calls.deciding_on(standing)
+
   <button
     aria-label="Recall job {standing.number}"
     on.click={

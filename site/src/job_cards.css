@@ -4,6 +4,8 @@ hgroup > p { margin: 0; font-size: 0.85rem }
 .card-heading { display: grid; grid-template-columns: minmax(0, 1fr); gap: 0.4rem; font-size: 0.9rem }
 
 .job-card > :global(button) { width: 100% }
+.ride-buttons { display: flex; flex-wrap: wrap }
+.ride-buttons > :global(button) { flex: auto; padding-inline: 0.4rem }
 
 .carrier { display: flex; align-items: center; gap: 0.4rem }
 .carrier > :global(svg) { flex: none; color: var(--busy) }

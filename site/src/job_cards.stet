@@ -2,7 +2,7 @@
 import icons { Icon }
 import ../../src/job_view { ShownCause, ShownJob }
 import ./decisions { CancelButton, TryAgainButton }
-import ./handing_out { RecallButton, OwnerMenu, SendMenu }
+import ./handing_out { FormerRiderWarning, HandOverMenu, OwnerMenu, RecallButton, SendMenu }
 import ./labels { AgreedLine, Ago, FailedFixQuote, Quote, ReasonLabel }
 import ./time_dialog { TimeButton }
 
@@ -32,7 +32,11 @@ pub view JobCard(job: ShownJob, may_dispatch: Bool) {
       <SendMenu standing={job.standing} class="small"/>
     }
     if may_dispatch and job.standing.stage is :on_the_road {
-      <RecallButton standing={job.standing} class="small ghost"/>
+      <FormerRiderWarning standing={job.standing}/>
+      <div class="ride-buttons">
+        <HandOverMenu standing={job.standing} class="small ghost"/>
+        <RecallButton standing={job.standing} class="small ghost"/>
+      </div>
     }
   </article>
 }

@@ -6,7 +6,7 @@ import ../../src/job_view { ShownJob }
 import ../../src/jobs
 import ./decisions { CancelButton, TryAgainButton }
 import ./details_card { DetailsCard }
-import ./handing_out { RecallButton, SendMenu }
+import ./handing_out { FormerRiderWarning, HandOverMenu, RecallButton, SendMenu }
 import ./labels { StageBadge }
 import ./shell { Shell }
 import ./timeline { Timeline }
@@ -52,6 +52,10 @@ view DispatcherButtons(job: ShownJob) {
     }
     if @stage is :needs_decision { <TryAgainButton standing={job.standing}/> }
     if @stage is :ready { <SendMenu standing={job.standing} class="primary"/> }
-    if @stage is :on_the_road { <RecallButton standing={job.standing}/> }
+    if @stage is :on_the_road {
+      <FormerRiderWarning standing={job.standing}/>
+      <HandOverMenu standing={job.standing}/>
+      <RecallButton standing={job.standing}/>
+    }
   </div>
 }
