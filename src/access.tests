@@ -64,6 +64,7 @@ test "a rider can't tell who a job is for once it has left them" with scenarios 
     for rider in [copy crew.musa, copy crew.emeka] {
       expect rider.client.send(correction(number, "3 Marina")) fails e and e.kind is :forbidden
       for attempt in [
+        Server.dispatch.hand_over(seen, rider.id),
         Server.dispatch.recall(seen),
         Server.dispatch.try_again(seen, "Go on."),
         Server.riding.deliver(trip, ""),
@@ -95,6 +96,7 @@ test "a rider can't tell what a job's details were before, even while they have 
     for outsider in [copy crew.musa.client, anonymous()] {
       expect outsider.send(correction(number, "3 Marina")) fails _
       expect outsider.send(deciding) fails _
+      expect outsider.send(Server.dispatch.hand_over(crew.seen(number), crew.emeka.id)) fails _
     }
   })
 }
@@ -123,6 +125,7 @@ test "a rider can't tell a job's earlier agreed time, even while they have it" w
     for outsider in [copy crew.musa.client, anonymous()] {
       expect outsider.send(one) fails _
       expect outsider.send(deciding) fails _
+      expect outsider.send(Server.dispatch.hand_over(crew.seen(number), crew.emeka.id)) fails _
     }
   })
 }
@@ -186,6 +189,8 @@ test "a rider can't read what's been written on a job since they had it" with sc
     }
 
     crew.send(number, crew.musa)
+    taking = Server.dispatch.hand_over(crew.seen(number), crew.emeka.id)
+    expect crew.emeka.client.send(taking) fails e and e.kind is :forbidden
   })
 }
 

@@ -3,7 +3,7 @@ import test_tabs { css }
 import server/scenarios { move_clock }
 import ../share/agreed_time { AgreedTime, march }
 import ../share/reason { Reason }
-import ./crew { Crew, hired }
+import ./crew { Crew, Worker, hired }
 import ./dispatch
 import ./main { play }
 import ./riding
@@ -11,7 +11,14 @@ import ./riding
 with scenarios, test_tabs
 
 // `move` recalls the job. If the job is at base, that and `waste_trip` send it instead.
-type Step = move | waste_trip | correct | save_unchanged | set_time(Deadline) | set_clock_back
+type Step =
+  | move
+  | hand_over
+  | waste_trip
+  | correct
+  | save_unchanged
+  | set_time(Deadline)
+  | set_clock_back
 
 // A job that has any of these is ready to send.
 type Deadline = no_time | tuesday | wednesday
@@ -22,36 +29,52 @@ fn Deadline.agreed(self) -> AgreedTime {
 
 type Story = List<Step> where it.size <= 12
 
-// `sent_after` is how many lines it had when the ride that's under way began.
+// `sent_after` is how many lines it had when the ride that's under way began. `rider` has the job,
+// or is the next to be sent.
 data Diary {
   lines: List<Text> = ["Booked"],
   trip: Int = 1,
   sent_after: Size? = none,
+  rider: Text = "Musa",
   deadline: Deadline = :no_time,
+}
+
+fn Diary.worker(self, crew: Crew) -> Worker {
+  if @rider == "Musa" { crew.musa } else { crew.emeka }
 }
 
 fn Diary.headings(self) -> List<Text> {
   var lines = copy @lines
-  if @sent_after is some(count) { lines.insert(count, "Trip {@trip}: out with Musa") }
+  if @sent_after is some(count) { lines.insert(count, "Trip {@trip}: out with {@rider}") }
   lines
 }
 
 fn act_out(step: Step, crew: Crew, number: Int, edit diary: Diary) {
   match step {
     :move | :waste_trip if diary.sent_after is none => {
-      crew.send(number, crew.musa)
+      crew.send(number, diary.worker(crew))
       diary.sent_after = diary.lines.size
     }
     :move => {
       crew.dayo.client.send(Server.dispatch.recall(crew.seen(number)))
-      diary.lines.push("Recalled from Musa by Dayo")
+      diary.lines.push("Recalled from {diary.rider} by Dayo")
       diary.sent_after = none
+    }
+    :hand_over if diary.sent_after is none => {
+      expect crew.hand_over(number, crew.emeka) fails e and e.message.contains("isn't on the road")
+    }
+    :hand_over => {
+      first = copy diary.rider
+      diary.rider = if first == "Musa" { "Emeka" } else { "Musa" }
+      crew.hand_over(number, diary.worker(crew))
+      diary.lines.push("Handed from {first} to {diary.rider} by Dayo")
+      diary.sent_after = diary.lines.size
     }
     :waste_trip => {
       reason = Reason.all[diary.trip % 2]
-      crew.musa.client.send(Server.riding.report_failure(crew.trip(number), [reason], ""))
+      diary.worker(crew).client.send(Server.riding.report_failure(crew.trip(number), [reason], ""))
       crew.fix(number, reason, crew.dayo)
-      diary.lines.push("Trip {diary.trip}: Musa couldn't deliver")
+      diary.lines.push("Trip {diary.trip}: {diary.rider} couldn't deliver")
       (diary.trip, diary.sent_after) = (diary.trip + 1, none)
     }
     :correct => {
@@ -77,14 +100,14 @@ fn act_out(step: Step, crew: Crew, number: Int, edit diary: Diary) {
 
 fn check_story(story: [Step], is_finished: Bool) {
   (dayo, musa) = (hired("Dayo", :dispatcher), hired("Musa", :rider))
-  crew = Crew { dayo, amaka: dayo, bisi: dayo, musa, emeka: musa }
+  crew = Crew { dayo, amaka: dayo, bisi: dayo, musa, emeka: hired("Emeka", :rider) }
   (number, other) = (crew.book("Ngozi"), crew.book("Tunde"))
   crew.correct_address(other, dayo, "1 Broad Street")
   var diary = Diary {}
   for step in story { act_out(step, crew, number, edit diary) }
   if is_finished and diary.sent_after.take() is not none {
-    musa.client.send(Server.riding.deliver(crew.trip(number), ""))
-    diary.lines.push("Trip {diary.trip}: delivered by Musa")
+    diary.worker(crew).client.send(Server.riding.deliver(crew.trip(number), ""))
+    diary.lines.push("Trip {diary.trip}: delivered by {diary.rider}")
   } else if is_finished {
     dayo.client.send(Server.dispatch.cancel(crew.seen(number), "Too far."))
     diary.lines.push("Canceled")
@@ -102,6 +125,11 @@ test "a job's history is in the order that it happened" (story: Story, is_finish
 test "only the corrections made on the ride that's under way stand after its start" {
   ride: List<Step> = [:correct, :set_clock_back, :move, :correct, :set_clock_back, :correct]
   play(() => check_story(ride + [each(Step.move, :waste_trip)] + ride, each(false, true)))
+}
+
+test "a trip that's under way stands after its latest handover, even if the clock is set back" {
+  handover: List<Step> = [:correct, :set_clock_back, :hand_over]
+  play(() => check_story([Step.move] + handover + handover + [Step.correct], each(false, true)))
 }
 
 test "a change of time stands before the ride that's under way, even if the clock is set back" {

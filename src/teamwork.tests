@@ -38,6 +38,32 @@ test "of two dispatchers who send a job at once, exactly one does" {
   })
 }
 
+test "of two handovers, a recall and a report at once, exactly one is made and recorded" {
+  play(() => {
+    (crew, tunde, admin) = (hire_crew(), hired("Tunde", :rider), signed_in("admin"))
+    number = crew.book("Ngozi")
+    crew.send(number, crew.musa)
+    seen = crew.seen(number)
+    attempts = [
+      (copy crew.dayo.client, Server.dispatch.hand_over(seen, crew.emeka.id)),
+      (copy admin, Server.dispatch.hand_over(seen, tunde.id)),
+      (admin, Server.dispatch.recall(seen)),
+      (copy crew.musa.client, Server.riding.deliver(crew.trip(number), "")),
+    ]
+    replies =
+      simulate(only: [], () => tasks.map_index(4, i => attempts[i].0.post_call(attempts[i].1)))
+
+    is_made = replies.map(reply => reply.status() == 200)
+    expect is_made.count(it => it) == 1
+    has_job = [crew.emeka, tunde, crew.musa].map(rider => {
+      not rider.client.send(Server.riding.my_day()).jobs.is_empty()
+    })
+
+    expect has_job == [is_made[0], is_made[1], false]
+    expect crew.job(number).intervention_count == if is_made[3] { 0 } else { 1 }
+  })
+}
+
 test "two owners who clear a job's causes at once both succeed" {
   play(() => {
     crew = hire_crew()
@@ -172,6 +198,23 @@ test "a recall is recorded once, even if the server crashes or its disk fails" {
     same_call = crew.dayo.client.with_header("idempotency-key", "first-recall")
     _ = simulate(() => same_call.post_call(recalling))
     same_call.send(recalling)
+    expect crew.bisi.client.send(Server.history.of_job(number)).size == 1
+  })
+}
+
+test "a handover is saved whole and once, even if the server crashes or its disk fails" {
+  play(() => {
+    crew = hire_crew()
+    number = crew.book("Ngozi")
+    crew.send(number, crew.musa)
+    handing = Server.dispatch.hand_over(crew.seen(number), crew.emeka.id)
+    same_call = crew.dayo.client.with_header("idempotency-key", "first-handover")
+    _ = simulate(() => same_call.post_call(handing))
+    job = crew.job(number)
+    expect (job.standing.rider_id else "", job.intervention_count)
+      == if job.standing.rider_id == crew.musa.id { (crew.musa.id, 0) } else { (crew.emeka.id, 1) }
+    same_call.send(handing)
+    expect crew.job(number).standing.rider_id == crew.emeka.id
     expect crew.bisi.client.send(Server.history.of_job(number)).size == 1
   })
 }

@@ -59,7 +59,14 @@ const no_window = Window { start: none, end: none }
 
 // With only three reasons, they often come back.
 data Tick { reason: Int where 0 <= it <= 2, fixed: When }
-data Attempt { ended: When, tick: Tick, more_ticks: List<Tick>, window: Window }
+
+data Attempt {
+  ended: When,
+  tick: Tick,
+  more_ticks: List<Tick>,
+  window: Window,
+  is_handed_over: Bool,
+}
 
 type Ending = unfixed | canceled | ready | recalled | riding | delivered(When, Window)
 
@@ -79,7 +86,13 @@ fn act_out(story: Story, number: Int, edit diary: Diary) -> Job {
   for index, attempt in story.attempts {
     (at, trip, ticks) = (attempt.ended.moment(), index + 1, [attempt.tick] + attempt.more_ticks)
     reasons = ticks.map(tick => Reason.all[tick.reason])
-    trips.send(edit job, ride)
+    if attempt.is_handed_over {
+      trips.send(edit job, Ride { ..ride, rider_id: "emeka" })
+      trips.hand_over(edit job, ride)
+    } else {
+      trips.send(edit job, ride)
+    }
+
     job.agreed = attempt.window.around(at)
     trips.report_failure(edit job, "musa", at, reasons, "")
     job.agreed = AgreedTime {}
@@ -198,7 +211,13 @@ test "the figures agree with a diary, on any history" (stories: List<Story>, now
 
 fn shut_shop(midnight: Midnight, offset: Offset) -> Attempt {
   ended = When { midnight, offset }
-  Attempt { ended, tick: Tick { reason: 1, fixed: ended }, more_ticks: [], window: no_window }
+  Attempt {
+    ended,
+    tick: Tick { reason: 1, fixed: ended },
+    more_ticks: [],
+    window: no_window,
+    is_handed_over: false,
+  }
 }
 
 test "a period has its first and last moments in Lagos, and none beyond them" {
