@@ -74,6 +74,7 @@ pub view HandOverMenu(standing: Standing, ...menus.Menu) {
 // This appears as its menu opens, and goes by the job as it stood then. `calls.deciding_on` would
 // also stop someone whose screen was already showing the present rider.
 view OtherRiders(standing: Standing, riders: List<Colleague>?) {
+  // allow(unchecked-edit): a var keeps its first value, so the server refuses after any change.
   var seen = Seen.of(standing)
 
   <Choices
