@@ -25,51 +25,72 @@ Open http://127.0.0.1:8081, sign in, and invite the team from *People*. `stet ru
     stet accept         # records the saved types, after they change
 
 ## What's proved, and what's only tested
-The proofs trust Stet's store and accounts, and say nothing about a call that panics. None covers the page, though the compiler checks that it uses neither of Stet's dialogs that close at a tap outside.
+The proofs are about the server. They trust Stet's store and accounts, and say nothing about a call that panics. All of the page is only tested, including that it shows the server's answers and sends back what was on the screen. Below, "a dispatcher" includes an admin, and "the office" is everyone but the riders.
 
-**What may be saved.** These are proved of every mutation, including one that's added later, and are checked again as each change is saved (src/state.stet, src/job_rules.stet).
-- No job goes out while any of its causes is open, or after the same reason on two trips in a row until a dispatcher has decided.
+**What may be saved.** These are proved of every change, including one that's added later, and are checked again as each is saved (src/state.stet, src/job_rules.stet).
+- No job goes out while any of its causes is open.
+- After the same reason on two trips in a row, a job doesn't go out, and its causes aren't given out or cleared, until a dispatcher has decided.
 - No job is sent or handed over more than two hours before its agreed start, or at or after its agreed end, by the server's clock.
-- No cause is given out or cleared while its job waits for that decision.
 - Only a cause's owner can clear it, and only the rider who has a job can say how its trip went.
-- Only a dispatcher or an admin books, sends, hands over, recalls or cancels a job, chooses an owner or decides.
+- Only a dispatcher books, sends, hands over, recalls or cancels a job, chooses an owner or decides.
 - A job is given only to a rider, and a cause only to someone in the office. At that moment they've accepted their invitation, and aren't disabled.
-- Only a dispatcher, an admin or the owner of one of its open causes corrects a job's details, and only until it's finished.
-- Only those people change its agreed time, and never while it's on the road. A new time is in whole minutes and ends after it starts, and its end, or its start if it has no end, is in the future and at most 30 days ahead.
-- A failed trip is saved as early, on time or late by the time that its job had then, or as none of them if it had none, and that never changes. A delivery is judged by its job's time, which can't change either.
-- Each fix, decision, cancellation and choice of an owner has the name of whoever made it, and each of those, a booking, a sending, a handover and a trip's end has the time that it was saved.
-- A cause that changes hands keeps every owner that it had, in order. Choosing the owner that it already has changes nothing.
-- Every recall is recorded with its rider and when they were sent, every handover with those and the new rider, and every change to a job's details or its agreed time with what it was and what it became. That includes a time that's given with the booking. Each record has who made it, when, and its place among the failed trips. None is made of anything that didn't happen, or of a save that changed nothing.
-- A job passes to another rider only in the same save as the record of that handover.
-- A ride ends only once, and a failed trip has at least one reason, and none twice.
-- No job, failed trip, fix, decision, recall, handover, correction or change of time is removed or rewritten, and a finished job never reopens.
+- Only a dispatcher or the owner of one of its open causes corrects a job's details or changes its agreed time. Neither can be done once it's finished, and the time can't change while it's on the road.
+- A new agreed time is in whole minutes, and ends after it starts. Its end, or its start if it has no end, is in the future and at most 30 days ahead.
+- A trip is early, on time or late by the agreed time that its job had as it ended, if there was one. That never changes.
+- A trip ends only once. One that fails has at least one reason, and none twice.
+- Each fix, decision, cancellation and choice of an owner is saved with who made it and when. A booking, a sending and a trip's end are each saved with their time.
+- A cause keeps every owner that it has had, in order. Choosing the owner that it already has changes nothing.
+- Every recall and handover is recorded in the same save, with the rider who had the job, when they were sent, and any new rider.
+- Every correction and every change of the agreed time is recorded in the same save, with the old and new values. That includes a time that's given with the booking.
+- Each of those records says who did it, when, and after how many failed trips. There's none for something that didn't happen, or that changed nothing.
+- No job, failed trip, fix, decision or record is removed or rewritten, and a finished job never reopens.
 
-**What has to be accepted.** Those rules would hold if everything were refused, so these are proved too (src/step_specs.stet, and the claims on the mutations).
-- Exactly when sending, handing over, recalling, canceling, choosing an owner, clearing a cause, changing the agreed time and trying again succeed, and that each makes its one change to that job, and no other to any job, name or customer's details.
-- After a handover the job is with the new rider and nobody else, sent at that moment. Its failed trips stay as they were, so the trip keeps its number.
-- A job at base with no decision or cause in its way is Waiting, Time missed or Ready to send just as NOTES.md says, and only a ready one is sent.
-- A change of time, alone or with a fix, is refused if the job's history has someone else's since the point that the form names. Saving the time that the job has is never refused for that, or for having passed. That the form names the point at which it was opened is only tested.
-- Exactly when a rider's report is accepted. It changes only that job, and a failed trip opens a cause for each ticked reason, and for no other.
-- No job gets stuck. One that waits for a decision can be tried again, which ends the wait. One that's held by its causes has one that can be given out, and its new owner can clear it. One that's held by its time is ready once that's removed.
-- A report, a recall or a handover ends only the ride that it names. Rides are told apart by their rider and the time that they were sent. That the page names the ride that was on the screen is only tested.
-- A dispatcher's booking with valid details is refused only if its agreed time isn't valid, and saves a new job with the details and the time that were sent. A phone number that's valid as it was typed is saved as it is. What's dropped from a pasted one, or replaced, is only tested. That the job's number is free is checked on every call, and so is the place of a new recall, handover, correction or change of time.
+**What has to be accepted.** Those rules would hold if everything were refused, so these are proved too (src/step_specs.stet, and the claims on the mutations). They begin once the server has let the caller in. That it lets in a dispatcher, and not just an admin, is only tested.
+- Sending, handing over, recalling, canceling, choosing an owner, clearing a cause, changing the agreed time, trying again and a rider's report each go through whenever the rules allow them, unless they came from a screen that's out of date. None changes another job, or anyone's name or details.
+- A report, a recall or a handover is refused unless the job is still with the rider that the screen showed, sent at the same moment.
+- After a handover the job is with the new rider and nobody else, sent at that moment. The trip keeps its number.
+- A failed trip opens a cause for each ticked reason, and for no other. That the rider's note is saved with it is only tested.
+- A job that isn't out or finished, and has no decision or cause in its way, is Waiting, Time missed or Ready to send just as NOTES.md says. Only a ready one is sent.
+- A change of time, alone or with a fix, is refused if someone else has changed the time since the form was opened. A reload or Back can count as opening it again, even if what was typed comes back (see REVIEWS.md). Saving the time that the job already has is never refused for that, or for having passed.
+- No job gets stuck. One that waits for a decision can be tried again. One that's held by its causes has one that can be given out, and then cleared by its new owner. One that's held by its time is ready once that's removed. That the board and *My fixes* list all such work is only tested.
+- A booking with valid details and a valid time is accepted, and saves them as a new job. A valid phone number is saved as it was typed. Cleaning up a pasted one is only tested.
 - A correction changes only that job's details, and adds its record. That it succeeds, and saves what was typed, is only tested.
 
-**The figures** (src/waste.stet, src/waste_specs.stet).
-- For any saved jobs, the report counts exactly the trips that were wasted and delivered on each day, the trips wasted for each cause, the delivered and the wasted trips that were early, on time and late, and the fixes for each that were found to work or fail. The board's two counts for today are proved in the same way.
-- A period runs from its first midnight in Lagos up to the one that ends today, for any date from 1970 to beyond the year 8000.
+That a new job or record doesn't take the number of an old one is checked on every call, and isn't proved.
+
+**The figures** (src/waste.stet, src/waste_specs.stet). These hold for any saved jobs, on any date from 1970 to beyond the year 8000.
+- *Wasted trips* counts exactly the trips that were delivered and wasted on each day, and how many of each were early, on time and late.
+- For each cause, it counts exactly the trips that were wasted, the fixes that worked and the fixes that didn't.
+- The board's two counts for today are exact too.
 - A fix is judged to have failed exactly when its reason comes up on a later trip of that job.
-- The typical time to fix and the list of fixes that didn't work are only tested, against a plain diary of generated histories (src/waste_model.tests). The totals and percentages that the page works out, its charts and *My fixes* are tested on fixed examples.
+- A period is whole days in Lagos, and ends with today. That it has as many days as its button says isn't proved.
+
+The typical time to fix and the list of fixes that didn't work are only tested, against a plain diary of generated histories (src/waste_model.tests). The totals, the percentages, the charts and *My fixes* are tested on fixed examples.
 
 **What a rider can read** (src/main.stet, src/access.stet).
-- A customer's saved details, and a job's fixes, decisions and riders' notes, are opened for a rider only while that rider has the job. Their screen is sent exactly those jobs, each with its own saved details and its present agreed time. Which of their fixes and decisions it's sent is only tested.
-- A job's recalls, handovers, corrections and changes of time, which hold its earlier details and agreed times, are never opened for a rider, even one who has the job. One function may read them, and it's proved to refuse riders. That doesn't cover an old address or time that someone quotes in a fix or a decision.
-- Of any other job they get just the number, time and outcome of their own trips. That today's list misses none is only tested.
-- This rests on a list of the functions that may read a saved job or its details, which the compiler enforces. All but one are proved to give a rider no more than that, and that one takes `Staff`, so the server refuses riders. The list doesn't bind src/state.stet itself, or cover text that someone copies onto another job. That a rider's replies are the same whatever is written on a job that they don't have is tested.
+- A rider can read a customer's details, and a job's fixes, decisions and riders' notes, only while they have the job.
+- When their list loads, it has exactly the jobs that are with them, each with its own details and its present agreed time. That it does load, and has the right fixes and decision, is only tested.
+- They can never read a job's recalls, handovers, corrections or changes of time, which hold its earlier details and agreed times.
+- Of any other job they get just its number, and the time and outcome of their own trips. That today's list misses none is only tested.
 
-**Roles.** One function changes roles, and it's proved to do so only for an admin. That's checked on every save too. The roles are proved to rank rider, office, dispatcher, admin, from the lowest up. The first admin comes from the settings. One function enables accounts, and it's proved to enable only riders unless an admin asks. That an invitation, a mailed link or a restart doesn't let someone back in is only tested. That a dispatcher can't rename someone who is invited to the office or withdraw their invitation, and who may disable whom, are only tested. That only a dispatcher or an admin sets someone else's name is checked on every save, but isn't proved.
+This doesn't cover what people quote, such as an old address in a fix, or text that's copied onto another job. It rests on a list of the functions that may read a job, which the compiler enforces everywhere but in src/state.stet. All but one are proved to give a rider no more than the above. That one is for dispatchers, and relies on the server to refuse everyone else. A test also checks that a rider gets the same replies whatever is written on a job that they don't have.
 
-Also only tested: signing in, the search, what the office's screens show of a job, the order of its history (against a diary, in src/history_model.tests), the order of the board and its late mark, how an agreed time is read from a form and put in words, which riders "Hand to…" offers, which names get an address in a menu, that a job saved before histories or agreed times were kept still opens, all of the page, and what happens in races, with lost replies and after a crash.
+**Roles** (src/people.stet, src/roles.stet).
+- The roles rank rider, office, dispatcher, admin, from the lowest up.
+- Only an admin gives or changes a role, which is checked on every save too. The first admin comes from the settings.
+- Only an admin enables anyone but a rider. That an invitation, a mailed link or a restart doesn't let someone back in is only tested.
+
+That only a dispatcher sets someone else's name is checked on every save, but isn't proved. Who may disable whom is only tested, and so is who may rename an invitee or withdraw their invitation.
+
+**Also only tested:**
+- signing in, and the search, which has two known bugs (see REVIEWS.md);
+- what the office's screens show of a job, the order of its history (against a diary, in src/history_model.tests), and the order of the board and its late mark;
+- which people a menu offers, and which of them get an email address beside their name;
+- how an agreed time is read from a form and put in words;
+- that a job saved before histories or agreed times were kept still opens;
+- what happens in races, with lost replies and after a crash.
+
+The compiler also checks that the page uses neither of Stet's dialogs that close at a tap outside.
 
 ## Finding your way
 - src/job.stet is a job, and trips.stet and causes.stet are the steps that it can take.
