@@ -1,5 +1,71 @@
 # Reviews
 
+## 2027-01-09, second review, at commit 9ecda6c
+One new bug, in a rider's report. This review looked where the one below didn't. The code hasn't
+changed since that one, so its two bugs are still open.
+
+### Bugs
+**1. One failed trip is saved twice, if the job returns to its rider while their phone has no
+signal.** The second copy is taken for a trip that the rider hasn't made yet.
+
+1. Job 1001 is with Musa. He presses "Couldn't deliver", ticks "Shop closed", types "Locked at 10."
+   and presses "Send to the office". The report is saved, but his signal goes before the reply comes.
+2. While he has none, Dayo gives the cause to Amaka, she clears it with "Use the back door.", and
+   Dayo sends the job with Musa again, as he might since Musa still has the parcel.
+3. The signal returns. Musa's form is still open, with his tick and his note, and covers the job's
+   card. It names no trip, so it looks as if it was never sent.
+4. He presses "Send to the office" again.
+
+*The right answer:* one wasted trip, and the job on the road with Musa. The form should have closed
+once its report was saved, as it does if the job goes to Emeka in step 2. Or else the press should
+be stopped, as it is if the job was recalled and sent with him again meanwhile. NOTES.md's rule 14
+says that a report "ends only the ride that was on the screen, even if the job has since gone out
+again with the same rider".
+
+*What it did:* the press was accepted at once, and ended trip 2 with the same tick and note. The job
+left Musa's list and went to *Needs a decision*. *Wasted trips* showed 2 wasted trips, and Amaka's
+fix as one that didn't work, though nobody had tried it. None of that can be undone.
+
+It was seen in Chromium against the built server, with the link cut for 8 and for 45 seconds, and in
+a scene, for 10 minutes and for 3 hours. After the shortest, the form had no message by the time of
+step 4. After the others it said "The change that this page was checking on was saved after all",
+but stayed open and took the press. In a scene, step 1 is `tab.set_network(:lost_reply(1))`, the
+click, and then `:offline`. Wait two minutes after `:ok`, before step 4.
+
+### For the owner to decide
+Each of these was tried, and none breaks a written rule.
+- **A disabled admin's invitations still work.** An admin invites a second address of their own as
+  an admin, and is then disabled. The link still makes them an admin. *People* lists the invitation,
+  but doesn't say who sent it.
+- **A rider isn't told of a correction on the road.** Dayo changes 14 Herbert Macaulay Way to 41.
+  Musa's card changes with no mark or notice, and Dayo isn't told to ring him, as he is at a recall.
+- **A phone number that can't be dialed is booked with no warning.** `+234 0803 555 0142` keeps its
+  extra 0 on the rider's button, and `234 803 555 0142` is dialed with no plus. With
+  `0803 555 0142 +`, the button has no link. `0803 555 014`, a digit short, is booked too.
+- **The board's card for a decision leaves out the trip's other reasons.** Trip 2 fails for a closed
+  shop again, and for damaged packing. The card and "Try again" don't mention the packing, so the
+  dispatcher may decide without knowing of it. The job's page has it.
+- **"Disable" can turn into "Enable" under the pointer.** Dayo has Emeka's menu open in *People* as
+  an admin disables Emeka. Dayo's click where "Disable" was enables Emeka again, and isn't stopped.
+- **A slow second tap can mark a job delivered.** On a 360 by 640 screen, with one line of
+  directions, "Yes, delivered" opens where "Delivered" was. A second tap after 0.3 seconds is
+  ignored, but one after 0.6 delivers the job for good.
+
+### What was tried
+- **The built server in Chromium:** links that were cut during a report and a correction; two
+  corrections of one phone number; reloads with text in the booking, decision, correction and fix
+  forms; a booking pressed twice; one phone used by two riders; Back after signing out; the phone
+  and map links; and searching on a slow link.
+- **Size, on the page:** with 1,500 open jobs, the board and *My fixes* each loaded in under 2
+  seconds, and a sending showed in under half a second.
+- **Invitations and mail:** inviting again, withdrawing, a stranger's reset of an invitee, addresses
+  in other capitals, and a relay that was down through a kill and then refused one address of four.
+- **The data folder:** a second server on it, a link to it, and its log damaged, emptied or removed,
+  each of which was refused or worked. A log that's cut short starts without its latest jobs, and
+  the server's output says that it was cut.
+- **Other input:** fixes of only unseen characters, curly apostrophes in a search, pages out of
+  range, a change of time from a screen that had been offline, and screens left open past midnight.
+
 ## 2027-01-09, at commit 463f10a
 Two bugs, both in the search. None in handovers, in the spec's rules or in who may see what.
 
