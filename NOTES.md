@@ -1,10 +1,7 @@
 # Notes
 
 ## Open questions
-- **Should a job that's already late be handed over?** The new rider counts as sent at that moment,
-  and rule 18 says that no job is sent at or after its agreed end. The ticket for handovers doesn't
-  lift that rule, so such a handover is refused. Its rider can still finish the trip, or a dispatcher
-  can recall it, change its time and send it. To allow it, rule 18 needs an exception.
+None.
 
 ## Rules that always hold
 1. A job is never with a rider while any of its causes is open.
@@ -71,7 +68,8 @@ Nobody joins without an invitation, and a visitor sees nothing.
 - If the clock moves a job to another stage while a dispatcher has it on the screen, canceling it is
   stopped once, as it is after anyone's change.
 - A job whose end passes on the road stays with its rider, and is marked late. A handover is then
-  refused, and the refusal gives its time.
+  refused, since the customer has to agree to a new time before another rider is sent. The refusal
+  gives its time.
 - The board lists waiting jobs by earliest start, and missed and ready ones by earliest end, with
   those that have none last. Ties go by job number. A dispatcher can change a missed job's time, or
   cancel it, from its card. An open board, job page or *All jobs* follows the server's clock.
