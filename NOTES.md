@@ -26,7 +26,8 @@ None.
     accepted their invitation, and not be disabled.
 13. While a job waits for a decision, none of its causes can be given out or cleared.
 14. A report, a recall or a handover ends only the ride that was on the screen, even if the job has
-    since gone out again with the same rider, or been handed back to them.
+    since gone out again with the same rider, or been handed back to them. So one report ends one
+    trip at most, however often it's sent and whatever happens to the signal.
 15. Someone who isn't a rider, once disabled, gets back in only if an admin lets them, whoever
     disabled them.
 16. Every change of owner, recall, handover and correction is recorded with who made it and when,
@@ -129,6 +130,10 @@ Nobody joins without an invitation, and a visitor sees nothing.
 - Where two choices in "Send with…", or in the menu of owners, have the same name, each has their
   email address beside it. Names are the same if they differ only in capitals or spaces, so
   "MusaBello" is "Musa Bello". Accents count.
+- A rider's form closes once their phone learns that its report was saved, or that its ride is over
+  for any other reason. The next ride's form starts empty. Until then, pressing again saves nothing
+  more, and a report that never arrived keeps its ticks and note, and can be sent.
+- The form for "Try again" closes in the same way, and is never taken for a later trip's decision.
 - A rider's list of finished trips covers today only.
 - The search finds a phone number however its digits are grouped, and takes +234 for a leading 0.
 - In a phone number that's booked, corrected or searched for, U+00A0 and U+202F count as a space,

@@ -88,6 +88,7 @@ That only a dispatcher sets someone else's name is checked on every save, but is
 - which people a menu offers, and which of them get an email address beside their name;
 - how an agreed time is read from a form and put in words;
 - that a job saved before histories or agreed times were kept still opens;
+- that a form which is left open with no signal never ends a later ride, or decides on a later trip (src/lost_signal.tests);
 - what happens in races, with lost replies and after a crash.
 
 The compiler also checks that the page uses neither of Stet's dialogs that close at a tap outside.

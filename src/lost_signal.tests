@@ -151,7 +151,8 @@ fn regain_signal_and_insist(tab: BrowserTab, button: Str, manner: Return) {
   if manner is :waits { wait(2m) }
   if manner is :reloads { tab.reload() }
   for _ in 0..3 {
-    if has_form(tab) { tab.click(button) }
+    if not has_form(tab) { break }
+    tab.click(button)
     wait(1m)
   }
 }

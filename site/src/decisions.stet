@@ -5,7 +5,13 @@ import widgets/toasts
 import ../../src/dispatch
 import ../../src/job_view { Standing }
 
+// A screen with no signal may never see the job go out and fail again. The key then closes the last
+// decision's form, which would otherwise make the next.
 pub view TryAgainButton(standing: Standing) {
+  <NextTripButton key={standing.trip} standing={standing}/>
+}
+
+view NextTripButton(standing: Standing) {
   live decision = calls.deciding_on(standing)
   var is_open = false
 
@@ -14,7 +20,7 @@ pub view TryAgainButton(standing: Standing) {
   </button>
   if @is_open {
     <dialog.AlertDialog class="form-dialog" aria-label="Try again" on.close={@is_open = false}>
-      <form key={standing.number} on.submit={await Server.dispatch.try_again(@decision.seen, form)}>
+      <form key={(standing.number, standing.trip)} on.submit={await Server.dispatch.try_again(@decision.seen, form)}>
         <h2>"Try job {standing.number} again"</h2>
         <p class="muted">"Each cause still needs an owner and a new fix before a rider goes."</p>
         <TextBox label="What should be different this time?"/>

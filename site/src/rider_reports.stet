@@ -10,7 +10,13 @@ import ./labels { ReasonIcon }
 
 type Report = delivered | failed
 
+// A phone with no signal may never see the job leave its list and come back. The key then closes
+// the last ride's form, which would otherwise end the next.
 pub view ReportButtons(trip_id: TripId, customer: Str) {
+  <RideButtons key={trip_id} trip_id={trip_id} customer={customer}/>
+}
+
+view RideButtons(trip_id: TripId, customer: Str) {
   live decision = calls.deciding_on(trip_id)
   var report: Report? = none
 
@@ -46,10 +52,11 @@ pub view ReportButtons(trip_id: TripId, customer: Str) {
 
 view DeliveredForm(seen: Seen<TripId>, customer: Str, on.close) {
   <form
-    key={seen.value.number}
+    key={seen.value}
     on.submit={
       await Server.riding.deliver(seen, form)
       toasts.show("Job {seen.value.number} is delivered. Well done.", kind: :success)
+      on.close()
     }
   >
     <h2>"Delivered to {customer}?"</h2>
@@ -67,10 +74,11 @@ view DeliveredForm(seen: Seen<TripId>, customer: Str, on.close) {
 
 view FailedForm(seen: Seen<TripId>, on.close) {
   <form
-    key={seen.value.number}
+    key={seen.value}
     on.submit={
       await Server.riding.report_failure(seen, form)
       toasts.show("Thanks. The office will fix it before anyone is sent again.")
+      on.close()
     }
   >
     <h2>"What stopped you?"</h2>
