@@ -15,9 +15,9 @@ pub fn invited(name: Str, role: Role = :rider) -> (TestClient, Text) {
   (signed_in(name), id_of(admin, name))
 }
 
-fn email_of(name: Str) -> Text { "{name.lower_ascii()}@example.com" }
+pub fn email_of(name: Str) -> Text { "{name.lower_ascii()}@example.com" }
 
-fn id_of(staff: TestClient, name: Str) -> Text {
+pub fn id_of(staff: TestClient, name: Str) -> Text {
   everyone = staff.send(Server.people.list())
   copy (everyone.first_where(it => it.email == email_of(name)) else panic("not listed")).id
 }
@@ -176,7 +176,7 @@ test "an admin can disable another, even the first, but not themselves" with sce
 
 // ## Getting back in
 
-fn can_sign_in(name: Str) -> Bool {
+pub fn can_sign_in(name: Str) -> Bool {
   anonymous().post_call(Server.account.sign_in(email_of(name), "a-password")).status() == 200
 }
 
