@@ -20,7 +20,10 @@ view NextTripButton(standing: Standing) {
   </button>
   if @is_open {
     <dialog.AlertDialog class="form-dialog" aria-label="Try again" on.close={@is_open = false}>
-      <form key={(standing.number, standing.trip)} on.submit={await Server.dispatch.try_again(@decision.seen, form)}>
+      <form
+        key={(standing.number, standing.trip)}
+        on.submit={await Server.dispatch.try_again(@decision.seen, form)}
+      >
         <h2>"Try job {standing.number} again"</h2>
         <p class="muted">"Each cause still needs an owner and a new fix before a rider goes."</p>
         <TextBox label="What should be different this time?"/>
