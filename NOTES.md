@@ -41,6 +41,8 @@ None.
 20. Every change to an agreed time is recorded with who made it and when, and never changes how an
     ended trip is judged.
 21. A job is with one rider at most, and a handover is either saved whole or not at all.
+22. Nobody joins by an invitation whose latest sender has since been disabled or given a lower role,
+    apart from one that was sent before senders were recorded.
 
 ### Who may see and do what
 | | Sees | Does |
@@ -98,6 +100,11 @@ Nobody joins without an invitation, and a visitor sees nothing.
 ## Other rules
 - Inviting someone again, before they've accepted, sends a new link and replaces their name and
   role. A dispatcher can do that, or withdraw an invitation, only for a rider.
+- Disabling someone, or giving them any role below the one that they have, withdraws in the same
+  save every unaccepted invitation that they were the last to send. Those people leave *People*, and
+  can be invited afresh. Enabling or promoting the sender brings none back.
+- Only inviting makes someone an invitation's sender. Changing an invitee's role doesn't, and nor
+  does the invitee's asking for another link.
 - Who may enable someone goes by the role that they have now. So if an admin makes a disabled
   person a rider, a dispatcher can enable them.
 - Under each cause, a job's page shows every owner that it has had, oldest first. Choosing the owner

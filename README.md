@@ -19,6 +19,10 @@ It's written in Stet, and needs Node 22.15 or later to develop.
 
 Open http://127.0.0.1:8081, sign in, and invite the team from *People*. `stet run` prints each invitation in place of mailing it. Nobody can join without one. Any admin can demote or disable another.
 
+Disabling someone, or giving them a lower role, also withdraws the unaccepted invitations that they were the last to send. That has two limits, so look through *People* afterward:
+- People who have already accepted stay.
+- So do invitations from before the release that began to record their senders. Withdraw those by hand, or send them again.
+
     stet prove          # proves the claims
     stet test           # runs the tests, and with --scripts opens the built app in Chromium
     stet test --browser # runs the page's tests in Chromium, with the two that need it
@@ -79,15 +83,16 @@ This doesn't cover what people quote, such as an old address in a fix, or text t
 - The roles rank rider, office, dispatcher, admin, from the lowest up.
 - Only an admin gives or changes a role, which is checked on every save too. The first admin comes from the settings.
 - Only an admin enables anyone but a rider. That an invitation, a mailed link or a restart doesn't let someone back in is only tested.
+- Disabling someone, or giving them a lower role, also withdraws every unaccepted invitation whose recorded sender they are. That each invitation records its latest sender, that a withdrawn link stops working, and that no other invitation is withdrawn, are only tested (src/invitations.tests).
 
-That only a dispatcher sets someone else's name is checked on every save, but isn't proved. Who may disable whom is only tested, and so is who may rename an invitee or withdraw their invitation.
+That only a dispatcher sets someone else's name, and that nobody records another as an invitation's sender, are checked on every save, but aren't proved. Who may disable whom is only tested, and so is who may rename an invitee or withdraw their invitation.
 
 **Also only tested:**
 - signing in, and the search, which has two known bugs (see REVIEWS.md);
 - what the office's screens show of a job, the order of its history (against a diary, in src/history_model.tests), and the order of the board and its late mark;
 - which people a menu offers, and which of them get an email address beside their name;
 - how an agreed time is read from a form and put in words;
-- that a job saved before histories or agreed times were kept still opens;
+- that a job saved before histories or agreed times were kept still opens, and that an invitation with no recorded sender stays;
 - that a form which is left open with no signal never ends a later ride, or decides on a later trip (src/lost_signal.tests);
 - what happens in races, with lost replies and after a crash.
 
@@ -116,4 +121,4 @@ For a hosting service, run `stet release --verify --target x86_64-linux-gnu` and
 - ADMIN_EMAIL and ADMIN_PASSWORD add an admin. Use an address that's yours, since its mail can reset the password. If no admin can sign in, a new address adds another.
 - Invitations and forgotten passwords go by mail, so nobody can be invited without it. SMTP is the mail relay's HOST:PORT, and SMTP_LOGIN is user:password@HOST if it needs a login. MAIL_FROM is the sender's address, and SITE_URL is where a mail's links lead.
 
-Once a job has been recalled or corrected, or a cause has changed hands, a release from before histories were kept won't start on that data. The same goes for a release from before agreed times, once a job has been given one, and for one from before handovers, once a job has been handed to another rider. So take a backup before you upgrade from one.
+Once a job has been recalled or corrected, or a cause has changed hands, a release from before histories were kept won't start on that data. The same goes for a release from before agreed times, once a job has been given one; for one from before handovers, once a job has been handed to another rider; and for one from before invitations recorded their senders, once someone has been invited. So take a backup before you upgrade from one.

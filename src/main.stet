@@ -38,6 +38,9 @@ claim never uses state.State.saved_interventions except [access.interventions_on
 // Only people.give_role can change someone's role.
 claim never uses members.set_role except [people.give_role]
 
+// Only people.disable can shut someone out. It claims that their invitations go too.
+claim never uses members.disable except [people.disable]
+
 // Only people.enable can let someone who was disabled back in.
 claim never uses members.enable except [people.enable]
 

@@ -1,6 +1,7 @@
 // What dispatchers and admins do to other people's accounts. Each can change those of a lower rank,
 // and admins can also demote or disable each other. Nobody can change their own, so an admin is
-// always left. Only an admin enables anyone but a rider.
+// always left. Only an admin enables anyone but a rider. Someone who is disabled or demoted loses
+// the invitations that they've sent, which could otherwise let them back in.
 //
 // Nothing here sets a password or an address, since whoever can do that can sign in as anyone, and
 // read what's private to them. People choose their own passwords, by a link that's mailed to them.
@@ -78,49 +79,85 @@ Invitation is backend.Change {
 
     // A new member is a rider, but someone who is invited again has the role that they were given.
     is_just_a_rider = @role is :rider and member.role == Role.rider.rank()
-    if not is_just_a_rider { give_role(staff, edit tx, member.id, @role) }
+    if not is_just_a_rider { give_role(staff, edit db, edit tx, member.id, @role) }
     db.names.put(member.id, @name)
+    db.inviters.put(member.id, tx.user_id)
   }
 }
 
-// Removes someone who hasn't accepted, which ends their link and frees their address.
 export mutation withdraw(staff: Staff, edit db: State, edit tx: Tx, id: Text) {
   if tx.members.get(id) is some(invitee) and not access.may_withdraw(staff, invitee) {
     fail calls.forbidden("Only an admin can withdraw the invitation of anyone but a rider.")
   }
 
-  members.withdraw_invitation(edit tx, id, members.as_staff(staff), database)
-  db.names.remove(id)
+  remove_invitee(staff, edit db, edit tx, id)
 }
 
-export mutation set_role(staff: Staff, edit _db: State, edit tx: Tx, id: Text, role: Role) {
-  give_role(staff, edit tx, id, role)
+// Removes someone who hasn't accepted, which ends their link and frees their address.
+fn remove_invitee(staff: Staff, edit db: State, edit tx: Tx, id: Str) {
+  members.withdraw_invitation(edit tx, id, members.as_staff(staff), database)
+  db.names.remove(id)
+  db.inviters.remove(id)
+}
+
+fn withdraw_all_from(staff: Staff, edit db: State, edit tx: Tx, sender_id: Str) {
+  claim if succeeds {
+    every id: Text {
+      if is_open_from(old db, old tx, id, sender_id) {
+        members.withdraw_invitation(id: id) returned _
+      }
+    }
+  }
+
+  ids = db.inviters.all().keys().filter(it => is_open_from(db, tx, it, sender_id))
+  for done, id in ids {
+    invariant every earlier in ids[..done] { members.withdraw_invitation(id: earlier) returned _ }
+
+    remove_invitee(staff, edit db, edit tx, id)
+  }
+}
+
+fn is_open_from(db: State, tx: Tx, id: Str, sender_id: Str) -> Bool {
+  db.inviters.get(id) == sender_id and tx.members.get(id)?.invited == true
+}
+
+export mutation set_role(staff: Staff, edit db: State, edit tx: Tx, id: Text, role: Role) {
+  give_role(staff, edit db, edit tx, id, role)
 }
 
 // This is the only way to change a role.
-pub fn give_role(staff: Staff, edit tx: Tx, id: Str, role: Role) {
+pub fn give_role(staff: Staff, edit db: State, edit tx: Tx, id: Str, role: Role) {
   claim if old tx.role < Role.admin.rank() { members.set_role never called }
+  claim if succeeds and (old tx.members).get(id) is some(was) and role.rank() < was.role {
+    withdraw_all_from(sender_id: id) returned _
+  }
 
   if tx.role < Role.admin.rank() {
     fail calls.forbidden("Only an admin can change a role, or invite anyone but a rider.")
   }
 
+  is_lower = tx.members.get(id) is some(member) and role.rank() < member.role
   members.set_role(edit tx, id, role.rank(), members.as_staff(staff), database)
+  if is_lower { withdraw_all_from(staff, edit db, edit tx, id) }
 }
 
-// For someone who has left. They're signed out and can't sign in, and their rows stay.
 export mutation set_disabled(
   staff: Staff,
-  edit _db: State,
+  edit db: State,
   edit tx: Tx,
   id: Text,
   is_disabled: Bool,
 ) {
-  if is_disabled {
-    members.disable(edit tx, id, members.as_staff(staff), database)
-  } else {
-    enable(staff, edit tx, id)
-  }
+  if is_disabled { disable(staff, edit db, edit tx, id) } else { enable(staff, edit tx, id) }
+}
+
+// This is the only way to shut someone out. They're signed out and can't sign in, and their rows
+// stay.
+pub fn disable(staff: Staff, edit db: State, edit tx: Tx, id: Str) {
+  claim if succeeds { withdraw_all_from(sender_id: id) returned _ }
+
+  members.disable(edit tx, id, members.as_staff(staff), database)
+  withdraw_all_from(staff, edit db, edit tx, id)
 }
 
 // This is the only way to let someone back in.

@@ -43,6 +43,8 @@ pub type Jobs = store.Table<Int, Job, store.InMemory, JobIndexes>
 pub type State {
   // By user id. Show these to others, and not email addresses.
   pub names: store.Table<Text, UserName> = store.Table(),
+  // Who last invited each member, both by user id. Older invitations have no row.
+  pub inviters: store.Table<Text, Text> = store.Table(),
   // By number. It's private, since notes and fixes hold customers' phone numbers and addresses too.
   jobs: store.Table<Int, Job, store.InMemory, JobIndexes> = store.Table(),
   pub deliveries: store.Table<Int, Private<Delivery>> = store.Table(),  // by job number
@@ -116,11 +118,17 @@ pub State is saved_state.Stored {
   // This runs after every change, whichever mutation, job or sign-up made it. If a rule is broken,
   // nothing is saved. `proved require` has the prover show that no mutation ever breaks one.
   fn rules(before: State, after: State, edit tx: saved_state.Tx) {
-    State { names, jobs, deliveries, interventions } = after
+    State { names, inviters, jobs, deliveries, interventions } = after
     is_dispatcher = tx.role >= Role.dispatcher.rank()
 
     only_own_name = names.all_changes(before.names, (member_id, _, _) => member_id == tx.user_id)
     tx.guard_rule("only a dispatcher can set someone else's name", only_own_name or is_dispatcher)
+
+    only_as_self = inviters.all_changes(before.inviters, (_, _, sender_id) => {
+      sender_id is none or sender_id == tx.user_id
+    })
+
+    tx.guard_rule("an invitation is recorded in the name of whoever sent it", only_as_self)
 
     only_admins = tx.members.new_roles().is_empty() or tx.role >= Role.admin.rank()
     tx.guard_rule("only an admin can give someone a role", only_admins)

@@ -572,6 +572,11 @@ test "only a dispatcher can set someone else's name" {
   expect broken_by("bisi", :office, State {}, db => db.names.put("musa", "Musa")).contains("name")
 }
 
+test "an invitation is recorded in the name of whoever sent it" {
+  expect broken_by("dayo", :dispatcher, State {}, db => db.inviters.put("ann", "dayo")) == ""
+  expect broken_by("tola", :admin, State {}, db => db.inviters.put("ann", "dayo")).contains("sent")
+}
+
 test "only an admin can give someone a role" {
   role = each(Role.rider, Role.office, Role.dispatcher, Role.admin)
   var tx = saved_state.fake_tx("dayo", noon, role.rank())
