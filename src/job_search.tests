@@ -1,6 +1,6 @@
 import test_tabs { BrowserTab, css }
 import server/scenarios { wait }
-import ../share/delivery { Phone, TypedDelivery }
+import ../share/delivery { Address, Area, Customer, Phone, TypedDelivery }
 import ./account { signed_in }
 import ./busy_week { busy_week }
 import ./crew { parcel_for }
@@ -148,6 +148,41 @@ test "however a number was booked and is searched for, just its jobs are found" 
         expect found.rows.map(row => row.number) == booked[index]
       }
     }
+  })
+}
+
+// Books a job for each customer, phone, address and area, and opens *All jobs*.
+fn list_of(jobs: [(Customer, Phone, Address, Area)]) -> BrowserTab {
+  admin = signed_in("admin")
+  for (customer, phone, address, area) in jobs {
+    delivery = Delivery { ..parcel_for(customer), phone, address, area }
+    _ = admin.send(Server.dispatch.book(delivery.typed()))
+  }
+
+  admin.open_tab("/jobs")
+}
+
+fn expect_found(tab: BrowserTab, searches: [Str], expected: List<Text>) {
+  for search in searches {
+    tab.type("Search", search)
+    wait(2s)
+    expect (search, customers(tab)) == (search, expected)
+  }
+}
+
+const ngozi_and_femi: List<(Customer, Phone, Address, Area)> = [
+  ("Ngozi", "0803 555 0142", "14 Herbert Macaulay Way", "Yaba"),
+  ("Femi", "+234 803 555 0142", "3 Allen Avenue", "Ikeja"),
+]
+
+test "a phone number is found beside a name, and by its start" {
+  play(() => {
+    tab = list_of(ngozi_and_femi)
+    expect_found(tab, ["Femi 0803 555 0142", "08035550142 Femi"], ["Femi"])
+    expect_found(tab, ["Ngozi +2348035550142", "Ngozi 0803-555-0142"], ["Ngozi"])
+    starts: [Str] = ["0803 555", "+234 803 555", "234803555", "00234 803 555", "555 0142"]
+    expect_found(tab, starts, ["Femi", "Ngozi"])
+    expect_found(tab, ["Femi 0803 555 0199", "Tunde 0803 555 0142", "0805 555"], [])
   })
 }
 
