@@ -43,6 +43,8 @@ None.
 21. A job is with one rider at most, and a handover is either saved whole or not at all.
 22. Nobody joins by an invitation whose latest sender has since been disabled or given a lower role,
     apart from one that was sent before senders were recorded.
+23. A search finds every job whose details have all of its words, or whose phone number it is. A
+    change to the search never loses a job that it found before.
 
 ### Who may see and do what
 | | Sees | Does |
@@ -142,7 +144,9 @@ Nobody joins without an invitation, and a visitor sees nothing.
   more, and a report that never arrived keeps its ticks and note, and can be sent.
 - The form for "Try again" closes in the same way, and is never taken for a later trip's decision.
 - A rider's list of finished trips covers today only.
-- The search finds a phone number however its digits are grouped, and takes +234 for a leading 0.
+- The search finds a phone number, whole or just its start, with 0, 234, +234 or 00234 in front, and
+  however it's grouped by spaces, dashes, dots or brackets. Any words beside it still have to match.
+  The code alone isn't the start of a number, so "234 Allen Avenue" is just an address.
 - In a phone number that's booked, corrected or searched for, U+00A0 and U+202F count as a space,
   and U+2010 to U+2015 as "-". U+200B to U+200F, U+202A to U+202E and U+2066 to U+2069 are dropped.
   What's left has to be a valid number to be saved, and is what's shown and dialed.

@@ -22,12 +22,17 @@ async function timeOf(query) {
 }
 
 const many = (item) => Array.from({ length: 100_000 }, (_, i) => item(`${i}`.padStart(5, "0")));
+const marks = Array.from({ length: 180 }, (_, i) => i.toString(3).replace(/./g, (n) => "-+."[n]));
 const queries = {
   "many stages": { filter: many((n) => `stage:${n}`).join(",") },
   "many filters": { filter: many((n) => `${n}:ready`).join(",") },
   "many words": { search: many((n) => n).join(" ") },
   "one word many times": { search: many(() => "soap").join(" ") },
   "one long number": { search: many((n) => n).join("") },
+  // These are just short enough to be accepted, and every word of them matches every job.
+  "a number many times": { search: "2 3 4 8 0 3 5 5 5 + ".repeat(100) },
+  "many dashes in a number": { search: `234 ${"- ".repeat(490)}8 ${"- ".repeat(490)}` },
+  "a number in many ways": { search: marks.map((mark) => `234${mark}8`).join(" ") },
   "many orders": { sort: many(() => "customer").join(",") },
   "a huge page": { page_size: 2 ** 50 },
 };
