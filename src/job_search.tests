@@ -186,6 +186,19 @@ test "a phone number is found beside a name, and by its start" {
   })
 }
 
+test "a job is found by its address and its number as the screens write them" {
+  play(() => {
+    var jobs = ngozi_and_femi
+    jobs.push(("Job Okafor", "0701 222 3344", "Flat 2, 9 Broad Street", "Marina"))
+    tab = list_of(jobs)
+    expect_found(tab, ["14 Herbert Macaulay Way, Yaba", "Way,Yaba"], ["Ngozi"])
+    expect_found(tab, ["Job 1001", "job 1001 Yaba"], ["Ngozi"])
+    expect_found(tab, ["Job", "Job Okafor", "Job 1003"], ["Job Okafor"])
+    expect_found(tab, ["Flat 2, 9 Broad Street, Marina"], ["Job Okafor"])
+    expect_found(tab, ["14 Herbert Macaulay Way, Ikeja", "Job Ngozi", "Job 1004"], [])
+  })
+}
+
 test "jobs can be filtered, sorted and paged" {
   play(() => {
     tab = busy_week().bisi.client.open_tab("/jobs?filter=stage:ready,stage:canceled&sort=customer")
