@@ -199,6 +199,26 @@ test "a job is found by its address and its number as the screens write them" {
   })
 }
 
+test "what a job's page and its rider's card call it, and where they say it goes, find it" {
+  play(() => {
+    crew = busy_week()
+    (desk, phone) =
+      (crew.dayo.client.open_tab("/"), crew.musa.client.open_tab("/", browser: "phone"))
+    for number in 1001..=1010 {
+      desk.visit("/jobs/{number}")
+      var shown = [desk.title()] + desk.texts(css(".details h2, .details dd"))[..3]
+      if crew.job(number).standing.rider_id == crew.musa.id {
+        shown += phone.texts(css(".carried h2, .carried .address"))
+      }
+
+      for search in shown + [shown.join(" "), shown.reversed().join(", ")] {
+        found = crew.bisi.client.send(Server.job_search.find(Query { search }))
+        expect found.rows.any(row => row.number == number)
+      }
+    }
+  })
+}
+
 test "jobs can be filtered, sorted and paged" {
   play(() => {
     tab = busy_week().bisi.client.open_tab("/jobs?filter=stage:ready,stage:canceled&sort=customer")

@@ -26,6 +26,7 @@ table Gap     | written: Str {
   dash        | "-"
   dot         | "."
   spaced_dash | " - "
+  comma       | ","
   pasted      | "\u{a0}"
 }
 
@@ -82,6 +83,42 @@ test "a number beside a phone number still has to match, and Nigeria's code alon
   delivery = booked_with(:zero, 8_035_550_142)
   expect not is_found(each("77 +234 803 555", "+234 803 555 77", "+234 8035550142 7"), delivery)
   expect not is_found(each("234 Herbert Macaulay Way", "234 1001", "00234"), delivery)
+}
+
+// ## Commas, and the word "Job"
+
+table Token    | written: Str {
+  job          | "Job"
+  shouted_job  | "JOB"
+  own_number   | "1001"
+  other_number | "1002"
+  number_start | "100"
+  name         | "Ngozi"
+  area         | "Yaba"
+}
+
+table Separator   | written: Str {
+  space           | " "
+  comma           | ","
+  comma_and_space | ", "
+  spaced_commas   | " , ,"
+}
+
+type Tokens = List<(Token, Separator)> where it.size <= 6
+
+test "every word has to match, apart from a \"Job\" that the job's own number follows" (
+  tokens: Tokens,
+  is_named_job: Bool,
+) {
+  search = tokens.map(((token, separator)) => "{token.written}{separator.written}").join("")
+  is_matched = List.filled_by(tokens.size, at => match tokens[at].0 {
+    :job | :shouted_job => is_named_job or tokens.get(at + 1)?.0 == :own_number
+    :other_number => false
+    else => true
+  })
+
+  delivery = parcel_for(if is_named_job { "Ngozi Job" } else { "Ngozi" })
+  expect is_found(search, delivery) == is_matched.all(it => it)
 }
 
 // ## What has always been found
