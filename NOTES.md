@@ -147,6 +147,8 @@ Nobody joins without an invitation, and a visitor sees nothing.
 - The search finds a phone number, whole or just its start, with 0, 234, +234 or 00234 in front, and
   however it's grouped by spaces, dashes, dots or brackets. Any words beside it still have to match.
   The code alone isn't the start of a number, so "234 Allen Avenue" is just an address.
+- In a search, a comma counts as a space. "Job", in any capitals, needn't match when the job's own
+  number is the next word. Elsewhere it's an ordinary word.
 - In a phone number that's booked, corrected or searched for, U+00A0 and U+202F count as a space,
   and U+2010 to U+2015 as "-". U+200B to U+200F, U+202A to U+202E and U+2066 to U+2069 are dropped.
   What's left has to be a valid number to be saved, and is what's shown and dialed.

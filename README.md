@@ -88,7 +88,8 @@ This doesn't cover what people quote, such as an old address in a fix, or text t
 That only a dispatcher sets someone else's name, and that nobody records another as an invitation's sender, are checked on every save, but aren't proved. Who may disable whom is only tested, and so is who may rename an invitee or withdraw their invitation.
 
 **Also only tested:**
-- signing in, and the search, which has two known bugs (see REVIEWS.md);
+- signing in;
+- the search, on generated numbers and words, including that it still finds all that its plain words do (src/search_terms.tests);
 - what the office's screens show of a job, the order of its history (against a diary, in src/history_model.tests), and the order of the board and its late mark;
 - which people a menu offers, and which of them get an email address beside their name;
 - how an agreed time is read from a form and put in words;

@@ -12,12 +12,19 @@ data Word {
   as_phone: Text,
   // Each start of a national number that it spells, alone or with the words beside it.
   phone_starts: List<Text> = [],
+  // For "Job", the next word. The screens write that before a job's number, but it's a name too.
+  label_of: Text? = none,
 }
 
-pub fn SearchTerms.new(search: Str) -> SearchTerms {
+pub fn SearchTerms.new(typed: Str) -> SearchTerms {
+  search = typed.replace(",", " ")
   folded = text_search.fold(search)
   var words = folded.words().list().map(text => Word { text, as_phone: plain_phone(text) })
   for first in 0..words.size { add_phone_starts(edit words[first..]) }
+  for at in 1..words.size {
+    if words[at - 1].text == "job" { words[at - 1].label_of = words[at].text }
+  }
+
   SearchTerms {
     words: Set.of(words),
     phone_digits: if is_phone_number(plain_phone(search)) { digits(search) } else { none },
@@ -61,6 +68,7 @@ pub fn SearchTerms.finds(self, number: Int, delivery: Delivery) -> Bool {
     text.contains(word.text)
       or phones.contains(word.as_phone)
       or word.phone_starts.any(start => national_part(saved).starts_with(start))
+      or (word.label_of is some(next) and next == "{number}")
   })
 }
 
