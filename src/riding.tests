@@ -99,6 +99,37 @@ test "a rider's phone button dials the customer, however the number was written"
   })
 }
 
+test "a number is shown as it was typed, and dialed as it has to be, wherever it's a link"
+    with test_tabs {
+  play(() => {
+    crew = hire_crew()
+    cases: List<(Phone, Text)> = [
+      ("+234 0803 555 0142", "+2348035550142"),
+      ("234 803 555 0142", "+2348035550142"),
+      ("00234 803 555 0142", "+2348035550142"),
+      ("+234 (0) 803 555 0142", "+2348035550142"),
+      ("+234 803 555 0142", "+2348035550142"),
+      ("0803 555 0142", "08035550142"),
+      ("0803 555 0142 +", "08035550142"),
+      ("+44 20 7946 0958", "+442079460958"),
+      ("234 5678", "2345678"),
+      ("0803 555 014", "0803555014"),
+    ]
+    (card, desk) =
+      (crew.musa.client.open_tab("/", browser: "phone"), crew.dayo.client.open_tab("/"))
+    for (phone, dialed) in cases {
+      number = crew.dayo.client.send(
+        Server.dispatch.book(Delivery { ..parcel_for("Ngozi"), phone }.typed())
+      )
+      crew.send(number, crew.musa)
+      card.visit("/trips")
+      desk.visit("/jobs/{number}")
+      expect card.attribute(phone, "href") == "tel:{dialed}"
+      expect desk.attribute(phone, "href") == "tel:{dialed}"
+    }
+  })
+}
+
 test "the next rider is told the latest fix for each reason, and the decision" with test_tabs {
   play(() => {
     crew = hire_crew()
