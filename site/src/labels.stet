@@ -10,6 +10,7 @@ import ../../share/stage { Stage }
 import ../../share/timing { Timing }
 import ../../share/verdict { Verdict }
 import ../../src/job_view { SignedEntry }
+import ./dialing
 
 pub view ReasonIcon(reason: Reason) {
   match reason {
@@ -93,5 +94,5 @@ pub view FailedFixQuote(fix: SignedEntry) {
 }
 
 pub view PhoneLink(phone: Str, ...a) {
-  <a href={Href.tel(phone)} ...><Icon name={icons.phone}/>{phone}</a>
+  <a href={dialing.link_to(phone)} ...><Icon name={icons.phone}/>{phone}</a>
 }
