@@ -1,7 +1,10 @@
 # Notes
 
 ## Open questions
-None.
+- **Should a bracketed 0 be left out of any number that's dialed?** The rule for phone links drops a
+  0 only between Nigeria's code and ten digits, and dials any other number by all its digits. So
+  `+44 (0)20 7946 0958` and `+234 (0) 1 234 5678` are dialed with their 0, and probably won't
+  connect. The links used to leave it out. Correcting such a number to have no "(0)" mends its link.
 
 ## Rules that always hold
 1. A job is never with a rider while any of its causes is open.
@@ -151,7 +154,9 @@ Nobody joins without an invitation, and a visitor sees nothing.
   number is the next word. Elsewhere it's an ordinary word.
 - In a phone number that's booked, corrected or searched for, U+00A0 and U+202F count as a space,
   and U+2010 to U+2015 as "-". U+200B to U+200F, U+202A to U+202E and U+2066 to U+2069 are dropped.
-  What's left has to be a valid number to be saved, and is what's shown and dialed.
+  What's left has to be a valid number to be saved, and is what's shown.
+- If a number's digits are 234 or 00234, an optional 0 and ten more, its link dials +234 and those
+  ten. Any other is dialed by its digits, with a plus only if one comes before the first digit.
 - A search of more than 2,000 bytes, with its filter and order, is refused.
 - *My fixes* shows someone's latest 20 fixes, on jobs that were worked on in the last 30 days.
 - A half-typed booking's phone number stays off the device. After a reload it's gone, and the rest

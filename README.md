@@ -92,6 +92,7 @@ That only a dispatcher sets someone else's name, and that nobody records another
 - the search, on generated numbers and words, including that it still finds all that its plain words do (src/search_terms.tests);
 - what the office's screens show of a job, the order of its history (against a diary, in src/history_model.tests), and the order of the board and its late mark;
 - which people a menu offers, and which of them get an email address beside their name;
+- what a phone link dials (site/src/dialing.tests);
 - how an agreed time is read from a form and put in words;
 - that a job saved before histories or agreed times were kept still opens, and that an invitation with no recorded sender stays;
 - that a form which is left open with no signal never ends a later ride, or decides on a later trip (src/lost_signal.tests);
@@ -104,11 +105,14 @@ The compiler also checks that the page uses neither of Stet's dialogs that close
 - share/agreed_time.stet is an agreed time, and src/retiming.stet changes a job's.
 - src/intervention.stet is a recall, a handover, a correction or a change of time as it's saved, and history.stet places those among a job's trips.
 - src/step_specs.stet and src/waste_specs.stet say what the steps and the figures have to be. Only claims use them.
+- src/search_terms.stet says which jobs a search finds, and site/src/dialing.stet what a phone link dials.
 - src/access.stet says who may see what. The exports that the page calls are listed in src/routes.stet.
 - site/ is the page, which starts in site/src/app.stet, and share/ has what both sides use.
 - src/busy_week.tests sets up the data that most page tests read back. To look at it, run `stet eval src/main.stet` and enter `busy_week().dayo.client.open_tab("/").screenshot("board")`.
 
 The page uses Stet's look, data tables, dialogs, menus, toasts, tooltips and icons. It leaves out extra/sortable, since a job's column follows from its causes and can't be changed by dragging. It leaves out widgets/combobox, since a small team fits in a menu and a rider ticks ten large boxes faster than they could type, and widgets/tabs, since the period is a filter on one screen. It leaves out extra/diff_view, which compares files and documents, since a correction is a few short values that are each shown whole.
+
+A phone link allows for the ways of writing Nigeria's code. A missing or wrong digit isn't noticed, either as a job is booked or as its number is dialed.
 
 A rider's Map button opens Google Maps, which then gets that address.
 

@@ -75,6 +75,8 @@ pub fn plain_phone(text: Str) -> Text {
   plain
 }
 
+pub fn digits_of(phone: Str) -> Text { phone.bytes.filter(byte => byte.is_digit()).utf8_lossy() }
+
 // An international number has at most 15 digits.
 pub fn is_phone_number(text: Str) -> Bool {
   digit_count = text.bytes.count(byte => byte.is_digit())

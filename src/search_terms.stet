@@ -1,6 +1,6 @@
 // What someone has typed into the search, and which jobs that finds.
 import text_search
-import ../share/delivery { Delivery, is_phone_number, plain_phone }
+import ../share/delivery { Delivery, digits_of, is_phone_number, plain_phone }
 
 // If the whole search could be a phone number, `phone_digits` are sought anywhere in a job's.
 pub type SearchTerms { words: Set<Word>, phone_digits: Text? }
@@ -27,7 +27,7 @@ pub fn SearchTerms.new(typed: Str) -> SearchTerms {
 
   SearchTerms {
     words: Set.of(words),
-    phone_digits: if is_phone_number(plain_phone(search)) { digits(search) } else { none },
+    phone_digits: if is_phone_number(plain_phone(search)) { digits_of(search) } else { none },
   }
 }
 
@@ -43,7 +43,7 @@ fn add_phone_starts(edit words: [Word]) {
   var written = "", done = 0
   for at in 0..words.size {
     if not words[at].as_phone.bytes.all(byte => phone_characters.has(byte)) { return }
-    written.add(digits(words[at].as_phone))
+    written.add(digits_of(words[at].as_phone))
 
     // The code alone would match every number.
     if "002340".starts_with(written) or "2340".starts_with(written) { continue }
@@ -60,7 +60,7 @@ fn add_phone_starts(edit words: [Word]) {
 pub fn SearchTerms.finds(self, number: Int, delivery: Delivery) -> Bool {
   if @words.is_empty() { return true }
   Delivery { customer, phone, address, area, parcel, .. } = delivery
-  saved = digits(phone)
+  saved = digits_of(phone)
   if @phone_digits is some(sought) and saved.contains(sought) { return true }
   phones = "{phone} {saved}"
   text = text_search.fold("{number} {customer} {address} {area} {parcel} {phones}")
@@ -71,8 +71,6 @@ pub fn SearchTerms.finds(self, number: Int, delivery: Delivery) -> Bool {
       or (word.label_of is some(next) and next == "{number}")
   })
 }
-
-fn digits(phone: Str) -> Text { phone.bytes.filter(byte => byte.is_digit()).utf8_lossy() }
 
 // The digits that follow Nigeria's code, a leading 0, or both.
 fn national_part(all: Str) -> Str {

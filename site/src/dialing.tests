@@ -51,3 +51,6 @@ test "a plus is in front if no digit comes before it, whatever else does" {
   expect link_to(each("(+44) 20 7946 0958", " - + +44 20 7946 0958")).map(link => "{link}")
     == "tel:+442079460958"
 }
+
+// This has a digit more than can be booked.
+expect link_to("00234 0803 555 0142").map(link => "{link}") == "tel:+2348035550142"
