@@ -103,22 +103,23 @@ fn remove_invitee(staff: Staff, edit db: State, edit tx: Tx, id: Str) {
 fn withdraw_all_from(staff: Staff, edit db: State, edit tx: Tx, sender_id: Str) {
   claim if succeeds {
     every id: Text {
-      if is_open_from(old db, old tx, id, sender_id) {
+      if (old db.inviters).row(id) == sender_id
+          and (old tx.members).get(id) is some(it)
+          and it.invited {
         members.withdraw_invitation(id: id) returned _
       }
     }
   }
 
-  ids = db.inviters.all().keys().filter(it => is_open_from(db, tx, it, sender_id))
+  ids = db.inviters.all().keys().filter(id => {
+    db.inviters.get(id) == sender_id and tx.members.get(id)?.invited == true
+  })
+
   for done, id in ids {
     invariant every earlier in ids[..done] { members.withdraw_invitation(id: earlier) returned _ }
 
     remove_invitee(staff, edit db, edit tx, id)
   }
-}
-
-fn is_open_from(db: State, tx: Tx, id: Str, sender_id: Str) -> Bool {
-  db.inviters.get(id) == sender_id and tx.members.get(id)?.invited == true
 }
 
 export mutation set_role(staff: Staff, edit db: State, edit tx: Tx, id: Text, role: Role) {
