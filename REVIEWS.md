@@ -1,5 +1,9 @@
 # Reviews
 
+Each review describes the commit that it names. All three bugs below have since been fixed, and so
+have a disabled admin's invitations and the dialing of phone numbers. A late job still can't be
+handed over, as the owner has decided. The other points stand.
+
 ## 2027-01-09, second review, at commit 9ecda6c
 One new bug, in a rider's report. This review looked where the one below didn't. The code hasn't
 changed since that one, so its two bugs are still open.
