@@ -46,8 +46,8 @@
 21. A job is with one rider at most, and a handover is either saved whole or not at all.
 22. Nobody joins by an invitation whose latest sender has since been disabled or given a lower role,
     apart from one that was sent before senders were recorded.
-23. A search finds every job whose details have all of its words, or whose phone number it is. A
-    change to the search never loses a job that it found before.
+23. A search finds every job that has all of its words in its number, customer, phone, address, area
+    or parcel. A change to the search never loses a job that it found before.
 
 ### Who may see and do what
 | | Sees | Does |
