@@ -1,7 +1,10 @@
+import json
 import test_tabs { TabStorageArea }
 import server/scenarios { wait }
+import ../share/detail { Detail }
 import ./account { signed_in }
 import ./crew { hire_crew, parcel_for }
+import ./jobs
 import ./main { play }
 import ./people { invited }
 
@@ -27,6 +30,39 @@ test "the booking form explains a bad phone number" with scenarios, test_tabs {
     tab.type("Phone", "0803 555 0142")
     tab.click("Book job")
     expect tab.is_visible("Job 1001 is booked.")
+  })
+}
+
+test "each detail is booked up to its limit in characters, and one more takes no job number"
+    with scenarios, test_tabs {
+  play(() => {
+    (detail, limit, refusal) = each(
+      (Detail.customer, 80, "Enter a name of up to 80 characters."),
+      (Detail.address, 200, "Enter an address of up to 200 characters."),
+      (Detail.area, 40, "Enter an area of up to 40 characters."),
+      (Detail.parcel, 120, "Describe it in up to 120 characters."),
+      (Detail.directions, 500, "Keep the directions to 500 characters."),
+    )
+    dayo = invited("Dayo", :dispatcher).0
+    (longest, too_long) = ("\u{e9}".repeat(limit), "\u{e9}".repeat(limit + 1))
+    tab = dayo.open_tab("/book")
+    for it in Detail.all { tab.type(it.label, it.text_in(parcel_for("Ngozi"))) }
+    tab.type(detail.label, too_long)
+    tab.click("Book job")
+    expect tab.is_visible(refusal)
+
+    // The server refuses it too, from a caller that isn't the page.
+    booked = json.encode(parcel_for("Ngozi"))
+    body = booked.replace(
+      "\"{detail.name}\":\"{detail.text_in(parcel_for("Ngozi"))}\"",
+      "\"{detail.name}\":\"{too_long}\"",
+    )
+    expect dayo.post("/_calls/dispatch/book", "\{\"delivery\":{body}}").contains(refusal)
+
+    tab.type(detail.label, longest)
+    tab.click("Book job")
+    expect tab.is_visible("Job 1001 is booked.")
+    expect detail.text_in(dayo.send(Server.jobs.one(1001)).delivery) == longest
   })
 }
 

@@ -1,9 +1,10 @@
 import calls { Seen }
 import test_tabs { css }
 import server/scenarios { wait }
+import ../share/agreed_time { march }
 import ./account { signed_in }
 import ./busy_week { busy_week }
-import ./crew { hire_crew }
+import ./crew { Crew, hire_crew, wait_until }
 import ./dispatch
 import ./main { play }
 import ./people
@@ -104,6 +105,35 @@ test "an owner sees how each of their own fixes did, with the newest first" with
     expect tab.texts(css(".fix-list .badge"))
       == ["Not tested", "Didn't work", "Worked", "Didn't work"]
   })
+}
+
+test "an owner sees their latest 20 fixes, on jobs that were worked on in the last 30 days"
+    with test_tabs {
+  set_time_limit(2m)
+  play(() => {
+    crew = hire_crew()
+    for _ in 1001..=1021 { crew.waste_trip(crew.book("Ngozi"), [:shop_closed]) }
+    for number in 1001..=1021 {
+      crew.fix(number, :shop_closed, crew.amaka)
+      wait(1m)
+    }
+
+    latest = List.filled_by(20, back => "Job {1021 - back}")
+    expect listed_fixes(crew, "a") == latest
+    wait_until(march(15, 10))
+    crew.deliver(1001)
+    wait_until(march(30, 23, minute: 50))
+    expect listed_fixes(crew, "a") == latest
+    wait_until(march(31, 0, minute: 10))
+    expect listed_fixes(crew, "a") == ["Job 1001"] and listed_fixes(crew, ".badge") == ["Worked"]
+  })
+}
+
+fn listed_fixes(crew: Crew, selector: Str) -> List<Text> {
+  tab = crew.amaka.client.open_tab("/fixes")
+  texts = tab.texts(css(".fix-list {selector}"))
+  tab.close()
+  texts
 }
 
 test "clearing the last cause puts the job on the dispatcher's board as ready" with test_tabs {

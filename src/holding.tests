@@ -1,6 +1,6 @@
 // When a job that has an agreed time may go. A scene starts on Monday, March 1, at 10:00 in Lagos.
 import test_tabs { css }
-import server/scenarios { kill, start }
+import server/scenarios { kill, start, wait }
 import ../share/agreed_time { AgreedTime, between, march }
 import ./crew { hire_crew, wait_until }
 import ./dispatch
@@ -100,6 +100,28 @@ test "a job that's waiting or missed can be canceled" {
     tab = crew.dayo.client.open_tab("/jobs/{number}")
     tab.click("Cancel job {number}")
     tab.type("Why, and what happens to the parcel?", "She'll collect it.")
+    tab.click("Cancel it")
+    expect crew.job(number).standing.stage == :canceled
+  })
+}
+
+test "canceling is stopped once if the clock has moved the job to another stage" {
+  play(() => {
+    crew = hire_crew()
+    number = crew.book("Ngozi", agreed: between(march(1, 14), march(1, 16)))
+    wait_until(march(1, 11, minute: 58))
+    tab = crew.dayo.client.open_tab("/jobs/{number}")
+    expect tab.texts(css("h1 .badge")) == ["Waiting"]
+    tab.click("Cancel job {number}")
+    tab.type("Why, and what happens to the parcel?", "She'll collect it.")
+
+    wait_until(march(1, 12, minute: 2))
+    tab.click("Cancel it")
+    expect tab.has_text(css("dialog"), "wasn't saved")
+    expect tab.value("Why, and what happens to the parcel?") == "She'll collect it."
+    expect crew.job(number).standing.stage == :ready
+
+    wait(2s)
     tab.click("Cancel it")
     expect crew.job(number).standing.stage == :canceled
   })

@@ -71,6 +71,27 @@ test "a lower role withdraws the invitations that someone sent last, and a highe
   })
 }
 
+test "an invitation goes with its sender, and not with an admin who only raised its role"
+    with test_tabs {
+  play(() => {
+    (dayo, tola, admin) = (hired("Dayo", :dispatcher), hired("Tola", :admin), signed_in("admin"))
+    code = invite(dayo, "a", :rider)
+    tola.client.send(Server.people.set_role(id_of(admin, "a"), :office))
+    admin.send(Server.people.set_disabled(tola.id, true))
+    tab = admin.open_tab("/people")
+    expect tab.texts(css("tbody tr")).has("a a Invited a@example.com Office")
+
+    tab.click("Change dayo@example.com")
+    tab.click("Disable")
+    expect tab.texts(css("tbody tr")) == [
+      "A Admin admin@example.com Admin",
+      "D Dayo Disabled dayo@example.com Dispatcher",
+      "T Tola Disabled tola@example.com Admin",
+    ]
+    expect not accept(code)
+  })
+}
+
 // ## Against a diary
 
 type Sender = ann | bo

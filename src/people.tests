@@ -2,6 +2,7 @@ import calls { ExportCall }
 import test_tabs { css }
 import server/scenarios { TestClient, anonymous, checkpoint, kill, start, wait }
 import ./account { mailed_code, signed_in }
+import ./board
 import ./main { play }
 import ./people
 import ./reset
@@ -198,6 +199,22 @@ test "a dispatcher enables a rider, and only an admin enables someone from the o
     dayo.send(Server.people.set_disabled(bisi, true))
     expect dayo.send(enabling) fails e and e.kind is :forbidden
     expect not can_sign_in("bisi")
+  })
+}
+
+test "a dispatcher can enable someone from the office once an admin has made them a rider"
+    with scenarios {
+  play(() => {
+    ((dayo, _), (_, bisi)) = (invited("Dayo", :dispatcher), invited("Bisi", :office))
+    admin = signed_in("admin")
+    admin.send(Server.people.set_disabled(bisi, true))
+    enabling = Server.people.set_disabled(bisi, false)
+    expect dayo.send(enabling) fails e
+      and e.message == "Only an admin can enable anyone but a rider."
+
+    admin.send(Server.people.set_role(bisi, :rider))
+    dayo.send(enabling)
+    expect signed_in("Bisi").send(Server.board.current()) fails e and e.kind is :forbidden
   })
 }
 

@@ -130,6 +130,16 @@ test "a number is shown as it was typed, and dialed as it has to be, wherever it
   })
 }
 
+test "a rider's Map link has the whole address, whatever marks are in it" with test_tabs {
+  play(() => {
+    crew = hire_crew()
+    delivery = Delivery { ..parcel_for("Ngozi"), address: "Shop #4, A&B Plaza" }
+    crew.send(crew.dayo.client.send(Server.dispatch.book(delivery.typed())), crew.musa)
+    expect crew.musa.client.open_tab("/trips").attribute("Map", "href")
+      == "https://www.google.com/maps/search/?api=1&query=Shop%20%234%2C%20A%26B%20Plaza%2C%20Yaba%2C%20Lagos"
+  })
+}
+
 test "the next rider is told the latest fix for each reason, and the decision" with test_tabs {
   play(() => {
     crew = hire_crew()
@@ -180,6 +190,24 @@ test "a rider has to tick a reason, and to explain something else" with test_tab
     failure = copy crew.job(1010).failures[0]
     expect failure.causes.map(it => it.standing.reason) == [:shop_closed, :something_else]
     expect failure.remark == "A dog."
+  })
+}
+
+test "Escape or Back discards a report's ticks and note, and saves nothing" with test_tabs {
+  play(() => {
+    crew = hire_crew()
+    number = crew.book("Ngozi")
+    crew.send(number, crew.musa)
+    tab = crew.musa.client.open_tab("/trips")
+    tab.click("Couldn't deliver job {number}")
+    tab.click("Shop closed")
+    tab.type("What did you see?", "Locked.")
+    if each(true, false) { tab.press("escape") } else { tab.click("Back") }
+    expect tab.count(css("dialog")) == 0
+
+    tab.click("Couldn't deliver job {number}")
+    expect not tab.is_checked("Shop closed") and tab.value("What did you see?") == ""
+    expect crew.job(number).standing.stage == :on_the_road
   })
 }
 
