@@ -86,7 +86,7 @@ test "recalling a job doesn't hide a repeat" {
   var job = Job { booked_at: noon }
   fail_and_fix(edit job, [:shop_closed])
   trips.send(edit job, musas_ride())
-  trips.recall(edit job)
+  _ = trips.recall(edit job)
   fail_with(edit job, [:shop_closed])
   expect job.stage(noon) == :needs_decision
 }

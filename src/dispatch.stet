@@ -10,7 +10,7 @@ import ../share/delivery { TypedDelivery }
 import ../share/note { Explanation }
 import ./access
 import ./causes
-import ./intervention { Act, Intervention }
+import ./intervention { Intervention }
 import ./job { Entry, Job, Owner, Ride }
 import ./job_rules
 import ./job_view { CauseStanding, Standing, cause_standing, standing_of }
@@ -42,10 +42,11 @@ export mutation book(
   }
 
   retiming.check(agreed, tx.now)
-  number = db.add_job(Job { booked_at: tx.now, agreed })
+  job = Job { booked_at: tx.now, agreed }
+  number = db.add_job(job)
   db.deliveries.insert(number, Private("{number}", delivery.plain()))
   if agreed.is_set() {
-    retiming.record(edit db, tx, number, Job { booked_at: tx.now }, agreed)
+    db.add_intervention(number, Intervention(tx, job, :retiming(AgreedTime {}, agreed)))
   }
 
   number
@@ -98,19 +99,20 @@ export mutation hand_over(
   }
 
   team.check_can_ride(tx, rider_id)
-  was = access.job_to_dispatch(db, staff, seen.value.number)
   ride = Ride { rider_id, sent_at: tx.now }
-  take_step(
+  record = take_step(
     edit db,
     staff,
     seen,
     tx.now,
-    job => trips.hand_over(edit job, ride),
+    job => {
+      ended = trips.hand_over(edit job, ride)
+      Intervention(tx, job, :handover(ended, rider_id))
+    },
     if_changed: "This job has been reported, recalled or handed over since your screen showed it.",
   )
 
-  :riding(first) = was.progress else never
-  record(edit db, tx, seen.value.number, was, :handover(first, rider_id))
+  db.add_intervention(seen.value.number, record)
 }
 
 export mutation recall(staff: Staff, edit db: State, edit tx: Tx, seen: Seen<Standing>) {
@@ -121,10 +123,12 @@ export mutation recall(staff: Staff, edit db: State, edit tx: Tx, seen: Seen<Sta
       and after == Job { ..before, progress: :at_base }
   }
 
-  was = access.job_to_dispatch(db, staff, seen.value.number)
-  take_step(edit db, staff, seen, tx.now, job => trips.recall(edit job))
-  :riding(ride) = was.progress else never
-  record(edit db, tx, seen.value.number, was, :recall(ride))
+  record = take_step(edit db, staff, seen, tx.now, job => {
+    ended = trips.recall(edit job)
+    Intervention(tx, job, :recall(ended))
+  })
+
+  db.add_intervention(seen.value.number, record)
 }
 
 export mutation cancel(
@@ -203,27 +207,20 @@ spec fn job_as_seen(db: State, seen: Standing, now: Moment) -> Job? {
   }
 }
 
-fn take_step(
+// Returns what `step` returned.
+fn take_step<T>(
   edit db: State,
   staff: Staff,
   seen: Seen<Standing>,
   now: Moment,
-  step: fn(edit Job) fails calls.CallError,
+  step: fn(edit Job) -> T fails calls.CallError,
   if_changed: Str? = none,
-) {
+) -> T {
   number = seen.value.number
   var job = access.job_to_dispatch(db, staff, number)
   standing = standing_of(number, job, now)
-  step(edit job)
+  outcome = step(edit job)
   seen.check_unchanged(standing, message: if_changed)
   db.put_job(number, job)
-}
-
-fn record(edit db: State, tx: Tx, number: Int, job: Job, take act: Act) {
-  db.add_intervention(number, Intervention {
-    author_id: tx.user_id,
-    at: tx.now,
-    failures_before: job.failures.size,
-    act,
-  })
+  outcome
 }

@@ -1,8 +1,9 @@
 // The steps that replace something about a job, each kept with what it replaced. They're saved
 // apart from the Job, so they count in no figure, and the code that serves riders never has them.
+import server/backend { Tx }
 import ../share/agreed_time { AgreedTime }
 import ../share/delivery { Delivery }
-import ./job { Ride }
+import ./job { Job, Ride }
 
 pub type Act =
   | recall(Ride)
@@ -13,3 +14,9 @@ pub type Act =
 // `failures_before` is how many trips had failed by then. It places this among them, which its time
 // can't do if two times are equal or the clock has been set back.
 pub data Intervention { author_id: Text, at: Moment, failures_before: Int, act: Act }
+
+// What the user of `tx` is doing to `job`. No act adds a failed trip, so that may be the job as it
+// was before the act, or after.
+pub fn Intervention.new(tx: Tx, job: Job, take act: Act) -> Intervention {
+  Intervention { author_id: tx.user_id, at: tx.now, failures_before: job.failures.size, act }
+}

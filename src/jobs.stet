@@ -30,12 +30,7 @@ export mutation correct(
 
   job = access.job(db, user, number)
   db.deliveries.put(number, Private("{number}", corrected))
-  db.add_intervention(number, Intervention {
-    author_id: tx.user_id,
-    at: tx.now,
-    failures_before: job.failures.size,
-    act: :correction(was, corrected, job.progress is :riding(_)),
-  })
-
+  is_during_ride = job.progress is :riding(_)
+  db.add_intervention(number, Intervention(tx, job, :correction(was, corrected, is_during_ride)))
   corrected.typed()
 }

@@ -50,7 +50,7 @@ pub fn apply(edit db: State, user: User, tx: Tx, number: Int, edit job: Job, cha
   }
 
   check(change.agreed, tx.now)
-  record(edit db, tx, number, job, change.agreed)
+  db.add_intervention(number, Intervention(tx, job, :retiming(job.agreed, change.agreed)))
   job.agreed = change.agreed
 }
 
@@ -65,14 +65,4 @@ pub fn check(agreed: AgreedTime, now: Moment) {
   claim succeeds == job_rules.can_be_agreed(agreed, now)
 
   if agreed.refusal(now) is some(why) { fail calls.invalid(why) }
-}
-
-// `job` still has the time that's being replaced.
-pub fn record(edit db: State, tx: Tx, number: Int, job: Job, agreed: AgreedTime) {
-  db.add_intervention(number, Intervention {
-    author_id: tx.user_id,
-    at: tx.now,
-    failures_before: job.failures.size,
-    act: :retiming(job.agreed, agreed),
-  })
 }

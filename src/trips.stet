@@ -26,15 +26,17 @@ pub fn send(edit job: Job, ride: Ride) {
   job.progress = :riding(ride)
 }
 
-// The new rider counts as sent, so the job's agreed time has to allow a sending.
-pub fn hand_over(edit job: Job, ride: Ride) {
+// The new rider counts as sent, so the job's agreed time has to allow a sending. Returns the ride
+// that it ends.
+pub fn hand_over(edit job: Job, ride: Ride) -> Ride {
   claim succeeds
     == (old job.progress is :riding(first)
       and first.rider_id != ride.rider_id
       and job_rules.may_go_at(old job.agreed, ride.sent_at))
   claim if succeeds { job == Job { ..old job, progress: :riding(ride) } }
+  claim if succeeds { old job.progress == :riding(result) }
 
-  :riding(first) = job.progress else fail calls.invalid(
+  :riding(first) = copy job.progress else fail calls.invalid(
     "This job isn't on the road any more. It has been reported or recalled."
   )
 
@@ -47,14 +49,18 @@ pub fn hand_over(edit job: Job, ride: Ride) {
 
   check_in_time(job, ride.sent_at)
   job.progress = :riding(ride)
+  first
 }
 
-pub fn recall(edit job: Job) {
+// Returns the ride that it ends.
+pub fn recall(edit job: Job) -> Ride {
   claim succeeds == (old job.progress is :riding(_))
   claim if succeeds { job == Job { ..old job, progress: :at_base } }
+  claim if succeeds { old job.progress == :riding(result) }
 
-  if job.progress is not :riding(_) { fail calls.invalid("This job isn't on the road any more.") }
+  :riding(ride) = copy job.progress else fail calls.invalid("This job isn't on the road any more.")
   job.progress = :at_base
+  ride
 }
 
 pub fn deliver(edit job: Job, rider_id: Str, now: Moment, remark: Remark) {

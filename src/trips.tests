@@ -25,7 +25,7 @@ test "only the rider who has a job can say how the trip went" {
   expect deliver(edit job, "emeka", noon, "") fails e and e.kind is :forbidden
   expect report_failure(edit job, "emeka", noon, [:shop_closed], "") fails e
     and e.kind is :forbidden
-  recall(edit job)
+  _ = recall(edit job)
   expect deliver(edit job, "musa", noon, "") fails e and e.kind is :forbidden
 }
 
@@ -48,7 +48,7 @@ test "a failed trip needs a reason, and something else needs a note" {
 test "a job on the road is recalled before it's canceled" {
   var job = on_the_road()
   expect cancel(edit job, entry_by("dayo")) fails e and e.message.contains("Recall it")
-  recall(edit job)
+  _ = recall(edit job)
   cancel(edit job, entry_by("dayo"))
   expect job.is_closed() and job.failures.is_empty()
 }

@@ -88,7 +88,7 @@ fn act_out(story: Story, number: Int, edit diary: Diary) -> Job {
     reasons = ticks.map(tick => Reason.all[tick.reason])
     if attempt.is_handed_over {
       trips.send(edit job, Ride { ..ride, rider_id: "emeka" })
-      trips.hand_over(edit job, ride)
+      _ = trips.hand_over(edit job, ride)
     } else {
       trips.send(edit job, ride)
     }
@@ -111,7 +111,7 @@ fn act_out(story: Story, number: Int, edit diary: Diary) -> Job {
   if story.ending is :recalled | :riding | :delivered(_, _) { trips.send(edit job, ride) }
   match story.ending {
     :canceled => trips.cancel(edit job, entry_at(last_midnight - 1h))
-    :recalled => trips.recall(edit job)
+    :recalled => _ = trips.recall(edit job)
     :delivered(when, window) => {
       job.agreed = window.around(when.moment())
       trips.deliver(edit job, "musa", when.moment(), "")
