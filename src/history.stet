@@ -41,8 +41,9 @@ export query of_job(user: User, db: State, number: Int) -> List<ShownInterventio
       at: it.at,
       act: match it.act {
         :recall(ride) => :recall(name_of(db, ride.rider_id), ride.sent_at)
-        :correction(was, now, _) => :correction(detail.changes(was, now))
-        :retiming(was, now) => :retiming(was, now)
+        :correction(old_details, new_details, _) =>
+          :correction(detail.changes(old_details, new_details))
+        :retiming(old_time, new_time) => :retiming(old_time, new_time)
         :handover(ride, new_rider_id) =>
           :handover(name_of(db, ride.rider_id), ride.sent_at, name_of(db, new_rider_id))
       },

@@ -5,6 +5,7 @@ import ../share/agreed_time { AgreedTime }
 import ../share/delivery { Delivery }
 import ./job { Job, Ride }
 
+// `now` is the new value here, and not the clock. It's a saved name, so it stays.
 pub type Act =
   | recall(Ride)
   | correction(was: Delivery, now: Delivery, is_during_ride: Bool)

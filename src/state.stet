@@ -403,9 +403,9 @@ fn has_happened(before: State, after: State, number: Int, it: Intervention) -> B
 
   it.failures_before == earlier.failures.size and match it.act {
     :recall(ride) => earlier.progress == :riding(ride) and job_rules.is_recall(earlier, later)
-    :correction(was, now, is_during_ride) => was != now
-      and before.has_delivery(number, was)
-      and after.has_delivery(number, now)
+    :correction(old_details, new_details, is_during_ride) => old_details != new_details
+      and before.has_delivery(number, old_details)
+      and after.has_delivery(number, new_details)
       and is_during_ride == (earlier.progress is :riding(_))
     :retiming(_, _) => is_retiming(it.act, earlier.agreed, later.agreed)
     :handover(ride, new_rider_id) => earlier.progress == :riding(ride)
@@ -415,8 +415,8 @@ fn has_happened(before: State, after: State, number: Int, it: Intervention) -> B
   }
 }
 
-fn is_retiming(act: Act, was: AgreedTime, now: AgreedTime) -> Bool {
-  was != now and act == :retiming(was, now)
+fn is_retiming(act: Act, old_time: AgreedTime, new_time: AgreedTime) -> Bool {
+  old_time != new_time and act == :retiming(old_time, new_time)
 }
 
 // A job has no agreed time before it's booked.

@@ -74,14 +74,14 @@ view Interventions(all: List<ShownIntervention>, after_trip: Int) {
       :correction(changes) => <Event class="corrected" title="Corrected by {it.author}" at={it.at}>
         <Changes changes={changes}/>
       </Event>
-      :retiming(was, now) => <Event
+      :retiming(old_time, new_time) => <Event
         class="retimed"
-        title="Agreed time {what_was_done(was, now)} by {it.author}"
+        title="Agreed time {what_was_done(old_time, new_time)} by {it.author}"
         at={it.at}
       >
         <dl class="changes">
-          <div><dt>"Was"</dt><dd><del>{was.in_words()}</del></dd></div>
-          <div><dt>"Now"</dt><dd><ins>{now.in_words()}</ins></dd></div>
+          <div><dt>"Was"</dt><dd><del>{old_time.in_words()}</del></dd></div>
+          <div><dt>"Now"</dt><dd><ins>{new_time.in_words()}</ins></dd></div>
         </dl>
       </Event>
     }
@@ -92,8 +92,8 @@ view EndedRide(rider: Str, sent_at: Moment) {
   <p class="ended-ride">"{rider} was sent with it on {day_and_time(sent_at)}."</p>
 }
 
-fn what_was_done(was: AgreedTime, now: AgreedTime) -> Str {
-  if not was.is_set() { "set" } else if now.is_set() { "changed" } else { "removed" }
+fn what_was_done(old_time: AgreedTime, new_time: AgreedTime) -> Str {
+  if not old_time.is_set() { "set" } else if new_time.is_set() { "changed" } else { "removed" }
 }
 
 view Changes(changes: List<ChangedDetail>) {
