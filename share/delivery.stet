@@ -77,10 +77,12 @@ pub fn plain_phone(text: Str) -> Text {
 
 pub fn digits_of(phone: Str) -> Text { phone.bytes.filter(byte => byte.is_digit()).utf8_lossy() }
 
-// An international number has at most 15 digits.
+// No international number has more.
+pub const max_phone_digits = 15
+
 pub fn is_phone_number(text: Str) -> Bool {
   digit_count = text.bytes.count(byte => byte.is_digit())
-  7 <= digit_count <= 15
+  7 <= digit_count <= max_phone_digits
     and text.size <= 30
     and text.bytes.all(byte => byte is '0'..='9' | ' ' | '+' | '-' | '(' | ')')
 }

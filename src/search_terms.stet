@@ -1,6 +1,7 @@
 // What someone has typed into the search, and which jobs that finds.
 import text_search
-import ../share/delivery { Delivery, digits_of, is_phone_number, plain_phone }
+import ../share/delivery { Delivery, digits_of, is_phone_number, max_phone_digits, plain_phone }
+import ../share/nigeria
 
 // If the whole search could be a phone number, `phone_digits` are sought anywhere in a job's.
 pub type SearchTerms { words: Set<Word>, phone_digits: Text? }
@@ -33,9 +34,6 @@ pub fn SearchTerms.new(typed: Str) -> SearchTerms {
 
 const phone_characters = ascii_set("0123456789+-().")
 
-// No phone number has more.
-const max_digits = 15
-
 // Reads the words as the groups of one number, for as far as they could be. Nothing says where a
 // number ends and a house's or a job's begins, so each word gets just the shortest start that
 // includes it.
@@ -46,9 +44,9 @@ fn add_phone_starts(edit words: [Word]) {
     written.add(digits_of(words[at].as_phone))
 
     // The code alone would match every number.
-    if "002340".starts_with(written) or "2340".starts_with(written) { continue }
-    start = national_part(written)
-    if start.size > max_digits { return }
+    if nigeria.is_start_of_code(written) { continue }
+    start = nigeria.national_part(written)
+    if start.size > max_phone_digits { return }
     for edit word in words[done..=at] {
       if not word.phone_starts.has(start) { word.phone_starts.push(start) }
     }
@@ -61,19 +59,34 @@ pub fn SearchTerms.finds(self, number: Int, delivery: Delivery) -> Bool {
   if @words.is_empty() { return true }
   Delivery { customer, phone, address, area, parcel, .. } = delivery
   saved = digits_of(phone)
-  if @phone_digits is some(sought) and saved.contains(sought) { return true }
+  if @is_part_of_phone(saved) { return true }
   phones = "{phone} {saved}"
   text = text_search.fold("{number} {customer} {address} {area} {parcel} {phones}")
   @words.all(word => {
-    text.contains(word.text)
-      or phones.contains(word.as_phone)
-      or word.phone_starts.any(start => national_part(saved).starts_with(start))
-      or (word.label_of is some(next) and next == "{number}")
+    word.is_in_details(text)
+      or word.is_pasted_from(phones)
+      or word.spells_start_of(saved)
+      or word.labels_job(number)
   })
 }
 
-// The digits that follow Nigeria's code, a leading 0, or both.
-fn national_part(all: Str) -> Str {
-  national = all.strip_prefix("00234") else all.strip_prefix("234") else all
-  national.strip_prefix("0") else national
+// ## The ways to match, each with a search that needs it
+
+// "555-0142" finds 0803 555 0142, though it's neither the start nor grouped the same way.
+fn SearchTerms.is_part_of_phone(self, saved_digits: Str) -> Bool {
+  @phone_digits is some(sought) and saved_digits.contains(sought)
 }
+
+// "yaba" finds Yaba.
+fn Word.is_in_details(self, folded_details: Str) -> Bool { folded_details.contains(@text) }
+
+// "Ngozi 555-0142" finds 0803-555-0142, even if its dash was pasted and only looks like one.
+fn Word.is_pasted_from(self, phones: Str) -> Bool { phones.contains(@as_phone) }
+
+// "Ngozi +234 803" finds 0803 555 0142.
+fn Word.spells_start_of(self, saved_digits: Str) -> Bool {
+  @phone_starts.any(start => nigeria.national_part(saved_digits).starts_with(start))
+}
+
+// "Job 1001" finds job 1001, whose details don't have the word.
+fn Word.labels_job(self, number: Int) -> Bool { @label_of is some(next) and next == "{number}" }
