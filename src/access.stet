@@ -1,5 +1,6 @@
 // Who may see and do what. Queries and mutations get their rows from these functions, and don't
-// test the user themselves.
+// test the user's role themselves. Whether a cause or a ride is theirs to end is part of that step,
+// in causes.stet and trips.stet. The saved rules in state.stet make their own tests, on purpose.
 import calls
 import server/backend { Staff, Tx, User }
 import server/members { Member }
@@ -16,14 +17,25 @@ pub fn is_in_office(user: User) -> Bool { user.role >= Role.office.rank() }
 
 pub fn may_dispatch(user: User) -> Bool { user.role >= Role.dispatcher.rank() }
 
+pub fn is_admin(rank: Int) -> Bool { rank >= Role.admin.rank() }
+
+// ## Other people's accounts
+
+// Staff who can't enable a disabled member can do nothing else to them either.
+pub fn may_change(staff: Staff, member: Member) -> Bool {
+  if member.disabled and not may_enable(staff.role, member) { return false }
+  member.role < staff.role
+    or (member.role == staff.role and is_admin(staff.role) and member.id != staff.id)
+}
+
 // Withdrawing an invitation takes away its role, and frees the address to be invited as a rider.
 pub fn may_withdraw(staff: Staff, invitee: Member) -> Bool {
-  staff.role >= Role.admin.rank() or invitee.role == Role.rider.rank()
+  is_admin(staff.role) or invitee.role == Role.rider.rank()
 }
 
 // Whoever is enabled has their old password, and anyone but a rider can then read every job.
 pub fn may_enable(rank: Int, member: Member) -> Bool {
-  rank >= Role.admin.rank() or member.role == Role.rider.rank()
+  is_admin(rank) or member.role == Role.rider.rank()
 }
 
 // ## The office, which sees every job

@@ -3,7 +3,6 @@
 import calls
 import server/backend { Password, Session, User }
 import ./access
-import ./roles { Role }
 import ./state { database, State }
 
 pub type UserName = state.UserName
@@ -19,7 +18,7 @@ export query me(user: User, db: State) -> Me {
     name: name_of(db, user.id),
     is_in_office: access.is_in_office(user),
     may_dispatch: access.may_dispatch(user),
-    is_admin: user.role >= Role.admin.rank(),
+    is_admin: access.is_admin(user.role),
   }
 }
 

@@ -8,7 +8,7 @@
 import calls
 import fields
 import server/backend { After, Staff, Tx }
-import server/members { Member }
+import server/members
 import server/password_reset
 import ./access
 import ./account
@@ -51,16 +51,9 @@ export query list(staff: Staff) -> List<Person> {
     role: roles.with_rank(member.role),
     is_invited: member.invited,
     is_disabled: member.disabled,
-    may_change: may_change(staff, member),
+    may_change: access.may_change(staff, member),
     may_withdraw: member.invited and access.may_withdraw(staff, member),
   })
-}
-
-// Staff who can't enable a disabled member can do nothing else to them either.
-fn may_change(staff: Staff, member: Member) -> Bool {
-  if member.disabled and not access.may_enable(staff.role, member) { return false }
-  member.role < staff.role
-    or (member.role == staff.role and staff.role >= Role.admin.rank() and member.id != staff.id)
 }
 
 // Adds a member, and mails them a link. Until they've used it, inviting them again sends a new one.
@@ -133,7 +126,7 @@ pub fn give_role(staff: Staff, edit db: State, edit tx: Tx, id: Str, role: Role)
     withdraw_all_from(sender_id: id) returned _
   }
 
-  if tx.role < Role.admin.rank() {
+  if not access.is_admin(tx.role) {
     fail calls.forbidden("Only an admin can change a role, or invite anyone but a rider.")
   }
 
