@@ -243,13 +243,13 @@ test "a cause keeps every owner that it has had, and gains none that it hasn't" 
   var job = held_job()
   job.failures[0].causes[0].earlier_owners = [bisi]
   earlier: List<List<Owner>> = [[], [bisi], [amaka], [bisi, amaka], [amaka, bisi], [bisi, bisi]]
-  (kept, is_handed_over) = (each(earlier), each(false, true))
+  (kept, has_new_owner) = (each(earlier), each(false, true))
   broken = broken_with(:working(:office), job, "dayo", :admin, (it, id) => {
-    if is_handed_over { it.failures[0].causes[0].owner = owner_named(id) }
+    if has_new_owner { it.failures[0].causes[0].owner = owner_named(id) }
     it.failures[0].causes[0].earlier_owners = kept
   })
 
-  is_right = if is_handed_over { kept == [bisi, amaka] } else { kept == [bisi] }
+  is_right = if has_new_owner { kept == [bisi, amaka] } else { kept == [bisi] }
   expect broken == if is_right { "" } else { "a cause keeps every owner that it has had" }
   expect broken_by_report("musa", [Cause { reason: :shop_closed, earlier_owners: [bisi] }])
     .contains("every owner")

@@ -78,7 +78,7 @@ test "two owners who clear a job's causes at once both succeed" {
   })
 }
 
-test "a cause that's cleared as it's handed over is cleared by its owner, or stays open" {
+test "a cause that's cleared as it's given to another is cleared by its owner, or stays open" {
   play(() => {
     crew = hire_crew()
     number = crew.book("Ngozi")
@@ -324,7 +324,7 @@ test "a dispatcher who is second to send a job is told why it didn't go" with te
   })
 }
 
-test "an owner whose cause is handed over as they clear it is told" with test_tabs {
+test "an owner whose cause is given to another as they clear it is told" with test_tabs {
   play(() => {
     crew = busy_week()
     tab = crew.amaka.client.open_tab("/fixes")

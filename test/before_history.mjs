@@ -22,9 +22,9 @@ await withServer(async (signIn) => {
 
   const bisi = (await call("people/list", {})).find((person) => person.name === "Bisi");
   await call("dispatch/choose_owner", { seen: saved.standing, owner_id: bisi.id });
-  const handedOver = await cause();
-  assert.deepEqual(handedOver.earlier_owners, [saved.owner]);
-  assert.deepEqual([handedOver.owner.name, handedOver.owner.chosen_by], ["Bisi", "Dayo"]);
+  const reassigned = await cause();
+  assert.deepEqual(reassigned.earlier_owners, [saved.owner]);
+  assert.deepEqual([reassigned.owner.name, reassigned.owner.chosen_by], ["Bisi", "Dayo"]);
 
   // It has no agreed time, and giving it one doesn't judge the trip that it had already made.
   const job = await call("jobs/one", { number });

@@ -4,16 +4,16 @@ import widgets/toasts
 import ../../share/note { Explanation }
 import ../../src/fixes
 import ../../src/job_view { CauseStanding, ShownJob }
-import ./time_fields { TimeChangeFields, TypedTime, change_to }
+import ./time_fields { TimeChangeFields, TypedTime, change_to, is_overtaken }
 
 pub view FixForm(job: ShownJob, cause: CauseStanding) {
   live name = "{cause.reason.label} on job {cause.number}"
-  var restarts = 0
+  var time_fields_key = 0  // A new one starts them over. `is_overtaken` says why.
 
   fn save(text: Explanation, opened_after: Int, typed: TypedTime) {
     change = change_to(job, opened_after, typed)
     await Server.fixes.clear(cause.number, cause.trip, cause.reason, text, change: change) catch e {
-      if e.code == "time_changed" { @restarts += 1 }
+      if is_overtaken(e) { @time_fields_key += 1 }
       fail e
     }
   }
@@ -38,7 +38,7 @@ pub view FixForm(job: ShownJob, cause: CauseStanding) {
         ></textarea>
       </label>
     </div>
-    <TimeChangeFields key={@restarts} job={job}/>
+    <TimeChangeFields key={@time_fields_key} job={job}/>
     <div class="row">
       <button class="primary" aria-label="Clear {@name}">
         <Icon name={icons.check}/>"Clear this cause"

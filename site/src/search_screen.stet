@@ -7,6 +7,10 @@ import ../../src/job_search
 import ./labels { StageBadge }
 import ./shell { Shell }
 
+fn query_of(search: Str, filter: Str, sort: Str, page: Int, page_size: Int) -> Query {
+  Query { search, filter, sort, page, page_size }
+}
+
 view SearchScreen(
   edit search: Text = "",
   edit filter: Text = "",
@@ -14,22 +18,9 @@ view SearchScreen(
   edit page: Int = 1,
   edit page_size: Int = 25,
 ) at "/jobs" in Shell {
-  live found = await Server.job_search.find(Query {
-    search: @search,
-    filter: @filter,
-    sort: @sort,
-    page: @page,
-    page_size: @page_size,
-  })
-
-  live query = Query {
-    search: @search,
-    filter: @filter,
-    sort: @sort,
-    page: @page,
-    page_size: @page_size,
-  }
-
+  // An awaited query can use only the screen's parameters, so `found` can't be given `query`.
+  live found = await Server.job_search.find(query_of(@search, @filter, @sort, @page, @page_size))
+  live query = query_of(@search, @filter, @sort, @page, @page_size)
   live stages = Stage.all.map(stage => FilterOption { value: stage.name, label: stage.label })
   live columns = [
     data_table.column("customer", "Customer"),

@@ -3,7 +3,7 @@ import icons { Icon }
 import widgets/dialog
 import ../../src/job_view { ShownJob }
 import ../../src/retiming
-import ./time_fields { TimeChangeFields, TypedTime, change_to }
+import ./time_fields { TimeChangeFields, TypedTime, change_to, is_overtaken }
 
 pub view TimeButton(job: ShownJob, ...button) {
   live verb = if job.agreed.is_set() { "Change" } else { "Set" }
@@ -18,12 +18,12 @@ pub view TimeButton(job: ShownJob, ...button) {
 }
 
 view TimeDialog(job: ShownJob, on.close) {
-  var restarts = 0
+  var time_fields_key = 0  // A new one starts them over. `is_overtaken` says why.
 
   fn save(opened_after: Int, typed: TypedTime) {
     change = change_to(job, opened_after, typed) else return
     await Server.retiming.save(job.number, change) catch e {
-      if e.code == "time_changed" { @restarts += 1 }
+      if is_overtaken(e) { @time_fields_key += 1 }
       fail e
     }
   }
@@ -41,7 +41,7 @@ view TimeDialog(job: ShownJob, on.close) {
       <p class="muted">
         "Give a start, an end or both. It's held until two hours before the start."
       </p>
-      <TimeChangeFields key={@restarts} job={job}/>
+      <TimeChangeFields key={@time_fields_key} job={job}/>
       <footer>
         <button type="button" on.click={on.close()}>"Cancel"</button>
         <button class="primary">"Save"</button>

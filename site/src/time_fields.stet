@@ -1,4 +1,5 @@
 // The fields of an agreed time. They're in Lagos's time, whatever zone the device is set to.
+import calls { CallError }
 import time
 import ../../share/agreed_time { AgreedTime }
 import ../../share/lagos
@@ -54,6 +55,11 @@ pub view TimeChangeFields(job: ShownJob) {
     }
   </div>
 }
+
+// Whether a save was refused because someone else has changed the time. The form then has to start
+// its TimeChangeFields over, so that they show that time and count as opened after it. Otherwise
+// every later save would be refused too. What was typed in its other fields stays.
+pub fn is_overtaken(error: CallError) -> Bool { error.code == "time_changed" }
 
 // It's none if the time was left alone, which keeps even one that the screen hasn't yet shown.
 pub fn change_to(job: ShownJob, opened_after: Int, typed: TypedTime) -> TimeChange? {
