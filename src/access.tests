@@ -5,11 +5,11 @@ import server/two_worlds
 import ../share/agreed_time { AgreedTime, between, march }
 import ../share/delivery { Address, Delivery, TypedDelivery }
 import ../share/note { Explanation }
-import ./account { joined, signed_in }
+import ./account { signed_in }
 import ./busy_week { busy_week }
 import ./crew { Crew, correction_of, hire_crew, hired, parcel_for }
 import ./main { play }
-import ./people { invited }
+import ./people
 import ./history
 import ./jobs
 import ./fixes
@@ -32,7 +32,7 @@ test "each route keeps users apart" with scenarios {
 test "only dispatchers can tell what a rider's email address is" with scenarios {
   set_time_limit(5m)
   two_worlds.run(play, worlds => {
-    (admin, (bo, _)) = (signed_in("admin"), invited("bo"))
+    (admin, bo) = (signed_in("admin"), hired("bo", :rider).client)
     _ = worlds.secretly_either(
       owner: admin,
       outsiders: [bo, anonymous()],
@@ -258,7 +258,7 @@ const only_for_admins = """
 // This is called for each of two riders, on one server. Each has delivered a job, has brought one
 // back twice, and is out with a third.
 fn set_up_users(name: Str) -> Customer {
-  (signed_out, admin) = (joined("old-{name}"), signed_in("admin"))
+  (signed_out, admin) = (hired("old-{name}", :rider).client, signed_in("admin"))
   expect signed_out.post("/_calls/sign_out", "").status() == 204
   (rider, clerk) = (hired(name, :rider), hired("clerk-{name}", :office))
   (dispatcher, leaver) = (hired("desk-{name}", :dispatcher), hired("left-{name}", :dispatcher))

@@ -1,16 +1,18 @@
 // The people in most scenes, and the steps that take a job through its life by calling the server.
 import calls { Edit, ExportCall, Seen }
 import test_tabs { BrowserTab }
-import server/scenarios { TestClient, checkpoint, wait }
+import server/scenarios { TestClient, anonymous, checkpoint, wait }
 import ../share/agreed_time { AgreedTime }
 import ../share/delivery { Address, Customer, Delivery, TypedDelivery }
 import ../share/note { Explanation, Remark }
 import ../share/reason { Reason }
+import ./account { mailed_code, signed_in }
 import ./dispatch
 import ./fixes
 import ./job_view { CauseStanding, ShownJob, Standing }
 import ./jobs
-import ./people { invited }
+import ./people { email_of, id_of }
+import ./reset
 import ./retiming { TimeChange }
 import ./riding { TripId }
 import ./roles { Role }
@@ -20,9 +22,13 @@ pub data Worker { client: TestClient, id: Text }
 // Dayo dispatches, Amaka and Bisi are in the office, and Musa and Emeka ride.
 pub data Crew { dayo: Worker, amaka: Worker, bisi: Worker, musa: Worker, emeka: Worker }
 
-pub fn hired(name: Str, role: Role) -> Worker {
-  (client, id) = invited(name, role)
-  Worker { client, id }
+// Someone whom the admin has invited, and who has accepted and signed in. Their address begins with
+// `mailbox`, or else with their name.
+pub fn hired(name: Str, role: Role, mailbox: Str? = none) -> Worker {
+  (admin, since, box) = (signed_in("admin"), checkpoint(), mailbox else name)
+  admin.send(Server.people.invite(name, email_of(box), role))
+  anonymous().send(Server.reset.set_password(mailed_code(box, since), "a-password"))
+  Worker { client: signed_in(box), id: id_of(admin, box) }
 }
 
 pub fn hire_crew() -> Crew {

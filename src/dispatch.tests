@@ -3,16 +3,16 @@ import test_tabs { TabStorageArea }
 import server/scenarios { wait }
 import ../share/detail { Detail }
 import ./account { signed_in }
-import ./crew { hire_crew, parcel_for }
+import ./crew { hire_crew, hired, parcel_for }
 import ./jobs
 import ./main { play }
-import ./people { invited }
+import ./people
 
 test "jobs are numbered in order, and only a dispatcher can book one" with scenarios {
   play(() => {
     booking = Server.dispatch.book(parcel_for("Ngozi").typed())
-    expect invited("amaka", :office).0.send(booking) fails e and e.kind is :forbidden
-    expect invited("dayo", :dispatcher).0.send(booking) == 1001
+    expect hired("amaka", :office).client.send(booking) fails e and e.kind is :forbidden
+    expect hired("dayo", :dispatcher).client.send(booking) == 1001
     expect signed_in("admin").send(booking) == 1002
   })
 }
@@ -43,7 +43,7 @@ test "each detail is booked up to its limit in characters, and one more takes no
       (Detail.parcel, 120, "Describe it in up to 120 characters."),
       (Detail.directions, 500, "Keep the directions to 500 characters."),
     )
-    dayo = invited("Dayo", :dispatcher).0
+    dayo = hired("Dayo", :dispatcher).client
     (longest, too_long) = ("\u{e9}".repeat(limit), "\u{e9}".repeat(limit + 1))
     tab = dayo.open_tab("/book")
     for it in Detail.all { tab.type(it.label, it.text_in(parcel_for("Ngozi"))) }

@@ -3,18 +3,11 @@ import test_tabs { css }
 import server/scenarios { TestClient, anonymous, checkpoint, kill, start, wait }
 import ./account { mailed_code, signed_in }
 import ./board
+import ./crew { hired }
 import ./main { play }
 import ./people
 import ./reset
 import ./roles { Role }
-
-// Returns someone whom the admin has invited, and their account's id.
-pub fn invited(name: Str, role: Role = :rider) -> (TestClient, Text) {
-  (admin, since) = (signed_in("admin"), checkpoint())
-  admin.send(Server.people.invite(name, email_of(name), role))
-  anonymous().send(Server.reset.set_password(mailed_code(name, since), "a-password"))
-  (signed_in(name), id_of(admin, name))
-}
 
 pub fn email_of(name: Str) -> Text { "{name.lower_ascii()}@example.com" }
 
@@ -50,7 +43,7 @@ test "an admin invites someone as a dispatcher, demotes them, and disables them"
 
 test "a dispatcher can't give a role, or change their equals or an admin" with scenarios {
   play(() => {
-    ((ann, _), _) = (invited("ann", :dispatcher), invited("bo", :dispatcher))
+    (ann, _) = (hired("ann", :dispatcher).client, hired("bo", :dispatcher))
     inviting = Server.people.invite("cy", "cy@example.com", :dispatcher)
     expect ann.send(inviting) fails e and e.kind is :forbidden
     for person in ann.send(Server.people.list()) {
@@ -65,7 +58,7 @@ fn invitee(staff: TestClient) -> Person {
 
 test "a dispatcher can't change someone's role or name by inviting them again" with scenarios {
   play(() => {
-    ((dayo, _), admin, since) = (invited("dayo", :dispatcher), signed_in("admin"), checkpoint())
+    (dayo, admin, since) = (hired("dayo", :dispatcher).client, signed_in("admin"), checkpoint())
     role = each(Role.office, Role.dispatcher, Role.admin)
     admin.send(Server.people.invite("Ann", "ann@example.com", role))
     (was, code) = (invitee(admin), mailed_code("ann", since))
@@ -83,7 +76,7 @@ test "a dispatcher can't change someone's role or name by inviting them again" w
 
 test "a dispatcher can invite a rider again, and an admin can invite anyone again" with scenarios {
   play(() => {
-    ((dayo, _), admin) = (invited("dayo", :dispatcher), signed_in("admin"))
+    (dayo, admin) = (hired("dayo", :dispatcher).client, signed_in("admin"))
     dayo.send(Server.people.invite("An", "ann@example.com", :rider))
     dayo.send(Server.people.invite("Ann", "ann@example.com", :rider))
     expect (invitee(admin).name, invitee(admin).role) == ("Ann", Role.rider)
@@ -97,7 +90,7 @@ test "a dispatcher can invite a rider again, and an admin can invite anyone agai
 test "a dispatcher can withdraw a rider's invitation, and only an admin anyone else's"
     with scenarios, test_tabs {
   play(() => {
-    ((dayo, _), admin) = (invited("dayo", :dispatcher), signed_in("admin"))
+    (dayo, admin) = (hired("dayo", :dispatcher).client, signed_in("admin"))
     (role, is_admin) = (each(Role.rider, Role.office), each(false, true))
     (staff, may_withdraw) = (if is_admin { admin } else { dayo }, is_admin or role is :rider)
     admin.send(Server.people.invite("Ann", "ann@example.com", role))
@@ -135,10 +128,10 @@ test "no two steps by a dispatcher undo a name or an office role that an admin g
     with scenarios {
   set_time_limit(2m)
   play(() => {
-    ((dayo, _), admin) = (invited("dayo", :dispatcher), signed_in("admin"))
+    (dayo, admin) = (hired("dayo", :dispatcher).client, signed_in("admin"))
     (role, has_accepted) = (each(Role.office, Role.dispatcher, Role.admin), each(false, true))
     if has_accepted {
-      _ = invited("ann", role)
+      _ = hired("ann", role)
     } else {
       admin.send(Server.people.invite("ann", "ann@example.com", role))
     }
@@ -155,8 +148,8 @@ test "no two steps by a dispatcher undo a name or an office role that an admin g
 
 test "inviting someone who has accepted changes nothing" with scenarios {
   play(() => {
-    ((dayo, _), _, admin) =
-      (invited("dayo", :dispatcher), invited("ann", :office), signed_in("admin"))
+    (dayo, _, admin) =
+      (hired("dayo", :dispatcher).client, hired("ann", :office), signed_in("admin"))
     everyone = admin.send(Server.people.list())
     for staff in [dayo, copy admin] {
       expect staff.send(Server.people.invite("Other", "ann@example.com", :rider)) fails _
@@ -168,10 +161,11 @@ test "inviting someone who has accepted changes nothing" with scenarios {
 
 test "an admin can disable another, even the first, but not themselves" with scenarios {
   play(() => {
-    ((ann, ann_id), first) = (invited("ann", :admin), signed_in("admin"))
-    ann.send(Server.people.set_disabled(id_of(ann, "admin"), true))
+    (ann, first) = (hired("ann", :admin), signed_in("admin"))
+    ann.client.send(Server.people.set_disabled(id_of(ann.client, "admin"), true))
     expect first.send(Server.people.list()) fails e and e.kind is :signed_out
-    expect ann.send(Server.people.set_disabled(ann_id, true)) fails e and e.kind is :forbidden
+    expect ann.client.send(Server.people.set_disabled(ann.id, true)) fails e
+      and e.kind is :forbidden
   })
 }
 
@@ -184,8 +178,8 @@ pub fn can_sign_in(name: Str) -> Bool {
 test "a dispatcher enables a rider, and only an admin enables someone from the office"
     with scenarios {
   play(() => {
-    ((dayo, _), admin) = (invited("dayo", :dispatcher), signed_in("admin"))
-    ((_, bisi), (_, emeka)) = (invited("bisi", :office), invited("emeka", :rider))
+    (dayo, admin) = (hired("dayo", :dispatcher).client, signed_in("admin"))
+    (bisi, emeka) = (hired("bisi", :office).id, hired("emeka", :rider).id)
     for id in [copy bisi, copy emeka] { admin.send(Server.people.set_disabled(id, true)) }
     dayo.send(Server.people.set_disabled(emeka, false))
     expect can_sign_in("emeka")
@@ -205,7 +199,7 @@ test "a dispatcher enables a rider, and only an admin enables someone from the o
 test "a dispatcher can enable someone from the office once an admin has made them a rider"
     with scenarios {
   play(() => {
-    ((dayo, _), (_, bisi)) = (invited("Dayo", :dispatcher), invited("Bisi", :office))
+    (dayo, bisi) = (hired("Dayo", :dispatcher).client, hired("Bisi", :office).id)
     admin = signed_in("admin")
     admin.send(Server.people.set_disabled(bisi, true))
     enabling = Server.people.set_disabled(bisi, false)
@@ -220,10 +214,10 @@ test "a dispatcher can enable someone from the office once an admin has made the
 
 test "People offers to enable someone exactly when the server would" with scenarios, test_tabs {
   play(() => {
-    ((dayo, _), admin) = (invited("dayo", :dispatcher), signed_in("admin"))
+    (dayo, admin) = (hired("dayo", :dispatcher).client, signed_in("admin"))
     (role, is_admin) = (each(Role.all), each(false, true))
     (staff, may_enable) = (if is_admin { admin } else { dayo }, is_admin or role is :rider)
-    (_, id) = invited("ann", role)
+    id = hired("ann", role).id
     admin.send(Server.people.set_disabled(id, true))
     tab = staff.open_tab("/people")
     expect tab.is_visible("Change ann@example.com") == may_enable  // No menu is left empty.
@@ -242,9 +236,9 @@ test "no two steps by a dispatcher, and no mailed link, let anyone but a rider b
     with scenarios {
   set_time_limit(2m)
   play(() => {
-    ((dayo, _), admin) = (invited("dayo", :dispatcher), signed_in("admin"))
+    (dayo, admin) = (hired("dayo", :dispatcher).client, signed_in("admin"))
     (role, has_accepted) = (each(Role.office, Role.dispatcher, Role.admin), each(false, true))
-    if has_accepted { _ = invited("ann", role) }
+    if has_accepted { _ = hired("ann", role) }
     since = checkpoint()
     if has_accepted {
       anonymous().send(Server.reset.send_link("ann@example.com"))
@@ -268,7 +262,7 @@ test "no two steps by a dispatcher, and no mailed link, let anyone but a rider b
 
 test "a restart doesn't let the first admin back in" with scenarios {
   play(() => {
-    (ann, _) = invited("ann", :admin)
+    ann = hired("ann", :admin).client
     ann.send(Server.people.set_disabled(id_of(ann, "admin"), true))
     kill()
     start([])

@@ -1,30 +1,21 @@
 import test_tabs { BrowserTab, css }
-import server/scenarios { anonymous, checkpoint, wait }
-import ./account { mailed_code, signed_in }
+import server/scenarios { wait }
+import ./account { signed_in }
 import ./crew { Crew, hired, parcel_for }
 import ./dispatch
 import ./jobs
 import ./main { play }
 import ./people
-import ./reset
 import ./roles { Role }
 
 with scenarios, test_tabs
-
-// Adds someone whose address begins with `mailbox`, and returns their id.
-fn hired_as(name: account.UserName, mailbox: Str, role: Role) -> Text {
-  (admin, since, email) = (signed_in("admin"), checkpoint(), "{mailbox}@example.com")
-  admin.send(Server.people.invite(name, email, role))
-  anonymous().send(Server.reset.set_password(mailed_code(mailbox, since), "a-password"))
-  admin.send(Server.people.list()).first_where(it => it.email == email)?.id else panic("not listed")
-}
 
 fn choices(tab: BrowserTab) -> List<Text> { tab.texts(css("[role=menuitem]")).sorted() }
 
 test "two riders with the same name are shown with their addresses, until one leaves" {
   play(() => {
     (dayo, _, _) = (hired("Dayo", :dispatcher), hired("Musa", :rider), hired("Emeka", :rider))
-    second = hired_as("musa", "musa.b", :rider)
+    second = hired("musa", :rider, mailbox: "musa.b").id
     for _ in 0..2 {
       _ = dayo.client.send(Server.dispatch.book(parcel_for("Ngozi").typed()))
     }
@@ -48,7 +39,7 @@ test "two riders with the same name are shown with their addresses, until one le
 test "a rider keeps their address in the handover menu when their namesake has the job" {
   play(() => {
     (dayo, musa, _) = (hired("Dayo", :dispatcher), hired("Musa", :rider), hired("Emeka", :rider))
-    _ = hired_as("Musa", "musa.b", :rider)
+    _ = hired("Musa", :rider, mailbox: "musa.b")
     crew = Crew { dayo, amaka: dayo, bisi: dayo, musa, emeka: musa }
     crew.send(crew.book("Ngozi"), musa)
     tab = dayo.client.open_tab("/board")
@@ -74,11 +65,11 @@ test "in either menu, just the names that differ only in capitals or spaces have
       "s\u{323}o\u{323}la",
     ]
     others: List<account.UserName> = ["Musa", "Musa Bell", "Sola", "Tobi", "Uche"]
-    for i, name in namesakes + others { _ = hired_as(name, "person{i}", role) }
+    for i, name in namesakes + others { _ = hired(name, role, mailbox: "person{i}") }
 
     // Neither of these is in the same menu as their namesake.
     admin = signed_in("admin")
-    _ = hired_as("Tobi", "elsewhere", other_role)
+    _ = hired("Tobi", other_role, mailbox: "elsewhere")
     admin.send(Server.people.invite("Uche", "invited@example.com", role))
 
     (dayo, emeka) = (hired("Dayo", :dispatcher), hired("Emeka", :rider))
