@@ -1,6 +1,6 @@
 // The people in most scenes, and the steps that take a job through its life by calling the server.
 import calls { Edit, ExportCall, Seen }
-import test_tabs { BrowserTab }
+import test_tabs { BrowserTab, css }
 import server/scenarios { TestClient, anonymous, checkpoint, wait }
 import ../share/agreed_time { AgreedTime }
 import ../share/delivery { Address, Customer, Delivery, TypedDelivery }
@@ -140,6 +140,19 @@ pub fn Crew.retime(self, number: Int, worker: Worker, agreed: AgreedTime) {
 
 // Lets time pass until the server's clock shows this.
 pub fn wait_until(at: Moment) { wait(at - Moment.from_ms(checkpoint().at)) }
+
+// The texts that `selector` picks out of their page.
+pub fn Worker.reads(self, address: Str, selector: Str) -> List<Text> {
+  tab = @client.open_tab(address)
+  texts = tab.texts(css(selector))
+  tab.close()
+  texts
+}
+
+// The same, for a job's page as Bisi sees it from the office.
+pub fn Crew.shown(self, number: Int, selector: Str) -> List<Text> {
+  @bisi.reads("/jobs/{number}", selector)
+}
 
 // Their page, on a device that's eight hours ahead of Lagos.
 pub fn tab_in_tokyo(worker: Worker, address: Str) -> BrowserTab {

@@ -4,7 +4,7 @@ import server/scenarios { wait }
 import ../share/agreed_time { march }
 import ./account { signed_in }
 import ./busy_week { busy_week }
-import ./crew { Crew, hire_crew, wait_until }
+import ./crew { hire_crew, wait_until }
 import ./dispatch
 import ./main { play }
 import ./people
@@ -119,21 +119,15 @@ test "an owner sees their latest 20 fixes, on jobs that were worked on in the la
     }
 
     latest = List.filled_by(20, back => "Job {1021 - back}")
-    expect listed_fixes(crew, "a") == latest
+    expect crew.amaka.reads("/fixes", ".fix-list a") == latest
     wait_until(march(15, 10))
     crew.deliver(1001)
     wait_until(march(30, 23, minute: 50))
-    expect listed_fixes(crew, "a") == latest
+    expect crew.amaka.reads("/fixes", ".fix-list a") == latest
     wait_until(march(31, 0, minute: 10))
-    expect listed_fixes(crew, "a") == ["Job 1001"] and listed_fixes(crew, ".badge") == ["Worked"]
+    expect crew.amaka.reads("/fixes", ".fix-list a") == ["Job 1001"]
+    expect crew.amaka.reads("/fixes", ".fix-list .badge") == ["Worked"]
   })
-}
-
-fn listed_fixes(crew: Crew, selector: Str) -> List<Text> {
-  tab = crew.amaka.client.open_tab("/fixes")
-  texts = tab.texts(css(".fix-list {selector}"))
-  tab.close()
-  texts
 }
 
 test "clearing the last cause puts the job on the dispatcher's board as ready" with test_tabs {

@@ -1,12 +1,12 @@
 // Handing a job on the road to another rider. A scene starts on Monday at 10:00 in Lagos.
 import test_tabs { BrowserTab, css }
-import server/scenarios { kill, move_clock, start, wait }
+import server/scenarios { move_clock, wait }
 import ../share/agreed_time { between, march }
 import ../share/delivery { Delivery }
 import ./account { signed_in }
 import ./crew { Crew, Worker, correction_of, hire_crew, hired, wait_until }
 import ./dispatch
-import ./main { play }
+import ./main { play, restart }
 import ./people
 import ./riding
 import ./waste
@@ -19,13 +19,6 @@ fn job_with_musa(crew: Crew) -> Int {
   number
 }
 
-fn shown(crew: Crew, number: Int, selector: Str = ".event-heading h2") -> List<Text> {
-  tab = crew.bisi.client.open_tab("/jobs/{number}")
-  texts = tab.texts(css(selector))
-  tab.close()
-  texts
-}
-
 fn numbers_with(rider: Worker) -> List<Int> {
   rider.client.send(Server.riding.my_day()).jobs.map(it => it.number)
 }
@@ -36,18 +29,14 @@ test "a job that's handed over stays on the road, and its trip is the new rider'
     number = job_with_musa(crew)
     wait_until(march(1, 10, minute: 30))
     crew.hand_over(number, crew.emeka)
-    if each(false, true) {
-      kill()
-      start([])
-    }
-
+    if each(false, true) { restart() }
     expect crew.job(number).standing.stage == :on_the_road
-    expect shown(crew, number, ".riding") == ["Trip 1: out with Emeka Mar 1, 10:30 AM"]
+    expect crew.shown(number, ".riding") == ["Trip 1: out with Emeka Mar 1, 10:30 AM"]
     expect numbers_with(crew.musa).is_empty() and numbers_with(crew.emeka) == [number]
 
     wait_until(march(1, 11))
     crew.emeka.client.send(Server.riding.deliver(crew.trip(number), ""))
-    expect shown(crew, number, ".timeline > li") == [
+    expect crew.shown(number, ".timeline > li") == [
       "Booked Mar 1, 10:00 AM",
       "Handed from Musa to Emeka by Dayo Mar 1, 10:30 AM Musa was sent with it on Mar 1, 10:00 AM.",
       "Trip 1: delivered by Emeka Mar 1, 11:00 AM",
@@ -75,7 +64,7 @@ test "the new rider is told the fixes, and a handover doesn't separate two trips
     expect job.standing.stage == :needs_decision and job.failures[0].causes[0].verdict == :failed
     today = crew.bisi.client.send(Server.waste.report(:today))
     expect today.days.map(it => (it.delivered, it.wasted)) == [(0, 2)]
-    expect shown(crew, number) == [
+    expect crew.shown(number, ".event-heading h2") == [
       "Booked",
       "Trip 1: Musa couldn't deliver",
       "Handed from Musa to Emeka by Dayo",
@@ -106,7 +95,7 @@ test "a handover is refused from anyone but a dispatcher, or to anyone but anoth
     crew.musa.client.send(Server.riding.deliver(crew.trip(number), ""))
     expect crew.dayo.client.send(to_emeka) fails e
       and e.message == "This job isn't on the road any more. It has been reported or recalled."
-    expect shown(crew, number) == ["Booked", "Trip 1: delivered by Musa"]
+    expect crew.shown(number, ".event-heading h2") == ["Booked", "Trip 1: delivered by Musa"]
   })
 }
 
@@ -168,7 +157,7 @@ test "a disabled rider's job is handed over with its present details and its agr
 
     wait_until(march(1, 11, minute: 30))
     crew.emeka.client.send(Server.riding.deliver(crew.trip(number), ""))
-    expect shown(crew, number, ".event-heading") == [
+    expect crew.shown(number, ".event-heading") == [
       "Booked Mar 1, 10:00 AM",
       "Agreed time set by Dayo Mar 1, 10:00 AM",
       "Corrected by Dayo Mar 1, 10:10 AM",
@@ -256,7 +245,7 @@ test "the first rider's open report is refused, and the job can be recalled from
 
     recall_from(desk)
     expect crew.job(number).standing.stage == :ready
-    expect shown(crew, number)
+    expect crew.shown(number, ".event-heading h2")
       == ["Booked", "Handed from Musa to Emeka by Dayo", "Recalled from Emeka by Dayo"]
   })
 }
@@ -289,7 +278,7 @@ test "a step from a screen that shows the first rider is refused, and works once
     expect tab.has_text(css(".carrier, .riding"), "Emeka")
     hand_to(tab, "Tunde")
     expect numbers_with(tunde) == [number]
-    expect shown(crew, number) == [
+    expect crew.shown(number, ".event-heading h2") == [
       "Booked",
       "Handed from Musa to Emeka by Dayo",
       "Handed from Emeka to Tunde by Admin",

@@ -1,25 +1,17 @@
 // What a job's screen says about who did what to it. A scene starts at 10:00 in Lagos.
 import test_tabs { css }
 import extra/data_table { Query }
-import server/scenarios { kill, start, wait }
+import server/scenarios { wait }
 import ../share/delivery { Delivery }
 import ./account { signed_in }
 import ./crew { Crew, correction_of, hire_crew, parcel_for }
 import ./dispatch
 import ./job_search
-import ./main { play }
+import ./main { play, restart }
 import ./riding
 import ./waste
 
 with scenarios, test_tabs
-
-// Bisi is in the office, and has no part in these jobs.
-fn shown(crew: Crew, number: Int, selector: Str) -> List<Text> {
-  tab = crew.bisi.client.open_tab("/jobs/{number}")
-  texts = tab.texts(css(selector))
-  tab.close()
-  texts
-}
 
 test "a cause shows every owner that it has had, with who chose them and when" {
   play(() => {
@@ -31,12 +23,8 @@ test "a cause shows every owner that it has had, with who chose them and when" {
     crew.give(number, :unclear_directions, crew.amaka)
     wait(55m)
     crew.fix(number, :unclear_directions, crew.dayo, ".")
-    if each(false, true) {
-      kill()
-      start([])
-    }
-
-    expect shown(crew, number, ".cause small")
+    if each(false, true) { restart() }
+    expect crew.shown(number, ".cause small")
       == ["Given to Amaka by Dayo · Mar 1, 10:00 AM", "Given to Dayo by Dayo · Mar 1, 11:00 AM"]
     expect crew.job(number).standing.stage == :ready
   })
@@ -54,18 +42,14 @@ test "a recall stands between two trips, but isn't one and doesn't separate them
     crew.dayo.client.send(Server.dispatch.recall(crew.seen(number)))
     crew.send(number, crew.emeka)
     crew.emeka.client.send(Server.riding.report_failure(crew.trip(number), [:shop_closed], ""))
-    if each(false, true) {
-      kill()
-      start([])
-    }
-
-    expect shown(crew, number, ".event-heading") == [
+    if each(false, true) { restart() }
+    expect crew.shown(number, ".event-heading") == [
       "Booked Mar 1, 10:00 AM",
       "Trip 1: Musa couldn't deliver Mar 1, 10:00 AM",
       "Recalled from Musa by Dayo Mar 1, 1:20 PM",
       "Trip 2: Emeka couldn't deliver Mar 1, 1:20 PM",
     ]
-    expect shown(crew, number, ".recalled > p") == ["Musa was sent with it on Mar 1, 1:00 PM."]
+    expect crew.shown(number, ".recalled > p") == ["Musa was sent with it on Mar 1, 1:00 PM."]
     expect crew.job(number).standing.stage == :needs_decision
     today = crew.bisi.client.send(Server.waste.report(:today))
     expect today.days.map(it => (it.delivered, it.wasted)) == [(0, 2)]
@@ -114,12 +98,8 @@ test "each correction has just the details that it changed, and one that's refus
     wait(5m)
     moving_back = correction_of(number, moved, Delivery { ..moved, area: "Yaba" })
     _ = crew.dayo.client.send(moving_back)
-    if each(false, true) {
-      kill()
-      start([])
-    }
-
-    expect shown(crew, number, ".corrected") == [
+    if each(false, true) { restart() }
+    expect crew.shown(number, ".corrected") == [
       "Corrected by Admin Mar 1, 10:00 AM Area From Yaba to Ebute Metta Directions From nothing to Blue gate",
       "Corrected by Dayo Mar 1, 10:05 AM Area From Ebute Metta to Yaba",
     ]

@@ -1,11 +1,11 @@
 // When a job that has an agreed time may go. A scene starts on Monday, March 1, at 10:00 in Lagos.
 import test_tabs { css }
-import server/scenarios { kill, start, wait }
+import server/scenarios { wait }
 import ../share/agreed_time { AgreedTime, between, march }
 import ./crew { hire_crew, wait_until }
 import ./dispatch
 import ./job { Job, Ride }
-import ./main { play }
+import ./main { play, restart }
 import ./riding
 import ./trips
 
@@ -37,8 +37,7 @@ test "a job waits through a restart, and an open job page follows the clock" {
   play(() => {
     crew = hire_crew()
     number = crew.book("Ngozi", agreed: between(march(2, 14), march(2, 16)))
-    kill()
-    start([])
+    restart()
     wait_until(march(2, 11, minute: 59))
     tab = crew.dayo.client.open_tab("/jobs/{number}")
     expect tab.texts(css("h1 .badge")) == ["Waiting"] and not tab.is_visible("Send job {number}")
@@ -153,8 +152,7 @@ test "a fix's time holds its job until Tuesday, and a delivery at its start is o
     crew.waste_trip(number, [:shop_closed])
     wait_until(march(1, 12) + 30s)
     crew.fix_with_time(number, :shop_closed, crew.amaka, between(march(2, 14), march(2, 16)))
-    kill()
-    start([])
+    restart()
     expect crew.job(number).standing.stage == :waiting
     figures = crew.amaka.client.open_tab("/waste")
     expect figures.texts(css(".stats dd"))[6] == "2h"

@@ -1,10 +1,10 @@
 // What becomes of an invitation when its sender is disabled, or is given another role.
 import tasks
 import test_tabs { css }
-import server/scenarios { TestClient, anonymous, checkpoint, kill, start }
+import server/scenarios { TestClient, anonymous, checkpoint }
 import ./account { mailed_code, signed_in }
 import ./crew { Worker, hired }
-import ./main { play }
+import ./main { play, restart }
 import ./people { can_sign_in, email_of, id_of }
 import ./reset
 import ./roles { Role }
@@ -21,11 +21,6 @@ fn invite(sender: Worker, name: Str, role: Role) -> Text {
 // Returns whether the link worked.
 fn accept(code: Str) -> Bool {
   anonymous().post_call(Server.reset.set_password(code, "a-password")).status() == 200
-}
-
-fn restart() {
-  kill()
-  start([])
 }
 
 test "disabling an admin withdraws her unaccepted invitations for good, and no others"

@@ -14,3 +14,9 @@ pub fn play(scene: fn()) {
 
   scenarios.run(main, settings: settings, scene)
 }
+
+// Kills the server with no warning, and starts it again on the same data.
+pub fn restart() {
+  scenarios.kill()
+  scenarios.start([])
+}

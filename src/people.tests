@@ -1,10 +1,10 @@
 import calls { ExportCall }
 import test_tabs { css }
-import server/scenarios { TestClient, anonymous, checkpoint, kill, start, wait }
+import server/scenarios { TestClient, anonymous, checkpoint, wait }
 import ./account { mailed_code, signed_in }
 import ./board
 import ./crew { hired }
-import ./main { play }
+import ./main { play, restart }
 import ./people
 import ./reset
 import ./roles { Role }
@@ -264,8 +264,7 @@ test "a restart doesn't let the first admin back in" with scenarios {
   play(() => {
     ann = hired("ann", :admin).client
     ann.send(Server.people.set_disabled(id_of(ann, "admin"), true))
-    kill()
-    start([])
+    restart()
     expect can_sign_in("ann") and not can_sign_in("admin")
   })
 }

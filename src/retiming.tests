@@ -1,14 +1,14 @@
 // Who may change a job's agreed time, and what its history then shows. A scene starts on Monday,
 // March 1, at 10:00 in Lagos.
 import test_tabs { css }
-import server/scenarios { kill, start, wait }
+import server/scenarios { wait }
 import ../share/agreed_time { between, march }
 import ./account { signed_in }
 import ./crew { Crew, hire_crew }
 import ./dispatch
 import ./fixes
 import ./history
-import ./main { play }
+import ./main { play, restart }
 import ./riding
 
 with scenarios, test_tabs
@@ -30,11 +30,7 @@ test "each setting, change and removal is in the history, and saving the same ti
 
     wait(5m)
     for _ in 0..2 { crew.retime(number, crew.dayo, AgreedTime {}) }
-    if each(false, true) {
-      kill()
-      start([])
-    }
-
+    if each(false, true) { restart() }
     tab = crew.bisi.client.open_tab("/jobs/{number}")
     expect tab.texts(css(".event-heading")) == [
       "Booked Mar 1, 10:00 AM",

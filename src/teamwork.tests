@@ -2,14 +2,14 @@
 import calls { Seen }
 import tasks
 import test_tabs { browser_only, css }
-import server/scenarios { kill, start, wait }
+import server/scenarios { wait }
 import ./account { signed_in }
 import ./busy_week { busy_week }
 import ./crew { correction_of, hire_crew, hired, parcel_for }
 import ./dispatch
 import ./fixes
 import ./history
-import ./main { play }
+import ./main { play, restart }
 import ./people
 import ./retiming
 import ./riding
@@ -254,8 +254,7 @@ test "after a restart every job is as it was, and the held ones are still held" 
   play(() => {
     crew = busy_week()
     before = List.filled_by(10, i => crew.job(1001 + i))
-    kill()
-    start([])
+    restart()
     expect List.filled_by(10, i => crew.job(1001 + i)) == before
     expect crew.send(1004, crew.musa) fails e and e.message.contains("has to decide")
     expect crew.send(1007, crew.musa) fails e and e.message.contains("causes are cleared")
