@@ -89,7 +89,7 @@ test "a rider can't tell what a job's details were before, even while they have 
 
     crew.correct_address(number, crew.dayo, "21 Commercial Avenue")
     crew.send(number, crew.musa)
-    crew.musa.client.send(Server.riding.report_failure(crew.trip(number), [:shop_closed], ""))
+    crew.report_failure(number, crew.musa, [:shop_closed])
     crew.fix(number, :shop_closed, crew.amaka)
     crew.send(number, crew.musa)
     deciding = Server.dispatch.try_again(crew.seen(number), "Go on.")
@@ -165,10 +165,10 @@ test "a rider can't read what's been written on a job since they had it" with sc
     crew = hire_crew()
     number = crew.book("Ngozi")
     crew.send(number, crew.emeka)
-    crew.emeka.client.send(Server.riding.report_failure(crew.trip(number), [:shop_closed], ""))
+    crew.report_failure(number, crew.emeka, [:shop_closed])
     crew.fix(number, :shop_closed, crew.amaka)
     crew.send(number, crew.musa)
-    delivering = Server.riding.deliver(crew.trip(number), "")
+    delivering = crew.delivering(number)
     for step in Note.all {
       writer = copy [crew.musa, crew.dayo, crew.amaka][Int(step)].client
       (one, other) = (writing(crew, number, step, "0803 1"), writing(crew, number, step, "0805 2"))
@@ -196,7 +196,7 @@ test "a rider can't read what's been written on a job since they had it" with sc
 
 fn writing(crew: Crew, number: Int, note: Note, text: Explanation) -> ExportCall<()> {
   match note {
-    :remark => Server.riding.report_failure(crew.trip(number), [:shop_closed], text)
+    :remark => crew.failing(number, [:shop_closed], text)
     :decision => Server.dispatch.try_again(crew.seen(number), text)
     :fix => Server.fixes.clear(number, 2, :shop_closed, text)
   }
@@ -226,7 +226,7 @@ test "the server refuses every dispatcher's button to everyone else" with scenar
     attempts = [
       Server.dispatch.send(crew.seen(1009), crew.musa.id),
       Server.dispatch.hand_over(crew.seen(1005), crew.emeka.id),
-      Server.dispatch.recall(crew.seen(1010)),
+      crew.recalling(1010),
       Server.dispatch.cancel(crew.seen(1008), "Too far."),
       Server.dispatch.try_again(crew.seen(1004), "Go on."),
       Server.dispatch.choose_owner(unowned, crew.amaka.id),

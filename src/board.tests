@@ -4,7 +4,6 @@ import ../share/agreed_time { AgreedTime, between, march }
 import ./account { signed_in }
 import ./busy_week { busy_week }
 import ./crew { hire_crew, wait_until }
-import ./dispatch
 import ./main { play }
 import ./people
 import ./riding
@@ -136,7 +135,7 @@ test "ties go by job number, and a start doesn't order ready or missed jobs" {
 test "every card has its job's agreed time, and only one on the road is marked late" {
   play(() => {
     crew = busy_week()
-    crew.dayo.client.send(Server.dispatch.recall(crew.seen(1010)))
+    crew.recall(1010)
     for number in [1004, 1006, 1007, 1008, 1010] {
       crew.retime(number, crew.dayo, AgreedTime { end: march(3, 13, minute: number - 1000) })
     }

@@ -76,16 +76,49 @@ pub fn Crew.hand_over(self, number: Int, rider: Worker) {
   @dayo.client.send(Server.dispatch.hand_over(@seen(number), rider.id))
 }
 
+// These three return a call from a screen that shows the job as it is now, for a test to send
+// later, twice or as someone else.
+pub fn Crew.recalling(self, number: Int) -> ExportCall<()> { Server.dispatch.recall(@seen(number)) }
+
+pub fn Crew.delivering(self, number: Int) -> ExportCall<()> {
+  Server.riding.deliver(@trip(number), "")
+}
+
+pub fn Crew.failing(
+  self,
+  number: Int,
+  reasons: List<Reason>,
+  remark: Remark = "",
+) -> ExportCall<()> {
+  Server.riding.report_failure(@trip(number), reasons, remark)
+}
+
+pub fn Crew.recall(self, number: Int) { @dayo.client.send(@recalling(number)) }
+
+pub fn Crew.report_delivery(self, number: Int, rider: Worker) {
+  rider.client.send(@delivering(number))
+}
+
+pub fn Crew.report_failure(
+  self,
+  number: Int,
+  rider: Worker,
+  reasons: List<Reason>,
+  remark: Remark = "",
+) {
+  rider.client.send(@failing(number, reasons, remark))
+}
+
 // Sends the job with Musa, who delivers it.
 pub fn Crew.deliver(self, number: Int) {
   @send(number, @musa)
-  @musa.client.send(Server.riding.deliver(@trip(number), ""))
+  @report_delivery(number, @musa)
 }
 
 // Sends the job with Musa, who comes back with it.
 pub fn Crew.waste_trip(self, number: Int, reasons: List<Reason>, remark: Remark = "") {
   @send(number, @musa)
-  @musa.client.send(Server.riding.report_failure(@trip(number), reasons, remark))
+  @report_failure(number, @musa, reasons, remark)
 }
 
 // The cause with this reason, from the job's latest failed trip.

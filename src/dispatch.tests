@@ -116,7 +116,7 @@ test "an old screen can't recall a job from a rider that it didn't show" with sc
     crew = hire_crew()
     number = crew.book("Ngozi")
     crew.send(number, crew.musa)
-    recalling = Server.dispatch.recall(crew.seen(number))
+    recalling = crew.recalling(number)
     crew.dayo.client.send(recalling)
     crew.send(number, crew.emeka)
     expect signed_in("admin").send(recalling) fails e and e.code == "changed_elsewhere"
@@ -130,7 +130,7 @@ test "an old screen can't recall a job that has since gone out again with the sa
     crew = hire_crew()
     number = crew.book("Ngozi")
     crew.send(number, crew.musa)
-    recalling = Server.dispatch.recall(crew.seen(number))
+    recalling = crew.recalling(number)
     crew.dayo.client.send(recalling)
     crew.send(number, crew.musa)
     expect signed_in("admin").send(recalling) fails e and e.code == "changed_elsewhere"

@@ -8,7 +8,6 @@ import ./crew { hire_crew, wait_until }
 import ./dispatch
 import ./main { play }
 import ./people
-import ./riding
 
 with scenarios
 
@@ -83,7 +82,7 @@ test "an owner sees only their own causes, with the longest wait first" with tes
     crew.give(1004, :shop_closed, crew.amaka)
     crew.waste_trip(1008, [:customer_away])
     crew.give(1008, :customer_away, crew.amaka)
-    crew.musa.client.send(Server.riding.report_failure(crew.trip(1005), [:road_blocked], ""))
+    crew.report_failure(1005, crew.musa, [:road_blocked])
     crew.give(1005, :road_blocked, crew.amaka)
 
     tab = crew.amaka.client.open_tab("/")

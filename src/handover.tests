@@ -35,7 +35,7 @@ test "a job that's handed over stays on the road, and its trip is the new rider'
     expect numbers_with(crew.musa).is_empty() and numbers_with(crew.emeka) == [number]
 
     wait_until(march(1, 11))
-    crew.emeka.client.send(Server.riding.deliver(crew.trip(number), ""))
+    crew.report_delivery(number, crew.emeka)
     expect crew.shown(number, ".timeline > li") == [
       "Booked Mar 1, 10:00 AM",
       "Handed from Musa to Emeka by Dayo Mar 1, 10:30 AM Musa was sent with it on Mar 1, 10:00 AM.",
@@ -59,7 +59,7 @@ test "the new rider is told the fixes, and a handover doesn't separate two trips
     expect tab.is_visible("This is trip 2. Here's what has been fixed.")
     expect tab.texts(css(".quote")) == ["Amaka's fix Use the back door."]
 
-    crew.emeka.client.send(Server.riding.report_failure(crew.trip(number), [:shop_closed], ""))
+    crew.report_failure(number, crew.emeka, [:shop_closed])
     job = crew.job(number)
     expect job.standing.stage == :needs_decision and job.failures[0].causes[0].verdict == :failed
     today = crew.bisi.client.send(Server.waste.report(:today))
@@ -92,7 +92,7 @@ test "a handover is refused from anyone but a dispatcher, or to anyone but anoth
     }
 
     expect crew.job(number) == before
-    crew.musa.client.send(Server.riding.deliver(crew.trip(number), ""))
+    crew.report_delivery(number, crew.musa)
     expect crew.dayo.client.send(to_emeka) fails e
       and e.message == "This job isn't on the road any more. It has been reported or recalled."
     expect crew.shown(number, ".event-heading h2") == ["Booked", "Trip 1: delivered by Musa"]
@@ -109,9 +109,9 @@ test "an old screen can't act on a job that has left its rider and come back to 
     detour = each(Detour.all)
     match detour {
       :handed_back => crew.hand_over(number, crew.emeka)
-      :recalled => crew.dayo.client.send(Server.dispatch.recall(seen))
+      :recalled => crew.recall(number)
       :failed => {
-        crew.musa.client.send(Server.riding.report_failure(trip, [:shop_closed], ""))
+        crew.report_failure(number, crew.musa, [:shop_closed])
         crew.fix(number, :shop_closed, crew.amaka)
       }
     }
@@ -156,7 +156,7 @@ test "a disabled rider's job is handed over with its present details and its agr
     }))
 
     wait_until(march(1, 11, minute: 30))
-    crew.emeka.client.send(Server.riding.deliver(crew.trip(number), ""))
+    crew.report_delivery(number, crew.emeka)
     expect crew.shown(number, ".event-heading") == [
       "Booked Mar 1, 10:00 AM",
       "Agreed time set by Dayo Mar 1, 10:00 AM",

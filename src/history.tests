@@ -39,9 +39,9 @@ test "a recall stands between two trips, but isn't one and doesn't separate them
     wait(3h)
     crew.send(number, crew.musa)
     wait(20m)
-    crew.dayo.client.send(Server.dispatch.recall(crew.seen(number)))
+    crew.recall(number)
     crew.send(number, crew.emeka)
-    crew.emeka.client.send(Server.riding.report_failure(crew.trip(number), [:shop_closed], ""))
+    crew.report_failure(number, crew.emeka, [:shop_closed])
     if each(false, true) { restart() }
     expect crew.shown(number, ".event-heading") == [
       "Booked Mar 1, 10:00 AM",

@@ -6,7 +6,6 @@ import ../share/reason { Reason }
 import ./crew { Crew, Worker, hired }
 import ./dispatch
 import ./main { play }
-import ./riding
 
 with scenarios, test_tabs
 
@@ -56,7 +55,7 @@ fn act_out(step: Step, crew: Crew, number: Int, edit diary: Diary) {
       diary.sent_after = diary.lines.size
     }
     :move => {
-      crew.dayo.client.send(Server.dispatch.recall(crew.seen(number)))
+      crew.recall(number)
       diary.lines.push("Recalled from {diary.rider} by Dayo")
       diary.sent_after = none
     }
@@ -72,7 +71,7 @@ fn act_out(step: Step, crew: Crew, number: Int, edit diary: Diary) {
     }
     :waste_trip => {
       reason = Reason.all[diary.trip % 2]
-      diary.worker(crew).client.send(Server.riding.report_failure(crew.trip(number), [reason], ""))
+      crew.report_failure(number, diary.worker(crew), [reason])
       crew.fix(number, reason, crew.dayo)
       diary.lines.push("Trip {diary.trip}: {diary.rider} couldn't deliver")
       (diary.trip, diary.sent_after) = (diary.trip + 1, none)
@@ -106,7 +105,7 @@ fn check_story(story: [Step], is_finished: Bool) {
   var diary = Diary {}
   for step in story { act_out(step, crew, number, edit diary) }
   if is_finished and diary.sent_after.take() is not none {
-    diary.worker(crew).client.send(Server.riding.deliver(crew.trip(number), ""))
+    crew.report_delivery(number, diary.worker(crew))
     diary.lines.push("Trip {diary.trip}: delivered by {diary.rider}")
   } else if is_finished {
     dayo.client.send(Server.dispatch.cancel(crew.seen(number), "Too far."))

@@ -169,7 +169,7 @@ test "a fix's time holds its job until Tuesday, and a delivery at its start is o
     phone.close()
 
     wait_until(march(2, 14))
-    crew.musa.client.send(Server.riding.deliver(crew.trip(number), ""))
+    crew.report_delivery(number, crew.musa)
     board.visit("/jobs/{number}")
     expect board.texts(css(".event-heading")) == [
       "Booked Mar 1, 10:00 AM",
@@ -195,7 +195,7 @@ test "a trip whose end passes on the road is late, and stays so when the job get
     board.close()
 
     wait_until(march(1, 16, minute: 10))
-    crew.musa.client.send(Server.riding.report_failure(crew.trip(number), [:customer_away], ""))
+    crew.report_failure(number, crew.musa, [:customer_away])
     expect crew.job(number).standing.stage == :needs_owner
     crew.give(number, :customer_away, crew.amaka)
     tab = crew.amaka.client.open_tab("/jobs/{number}")

@@ -2,9 +2,7 @@
 import test_tabs { BrowserTab, css }
 import server/scenarios { wait }
 import ./crew { Crew, hire_crew }
-import ./dispatch
 import ./main { play }
-import ./riding
 
 with scenarios, test_tabs
 
@@ -131,7 +129,7 @@ fn bring_back_to_musa(crew: Crew, detour: Detour) {
   if crew.job(1001).failures.size > 0 { return fix_and_resend(crew) }
   match detour {
     :recall => {
-      crew.dayo.client.send(Server.dispatch.recall(crew.seen(1001)))
+      crew.recall(1001)
       crew.send(1001, crew.musa)
     }
     :handover => {
@@ -139,7 +137,7 @@ fn bring_back_to_musa(crew: Crew, detour: Detour) {
       crew.hand_over(1001, crew.musa)
     }
     :other_phone => {
-      crew.musa.client.send(Server.riding.report_failure(crew.trip(1001), [:shop_closed], ""))
+      crew.report_failure(1001, crew.musa, [:shop_closed])
       fix_and_resend(crew)
     }
   }

@@ -5,11 +5,9 @@ import server/scenarios { wait }
 import ../share/agreed_time { between, march }
 import ./account { signed_in }
 import ./crew { Crew, hire_crew }
-import ./dispatch
 import ./fixes
 import ./history
 import ./main { play, restart }
-import ./riding
 
 with scenarios, test_tabs
 
@@ -104,7 +102,7 @@ test "only a dispatcher or an open cause's owner changes a time, and only at bas
     crew.send(number, crew.musa)
     expect crew.retime(number, crew.dayo, tomorrow) fails e and e.message.contains("on the road")
     expect crew.retime(number, crew.musa, tomorrow) fails e and e.kind is :forbidden
-    crew.musa.client.send(Server.riding.deliver(crew.trip(number), ""))
+    crew.report_delivery(number, crew.musa)
     expect crew.retime(number, crew.dayo, tomorrow) fails e and e.message.contains("is finished")
     expect crew.job(number).agreed == today
   })
@@ -132,7 +130,7 @@ test "someone else's recall or correction doesn't stop a change of time" {
     change = crew.change_to(number, AgreedTime {})
     crew.correct_address(number, crew.dayo, "1 Marina")
     crew.send(number, crew.musa)
-    crew.dayo.client.send(Server.dispatch.recall(crew.seen(number)))
+    crew.recall(number)
     expect crew.job(number).agreed.end == march(1, 17)
     signed_in("admin").send(Server.retiming.save(number, change))
     expect not crew.job(number).agreed.is_set()

@@ -14,14 +14,14 @@ test "nobody but its rider can report on a job, and not once it's recalled" {
     crew = hire_crew()
     number = crew.book("Ngozi")
     crew.send(number, crew.musa)
-    delivering = Server.riding.deliver(crew.trip(number), "")
-    failing = Server.riding.report_failure(crew.trip(number), [:shop_closed], "")
+    delivering = crew.delivering(number)
+    failing = crew.failing(number, [:shop_closed])
     for worker in [copy crew.emeka, copy crew.amaka, copy crew.dayo] {
       expect worker.client.send(delivering) fails e and e.kind is :forbidden
       expect worker.client.send(failing) fails e and e.kind is :forbidden
     }
 
-    crew.dayo.client.send(Server.dispatch.recall(crew.seen(number)))
+    crew.recall(number)
     expect crew.musa.client.send(delivering) fails e and e.message.contains("isn't with you now")
   })
 }
@@ -31,7 +31,7 @@ test "a report from an old screen isn't taken for the job's next trip" {
     crew = hire_crew()
     number = crew.book("Ngozi")
     crew.send(number, crew.musa)
-    failing = Server.riding.report_failure(crew.trip(number), [:shop_closed], "")
+    failing = crew.failing(number, [:shop_closed])
     crew.musa.client.send(failing)
     crew.fix(number, :shop_closed, crew.amaka)
     crew.send(number, crew.musa)
@@ -45,15 +45,12 @@ test "a report on a ride that was recalled isn't taken for the same rider's next
     crew = hire_crew()
     number = crew.book("Ngozi")
     crew.send(number, crew.musa)
-    late = each(
-      Server.riding.report_failure(crew.trip(number), [:unclear_directions], ""),
-      Server.riding.deliver(crew.trip(number), ""),
-    )
-    crew.dayo.client.send(Server.dispatch.recall(crew.seen(number)))
+    late = each(crew.failing(number, [:unclear_directions]), crew.delivering(number))
+    crew.recall(number)
     crew.correct_address(number, crew.dayo, "1 Marina")
     crew.send(number, crew.musa)
     expect crew.musa.client.send(late) fails e and e.code == "changed_elsewhere"
-    crew.musa.client.send(Server.riding.deliver(crew.trip(number), ""))
+    crew.report_delivery(number, crew.musa)
   })
 }
 
@@ -74,7 +71,7 @@ test "a rider sees only their own jobs, and their own trips from today" with tes
     ]
 
     crew.send(1008, crew.emeka)
-    crew.emeka.client.send(Server.riding.deliver(crew.trip(1008), ""))
+    crew.report_delivery(1008, crew.emeka)
     expect crew.emeka.client.send(Server.riding.my_day()).today.map(it => it.trip) == [2]
     expect crew.musa.client.send(Server.riding.my_day()).today.size == 4
   })
@@ -224,7 +221,7 @@ test "a rider sees the present agreed time in Lagos, and only while they have th
     expect tab.texts(css(".address + .agreed")) == ["Agreed: Tuesday, Mar 2, 14:00 to 16:00"]
     expect not crew.musa.client.post_call(Server.riding.my_day()).contains("2027-03-01")
 
-    crew.dayo.client.send(Server.dispatch.recall(crew.seen(number)))
+    crew.recall(number)
     expect not crew.musa.client.post_call(Server.riding.my_day()).contains("2027-03-02T13:00")
   })
 }

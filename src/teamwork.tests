@@ -47,8 +47,8 @@ test "of two handovers, a recall and a report at once, exactly one is made and r
     attempts = [
       (copy crew.dayo.client, Server.dispatch.hand_over(seen, crew.emeka.id)),
       (copy admin, Server.dispatch.hand_over(seen, tunde.id)),
-      (admin, Server.dispatch.recall(seen)),
-      (copy crew.musa.client, Server.riding.deliver(crew.trip(number), "")),
+      (admin, crew.recalling(number)),
+      (copy crew.musa.client, crew.delivering(number)),
     ]
     replies =
       simulate(only: [], () => tasks.map_index(4, i => attempts[i].0.post_call(attempts[i].1)))
@@ -108,7 +108,7 @@ test "of two recalls and two corrections at once, one of each is made and record
     (number, booked) = (crew.book("Ngozi"), parcel_for("Ngozi"))
     crew.send(number, crew.musa)
     desks = [copy crew.dayo.client, signed_in("admin")]
-    recalling = Server.dispatch.recall(crew.seen(number))
+    recalling = crew.recalling(number)
     edits = [Delivery { ..booked, area: "Ikeja" }, Delivery { ..booked, area: "Lekki" }]
     correcting = edits.map(it => correction_of(number, booked, it))
     replies = simulate(only: [], () => tasks.map_index(4, i => {
@@ -194,7 +194,7 @@ test "a recall is recorded once, even if the server crashes or its disk fails" {
     crew = hire_crew()
     number = crew.book("Ngozi")
     crew.send(number, crew.musa)
-    recalling = Server.dispatch.recall(crew.seen(number))
+    recalling = crew.recalling(number)
     same_call = crew.dayo.client.with_header("idempotency-key", "first-recall")
     _ = simulate(() => same_call.post_call(recalling))
     same_call.send(recalling)
@@ -242,7 +242,7 @@ test "a report is saved once, even if the server crashes or its disk fails" {
     crew = hire_crew()
     number = crew.book("Ngozi")
     crew.send(number, crew.musa)
-    failing = Server.riding.report_failure(crew.trip(number), [:shop_closed], "")
+    failing = crew.failing(number, [:shop_closed])
     same_call = crew.musa.client.with_header("idempotency-key", "first-report")
     _ = simulate(() => same_call.post_call(failing))
     same_call.send(failing)
@@ -302,7 +302,7 @@ test "a rider whose job is recalled as they report it is told what to do" with t
     tab.click("Delivered job 1010")
     tab.set_network(:late_request(2s))
     tab.click("Yes, delivered")
-    crew.dayo.client.send(Server.dispatch.recall(crew.seen(1010)))
+    crew.recall(1010)
     wait(10s)
     expect tab.has_text(css("body"), "Job 1010 isn't with you now.")
     expect crew.job(1010).standing.stage == :ready

@@ -5,9 +5,7 @@ import ../share/agreed_time { between, march }
 import ./account { signed_in }
 import ./busy_week { busy_week }
 import ./crew { hire_crew, wait_until }
-import ./dispatch
 import ./main { play }
-import ./riding
 
 with scenarios, test_tabs
 
@@ -93,19 +91,17 @@ test "trips with an agreed time are counted as early, on time or late, and the r
     wait_until(march(1, 13))
     for number in 1001..=1005 { crew.send(number, crew.musa) }
     wait_until(march(1, 13, minute: 10))
-    crew.dayo.client.send(Server.dispatch.recall(crew.seen(1004)))
+    crew.recall(1004)
     crew.send(1004, crew.musa)
     for (number, hour, minute) in [
       (1001, 13, 59), (1005, 14, 30), (1004, 15, 0), (1002, 15, 59), (1003, 16, 0),
     ] {
       wait_until(march(1, hour, minute: minute))
-      crew.musa.client.send(
-        if number == 1004 {
-          Server.riding.report_failure(crew.trip(number), [:shop_closed], "")
-        } else {
-          Server.riding.deliver(crew.trip(number), "")
-        }
-      )
+      if number == 1004 {
+        crew.report_failure(number, crew.musa, [:shop_closed])
+      } else {
+        crew.report_delivery(number, crew.musa)
+      }
     }
 
     tab = crew.bisi.client.open_tab("/waste?period=today")
