@@ -1,6 +1,8 @@
-// A form that's open while its device has no signal, and its job moves on.
+// A form that's open while its device has a bad signal or none, and whose job may move on
+// meanwhile.
 import test_tabs { BrowserTab, css }
 import server/scenarios { wait }
+import ./busy_week { busy_week }
 import ./crew { Crew, hire_crew }
 import ./main { play }
 
@@ -20,9 +22,18 @@ fn phone_with_report(crew: Crew) -> BrowserTab {
   phone
 }
 
-fn press_and_lose_reply(tab: BrowserTab, button: Str) {
-  tab.set_network(:lost_reply(1))
-  tab.click(button)
+// What the phone's last press came to before its signal went.
+type Press = not_made | never_sent | request_lost | reply_lost
+
+fn press_and_lose_signal(tab: BrowserTab, button: Str, press: Press) {
+  match press {
+    :not_made => {}
+    :never_sent => tab.set_network(:offline)
+    :request_lost => tab.set_network(:lost_request(1))
+    :reply_lost => tab.set_network(:lost_reply(1))
+  }
+
+  if press is not :not_made { tab.click(button) }
   tab.set_network(:offline)
 }
 
@@ -48,7 +59,7 @@ test "a saved report's form closes when the signal returns, and the next trip's 
   play(() => {
     crew = hire_crew()
     phone = phone_with_report(crew)
-    press_and_lose_reply(phone, send_button)
+    press_and_lose_signal(phone, send_button, :reply_lost)
     fix_and_resend(crew)
     wait(each(8s, 10m, 3h))
     phone.set_network(:ok)
@@ -71,7 +82,7 @@ test "sending a saved report again, with no signal or as it returns, saves nothi
   play(() => {
     crew = hire_crew()
     phone = phone_with_report(crew)
-    press_and_lose_reply(phone, send_button)
+    press_and_lose_signal(phone, send_button, :reply_lost)
     fix_and_resend(crew)
     wait(each(8s, 10m, 3h))
     phone.click(send_button)
@@ -80,6 +91,36 @@ test "sending a saved report again, with no signal or as it returns, saves nothi
     if has_form(phone) { phone.click(send_button) }
     wait(2m)
     expect_second_trip_under_way(crew)
+  })
+}
+
+test "a rider's report on a bad network wastes one trip, and not two" {
+  play(() => {
+    crew = busy_week()
+    tab = crew.emeka.client.open_tab("/")
+    tab.click("Couldn't deliver job 1010")
+    tab.click("Shop closed")
+    tab.set_network(each(:lost_request(1), :lost_reply(1), :repeat(5s)))
+    tab.click(send_button)
+    wait(45s)
+    expect crew.job(1010).failures.size == 1 and tab.is_visible("Not delivered")
+  })
+}
+
+test "a rider with no signal is told, and can send the same report as soon as it returns" {
+  play(() => {
+    crew = busy_week()
+    tab = crew.emeka.client.open_tab("/")
+    tab.click("Couldn't deliver job 1010")
+    tab.click("Shop closed")
+    tab.set_network(:offline)
+    tab.click(send_button)
+    wait(1m)
+    expect tab.has_text(css("dialog"), "can't be reached") and tab.is_checked("Shop closed")
+    tab.set_network(:ok)
+    tab.click(send_button)
+    wait(5s)
+    expect crew.job(1010).failures.size == 1
   })
 }
 
@@ -103,26 +144,11 @@ test "a report that never arrived keeps its tick and its note, and can be sent l
 
 // ## Whatever happens to the signal
 
-// What the phone's last press came to before its signal went.
-type Press = not_made | never_sent | request_lost | reply_lost
-
 // How the job left its rider, if their own report didn't end the ride.
 type Detour = recall | handover | other_phone
 
 // What the rider does as the signal returns.
 type Return = presses_at_once | waits | reloads
-
-fn press_and_lose_signal(tab: BrowserTab, button: Str, press: Press) {
-  match press {
-    :not_made => {}
-    :never_sent => tab.set_network(:offline)
-    :request_lost => tab.set_network(:lost_request(1))
-    :reply_lost => tab.set_network(:lost_reply(1))
-  }
-
-  if press is not :not_made { tab.click(button) }
-  tab.set_network(:offline)
-}
 
 // Gives the job a new ride with Musa.
 fn bring_back_to_musa(crew: Crew, detour: Detour) {
@@ -212,7 +238,7 @@ test "a report's form closes once it's known to be saved, even if the list of jo
   play(() => {
     crew = hire_crew()
     phone = phone_with_report(crew)
-    press_and_lose_reply(phone, send_button)
+    press_and_lose_signal(phone, send_button, :reply_lost)
     wait(each(8s, 1m, 10m, 3h))
     phone.set_network(:lost_request(1_000), only: "my_day", optional: true)
     wait(2m)

@@ -77,25 +77,6 @@ test "a rider sees only their own jobs, and their own trips from today" with tes
   })
 }
 
-test "a rider's phone button dials the customer, however the number was written" with test_tabs {
-  play(() => {
-    crew = hire_crew()
-    phones: List<Phone> = [
-      "+234 (0) 803 555 0142",
-      "+234(0)8035550142",
-      "+234 (803) 555-0142",
-      "(+234) 803 555 0142",
-    ]
-    for phone in phones {
-      booking = Server.dispatch.book(Delivery { ..parcel_for("Ngozi"), phone }.typed())
-      crew.send(crew.dayo.client.send(booking), crew.musa)
-    }
-
-    tab = crew.musa.client.open_tab("/")
-    for phone in phones { expect tab.attribute(phone, "href") == "tel:+2348035550142" }
-  })
-}
-
 test "a number is shown as it was typed, and dialed as it has to be, wherever it's a link"
     with test_tabs {
   play(() => {
@@ -105,7 +86,10 @@ test "a number is shown as it was typed, and dialed as it has to be, wherever it
       ("234 803 555 0142", "+2348035550142"),
       ("00234 803 555 0142", "+2348035550142"),
       ("+234 (0) 803 555 0142", "+2348035550142"),
+      ("+234(0)8035550142", "+2348035550142"),
       ("+234 803 555 0142", "+2348035550142"),
+      ("+234 (803) 555-0142", "+2348035550142"),
+      ("(+234) 803 555 0142", "+2348035550142"),
       ("0803 555 0142", "08035550142"),
       ("0803 555 0142 +", "08035550142"),
       ("+44 20 7946 0958", "+442079460958"),
@@ -124,6 +108,9 @@ test "a number is shown as it was typed, and dialed as it has to be, wherever it
       expect card.attribute(phone, "href") == "tel:{dialed}"
       expect desk.attribute(phone, "href") == "tel:{dialed}"
     }
+
+    card.visit("/")
+    for (phone, dialed) in cases { expect card.attribute(phone, "href") == "tel:{dialed}" }
   })
 }
 

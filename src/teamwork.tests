@@ -1,4 +1,5 @@
-// What happens between people: races, screens that are behind, lost replies and restarts.
+// What happens between people: races, screens that are behind, crashes and restarts. A device's
+// losing its signal is in lost_signal.tests.
 import calls { Seen }
 import tasks
 import test_tabs { browser_only, css }
@@ -264,36 +265,6 @@ test "after a restart every job is as it was, and the held ones are still held" 
 }
 
 // ## Through the page
-
-test "a rider's report on a bad network wastes one trip, and not two" with test_tabs {
-  play(() => {
-    crew = busy_week()
-    tab = crew.emeka.client.open_tab("/")
-    tab.click("Couldn't deliver job 1010")
-    tab.click("Shop closed")
-    tab.set_network(each(:lost_request(1), :lost_reply(1), :repeat(5s)))
-    tab.click("Send to the office")
-    wait(45s)
-    expect crew.job(1010).failures.size == 1 and tab.is_visible("Not delivered")
-  })
-}
-
-test "a rider with no signal is told, and can send the same report later" with test_tabs {
-  play(() => {
-    crew = busy_week()
-    tab = crew.emeka.client.open_tab("/")
-    tab.click("Couldn't deliver job 1010")
-    tab.click("Shop closed")
-    tab.set_network(:offline)
-    tab.click("Send to the office")
-    wait(1m)
-    expect tab.has_text(css("dialog"), "can't be reached") and tab.is_checked("Shop closed")
-    tab.set_network(:ok)
-    tab.click("Send to the office")
-    wait(5s)
-    expect crew.job(1010).failures.size == 1
-  })
-}
 
 test "a rider whose job is recalled as they report it is told what to do" with test_tabs {
   play(() => {
