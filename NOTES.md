@@ -120,15 +120,14 @@ A visitor sees nothing.
 - It shows each recall and each handover as one entry: the rider who had the job, when they were
   sent, any new rider, who did it, and when.
 - It shows each correction and each change of the agreed time: who made it and when, with the old
-  and new value of whatever changed. One that changes nothing adds nothing.
+  and new value of whatever changed. One that changes nothing adds nothing. A time that's given with
+  the booking counts as a change.
 - Those entries stand among the trips in the order that they happened, even if the clock has been
   set back. A trip stands at its end, or while it's under way, where its present rider was sent.
 - A job that was saved before its history was kept has its causes' latest owners as the first that
   are known, and none of its earlier recalls or corrections.
 
 ## The figures
-- A fix has failed if its reason returns on any later trip of that job, even if another trip came
-  between. It has worked once the job is delivered without its reason coming back.
 - A wasted trip counts once in the total, and once under each reason that the rider ticked.
 - The figures count a fix on the day that it was found to work or fail. The typical time to fix is
   the median, for the fixes that were made in the period.
@@ -147,8 +146,7 @@ A visitor sees nothing.
   and U+2010 to U+2015 as "-". U+200B to U+200F, U+202A to U+202E and U+2066 to U+2069 are dropped.
   What's left has to be a valid number to be saved, and is what's shown.
 - If a number's digits are 234 or 00234, an optional 0 and ten more, its link dials +234 and those
-  ten. Any other is dialed by all its digits, even a 0 in brackets, with a plus only if one comes
-  before the first digit.
+  ten. Any other is dialed by its digits, with a plus only if one comes before the first digit.
 
 ## Forms and menus
 - A form stays open at a tap outside it. Escape, or the button that closes it, discards what was
@@ -159,6 +157,8 @@ A visitor sees nothing.
   for any other reason. The next ride's form starts empty. Until then, pressing again saves nothing
   more, and a report that never arrived keeps its ticks and note, and can be sent. The form for "Try
   again" closes in the same way, and is never taken for a later trip's decision.
+- A job's customer can have up to 80 characters, its address 200, its area 40, its parcel 120 and
+  its directions 500. A booking that's refused takes no job number.
 - A half-typed booking's phone number stays off the device. After a reload it's gone, and the rest
   is only quoted.
 - Where two choices in "Send with…", "Hand to…" or the menu of owners have the same name, each has

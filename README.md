@@ -1,124 +1,97 @@
 # Fix It Before Resending
 
-A board for a Lagos delivery team. It sends each failed job to whoever can remove its cause, before another rider is asked to try.
+This is a board for a Lagos delivery team. When a delivery fails, it sends the job to whoever can remove the cause, before another rider is asked to try.
 
-- **Riders** get their jobs on a phone, with what has been fixed since the last trip. They mark each one delivered, or tick why it failed.
-- **Dispatchers** book and send jobs, hand one that's on the road to another rider, give each cause to someone in the office, and decide what to do when the same reason comes up twice in a row.
+- **Riders** get their jobs on a phone. They mark each one delivered, or tick why it failed. Each reason that they tick becomes a *cause*.
+- **Dispatchers** book and send jobs, and give each cause to an *owner* in the office. They decide what to do when the same reason comes up twice in a row. An admin can do all that a dispatcher does.
 - **The office** clears its causes by recording a fix, and sees whether each fix worked. *Wasted trips* counts the failures by cause and by day.
 
-A job can have a time that was agreed with the customer. It's held until two hours before that starts, and can't be sent or handed over once it has ended. Each trip is then marked early, on time or late, and *Wasted trips* counts those too.
+A job can also have a time that was agreed with the customer, and its page shows who did what to it. [NOTES.md](NOTES.md) has the rules, and says who may see and do what.
 
-A job's page shows who did what to it: each trip, every owner of each cause, and each recall, handover, correction and change of the agreed time.
+## Taking a job through it
+The app is written in Stet, and needs Node 22.15 or later to develop. Start it from this folder, and it saves its data in data/.
 
-[NOTES.md](NOTES.md) has the rules, and who may see and do what.
+    ADMIN_EMAIL=you@example.com ADMIN_PASSWORD=a-long-password stet run
 
-## Running it
-It's written in Stet, and needs Node 22.15 or later to develop.
+You'll play three people. To change to another, press your name at the top right, press "Sign out", and sign in as them.
 
-    ADMIN_EMAIL=you@example.com ADMIN_PASSWORD=a-long-password stet run --watch
+1. **Sign in.** Open http://127.0.0.1:8080, and sign in with that address and password.
+2. **Invite a rider and someone in the office.** In *People*, invite Musa at musa@example.com as a Rider, and Amaka at amaka@example.com with the role Office.
+3. **Accept the invitations.** The terminal prints each mail in place of sending it. Open each one's link, set the password `a-long-password`, and press "Sign in with it". Then sign in as yourself again.
+4. **Book a job.** On the *Board*, press "Book a job". Enter Ngozi, 0803 555 0142, 14 Herbert Macaulay Way, Yaba and Soap, and press "Book job".
+5. **Send it.** Go back to the board, where job 1001 is under *Ready to send*. Press "Send with…", and choose Musa.
+6. **Fail it.** As Musa, press "Couldn't deliver", tick "Shop closed", and press "Send to the office".
+7. **Give out its cause.** As yourself, find the job under *Needs an owner*, where it can't be sent. Press "Give to…", and choose Amaka.
+8. **Clear the cause.** As Amaka, type "It opens at 11." in *My fixes*, and press "Clear this cause".
+9. **Deliver it.** As yourself, send the job with Musa again. As Musa, read Amaka's fix on the job's card, and press "Delivered" and then "Yes, delivered".
 
-Open http://127.0.0.1:8081, sign in, and invite the team from *People*. `stet run` prints each invitation in place of mailing it. Nobody can join without one. Any admin can demote or disable another.
-
-Disabling someone, or giving them a lower role, also withdraws the unaccepted invitations that they were the last to send. That has two limits, so look through *People* afterward:
-- People who have already accepted stay.
-- So do invitations from before the release that began to record their senders. Withdraw those by hand, or send them again.
-
-    stet prove          # proves the claims
-    stet test           # runs the tests, and with --scripts opens the built app in Chromium
-    stet test --browser # runs the page's tests in Chromium, with the two that need it
-    stet accept         # records the saved types, after they change
+Sign in as yourself once more. *Wasted trips* now shows one delivery, one wasted trip for "Shop closed", and one fix that worked.
 
 ## What's proved, and what's only tested
-The proofs are about the server. They trust Stet's store and accounts, and say nothing about a call that panics. All of the page is only tested, including that it shows the server's answers and sends back what was on the screen. Below, "a dispatcher" includes an admin, and "the office" is everyone but the riders.
+The proofs are about the server. They trust Stet's store and accounts, and say nothing about a call that panics. All of the page is only tested, including that it shows the server's answers and sends back what was on the screen. Below, "a dispatcher" includes an admin.
 
-**What may be saved.** These are proved of every change, including one that's added later, and are checked again as each is saved (src/state.stet, src/job_rules.stet).
+### The main rules
+These are proved of every change, including one that's added later, and are checked again as each is saved (src/state.stet).
 - No job goes out while any of its causes is open.
+- Only a cause's owner can clear it.
 - After the same reason on two trips in a row, a job doesn't go out, and its causes aren't given out or cleared, until a dispatcher has decided.
-- No job is sent or handed over more than two hours before its agreed start, or at or after its agreed end, by the server's clock.
-- Only a cause's owner can clear it, and only the rider who has a job can say how its trip went.
-- Only a dispatcher books, sends, hands over, recalls or cancels a job, chooses an owner or decides.
-- A job is given only to a rider, and a cause only to someone in the office. At that moment they've accepted their invitation, and aren't disabled.
-- Only a dispatcher or the owner of one of its open causes corrects a job's details or changes its agreed time. Neither can be done once it's finished, and the time can't change while it's on the road.
-- A new agreed time is in whole minutes, and ends after it starts. Its end, or its start if it has no end, is in the future and at most 30 days ahead.
-- A trip is early, on time or late by the agreed time that its job had as it ended, if there was one. That never changes.
-- A trip ends only once. One that fails has at least one reason, and none twice.
-- Each fix, decision, cancellation and choice of an owner is saved with who made it and when. A booking, a sending and a trip's end are each saved with their time.
-- A cause keeps every owner that it has had, in order. Choosing the owner that it already has changes nothing.
-- Every recall and handover is recorded in the same save, with the rider who had the job, when they were sent, and any new rider.
-- Every correction and every change of the agreed time is recorded in the same save, with the old and new values. That includes a time that's given with the booking.
-- Each of those records says who did it, when, and after how many failed trips. There's none for something that didn't happen, or that changed nothing.
-- No job, failed trip, fix, decision or record is removed or rewritten, and a finished job never reopens.
 
-**What has to be accepted.** Those rules would hold if everything were refused, so these are proved too (src/step_specs.stet, and the claims on the mutations). They begin once the server has let the caller in. That it lets in a dispatcher, and not just an admin, is only tested.
-- Sending, handing over, recalling, canceling, choosing an owner, clearing a cause, changing the agreed time, trying again and a rider's report each go through whenever the rules allow them, unless they came from a screen that's out of date. None changes another job, or anyone's name or details.
-- A report, a recall or a handover is refused unless the job is still with the rider that the screen showed, sent at the same moment.
-- After a handover the job is with the new rider and nobody else, sent at that moment. The trip keeps its number.
+So are these:
+- Only a dispatcher books, sends, hands over, recalls or cancels a job, chooses an owner or decides. A job is given only to a rider, and a cause only to someone who isn't one. At that moment they've accepted their invitation, and aren't disabled.
+- Only the rider who has a job can say how its trip went, and a trip ends only once.
+- No job is sent or handed over more than two hours before its agreed start, or at or after its agreed end, by the server's clock. A trip is judged by the agreed time that its job had as it ended.
+- Only a dispatcher or an open cause's owner corrects a job's details or changes its agreed time. A new time has to be a valid one, and can't be set while the job is on the road.
+- Every fix, decision, cancellation, choice of an owner, recall, handover, correction and change of time is recorded with who made it and when. No record, job or failed trip is removed or rewritten, and a finished job never reopens.
+
+### Work that's allowed goes through
+Those rules would hold if everything were refused, so these are proved too (src/step_specs.stet, and the claims on the mutations). They begin once the server has let the caller in. That it lets in a dispatcher, and not just an admin, is only tested.
+- A valid booking is accepted, and saved as a new job. That a new job or record doesn't take an old one's number is checked on every call, and isn't proved.
+- Sending, handing over, recalling, canceling, choosing an owner, clearing a cause, changing the time, trying again and a rider's report each go through whenever the rules allow, unless they came from a screen that's out of date. None changes another job.
+- A report, a recall or a handover is refused unless the job is still on the ride that the screen showed. A change of time is refused if someone else has changed it since the form was opened, but see the known limits.
 - A failed trip opens a cause for each ticked reason, and for no other. That the rider's note is saved with it is only tested.
-- A job that isn't out or finished, and has no decision or cause in its way, is Waiting, Time missed or Ready to send just as NOTES.md says. Only a ready one is sent.
-- A change of time, alone or with a fix, is refused if someone else has changed the time since the form was opened. A reload or Back can count as opening it again, even if what was typed comes back (see REVIEWS.md). Saving the time that the job already has is never refused for that, or for having passed.
-- No job gets stuck. One that waits for a decision can be tried again. One that's held by its causes has one that can be given out, and then cleared by its new owner. One that's held by its time is ready once that's removed. That the board and *My fixes* list all such work is only tested.
-- A booking with valid details and a valid time is accepted, and saves them as a new job. A valid phone number is saved as it was typed. Cleaning up a pasted one is only tested.
-- A correction changes only that job's details, and adds its record. That it succeeds, and saves what was typed, is only tested.
+- No job gets stuck, whether it's held by a decision, a cause or its time. That the board and *My fixes* list all such work is only tested.
+- A correction changes no other job's details. That it succeeds, and saves what was typed, is only tested.
 
-That a new job or record doesn't take the number of an old one is checked on every call, and isn't proved.
+### What a rider can read
+- A rider can read a customer's details, and a job's fixes, decisions and notes, only while they have the job. They can never read its earlier details or agreed times.
+- When their list loads, it has exactly the jobs that are with them. That it does load, with the right fixes and all of today's trips, is only tested.
 
-**The figures** (src/waste.stet, src/waste_specs.stet). These hold for any saved jobs, on any date from 1970 to beyond the year 8000.
-- *Wasted trips* counts exactly the trips that were delivered and wasted on each day, and how many of each were early, on time and late.
-- For each cause, it counts exactly the trips that were wasted, the fixes that worked and the fixes that didn't.
-- The board's two counts for today are exact too.
-- A fix is judged to have failed exactly when its reason comes up on a later trip of that job.
-- A period is whole days in Lagos, and ends with today. That it has as many days as its button says isn't proved.
+This doesn't cover text that people copy into a fix, or onto another job. It rests on the list in src/main.stet of the functions that may read a job, which the compiler enforces everywhere but in src/state.stet. All but one are proved to give a rider no more than the above, and the number, time and outcome of their own trips. That one is for dispatchers, and relies on the server to refuse everyone else.
 
-The typical time to fix and the list of fixes that didn't work are only tested, against a plain diary of generated histories (src/waste_model.tests). The totals, the percentages, the charts and *My fixes* are tested on fixed examples.
+### The figures
+- On any date from 1970 to beyond the year 8000, *Wasted trips* counts exactly each day's delivered and wasted trips, each cause's wasted trips and fixes that did and didn't work, and the trips that were early, on time and late. The board's two counts for today are exact too.
+- A fix is judged to have failed exactly when its reason comes up on any later trip of that job, and to have worked exactly when the job is delivered without that happening.
 
-**What a rider can read** (src/main.stet, src/access.stet).
-- A rider can read a customer's details, and a job's fixes, decisions and riders' notes, only while they have the job.
-- When their list loads, it has exactly the jobs that are with them, each with its own details and its present agreed time. That it does load, and has the right fixes and decision, is only tested.
-- They can never read a job's recalls, handovers, corrections or changes of time, which hold its earlier details and agreed times.
-- Of any other job they get just its number, and the time and outcome of their own trips. That today's list misses none is only tested.
+The typical time to fix, the list of fixes that didn't work, the totals, the percentages, the charts and *My fixes* are only tested. So is whether a period has as many days as its button says.
 
-This doesn't cover what people quote, such as an old address in a fix, or text that's copied onto another job. It rests on a list of the functions that may read a job, which the compiler enforces everywhere but in src/state.stet. All but one are proved to give a rider no more than the above. That one is for dispatchers, and relies on the server to refuse everyone else. A test also checks that a rider gets the same replies whatever is written on a job that they don't have.
-
-**Roles** (src/people.stet, src/roles.stet).
-- The roles rank rider, office, dispatcher, admin, from the lowest up.
-- Only an admin gives or changes a role, which is checked on every save too. The first admin comes from the settings.
+### Roles
+- Only an admin gives or changes a role, apart from the first admin's, which comes from the settings.
 - Only an admin enables anyone but a rider. That an invitation, a mailed link or a restart doesn't let someone back in is only tested.
-- Disabling someone, or giving them a lower role, also withdraws every unaccepted invitation whose recorded sender they are. That each invitation records its latest sender, that a withdrawn link stops working, and that no other invitation is withdrawn, are only tested (src/invitations.tests).
+- Disabling or demoting someone withdraws every unaccepted invitation that's recorded as theirs. The recording, that the links stop working, and that no other invitation goes, are only tested.
 
-That only a dispatcher sets someone else's name, and that nobody records another as an invitation's sender, are checked on every save, but aren't proved. Who may disable whom is only tested, and so is who may rename an invitee or withdraw their invitation.
+That only a dispatcher sets someone else's name, and that nobody records another as an invitation's sender, are checked on every save, but aren't proved.
 
-**Also only tested:**
-- signing in;
-- the search, on generated numbers and words, including that it still finds all that its plain words do (src/search_terms.tests);
-- what the office's screens show of a job, the order of its history (against a diary, in src/history_model.tests), and the order of the board and its late mark;
-- which people a menu offers, and which of them get an email address beside their name;
-- what a phone link dials (site/src/dialing.tests);
-- how an agreed time is read from a form and put in words;
-- that a job saved before histories or agreed times were kept still opens, and that an invitation with no recorded sender stays;
-- that a form which is left open with no signal never ends a later ride, or decides on a later trip (src/lost_signal.tests);
-- what happens in races, with lost replies and after a crash.
+### Also only tested
+These have tests, and no proof:
+- signing in, who may disable whom, and who may rename an invitee or withdraw their invitation;
+- the search, the cleaning of a pasted phone number, and what a phone link dials;
+- what the screens and menus show, and in what order, and how a time is read from a form and put in words;
+- that data from earlier releases still opens;
+- what happens in races, with no signal or a lost reply, and after a crash.
 
-The compiler also checks that the page uses neither of Stet's dialogs that close at a tap outside.
-
-## Finding your way
-- src/job.stet is a job, and trips.stet and causes.stet are the steps that it can take.
-- share/agreed_time.stet is an agreed time, and src/retiming.stet changes a job's.
-- src/intervention.stet is a recall, a handover, a correction or a change of time as it's saved, and history.stet places those among a job's trips.
-- src/step_specs.stet and src/waste_specs.stet say what the steps and the figures have to be. Only claims use them.
-- src/search_terms.stet says which jobs a search finds, and site/src/dialing.stet what a phone link dials.
-- src/access.stet says who may see what. The exports that the page calls are listed in src/routes.stet.
-- site/ is the page, which starts in site/src/app.stet, and share/ has what both sides use.
-- src/busy_week.tests sets up the data that most page tests read back. To look at it, run `stet eval src/main.stet` and enter `busy_week().dayo.client.open_tab("/").screenshot("board")`.
-
-The page uses Stet's look, data tables, dialogs, menus, toasts, tooltips and icons. It leaves out extra/sortable, since a job's column follows from its causes and can't be changed by dragging. It leaves out widgets/combobox, since a small team fits in a menu and a rider ticks ten large boxes faster than they could type, and widgets/tabs, since the period is a filter on one screen. It leaves out extra/diff_view, which compares files and documents, since a correction is a few short values that are each shown whole.
-
-A phone link allows for the ways of writing Nigeria's code. A missing or wrong digit isn't noticed, either as a job is booked or as its number is dialed.
-
-A rider's Map button opens Google Maps, which then gets that address.
+## Known limits
+- **After a reload or Back, a typed start can be saved beside someone else's new end.** Say that Amaka types a start, and Bisi then saves an end. Amaka would be refused, but reloading counts as opening the form again, and puts her start back beside that end. Both are on her screen, and are saved with no warning.
+- **`+44 (0)20 7946 0958` is dialed with its 0,** and probably won't connect until it's corrected to have no "(0)". A link drops a 0 only between Nigeria's code and ten digits. A missing or wrong digit isn't noticed either.
+- **An invitation stays, with its raised role, if the admin who raised that role didn't send it and is then disabled.** People who have already accepted stay too, and so do invitations from before senders were recorded. So look through *People* after you disable or demote someone. Any admin can do that to another.
+- **A fix isn't updated by a correction.** If it names the old address, the next rider is shown that too.
+- **A rider isn't told of a correction on the road.** Their card changes with no notice.
+- **Riders with the same name can be told apart only in the menus,** and not on the board or in a job's history.
+- **The board's card for a decision shows only the reasons that were repeated.** The job's page has the trip's others.
+- **A button can change under the pointer.** On a small phone, a slow second tap on "Delivered" can land on "Yes, delivered". In an open menu in *People*, "Disable" turns into "Enable" if someone else gets there first.
+- **A rider's Map button opens Google Maps,** which then gets that address.
+- **Stet's pages are experimental,** and `stet doc KNOWN.pages` lists their known bugs.
 
 ## Putting it online
-Stet's pages are experimental, and `stet doc KNOWN.pages` lists their known bugs.
-
 For a hosting service, run `stet release --verify --target x86_64-linux-gnu` and then `stet deploy docker`, which adds a Dockerfile and out/backup. Ship everything in out/, and give it these settings. `stet doc DEPLOY BACKUPS` has the rest.
 - HOST=0.0.0.0 serves other machines, and PORT is 8080 by default. HOSTS lists the names that people call it by, separated by commas, such as board.example.com or a router's nas.lan or nas.fritz.box. The server refuses any other, apart from an address or a local name such as localhost.
 - STET_BEHIND_PROXY=https says that a proxy in front of it handles TLS. With no proxy, as on a local network, set it to `none`. Passwords and cookies then travel unencrypted.
@@ -126,4 +99,24 @@ For a hosting service, run `stet release --verify --target x86_64-linux-gnu` and
 - ADMIN_EMAIL and ADMIN_PASSWORD add an admin. Use an address that's yours, since its mail can reset the password. If no admin can sign in, a new address adds another.
 - Invitations and forgotten passwords go by mail, so nobody can be invited without it. SMTP is the mail relay's HOST:PORT, and SMTP_LOGIN is user:password@HOST if it needs a login. MAIL_FROM is the sender's address, and SITE_URL is where a mail's links lead.
 
-Once a job has been recalled or corrected, or a cause has changed hands, a release from before histories were kept won't start on that data. The same goes for a release from before agreed times, once a job has been given one; for one from before handovers, once a job has been handed to another rider; and for one from before invitations recorded their senders, once someone has been invited. So take a backup before you upgrade from one.
+### Upgrading
+Take a backup before you upgrade, since an older release won't start on data that uses something newer than it:
+- A release from before histories were kept won't start once a job has been recalled or corrected, or a cause has been given to a second owner.
+- One from before agreed times won't start once a job has been given one.
+- One from before handovers won't start once a job has been handed to another rider.
+- One from before invitations recorded their senders won't start once someone has been invited. After you upgrade from it, withdraw the open invitations by hand or send them again, so that they have a sender.
+
+## Working on it
+    stet run --watch    # serves the page at http://127.0.0.1:8081, and takes each edit
+    stet prove          # proves the claims
+    stet test           # runs the tests, and with --scripts opens the built app in Chromium
+    stet test --browser # runs the page's tests in Chromium, with the two that need it
+    stet accept         # records the saved types, after they change
+
+With `--watch`, change 8080 to 8081 in an invitation's link.
+
+The server is in src/, the page is in site/, and share/ has what both use. Start with src/job.stet, which is a job, and trips.stet and causes.stet, which are the steps that it can take. src/routes.stet lists the exports that the page calls, and [AGENTS.md](AGENTS.md) says what to keep in mind as you change them.
+
+To look at a few days' data, run `stet eval src/main.stet` and enter `busy_week().dayo.client.open_tab("/").screenshot("board")`.
+
+The page uses Stet's look, data tables, dialogs, menus, toasts, tooltips and icons. It leaves out extra/sortable, since a job's column follows from its causes and can't be changed by dragging. It leaves out widgets/combobox, since a small team fits in a menu and a rider ticks ten large boxes faster than they could type, and widgets/tabs, since the period is a filter on one screen. It leaves out extra/diff_view, which compares files and documents, since a correction is a few short values that are each shown whole.
